@@ -1,0 +1,56 @@
+// A branching sewer, as plain numbers. Point 0 is the outfall. Every other point has one pipe that
+// leaves it, and that pipe goes by the point's number.
+
+pub const outfall = 0
+
+pub data Pipe { into: Size, metres: u16 }
+
+// Each pipe runs into a point with a lower number, so there are no loops, and all the water gets
+// to the outfall. The outfall's own entry in the list is never read.
+pub type Sewer { pipes: List<Pipe> }
+  claim @pipes.size > 0
+  claim every pipe in 1..@pipes.size { @pipes[pipe].into < pipe and @pipes[pipe].metres > 0 }
+
+pub fn Sewer.new() -> Sewer { Sewer { pipes: [Pipe { into: outfall, metres: 0 }] } }
+
+// Adds a point, with a pipe from it to a point that's already there.
+pub fn Sewer.add(edit self, into: Size, metres: u16) {
+  require into < @size() and metres > 0
+
+  @pipes.push(Pipe { into, metres })
+}
+
+// The number of points, which is one more than the number of pipes.
+pub fn Sewer.size(self) -> Size { @pipes.size }
+
+pub fn Sewer.has_pipe(self, pipe: Int) -> Bool { outfall < pipe < @size() }
+
+// The point at the downstream end of a pipe.
+pub fn Sewer.lower_end(self, pipe: Size) -> Size { @pipes[pipe].into }
+
+pub fn Sewer.length(self, pipe: Size) -> Int { @pipes[pipe].metres }
+
+pub fn Sewer.total_length(self, pipes: [Size]) -> Int { pipes.sum(pipe => @length(pipe)) }
+
+// What "downstream" means: the pipe is the one that leaves the point, or is downstream of where
+// that one ends.
+pub spec fn is_downstream(sewer: Sewer, pipe: Size, point: Size) -> Bool {
+  decreases point
+  claim if result { outfall < pipe <= point }
+
+  sewer.has_pipe(point) and (pipe == point or is_downstream(sewer, pipe, sewer.lower_end(point)))
+}
+
+// Whether water from the point goes through the pipe on its way to the outfall.
+pub fn Sewer.drains_through(self, point: Size, pipe: Size) -> Bool {
+  claim result == is_downstream(self, pipe, point)
+
+  var at = point
+  while @has_pipe(at) and at > pipe {
+    invariant is_downstream(self, pipe, at) == is_downstream(self, pipe, point)
+
+    at = @lower_end(at)
+  }
+
+  @has_pipe(at) and at == pipe
+}
