@@ -1,4 +1,5 @@
 // Sewers for the tests of the rules.
+import ./blockage { Flow, Report }
 import ./sewer { Sewer }
 
 //   5 ─8─┐
@@ -10,4 +11,26 @@ pub fn fork() -> Sewer {
   pipes: List<(Size, u16)> = [(0, 40), (1, 30), (2, 20), (2, 25), (3, 8), (3, 6), (4, 5)]
   for (into, metres) in pipes { network.add(into, metres) }
   network
+}
+
+// Makes a sewer of any shape from generated numbers.
+pub fn grown(shape: [(u8, u8)]) -> Sewer {
+  var network = Sewer()
+  for (into, metres) in shape[..min(shape.size, 14)] {
+    network.add(Size(into) % network.size(), u16(metres % 40 + 1))
+  }
+
+  network
+}
+
+pub fn backup(point: Size) -> Report { Report { point, flow: :backing_up } }
+
+pub fn free(point: Size) -> Report { Report { point, flow: :running_freely } }
+
+// Makes reports about that sewer from generated numbers.
+pub fn reports_on(network: Sewer, seen: [(u8, Flow)]) -> List<Report> {
+  seen[..min(seen.size, 8)].map(((point, flow)) => Report {
+    point: Size(point) % network.size(),
+    flow,
+  })
 }

@@ -1,0 +1,61 @@
+// Where a single blockage could be, given what the crew has seen. A blockage backs up every point
+// that drains through its pipe, and leaves every other point running freely.
+import ./sewer { Sewer, is_downstream }
+
+pub type Flow = backing_up | running_freely
+pub data Report { point: Size, flow: Flow }
+
+// A blockage in this pipe would cause all that was reported.
+pub spec fn explains(network: Sewer, pipe: Size, reports: [Report]) -> Bool {
+  network.has_pipe(pipe) and every report in reports {
+    is_downstream(network, pipe, report.point) == (report.flow == :backing_up)
+  }
+}
+
+// What the crew would see at a point, if this pipe were the blocked one.
+pub fn flow_at(network: Sewer, point: Size, blocked: Size) -> Flow {
+  claim (result == :backing_up) == is_downstream(network, blocked, point)
+
+  if network.drains_through(point, blocked) { :backing_up } else { :running_freely }
+}
+
+// The pipes that could hold the blockage, from the outfall upward.
+pub fn suspects(network: Sewer, reports: [Report]) -> List<Size> {
+  claim every pipe: Size { result.has(pipe) == explains(network, pipe, reports) }
+  claim every later in 0..result.size {
+    every earlier in 0..later { result[earlier] < result[later] }
+  }
+
+  var found = List<Size>()
+  for pipe in 1..network.size() {
+    if reports.all(report => flow_at(network, report.point, pipe) == report.flow) {
+      found.push(pipe)
+    }
+  }
+
+  found
+}
+
+pub proof fn suspects_are_below_every_backup(network: Sewer, reports: [Report]) {
+  claim every pipe in suspects(network, reports) {
+    every report in reports {
+      if report.flow == :backing_up { is_downstream(network, pipe, report.point) }
+    }
+  }
+}
+
+// The harm would be to send a crew away from the pipe that's really blocked.
+pub proof fn true_reports_never_clear_the_blockage(
+  network: Sewer,
+  blocked: Size,
+  reports: [Report],
+) {
+  require network.has_pipe(blocked)
+  require every report in reports { report.flow == flow_at(network, report.point, blocked) }
+  claim suspects(network, reports).has(blocked)
+}
+
+pub proof fn a_new_report_adds_no_suspect(network: Sewer, reports: [Report], more: [Report]) {
+  require every report in reports { more.has(report) }
+  claim every pipe in suspects(network, more) { suspects(network, reports).has(pipe) }
+}
