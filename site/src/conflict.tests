@@ -1,0 +1,32 @@
+import ./blockage { Flow }
+import ./samples { backup, fork, free, grown, reports_on }
+
+test "reports that agree have no clash" {
+  expect clashes(fork(), []).is_empty()
+  expect clashes(fork(), [backup(5), backup(7), free(1)]).is_empty()
+}
+
+test "a point can't run freely into one that's backing up" {
+  expect clashes(fork(), [backup(2), free(1), free(5)]) == [[backup(2), free(5)]]
+}
+
+test "three reports can clash although any two of them agree" {
+  reports = [backup(5), free(1), backup(7), free(2)]
+  expect clashes(fork(), reports) == [[backup(5), backup(7), free(2)]]
+}
+
+test "separate conflicts are each named" {
+  expect clashes(fork(), [backup(3), free(5), backup(4), free(7)])
+    == [[backup(4), free(7)], [backup(3), free(5)]]
+}
+
+test "taking back one of two like reports doesn't settle a conflict" {
+  reports = [backup(5), backup(6), backup(7), free(2)]
+  expect reports.filter(report => settles_it(fork(), reports, report)) == [backup(7), free(2)]
+}
+
+test "the search ends, and names no report twice" (shape: [(u8, u8)], seen: [(u8, Flow)]) {
+  network = grown([(u8(0), u8(9))] + shape)
+  named = clashes(network, reports_on(network, seen)).map(clash => Set.of(clash))
+  for report in reports_on(network, seen) { expect named.count(clash => clash.has(report)) <= 1 }
+}
