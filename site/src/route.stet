@@ -39,7 +39,8 @@ pub data Route { points: List<Size>, metres: Int }
 
 pub fn between(network: Sewer, from: Size, to: Size) -> Route {
   require from < network.size() and to < network.size()
-  decreases (from, to)
+  decreases from + to
+  claim terminates
   claim is_route(network, result.points, from, to)
   claim result.metres == route_length(network, result.points)
   claim result.metres == distance(network, from, to)

@@ -1,0 +1,67 @@
+// How far a hose gets into a pipe, when it's fed in at a cover.
+import ./route { Route, distance, is_route, route_length }
+import ./sewer { Sewer }
+
+pub type Hose = Int where 0 <= it <= 999
+
+// The hose follows `approach` to one end of the pipe, and goes `metres` into it.
+pub data Stretch { pipe: Size, approach: Route, metres: Int }
+
+// The length of hose that's paid out.
+pub fn Stretch.run(self) -> Int { @approach.metres + @metres }
+
+// How much of the pipe is within the hose's length of the cover.
+pub spec fn in_reach(network: Sewer, cover: Size, pipe: Size, hose: Hose) -> Int {
+  if not network.has_pipe(pipe) { return 0 }
+  to_nearer_end =
+    min(distance(network, cover, pipe), distance(network, cover, network.lower_end(pipe)))
+  max(0, min(hose - to_nearer_end, network.length(pipe)))
+}
+
+// The stretch could really be laid: it follows pipes all the way from the cover, and it takes no
+// more hose than there is.
+pub spec fn can_be_laid(network: Sewer, cover: Size, hose: Hose, stretch: Stretch) -> Bool {
+  points = stretch.approach.points
+  network.has_pipe(stretch.pipe)
+    and (is_route(network, points, cover, stretch.pipe)
+      or is_route(network, points, cover, network.lower_end(stretch.pipe)))
+    and stretch.approach.metres == route_length(network, points)
+    and 0 < stretch.metres <= network.length(stretch.pipe)
+    and stretch.approach.metres + stretch.metres <= hose
+}
+
+// This is none for a hose that stops short of the pipe, or just at its mouth.
+pub fn stretch_into(network: Sewer, cover: Size, pipe: Size, hose: Hose) -> Stretch? {
+  require cover < network.size() and network.has_pipe(pipe)
+  claim (result is none) == (in_reach(network, cover, pipe, hose) == 0)
+  claim if result is some(stretch) {
+    stretch.pipe == pipe
+      and stretch.metres == in_reach(network, cover, pipe, hose)
+      and can_be_laid(network, cover, hose, stretch)
+  }
+
+  to_top = route.between(network, cover, pipe)
+  to_bottom = route.between(network, cover, network.lower_end(pipe))
+  approach = if to_top.metres < to_bottom.metres { to_top } else { to_bottom }
+  if approach.metres >= hose { return none }
+  Stretch { pipe, approach, metres: min(hose - approach.metres, network.length(pipe)) }
+}
+
+// The parts of these pipes that the hose gets into.
+pub fn stretches(network: Sewer, cover: Size, pipes: [Size], hose: Hose) -> List<Stretch> {
+  require cover < network.size() and pipes.all(pipe => network.has_pipe(pipe))
+  claim result.is_empty() == pipes.all(pipe => in_reach(network, cover, pipe, hose) == 0)
+  claim every stretch in result {
+    pipes.has(stretch.pipe) and can_be_laid(network, cover, hose, stretch)
+  }
+
+  claim result.sum(stretch => stretch.metres)
+    == pipes.sum(pipe => in_reach(network, cover, pipe, hose))
+
+  var found = List<Stretch>()
+  for pipe in pipes {
+    if stretch_into(network, cover, pipe, hose) is some(stretch) { found.push(stretch) }
+  }
+
+  found
+}
