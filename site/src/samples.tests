@@ -1,6 +1,7 @@
 // Sewers for the tests of the rules.
 import ./blockage { Flow, Report }
 import ./sewer { Sewer }
+import ./shortlist { Cover }
 
 //   5 ─8─┐
 //        3 ─20─┐
@@ -34,3 +35,11 @@ pub fn reports_on(network: Sewer, seen: [(u8, Flow)]) -> List<Report> {
     flow,
   })
 }
+
+// The covers of `fork`.
+pub const covers: List<Cover> = [
+  Cover { point: 1, depth_cm: 400, traffic: :quiet_road, is_private: false },
+  Cover { point: 2, depth_cm: 300, traffic: :main_road, is_private: false },
+  Cover { point: 3, depth_cm: 200, traffic: :off_road, is_private: true },
+  Cover { point: 4, depth_cm: 150, traffic: :off_road, is_private: false },
+]

@@ -1,0 +1,125 @@
+// The covers that the crew is willing to lift, and from which the hose gets into a suspect pipe.
+import ./blockage { Report }
+import ./reach { Hose, Stretch, can_be_laid, in_reach }
+import ./sewer { Sewer }
+
+// These are in order, from the safest place to work to the most dangerous.
+pub table Traffic | label: Str {
+  off_road        | "No traffic"
+  quiet_road      | "Quiet road"
+  main_road       | "Main road"
+}
+
+pub data Cover { point: Size, depth_cm: Int, traffic: Traffic, is_private: Bool }
+
+// What the crew will take on. With no `deepest_cm`, any depth will do.
+pub data Filters {
+  deepest_cm: Int? = none,
+  busiest: Traffic = :main_road,
+  allows_private: Bool = true,
+}
+
+pub type Objection = too_deep | too_busy | private_land
+
+pub spec fn is_allowed(cover: Cover, filters: Filters) -> Bool {
+  cover.depth_cm <= (filters.deepest_cm else cover.depth_cm)
+    and Int(cover.traffic) <= Int(filters.busiest)
+    and (filters.allows_private or not cover.is_private)
+}
+
+pub fn objections(cover: Cover, filters: Filters) -> List<Objection> {
+  claim result.is_empty() == is_allowed(cover, filters)
+
+  var found = List<Objection>()
+  if filters.deepest_cm is some(deepest) and cover.depth_cm > deepest { found.push(:too_deep) }
+  if Int(cover.traffic) > Int(filters.busiest) { found.push(:too_busy) }
+  if cover.is_private and not filters.allows_private { found.push(:private_land) }
+  found
+}
+
+// A cover, with the suspect pipe that the hose gets into from it, and how much that is in all.
+pub data Candidate { cover: Cover, stretches: List<Stretch>, metres: Int }
+
+// The most hose that's paid out in any one direction.
+pub fn Candidate.longest_run(self) -> Int {
+  claim every stretch in @stretches { stretch.run() <= result }
+  claim @stretches.is_empty() or @stretches.any(stretch => stretch.run() == result)
+
+  @stretches.map(stretch => stretch.run()).max() else 0
+}
+
+pub spec fn belongs(
+  network: Sewer,
+  cover: Cover,
+  suspects: [Size],
+  hose: Hose,
+  filters: Filters,
+) -> Bool {
+  is_allowed(cover, filters)
+    and any pipe in suspects { in_reach(network, cover.point, pipe, hose) > 0 }
+}
+
+// The covers that reach the most come first, and of those the easiest to work at.
+pub fn shortlist(
+  network: Sewer,
+  covers: [Cover],
+  suspects: [Size],
+  hose: Hose,
+  filters: Filters,
+) -> List<Candidate> {
+  require covers.all(cover => cover.point < network.size())
+    and suspects.all(pipe => network.has_pipe(pipe))
+  claim every listed in result {
+    covers.has(listed.cover) and belongs(network, listed.cover, suspects, hose, filters)
+  }
+
+  claim every cover in covers {
+    if belongs(network, cover, suspects, hose, filters) {
+      result.any(listed => listed.cover == cover)
+    }
+  }
+
+  claim every listed in result {
+    every stretch in listed.stretches {
+      suspects.has(stretch.pipe) and can_be_laid(network, listed.cover.point, hose, stretch)
+    }
+  }
+
+  claim every listed in result {
+    listed.metres == suspects.sum(pipe => in_reach(network, listed.cover.point, pipe, hose))
+  }
+
+  var found = List<Candidate>()
+  for cover in covers {
+    stretches = reach.stretches(network, cover.point, suspects, hose)
+    if not stretches.is_empty() and objections(cover, filters).is_empty() {
+      found.push(Candidate { cover, stretches, metres: stretches.sum(stretch => stretch.metres) })
+    }
+  }
+
+  found.sort_by(listed => (-listed.metres, listed.cover.effort()))
+  found
+}
+
+// Traffic needs cones and private land needs a knock on the door, so they count before depth.
+pub fn Cover.effort(self) -> (Bool, Bool, Int, Int) {
+  (@traffic == :main_road, @is_private, Int(@traffic), @depth_cm)
+}
+
+pub proof fn a_new_report_adds_no_cover(
+  network: Sewer,
+  covers: [Cover],
+  reports: [Report],
+  more: [Report],
+  hose: Hose,
+  filters: Filters,
+) {
+  require covers.all(cover => cover.point < network.size())
+  require every report in reports { more.has(report) }
+
+  spec before = shortlist(network, covers, blockage.suspects(network, reports), hose, filters)
+  spec after = shortlist(network, covers, blockage.suspects(network, more), hose, filters)
+  claim every listed in after { before.any(earlier => earlier.cover == listed.cover) }
+
+  blockage.a_new_report_adds_no_suspect(network, reports, more)
+}

@@ -1,0 +1,30 @@
+import ./samples { covers, fork }
+
+fn listed(hose: Hose, filters: Filters) -> List<Int> {
+  shortlist(fork(), covers, [2, 3], hose, filters).map(candidate => Int(candidate.cover.point))
+}
+
+test "the covers that reach the most come first, and the easier of two that tie" {
+  found = shortlist(fork(), covers, [2, 3], 40, Filters {})
+  expect found.map(it => (Int(it.cover.point), it.metres, it.longest_run()))
+    == [(2, 50, 30), (1, 40, 40), (3, 40, 40), (4, 30, 40)]
+}
+
+test "a cover that's out of reach isn't listed" {
+  expect listed(25, Filters {}) == [2, 1, 3]
+  expect listed(0, Filters {}) == []
+}
+
+test "each filter takes out its own covers, and a cover just at a limit stays" {
+  expect listed(40, Filters { deepest_cm: 300 }) == [2, 3, 4]
+  expect listed(40, Filters { deepest_cm: 299 }) == [3, 4]
+  expect listed(40, Filters { busiest: :quiet_road }) == [1, 3, 4]
+  expect listed(40, Filters { busiest: :off_road }) == [3, 4]
+  expect listed(40, Filters { allows_private: false }) == [2, 1, 4]
+}
+
+test "every objection to a cover is given" {
+  strict = Filters { deepest_cm: 180, busiest: :off_road, allows_private: false }
+  expect objections(covers[1], strict) == [:too_deep, :too_busy]
+  expect objections(covers[2], strict) == [:too_deep, :private_land]
+}
