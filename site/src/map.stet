@@ -1,0 +1,35 @@
+// The plan of the village and its sewer.
+import extra/zoomable { Zoomable }
+import ./scenery { Scenery }
+import ./sewer
+import ./signs { CoverSign, PropertySign, StationSign }
+import ./survey { sites }
+import ./town { network }
+
+pub view Map() {
+  <Zoomable label="Map of the sewer" most={4.0} class="map">
+    <svg viewBox="0 0 1000 660" role="group" aria-label="Nether Soaking">
+      <Scenery/>
+      for pipe in town.points[1..] key pipe { <Pipe pipe={pipe}/> }
+      <StationSign site={sites[sewer.outfall]}/>
+      for point in town.properties key point { <PropertySign point={point}/> }
+      for cover in town.covers key cover.point { <CoverSign point={cover.point}/> }
+      <ScaleBar/>
+    </svg>
+  </Zoomable>
+}
+
+view Pipe(pipe: Size) {
+  (from, to) = (sites[pipe].at, sites[network.lower_end(pipe)].at)
+
+  <g class="pipe" class.drain={town.is_property(pipe)} data-from={town.name(pipe)}>
+    <line x1={from.x} y1={from.y} x2={to.x} y2={to.y}/>
+  </g>
+}
+
+view ScaleBar() {
+  <g class="scale" transform="translate(904 26)" aria-hidden="true">
+    <path d="M0 -4V0H{25.0 * town.units_per_metre}V-4"/>
+    <text x="-7" y="1">"25 m"</text>
+  </g>
+}

@@ -1,0 +1,15 @@
+text {
+  fill: var(--chalk);
+  font-size: 12px;
+  text-anchor: middle;
+  dominant-baseline: central;
+}
+
+.property rect { fill: #2c3949; stroke: #43546a; }
+.property text { fill: #b9c5d4; }
+
+.lid { fill: #151d27; stroke: #8b9bb0; stroke-width: 2; }
+.cover text { font-size: 13px; font-weight: 700; }
+
+.station rect { fill: #17303f; stroke: #3f7592; }
+.station text { font-size: 11px; }
