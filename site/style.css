@@ -16,6 +16,7 @@
   --line: #263241;
 }
 
+html,
 body {
   background: var(--night);
 }

@@ -30,3 +30,9 @@ main {
   border-radius: 0.75rem;
   background: var(--ground);
 }
+
+.panel {
+  display: grid;
+  grid-template-columns: minmax(0, 1fr);
+  gap: 0.9rem;
+}

@@ -1,5 +1,6 @@
 // Which Cover to Lift: an access point finder for a drain crew.
 import ./map
+import ./verdict { Verdict }
 
 view Page() {
   <div class="page dark">
@@ -12,6 +13,7 @@ view Page() {
     </header>
     <main>
       <div class="drawings"><map.Map/></div>
+      <div class="panel"><Verdict/></div>
     </main>
   </div>
 }

@@ -1,4 +1,5 @@
 import test_tabs { css, open_tab }
+import ./crew { draws, new_job, tick, verdict }
 
 with test_tabs
 
@@ -7,4 +8,43 @@ test "the map has every cover, property and pipe" {
   expect tab.count(css(".cover")) == 27
   expect tab.count(css(".property")) == 48
   expect tab.count(css(".pipe")) == 85
+}
+
+test "each backup narrows the suspects to the pipes that they all drain through" {
+  tab = new_job()
+  expect verdict(tab)[0] == "Who is backing up?"
+  expect draws(tab, "suspect", [])
+
+  tick(tab, ["Taproom"])
+  expect draws(tab, "suspect", ["Taproom", "M21", "M20", "M19", "M2", "M1"])
+
+  // The two pipes are 36 and 29 metres long.
+  tick(tab, ["School"])
+  expect verdict(tab) == [
+    "65 m of pipe could hold the blockage",
+    "That's 2 pipes, from M2 down to the pumping station.",
+  ]
+  expect draws(tab, "suspect", ["M2", "M1"])
+  expect draws(tab, "backed_up", [
+    "Taproom", "M21", "M20", "M19", "School", "M27", "M26", "M3", "J1",
+  ])
+}
+
+test "a second tick takes the first back, by the pointer or the keys" {
+  tab = new_job()
+  tick(tab, ["School", "School"])
+  expect verdict(tab)[0] == "Who is backing up?"
+  tab.press_in("Boatyard", "space")
+  expect tab.is_checked("Boatyard") and draws(tab, "suspect", ["Boatyard", "M1"])
+  tab.press_in("Boatyard", "enter")
+  expect not tab.is_checked("Boatyard")
+}
+
+test "ticks last through a reload, and two tabs add to the same job" {
+  first = new_job()
+  second = open_tab("/")
+  tick(first, ["Taproom"])
+  tick(second, ["School"])
+  first.reload()
+  expect draws(first, "suspect", ["M2", "M1"]) and draws(second, "suspect", ["M2", "M1"])
 }

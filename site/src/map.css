@@ -6,14 +6,37 @@ svg {
 }
 
 .pipe {
-  --width: 4px;
-  stroke: var(--pipe);
-  stroke-width: var(--width);
+  --width: 3.5px;
+  color: var(--pipe);
+  fill: none;
   stroke-linecap: round;
+  transition: color 0.3s;
 }
 
-.pipe.drain {
-  --width: 2px;
+.pipe.drain { --width: 2px; }
+.pipe[data-state="suspect"] { --width: 7px; color: var(--suspect); }
+.pipe[data-state="backed_up"] { --width: 4px; color: var(--backup); }
+.pipe[data-state="clear"], .pipe[data-state="disputed"] { --width: 5px; color: var(--free); }
+
+.bore { stroke: currentColor; stroke-width: var(--width); }
+.arrow { fill: currentColor; }
+.glow { stroke: currentColor; stroke-width: 22; opacity: 0; transition: opacity 0.3s; }
+[data-state="suspect"] .glow { opacity: 0.2; }
+[data-state="suspect"] .arrow { fill: var(--night); d: path("M-3 -2.5L3 0L-3 2.5Z"); }
+[data-state="disputed"] .water { stroke: var(--backup); stroke-width: 5; stroke-dasharray: 5 14; }
+
+[data-state="clear"] .water {
+  stroke: #e3f7ff;
+  stroke-width: 2;
+  stroke-dasharray: 2 12;
+}
+
+@media (prefers-reduced-motion: no-preference) {
+  [data-state="clear"] .water { animation: flow 0.9s linear infinite; }
+}
+
+@keyframes flow {
+  to { stroke-dashoffset: -14; }
 }
 
 .scale path { fill: none; stroke: var(--faint); }

@@ -1,5 +1,6 @@
 // The plan of the village and its sewer.
 import extra/zoomable { Zoomable }
+import ./job
 import ./scenery { Scenery }
 import ./sewer
 import ./signs { CoverSign, PropertySign, StationSign }
@@ -21,9 +22,25 @@ pub view Map() {
 
 view Pipe(pipe: Size) {
   (from, to) = (sites[pipe].at, sites[network.lower_end(pipe)].at)
+  line = "M{from.x} {from.y}L{to.x} {to.y}"
+  middle = from.toward(to, 0.5)
 
-  <g class="pipe" class.drain={town.is_property(pipe)} data-from={town.name(pipe)}>
-    <line x1={from.x} y1={from.y} x2={to.x} y2={to.y}/>
+  <g
+    class="pipe"
+    class.drain={town.is_property(pipe)}
+    data-from={town.name(pipe)}
+    data-state={job.pipe_states[pipe].name}
+  >
+    <path class="glow" d={line}/>
+    <path class="bore" d={line}/>
+    <path class="water" d={line}/>
+    if not town.is_property(pipe) {
+      <path
+        class="arrow"
+        d="M-4 -5L4 0L-4 5Z"
+        transform="translate({middle.x} {middle.y}) rotate({town.bearing(pipe)})"
+      />
+    }
   </g>
 }
 

@@ -19,7 +19,7 @@ const private_plots: List<Literal> = [
   "M236 28H412V96L300 126L240 100Z",
   "M334 156L384 112H440L446 304H338Z",
   "M770 212L812 152H952L972 364L872 366L846 296L772 280Z",
-  "M506 520L600 510L660 534L640 644H500Z",
+  "M506 520L600 510L660 534L640 648H500Z",
 ]
 
 const trees: List<(Int, Int, Int)> = [
@@ -36,19 +36,19 @@ const labels: List<Label> = [
   Label { text: "High Street", x: 372, y: 358, tilt: 3 },
   Label { text: "High Street", x: 906, y: 444, tilt: 7 },
   Label { text: "Market Sq", x: 330, y: 430 },
-  Label { text: "Church Ln", x: 218, y: 290, tilt: 82 },
+  Label { text: "Church Ln", x: 292, y: 310 },
   Label { text: "Glebe Cl", x: 52, y: 96, tilt: 18 },
   Label { text: "Churchyard", x: 280, y: 42 },
   Label { text: "Orchard Rd", x: 524, y: 20 },
   Label { text: "Pippin Cl", x: 748, y: 150, tilt: -16 },
-  Label { text: "Tanners Yard", x: 390, y: 228 },
+  Label { text: "Tanners Yd", x: 372, y: 230 },
   Label { text: "Malt Ln", x: 796, y: 368 },
   Label { text: "Brewery Yard", x: 906, y: 234 },
   Label { text: "Mill Rd", x: 350, y: 630 },
   Label { text: "Weir Walk", x: 48, y: 512, tilt: 12 },
   Label { text: "School Ln", x: 580, y: 456 },
-  Label { text: "Playground", x: 622, y: 578 },
-  Label { text: "Wharf Ln", x: 838, y: 466, tilt: 51 },
+  Label { text: "Playground", x: 552, y: 636 },
+  Label { text: "Wharf Ln", x: 866, y: 504 },
 ]
 
 pub view Scenery() {

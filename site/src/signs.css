@@ -8,6 +8,13 @@ text {
 .property rect { fill: #2c3949; stroke: #43546a; }
 .property text { fill: #b9c5d4; }
 
+.property[aria-checked="true"] rect { fill: var(--backup); stroke: #ffd0d7; }
+.property[aria-checked="true"] text { fill: var(--night); font-weight: 700; }
+
+[tabindex] { cursor: pointer; outline: none; }
+[tabindex]:hover :is(rect, .lid) { stroke: white; }
+[tabindex]:focus-visible :is(rect, .lid) { stroke: white; stroke-width: 4; }
+
 .lid { fill: #151d27; stroke: #8b9bb0; stroke-width: 2; }
 .cover text { font-size: 13px; font-weight: 700; }
 

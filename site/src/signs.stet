@@ -1,24 +1,36 @@
 // The things that stand on the map: properties, covers and the pumping station.
+import ./job
 import ./survey { Site, sites }
-import ./town { network }
+import ./town
 
 pub view PropertySign(point: Size) {
   site = sites[point]
 
-  <g class="property" transform="translate({site.at.x} {site.at.y})">
+  <g
+    class="property"
+    transform="translate({site.at.x} {site.at.y})"
+    role="checkbox"
+    tabindex="0"
+    aria-label={site.name}
+    aria-checked={job.flow_at(point) == :backing_up}
+    on.click={job.toggle(point, :backing_up)}
+    on.keydown.space.prevent={job.toggle(point, :backing_up)}
+    on.keydown.enter={job.toggle(point, :backing_up)}
+  >
     if site.kind == :building {
       <rect x="-38" y="-16" width="76" height="32" rx="3"/>
     } else {
-      <rect x="-14" y="-16" width="28" height="32" rx="3" transform="rotate({facing(point)})"/>
+      <rect
+        x="-14"
+        y="-16"
+        width="28"
+        height="32"
+        rx="3"
+        transform="rotate({town.bearing(point)})"
+      />
     }
     <text>{site.sign}</text>
   </g>
-}
-
-// A house faces along its own drain. The angle is in degrees.
-fn facing(point: Size) -> F64 {
-  (from, to) = (sites[point].at, sites[network.lower_end(point)].at)
-  (to.y - from.y).atan2(to.x - from.x).to_degrees()
 }
 
 pub view CoverSign(point: Size) {

@@ -24,6 +24,10 @@ pub type Kind = station | cover | junction | house | building
 
 pub data Spot { x: F64, y: F64 }
 
+pub fn Spot.toward(self, other: Spot, share: F64) -> Spot {
+  Spot { x: @x + (other.x - @x) * share, y: @y + (other.y - @y) * share }
+}
+
 // `sign` is what's written on the map, and `into` is the name of the next site downstream.
 pub data Site {
   kind: Kind,

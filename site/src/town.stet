@@ -44,3 +44,9 @@ pub fn cover_at(point: Size) -> Cover? {
     is_private: site.street.is_private,
   }
 }
+
+// The way that a pipe runs on the map, in degrees clockwise from east.
+pub fn bearing(pipe: Size) -> F64 {
+  (from, to) = (sites[pipe].at, sites[network.lower_end(pipe)].at)
+  (to.y - from.y).atan2(to.x - from.x).to_degrees()
+}

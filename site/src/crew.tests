@@ -1,0 +1,16 @@
+// What the page tests do and read, in the crew's terms.
+import test_tabs { BrowserTab, css, open_tab }
+
+pub fn new_job() -> BrowserTab { open_tab("/") }
+
+pub fn tick(tab: BrowserTab, properties: [Str]) {
+  for name in properties { tab.click(css(".property[aria-label='{name}']")) }
+}
+
+pub fn verdict(tab: BrowserTab) -> List<Text> { tab.texts(css(".verdict > h2, .verdict > p")) }
+
+// Whether the map draws just these pipes in this state. Each goes by the site that it leaves.
+pub fn draws(tab: BrowserTab, state: Str, pipes: [Str]) -> Bool {
+  tab.count(css(".pipe[data-state={state}]")) == pipes.size
+    and pipes.all(name => tab.count(css(".pipe[data-state={state}][data-from='{name}']")) == 1)
+}

@@ -1,0 +1,56 @@
+// What the reports say about a sewer, as a whole and pipe by pipe.
+import ./blockage { Flow, Report }
+import ./conflict
+import ./sewer { Sewer }
+
+// The suspects are one unbroken run of pipe, and are listed from its downstream end.
+pub type Verdict =
+  | no_backups
+  | narrowed(suspects: List<Size>)
+  | in_conflict(clashes: List<List<Report>>)
+
+pub fn verdict(network: Sewer, reports: [Report]) -> Verdict {
+  require network.size() > 1
+  claim (result is :no_backups) == reports.all(report => report.flow == :running_freely)
+  claim match result {
+    :no_backups => true
+    :narrowed(suspects) =>
+      not suspects.is_empty() and suspects == blockage.suspects(network, reports)
+    :in_conflict(clashes) => not conflict.can_agree(network, reports)
+      and not clashes.is_empty()
+      and clashes == conflict.clashes(network, reports)
+  }
+
+  if not reports.any(report => report.flow == :backing_up) { return :no_backups }
+  suspects = blockage.suspects(network, reports)
+  if suspects.is_empty() {
+    :in_conflict(conflict.clashes(network, reports))
+  } else {
+    :narrowed(suspects)
+  }
+}
+
+pub fn Verdict.suspects(self) -> List<Size> {
+  if self is :narrowed(suspects) { suspects } else { [] }
+}
+
+// A pipe is disputed if a clash's backups point to it, and its other report clears it.
+pub type PipeState = unknown | suspect | backed_up | clear | disputed
+
+pub fn pipe_state(network: Sewer, reports: [Report], found: Verdict, pipe: Size) -> PipeState {
+  match found {
+    :narrowed(suspects) if suspects.has(pipe) => :suspect
+    :in_conflict(clashes) if clashes.any(clash => is_shared(network, clash, pipe)) => :disputed
+    _ if is_below(network, reports, :running_freely, pipe) => :clear
+    _ if is_below(network, reports, :backing_up, pipe) => :backed_up
+    else => :unknown
+  }
+}
+
+fn is_below(network: Sewer, reports: [Report], flow: Flow, pipe: Size) -> Bool {
+  reports.any(report => report.flow == flow and network.drains_through(report.point, pipe))
+}
+
+fn is_shared(network: Sewer, reports: [Report], pipe: Size) -> Bool {
+  reports.all(report => network.drains_through(report.point, pipe))
+}

@@ -1,0 +1,31 @@
+// The job in hand, which is saved in the browser, and all that follows from it.
+import json { Json }
+import storage
+import ./blockage { Flow }
+import ./findings
+import ./ticks { Ticks }
+import ./town { network }
+
+data Saved { ticks: Ticks }
+Saved is Json
+
+live store = storage.slot("job", Saved { ticks: Map() })
+
+pub live reports = ticks.reports(@store.value.ticks)
+pub live verdict = findings.verdict(network, @reports)
+pub live suspects = @verdict.suspects()
+pub live suspect_metres = network.total_length(@suspects)
+
+pub live pipe_states =
+  town.points.map(pipe => findings.pipe_state(network, @reports, @verdict, pipe))
+
+pub fn flow_at(point: Size) -> Flow? { @reports.first_where(report => report.point == point)?.flow }
+
+pub fn report(point: Size, flow: Flow?) {
+  @store.change(saved => ticks.set(edit saved.ticks, point, flow))
+}
+
+// Ticking the same thing again takes it back.
+pub fn toggle(point: Size, flow: Flow) {
+  report(point, if flow_at(point) == flow { none } else { flow })
+}

@@ -1,0 +1,19 @@
+// The page's answer, in words.
+import ./job
+import ./words
+
+pub view Verdict() {
+  <section class="verdict" aria-label="Verdict" aria-live="polite">
+    match job.verdict {
+      :no_backups => {
+        <h2>"Who is backing up?"</h2>
+        <p>"Tick each property that has called in."</p>
+      }
+      :narrowed(suspects) => {
+        <h2><strong>"{job.suspect_metres} m"</strong> " of pipe could hold the blockage"</h2>
+        <p>"That's {words.extent(suspects)}."</p>
+      }
+      :in_conflict(_) => <h2>"No single blockage explains this"</h2>
+    }
+  </section>
+}
