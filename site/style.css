@@ -24,3 +24,21 @@ body {
 h2 {
   font-size: 1rem;
 }
+
+[data-flow="backing_up"] { --flow: var(--backup); }
+[data-flow="running_freely"] { --flow: var(--free); }
+
+.flow-button {
+  border: 1px solid color-mix(in srgb, var(--flow) 60%, transparent);
+  background: transparent;
+  color: var(--flow);
+}
+
+.flow-button:hover {
+  background: color-mix(in srgb, var(--flow) 15%, transparent);
+}
+
+.flow-button[aria-pressed="true"] {
+  background: var(--flow);
+  color: var(--night);
+}

@@ -36,3 +36,10 @@ main {
   grid-template-columns: minmax(0, 1fr);
   gap: 0.9rem;
 }
+
+/* On a short screen, the chosen cover's card stays in sight. */
+.dock:has(:global(.cover-card)) {
+  position: sticky;
+  bottom: 0;
+  z-index: 2;
+}

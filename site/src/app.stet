@@ -1,4 +1,6 @@
 // Which Cover to Lift: an access point finder for a drain crew.
+import ./cover_card { CoverCard }
+import ./job
 import ./map
 import ./verdict { Verdict }
 
@@ -12,7 +14,12 @@ view Page() {
       </hgroup>
     </header>
     <main>
-      <div class="drawings"><map.Map/></div>
+      <div class="drawings">
+        <map.Map/>
+        <div class="dock">
+          if job.chosen is some(cover) { <CoverCard cover={cover}/> }
+        </div>
+      </div>
       <div class="panel"><Verdict/></div>
     </main>
   </div>

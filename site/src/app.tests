@@ -1,5 +1,5 @@
 import test_tabs { css, open_tab }
-import ./crew { draws, new_job, tick, verdict }
+import ./crew { draws, new_job, record, tick, verdict }
 
 with test_tabs
 
@@ -47,4 +47,24 @@ test "ticks last through a reload, and two tabs add to the same job" {
   tick(second, ["School"])
   first.reload()
   expect draws(first, "suspect", ["M2", "M1"]) and draws(second, "suspect", ["M2", "M1"])
+}
+
+test "what's under a cover cuts the suspects from one end or the other" {
+  tab = new_job()
+  tick(tab, ["Taproom"])
+  record(tab, "M2", "Running freely")
+  expect draws(tab, "suspect", ["Taproom", "M21", "M20", "M19"])
+    and draws(tab, "clear", ["M2", "M1"])
+  record(tab, "M20", "Backing up")
+  expect draws(tab, "suspect", ["M20", "M19"])
+  expect tab.texts(css(".cover-card h2, .cover-card p"))[..2]
+    == ["M20", "Brewery Yard: 2.1 m deep, no traffic, private land"]
+
+  // The other button replaces the report, and the same one again takes it back.
+  tab.click("Running freely")
+  expect draws(tab, "suspect", ["Taproom", "M21"])
+  tab.click("Running freely")
+  expect draws(tab, "suspect", ["Taproom", "M21", "M20", "M19"])
+  tab.click("Close M20")
+  expect tab.count(css(".cover-card")) == 0
 }

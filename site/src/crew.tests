@@ -14,3 +14,10 @@ pub fn draws(tab: BrowserTab, state: Str, pipes: [Str]) -> Bool {
   tab.count(css(".pipe[data-state={state}]")) == pipes.size
     and pipes.all(name => tab.count(css(".pipe[data-state={state}][data-from='{name}']")) == 1)
 }
+
+pub fn choose(tab: BrowserTab, cover: Str) { tab.click(css(".cover[data-name={cover}]")) }
+
+pub fn record(tab: BrowserTab, cover: Str, button: Str) {
+  choose(tab, cover)
+  tab.click(css(".cover-card button", text: button))
+}

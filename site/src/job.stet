@@ -1,8 +1,10 @@
 // The job in hand, which is saved in the browser, and all that follows from it.
 import json { Json }
 import storage
-import ./blockage { Flow }
+import ./blockage { Flow, Report }
+import ./conflict
 import ./findings
+import ./shortlist { Cover }
 import ./ticks { Ticks }
 import ./town { network }
 
@@ -10,6 +12,9 @@ data Saved { ticks: Ticks }
 Saved is Json
 
 live store = storage.slot("job", Saved { ticks: Map() })
+
+// The cover whose card is open.
+pub var chosen: Cover? = none
 
 pub live reports = ticks.reports(@store.value.ticks)
 pub live verdict = findings.verdict(network, @reports)
@@ -29,3 +34,14 @@ pub fn report(point: Size, flow: Flow?) {
 pub fn toggle(point: Size, flow: Flow) {
   report(point, if flow_at(point) == flow { none } else { flow })
 }
+
+pub fn choose(point: Size?) {
+  @chosen = if point is some(cover) { town.cover_at(cover) } else { none }
+}
+
+pub fn is_in_conflict(point: Size) -> Bool {
+  @verdict is :in_conflict(clashes)
+    and clashes.any(clash => clash.any(report => report.point == point))
+}
+
+pub fn settles_it(suspected: Report) -> Bool { conflict.settles_it(network, @reports, suspected) }

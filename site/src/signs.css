@@ -18,5 +18,13 @@ text {
 .lid { fill: #151d27; stroke: #8b9bb0; stroke-width: 2; }
 .cover text { font-size: 13px; font-weight: 700; }
 
+.cover[data-flow] .lid { fill: var(--flow); }
+.cover[data-flow] text { fill: var(--night); }
+
+.rim { fill: transparent; stroke-width: 2; }
+[aria-pressed="true"] .rim { stroke: white; }
+
+.alarm { fill: #ffffff1a; stroke: white; stroke-width: 2; stroke-dasharray: 5 4; }
+
 .station rect { fill: #17303f; stroke: #3f7592; }
 .station text { font-size: 11px; }

@@ -2,6 +2,7 @@
 import ./job
 import ./survey { Site, sites }
 import ./town
+import ./words
 
 pub view PropertySign(point: Size) {
   site = sites[point]
@@ -17,6 +18,9 @@ pub view PropertySign(point: Size) {
     on.keydown.space.prevent={job.toggle(point, :backing_up)}
     on.keydown.enter={job.toggle(point, :backing_up)}
   >
+    if job.is_in_conflict(point) {
+      <ellipse class="alarm" rx={if site.kind == :building { 50 } else { 27 }} ry="27"/>
+    }
     if site.kind == :building {
       <rect x="-38" y="-16" width="76" height="32" rx="3"/>
     } else {
@@ -36,7 +40,29 @@ pub view PropertySign(point: Size) {
 pub view CoverSign(point: Size) {
   site = sites[point]
 
-  <g class="cover" transform="translate({site.at.x} {site.at.y})">
+  is_chosen = job.chosen?.point == point
+  seen = job.flow_at(point)
+  label = if seen is some(flow) {
+    "Cover {site.name}, {words.flow(flow)}"
+  } else {
+    "Cover {site.name}"
+  }
+
+  <g
+    class="cover"
+    transform="translate({site.at.x} {site.at.y})"
+    role="button"
+    tabindex="0"
+    aria-label={label}
+    aria-pressed={is_chosen}
+    data-name={site.name}
+    data-flow={seen?.name}
+    on.click={job.choose(point)}
+    on.keydown.space.prevent={job.choose(point)}
+    on.keydown.enter={job.choose(point)}
+  >
+    if job.is_in_conflict(point) { <circle class="alarm" r="22"/> }
+    <circle class="rim" r="19"/>
     <circle class="lid" r="13"/>
     <text>{site.sign}</text>
   </g>

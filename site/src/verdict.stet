@@ -1,4 +1,6 @@
 // The page's answer, in words.
+import icons { Icon }
+import ./clashes { Clashes }
 import ./job
 import ./words
 
@@ -13,7 +15,12 @@ pub view Verdict() {
         <h2><strong>"{job.suspect_metres} m"</strong> " of pipe could hold the blockage"</h2>
         <p>"That's {words.extent(suspects)}."</p>
       }
-      :in_conflict(_) => <h2>"No single blockage explains this"</h2>
+      :in_conflict(found) => {
+        <h2 class="conflict">
+          <Icon name={icons.triangle_alert}/>"No single blockage explains this"
+        </h2>
+        <Clashes clashes={found}/>
+      }
     }
   </section>
 }

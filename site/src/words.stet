@@ -1,4 +1,7 @@
 // How the page puts the rules' answers into words.
+import unicode
+import ./blockage { Flow, Report }
+import ./shortlist { Cover }
 import ./survey { sites }
 import ./town { network }
 
@@ -16,6 +19,34 @@ pub fn place(point: Size) -> Text {
 pub fn extent(run: [Size]) -> Text {
   (top, bottom) = (run[run.size - 1], network.lower_end(run[0]))
   "{run.size.with_noun("pipe", "pipes")}, from {place(top)} down to {place(bottom)}"
+}
+
+pub fn flow(seen: Flow) -> Str {
+  if seen == :backing_up { "backing up" } else { "running freely" }
+}
+
+pub fn depth(centimetres: Int) -> Text { "{(F64(centimetres) / 100.0).to_fixed(1)} m" }
+
+// Says what it takes to work at a cover.
+pub fn access(cover: Cover) -> Text {
+  land = if cover.is_private { ", private land" } else { "" }
+  "{sites[cover.point].street.label}: {depth(cover.depth_cm)} deep, {unicode.lower(cover.traffic.label)}{land}"
+}
+
+// In the village, a clash always has one point that runs freely, and one or two backups.
+pub fn why_they_clash(clash: [Report]) -> Text {
+  backups = names(clash, :backing_up)
+  cause = if clash.count(report => report.flow == :backing_up) == 1 {
+    "{backups} is backing up, so the blockage is downstream of it."
+  } else {
+    "{backups} are backing up, so the blockage is downstream of both."
+  }
+
+  "{cause} But {names(clash, :running_freely)} runs freely through all of those pipes."
+}
+
+fn names(reports: [Report], seen: Flow) -> Text {
+  reports.filter(report => report.flow == seen).map(report => town.name(report.point)).join(" and ")
 }
 
 expect extent([town.point("M1")]) == "1 pipe, from M1 down to the pumping station"

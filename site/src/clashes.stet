@@ -1,0 +1,32 @@
+// Names the reports that are in conflict, and says why they can't all be true.
+import ./blockage { Report }
+import ./job
+import ./town
+import ./words
+
+pub view Clashes(clashes: List<List<Report>>) {
+  for i, clash in clashes key i {
+    <div class="clash">
+      <p>{words.why_they_clash(clash)}</p>
+      <ul>
+        for report in clash key report.point { <Disputed report={report}/> }
+      </ul>
+    </div>
+  }
+  <p class="hint">"Check these again. If they all hold, there's more than one fault."</p>
+}
+
+view Disputed(report: Report) {
+  name = town.name(report.point)
+
+  <li data-flow={report.flow.name}>
+    <div>
+      <b>{name}</b>
+      " {words.flow(report.flow)}"
+      if job.settles_it(report) { <small>"Without this one, the rest agree."</small> }
+    </div>
+    <button class="small" aria-label="Take back {name}" on.click={job.report(report.point, none)}>
+      "Take back"
+    </button>
+  </li>
+}

@@ -1,0 +1,13 @@
+.cover-card {
+  display: flex;
+  align-items: center;
+  gap: 0.5rem 0.9rem;
+  min-height: 4rem;
+  padding: 0.5rem 0.5rem 0.5rem 1rem;
+  background: #1b2633;
+}
+
+h2 { font-size: 1.4rem; }
+.about { flex: 1; }
+.about p { margin: 0; color: var(--faint); font-size: 0.85rem; }
+.flows { display: flex; gap: 0.5rem; }

@@ -1,0 +1,36 @@
+// The card for the cover that's chosen, where the crew records what it found underneath.
+import icons { Icon }
+import ./blockage { Flow }
+import ./job
+import ./shortlist { Cover }
+import ./town
+import ./words
+
+pub view CoverCard(cover: Cover) {
+  name = town.name(cover.point)
+
+  <section class="cover-card" aria-label="Cover {name}">
+    <h2>{name}</h2>
+    <div class="about">
+      <p>{words.access(cover)}</p>
+    </div>
+    <div class="flows">
+      <FlowButton point={cover.point} flow={:running_freely}/>
+      <FlowButton point={cover.point} flow={:backing_up}/>
+    </div>
+    <button class="ghost icon" aria-label="Close {name}" on.click={job.choose(none)}>
+      <Icon name={icons.x}/>
+    </button>
+  </section>
+}
+
+view FlowButton(point: Size, flow: Flow) {
+  <button
+    class="flow-button"
+    data-flow={flow.name}
+    aria-pressed={job.flow_at(point) == flow}
+    on.click={job.toggle(point, flow)}
+  >
+    if flow == :backing_up { "Backing up" } else { "Running freely" }
+  </button>
+}
