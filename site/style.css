@@ -17,7 +17,8 @@
 }
 
 html,
-body {
+body,
+.page {
   background: var(--night);
 }
 

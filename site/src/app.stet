@@ -1,7 +1,9 @@
 // Which Cover to Lift: an access point finder for a drain crew.
 import ./cover_card { CoverCard }
 import ./job
+import ./kit { Kit }
 import ./map
+import ./shortlist_table { ShortlistTable }
 import ./verdict { Verdict }
 
 view Page() {
@@ -20,7 +22,11 @@ view Page() {
           if job.chosen is some(cover) { <CoverCard cover={cover}/> }
         </div>
       </div>
-      <div class="panel"><Verdict/></div>
+      <div class="panel">
+        <Verdict/>
+        <Kit/>
+        <ShortlistTable/>
+      </div>
     </main>
   </div>
 }

@@ -7,7 +7,7 @@
   background: #1b2633;
 }
 
-h2 { font-size: 1.4rem; }
+h2 { margin: 0; font-size: 1.4rem; }
 .about { flex: 1; }
 .about p { margin: 0; color: var(--faint); font-size: 0.85rem; }
 .flows { display: flex; gap: 0.5rem; }

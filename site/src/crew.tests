@@ -21,3 +21,14 @@ pub fn record(tab: BrowserTab, cover: Str, button: Str) {
   choose(tab, cover)
   tab.click(css(".cover-card button", text: button))
 }
+
+pub fn listed(tab: BrowserTab) -> List<Text> { tab.texts(css(".shortlist b")) }
+
+// The suspects are then the 110 m from M13 to M3, in pipes of 19, 19, 29, 21 and 22 m.
+pub fn orchard_road_job() -> BrowserTab {
+  tab = new_job()
+  tick(tab, ["4 Pippin Close", "6 Orchard Road"])
+  record(tab, "M3", "Running freely")
+  tab.click("Close M3")
+  tab
+}

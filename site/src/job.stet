@@ -4,11 +4,12 @@ import storage
 import ./blockage { Flow, Report }
 import ./conflict
 import ./findings
-import ./shortlist { Cover }
+import ./reach { Hose }
+import ./shortlist { Cover, Filters }
 import ./ticks { Ticks }
 import ./town { network }
 
-data Saved { ticks: Ticks }
+data Saved { ticks: Ticks, hose: Hose = 40, filters: Filters = Filters {} }
 Saved is Json
 
 live store = storage.slot("job", Saved { ticks: Map() })
@@ -16,6 +17,8 @@ live store = storage.slot("job", Saved { ticks: Map() })
 // The cover whose card is open.
 pub var chosen: Cover? = none
 
+pub live hose = @store.value.hose
+pub live filters = @store.value.filters
 pub live reports = ticks.reports(@store.value.ticks)
 pub live verdict = findings.verdict(network, @reports)
 pub live suspects = @verdict.suspects()
@@ -23,6 +26,22 @@ pub live suspect_metres = network.total_length(@suspects)
 
 pub live pipe_states =
   town.points.map(pipe => findings.pipe_state(network, @reports, @verdict, pipe))
+
+pub live shortlisted = shortlist.shortlist(network, town.covers, @suspects, @hose, @filters)
+
+// These would be on the shortlist if there were no filters.
+live within_reach = shortlist.shortlist(network, town.covers, @suspects, @hose, Filters {})
+
+pub live filtered_out =
+  @within_reach.filter(it => not is_shortlisted(it.cover.point)).map(it => it.cover)
+
+pub fn is_shortlisted(point: Size) -> Bool {
+  @shortlisted.any(listed => listed.cover.point == point)
+}
+
+pub fn set_hose(metres: Hose) { @store.change(saved => saved.hose = metres) }
+
+pub fn set_filters(wanted: Filters) { @store.change(saved => saved.filters = wanted) }
 
 pub fn flow_at(point: Size) -> Flow? { @reports.first_where(report => report.point == point)?.flow }
 

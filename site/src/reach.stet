@@ -2,7 +2,10 @@
 import ./route { Route, distance, is_route, route_length }
 import ./sewer { Sewer }
 
-pub type Hose = Int where 0 <= it <= 999
+pub const longest_hose = 999
+
+// A length in metres.
+pub type Hose = Int where 0 <= it <= longest_hose
 
 // The hose follows `approach` to one end of the pipe, and goes `metres` into it.
 pub data Stretch { pipe: Size, approach: Route, metres: Int }

@@ -40,6 +40,11 @@ pub fn objections(cover: Cover, filters: Filters) -> List<Objection> {
 // A cover, with the suspect pipe that the hose gets into from it, and how much that is in all.
 pub data Candidate { cover: Cover, stretches: List<Stretch>, metres: Int }
 
+// How far it is along the pipes to the nearest suspect.
+pub fn Candidate.away(self) -> Int {
+  @stretches.map(stretch => stretch.approach.metres).min() else 0
+}
+
 // The most hose that's paid out in any one direction.
 pub fn Candidate.longest_run(self) -> Int {
   claim every stretch in @stretches { stretch.run() <= result }

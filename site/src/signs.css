@@ -18,11 +18,14 @@ text {
 .lid { fill: #151d27; stroke: #8b9bb0; stroke-width: 2; }
 .cover text { font-size: 13px; font-weight: 700; }
 
+.listed .lid { fill: var(--chalk); stroke: var(--night); }
+.listed text { fill: var(--night); }
 .cover[data-flow] .lid { fill: var(--flow); }
 .cover[data-flow] text { fill: var(--night); }
 
 .rim { fill: transparent; stroke-width: 2; }
-[aria-pressed="true"] .rim { stroke: white; }
+.listed .rim { stroke: var(--hose); }
+[aria-pressed="true"] .rim { stroke: white; stroke-width: 4; }
 
 .alarm { fill: #ffffff1a; stroke: white; stroke-width: 2; stroke-dasharray: 5 4; }
 

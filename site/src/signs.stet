@@ -50,6 +50,7 @@ pub view CoverSign(point: Size) {
 
   <g
     class="cover"
+    class.listed={job.is_shortlisted(point)}
     transform="translate({site.at.x} {site.at.y})"
     role="button"
     tabindex="0"

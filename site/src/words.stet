@@ -1,7 +1,7 @@
 // How the page puts the rules' answers into words.
 import unicode
 import ./blockage { Flow, Report }
-import ./shortlist { Cover }
+import ./shortlist { Cover, Filters }
 import ./survey { sites }
 import ./town { network }
 
@@ -31,6 +31,16 @@ pub fn depth(centimetres: Int) -> Text { "{(F64(centimetres) / 100.0).to_fixed(1
 pub fn access(cover: Cover) -> Text {
   land = if cover.is_private { ", private land" } else { "" }
   "{sites[cover.point].street.label}: {depth(cover.depth_cm)} deep, {unicode.lower(cover.traffic.label)}{land}"
+}
+
+pub fn objections(cover: Cover, filters: Filters) -> Text {
+  reasons = shortlist.objections(cover, filters).map(objection => match objection {
+    :too_deep => "{depth(cover.depth_cm)} deep"
+    :too_busy => unicode.lower(cover.traffic.label)
+    :private_land => "private land"
+  })
+
+  reasons.join(", ")
 }
 
 // In the village, a clash always has one point that runs freely, and one or two backups.

@@ -1,0 +1,104 @@
+// The crew's hose, and the filters for which covers it will lift.
+import ./job
+import ./reach { Hose, longest_hose }
+import ./shortlist { Filters, Traffic }
+import ./words
+
+const depth_limits_cm = [400, 300, 250, 200, 150]
+
+table busiest_label(traffic: Traffic) -> Str {
+  :main_road  => "Any"
+  :quiet_road => "Quiet or none"
+  :off_road   => "None"
+}
+
+pub view Kit() {
+  <section class="kit" aria-label="Hose and filters">
+    <HoseField/>
+    <FilterFields filters={job.filters}/>
+  </section>
+}
+
+fn read_hose(typed: Str) -> Hose? { Hose.of(try typed.trim().to_int()) }
+
+view HoseField() {
+  // What's in the field while someone is typing in it, which may not be a length yet.
+  var draft: Text? = none
+  live is_unreadable = @draft is some(typed) and read_hose(typed) is none
+
+  fn take_typed(typed: Str) {
+    @draft = typed
+    if read_hose(typed) is some(metres) { job.set_hose(metres) }
+  }
+
+  fn slide(metres: Hose) {
+    @draft = none
+    job.set_hose(metres)
+  }
+
+  <div class="hose">
+    <label for="hose">"Hose length"</label>
+    <input
+      type="range"
+      aria-label="Slide the hose length"
+      min="0"
+      max="150"
+      value={job.hose}
+      on.input={slide(value)}
+    />
+    <div class="input">
+      <input
+        id="hose"
+        inputmode="numeric"
+        autocomplete="off"
+        aria-invalid={@is_unreadable}
+        value={@draft else "{job.hose}"}
+        on.input={take_typed(value)}
+        on.blur={@draft = none}
+      />
+      "m"
+    </div>
+    if @is_unreadable {
+      <small class="danger" role="alert">
+        "Give whole metres, up to {longest_hose}. Until then it's taken as {job.hose} m."
+      </small>
+    }
+  </div>
+}
+
+view FilterFields(filters: Filters) {
+  <div class="filters">
+    <label>
+      "Deepest"
+      <select
+        value={filters.deepest_cm}
+        on.change={job.set_filters(Filters { ..filters, deepest_cm: value })}
+      >
+        <option value="">"Any"</option>
+        for limit in depth_limits_cm {
+          <option value={limit}>"Up to {words.depth(limit)}"</option>
+        }
+      </select>
+    </label>
+    <label>
+      "Traffic"
+      <select
+        value={filters.busiest}
+        on.change={job.set_filters(Filters { ..filters, busiest: value })}
+      >
+        for traffic in Traffic.all.reversed() {
+          <option value={traffic.name}>{busiest_label(traffic)}</option>
+        }
+      </select>
+    </label>
+    <label class="private">
+      "Private land"
+      <input
+        type="checkbox"
+        role="switch"
+        checked={filters.allows_private}
+        on.change={job.set_filters(Filters { ..filters, allows_private: checked })}
+      />
+    </label>
+  </div>
+}
