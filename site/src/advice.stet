@@ -1,0 +1,96 @@
+// Which cover of the shortlist to lift next.
+import ./blockage { Report }
+import ./reach { Stretch }
+import ./sewer { Sewer }
+import ./shortlist { Candidate }
+
+// The metres of suspect pipe that would be left after looking under a cover.
+pub data Outcomes { if_backing_up: Int, if_running_freely: Int }
+
+pub fn Outcomes.at_worst(self) -> Int { max(@if_backing_up, @if_running_freely) }
+
+pub fn outcomes(network: Sewer, suspects: [Size], point: Size) -> Outcomes {
+  Outcomes {
+    if_backing_up: network.total_length(
+      suspects.filter(pipe => network.drains_through(point, pipe))
+    ),
+    if_running_freely: network.total_length(
+      suspects.filter(pipe => not network.drains_through(point, pipe))
+    ),
+  }
+}
+
+pub type Advice =
+  | jet(Candidate)  // The hose reaches every suspect pipe from here.
+  | look(Candidate, Outcomes)  // No cover reaches them all, and this look rules out the most.
+  | jet_part(Candidate, then: Candidate?)  // No look would help. `then` reaches all that's left.
+
+pub fn Advice.candidate(self) -> Candidate {
+  match self {
+    :jet(listed) | :look(listed, _) | :jet_part(listed, _) => listed
+  }
+}
+
+pub fn advise(network: Sewer, reports: [Report], suspects: [Size], listed: [Candidate]) -> Advice? {
+  spec total = network.total_length(suspects)
+  claim (result is none) == listed.is_empty()
+  claim if result is some(advice) { listed.has(advice.candidate()) }
+
+  // The crew is never sent to lift a cover just for a look while one lift would do the job.
+  claim (result is some(:jet(_))) == listed.any(it => it.metres == total)
+  claim if result is some(:jet(chosen)) { chosen.metres == total }
+
+  // A look always rules something out, and no other on the list is sure to rule out more.
+  claim if result is some(:look(chosen, left)) {
+    left == outcomes(network, suspects, chosen.cover.point)
+      and left.at_worst() < total
+      and listed.all(
+        other => left.at_worst() <= outcomes(network, suspects, other.cover.point).at_worst()
+      )
+  }
+
+  metres = network.total_length(suspects)
+  reaching_all = listed.filter(it => it.metres == metres)
+  if reaching_all.min_by(it => trouble(reports, it.cover.point)) is some(easiest) {
+    return :jet(easiest)
+  }
+
+  best = try listed.min_by(it => outcomes(network, suspects, it.cover.point).at_worst())
+  left = outcomes(network, suspects, best.cover.point)
+  if left.at_worst() < metres { return :look(best, left) }
+
+  first = listed[0]
+  :jet_part(
+    first,
+    listed.first_where(second => reach_all_between_them(network, suspects, first, second)),
+  )
+}
+
+// A cover with a report is already up, and one that runs freely is a drier place to work.
+fn trouble(reports: [Report], point: Size) -> Int {
+  match reports.first_where(report => report.point == point)?.flow {
+    some(:running_freely) => 0
+    some(:backing_up) => 1
+    none => 2
+  }
+}
+
+fn reach_all_between_them(
+  network: Sewer,
+  suspects: [Size],
+  first: Candidate,
+  second: Candidate,
+) -> Bool {
+  both = first.stretches + second.stretches
+  suspects.all(pipe => {
+    from_top = furthest(both, pipe, entry: pipe)
+    from_bottom = furthest(both, pipe, entry: network.lower_end(pipe))
+    from_top + from_bottom >= network.length(pipe)
+  })
+}
+
+// The furthest that any of the stretches gets into a pipe from one of its ends.
+fn furthest(stretches: [Stretch], pipe: Size, entry: Size) -> Int {
+  entering = stretches.filter(it => it.pipe == pipe and it.approach.points.last() == entry)
+  entering.map(it => it.metres).max() else 0
+}
