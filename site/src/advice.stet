@@ -83,14 +83,14 @@ fn reach_all_between_them(
 ) -> Bool {
   both = first.stretches + second.stretches
   suspects.all(pipe => {
-    from_top = furthest(both, pipe, entry: pipe)
-    from_bottom = furthest(both, pipe, entry: network.lower_end(pipe))
+    from_top = furthest(both, pipe, at_top: true)
+    from_bottom = furthest(both, pipe, at_top: false)
     from_top + from_bottom >= network.length(pipe)
   })
 }
 
 // The furthest that any of the stretches gets into a pipe from one of its ends.
-fn furthest(stretches: [Stretch], pipe: Size, entry: Size) -> Int {
-  entering = stretches.filter(it => it.pipe == pipe and it.approach.points.last() == entry)
+fn furthest(stretches: [Stretch], pipe: Size, at_top: Bool) -> Int {
+  entering = stretches.filter(it => it.pipe == pipe and it.enters_at_top() == at_top)
   entering.map(it => it.metres).max() else 0
 }

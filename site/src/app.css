@@ -37,6 +37,10 @@ main {
   gap: 0.9rem;
 }
 
+.dock {
+  border-top: 1px solid var(--line);
+}
+
 /* On a short screen, the chosen cover's card stays in sight. */
 .dock:has(:global(.cover-card)) {
   position: sticky;

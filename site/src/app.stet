@@ -2,7 +2,9 @@
 import ./cover_card { CoverCard }
 import ./job
 import ./kit { Kit }
+import ./legend { Legend }
 import ./map
+import ./next_step { NextStep }
 import ./shortlist_table { ShortlistTable }
 import ./verdict { Verdict }
 
@@ -19,11 +21,12 @@ view Page() {
       <div class="drawings">
         <map.Map/>
         <div class="dock">
-          if job.chosen is some(cover) { <CoverCard cover={cover}/> }
+          if job.chosen is some(cover) { <CoverCard cover={cover}/> } else { <Legend/> }
         </div>
       </div>
       <div class="panel">
         <Verdict/>
+        if job.next_step is some(step) { <NextStep step={step}/> }
         <Kit/>
         <ShortlistTable/>
       </div>

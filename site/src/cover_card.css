@@ -10,4 +10,5 @@
 h2 { margin: 0; font-size: 1.4rem; }
 .about { flex: 1; }
 .about p { margin: 0; color: var(--faint); font-size: 0.85rem; }
+.about .reach { color: var(--chalk); }
 .flows { display: flex; gap: 0.5rem; }

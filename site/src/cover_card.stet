@@ -13,6 +13,7 @@ pub view CoverCard(cover: Cover) {
     <h2>{name}</h2>
     <div class="about">
       <p>{words.access(cover)}</p>
+      if job.verdict is :narrowed(_) { <p class="reach">{reach_from(cover)}</p> }
     </div>
     <div class="flows">
       <FlowButton point={cover.point} flow={:running_freely}/>
@@ -22,6 +23,13 @@ pub view CoverCard(cover: Cover) {
       <Icon name={icons.x}/>
     </button>
   </section>
+}
+
+fn reach_from(cover: Cover) -> Text {
+  listed = job.hose_laid else return "A {job.hose} m hose reaches no suspect pipe from here."
+  reached =
+    "Reaches {listed.metres} of {job.suspect_metres} m, with {listed.longest_run()} m of hose."
+  if job.is_shortlisted(cover.point) { reached } else { "{reached} Your filters rule it out." }
 }
 
 view FlowButton(point: Size, flow: Flow) {

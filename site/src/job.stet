@@ -1,10 +1,11 @@
 // The job in hand, which is saved in the browser, and all that follows from it.
 import json { Json }
 import storage
+import ./advice
 import ./blockage { Flow, Report }
 import ./conflict
 import ./findings
-import ./reach { Hose }
+import ./reach { Hose, longest_hose }
 import ./shortlist { Cover, Filters }
 import ./ticks { Ticks }
 import ./town { network }
@@ -34,6 +35,20 @@ live within_reach = shortlist.shortlist(network, town.covers, @suspects, @hose, 
 
 pub live filtered_out =
   @within_reach.filter(it => not is_shortlisted(it.cover.point)).map(it => it.cover)
+
+pub live next_step = advice.advise(network, @reports, @suspects, @shortlisted)
+
+// Of the covers that pass the filters, the one that needs the least hose to reach everything.
+pub live with_enough_hose = shortlist.shortlist(
+  network, town.covers, @suspects, longest_hose, @filters,
+).min_by(it => it.longest_run())
+
+// The drawings lay the hose from the chosen cover, or else from the one that's advised.
+pub live hose_laid = if @chosen is some(cover) {
+  @within_reach.first_where(it => it.cover == cover)
+} else {
+  @next_step?.candidate()
+}
 
 pub fn is_shortlisted(point: Size) -> Bool {
   @shortlisted.any(listed => listed.cover.point == point)

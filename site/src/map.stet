@@ -1,6 +1,7 @@
 // The plan of the village and its sewer.
 import extra/zoomable { Zoomable }
 import ./job
+import ./reach { Stretch }
 import ./scenery { Scenery }
 import ./sewer
 import ./signs { CoverSign, PropertySign, StationSign }
@@ -12,6 +13,7 @@ pub view Map() {
     <svg viewBox="0 0 1000 660" role="group" aria-label="Nether Soaking">
       <Scenery/>
       for pipe in town.points[1..] key pipe { <Pipe pipe={pipe}/> }
+      if job.hose_laid is some(listed) { <LaidHose stretches={listed.stretches}/> }
       <StationSign site={sites[sewer.outfall]}/>
       for point in town.properties key point { <PropertySign point={point}/> }
       for cover in town.covers key cover.point { <CoverSign point={cover.point}/> }
@@ -40,6 +42,24 @@ view Pipe(pipe: Size) {
         d="M-4 -5L4 0L-4 5Z"
         transform="translate({middle.x} {middle.y}) rotate({town.bearing(pipe)})"
       />
+    }
+  </g>
+}
+
+view LaidHose(stretches: [Stretch]) {
+  lines = stretches.map(town.hose_line)
+  outline = lines
+    .map(line => "M{line.map(spot => "{spot.x.to_fixed(1)} {spot.y.to_fixed(1)}").join("L")}")
+    .join("")
+
+  <g class="laid-hose">
+    <path class="casing" d={outline}/>
+    <path class="core" d={outline}/>
+    for i, stretch in stretches key stretch.pipe {
+      // A nozzle shows where the hose runs out.
+      if stretch.run() == job.hose and lines[i].last() is some(tip) {
+        <circle class="nozzle" cx={tip.x.round()} cy={tip.y.round()} r="6"/>
+      }
     }
   </g>
 }

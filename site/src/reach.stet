@@ -13,6 +13,8 @@ pub data Stretch { pipe: Size, approach: Route, metres: Int }
 // The length of hose that's paid out.
 pub fn Stretch.run(self) -> Int { @approach.metres + @metres }
 
+pub fn Stretch.enters_at_top(self) -> Bool { @approach.points.last() == @pipe }
+
 // How much of the pipe is within the hose's length of the cover.
 pub spec fn in_reach(network: Sewer, cover: Size, pipe: Size, hose: Hose) -> Int {
   if not network.has_pipe(pipe) { return 0 }

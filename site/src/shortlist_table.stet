@@ -2,6 +2,7 @@
 import fields
 import extra/data_table
 import ./job
+import ./next_step { LongerHose }
 import ./shortlist { Candidate }
 import ./survey { sites }
 import ./town
@@ -31,7 +32,7 @@ pub view ShortlistTable() {
 
   <div class="shortlist">
     if job.shortlisted.is_empty() {
-      <p class="nothing">{why_empty()}</p>
+      <div class="nothing"><p>{why_empty()}</p><LongerHose/></div>
     } else {
       <data_table.Table table={@table} label="Shortlist" cards={false}>
         view cell(row, field) {

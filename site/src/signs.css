@@ -20,12 +20,25 @@ text {
 
 .listed .lid { fill: var(--chalk); stroke: var(--night); }
 .listed text { fill: var(--night); }
+.advised .lid { fill: var(--hose); }
 .cover[data-flow] .lid { fill: var(--flow); }
 .cover[data-flow] text { fill: var(--night); }
 
 .rim { fill: transparent; stroke-width: 2; }
 .listed .rim { stroke: var(--hose); }
 [aria-pressed="true"] .rim { stroke: white; stroke-width: 4; }
+
+.beacon { display: none; fill: var(--hose); opacity: 0.25; pointer-events: none; }
+.advised .beacon { display: inline; }
+
+@media (prefers-reduced-motion: no-preference) {
+  .beacon { animation: ripple 2s ease-out infinite; }
+}
+
+@keyframes ripple {
+  from { opacity: 0.5; }
+  to { opacity: 0; scale: 2.2; }
+}
 
 .alarm { fill: #ffffff1a; stroke: white; stroke-width: 2; stroke-dasharray: 5 4; }
 

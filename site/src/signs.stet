@@ -50,6 +50,7 @@ pub view CoverSign(point: Size) {
 
   <g
     class="cover"
+    class.advised={job.next_step?.candidate().cover.point == point}
     class.listed={job.is_shortlisted(point)}
     transform="translate({site.at.x} {site.at.y})"
     role="button"
@@ -63,6 +64,7 @@ pub view CoverSign(point: Size) {
     on.keydown.enter={job.choose(point)}
   >
     if job.is_in_conflict(point) { <circle class="alarm" r="22"/> }
+    <circle class="beacon" r="19"/>
     <circle class="rim" r="19"/>
     <circle class="lid" r="13"/>
     <text>{site.sign}</text>

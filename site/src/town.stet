@@ -1,4 +1,5 @@
 // The village's sewer, as the rules need it. A point's number is its place in the survey.
+import ./reach { Stretch }
 import ./sewer { Sewer }
 import ./shortlist { Cover }
 import ./survey { Site, Spot, sites }
@@ -49,4 +50,12 @@ pub fn cover_at(point: Size) -> Cover? {
 pub fn bearing(pipe: Size) -> F64 {
   (from, to) = (sites[pipe].at, sites[network.lower_end(pipe)].at)
   (to.y - from.y).atan2(to.x - from.x).to_degrees()
+}
+
+// The corners of a hose on the map, from its cover to its tip.
+pub fn hose_line(stretch: Stretch) -> List<Spot> {
+  (top, bottom) = (sites[stretch.pipe].at, sites[network.lower_end(stretch.pipe)].at)
+  share = F64(stretch.metres) / F64(network.length(stretch.pipe))
+  tip = if stretch.enters_at_top() { top.toward(bottom, share) } else { bottom.toward(top, share) }
+  stretch.approach.points.map(corner => sites[corner].at) + [tip]
 }

@@ -1,0 +1,79 @@
+// What the crew should do next.
+import ./advice { Advice, Outcomes }
+import ./blockage { Flow }
+import ./job
+import ./shortlist { Candidate }
+import ./town
+import ./words
+
+pub view NextStep(step: Advice) {
+  listed = step.candidate()
+  name = town.name(listed.cover.point)
+  is_up = job.flow_at(listed.cover.point) is not none
+
+  <section class="next-step" aria-label="Next step">
+    <header>
+      <div class="lid" aria-hidden="true">{name}</div>
+      <div aria-live="polite">
+        <h2>
+          if step is :look(_, _) {
+            "Lift {name} and look"
+          } else if is_up {
+            "Jet from {name}, which is already up"
+          } else {
+            "Lift {name} and jet"
+          }
+        </h2>
+        <p>{words.access(listed.cover)}</p>
+      </div>
+    </header>
+    match step {
+      :look(_, left) => <Look point={listed.cover.point} left={left}/>
+      :jet(_) => <p class="reason">
+        "{listed.longest_run()} m of hose reaches every suspect pipe from here."
+      </p>
+      :jet_part(_, then) => <JetPart first={listed} then={then}/>
+    }
+  </section>
+}
+
+view Look(point: Size, left: Outcomes) {
+  <p class="reason">"No listed cover reaches it all yet. What's under this one?"</p>
+  <div class="outcomes">
+    <Outcome point={point} flow={:running_freely} metres={left.if_running_freely}/>
+    <Outcome point={point} flow={:backing_up} metres={left.if_backing_up}/>
+  </div>
+}
+
+view Outcome(point: Size, flow: Flow, metres: Int) {
+  // The next cover's buttons take the same place, so a double click would answer for that one too.
+  <button
+    class="flow-button"
+    data-flow={flow.name}
+    aria-label="{town.name(point)} is {words.flow(flow)}"
+    on.click={if event.click_count < 2 { job.report(point, flow) }}
+  >
+    "It's {words.flow(flow)}"
+    <small>"leaves {metres} m"</small>
+  </button>
+}
+
+view JetPart(first: Candidate, then: Candidate?) {
+  <p class="reason">
+    "The hose reaches {first.metres} of the {job.suspect_metres} m from here. "
+    if then is some(second) {
+      "If that doesn't clear it, {town.name(second.cover.point)} reaches the rest."
+    } else {
+      "Looking under another listed cover wouldn't narrow it down."
+    }
+  </p>
+  <LongerHose/>
+}
+
+pub view LongerHose() {
+  if job.with_enough_hose is some(listed) {
+    <p class="longer-hose">
+      "A {listed.longest_run()} m hose would reach it all from {town.name(listed.cover.point)}."
+    </p>
+  }
+}

@@ -1,0 +1,71 @@
+import test_tabs { BrowserTab, css }
+import ./crew { choose, new_job, orchard_road_job, record, tick }
+
+with test_tabs
+
+fn step(tab: BrowserTab) -> List<Text> {
+  tab.texts(css(".next-step :is(h2, .reason, .longer-hose)"))
+}
+
+test "following the advice finds the blockage with two lifts" {
+  tab = orchard_road_job()
+  expect step(tab)[0] == "Lift M4 and look" and tab.count(css(".advised[data-name=M4]")) == 1
+  expect tab.texts(css(".outcomes button"))
+    == ["It's running freely leaves 67 m", "It's backing up leaves 43 m"]
+  tab.click("M4 is running freely")
+  expect tab.texts(css(".verdict strong")) == ["67 m"]
+  expect step(tab) == ["Lift M12 and jet", "38 m of hose reaches every suspect pipe from here."]
+}
+
+test "a pipe that's longer than the hose takes two covers, or a longer hose" {
+  tab = orchard_road_job()
+  tab.click("M4 is backing up")
+  expect step(tab) == [
+    "Jet from M4, which is already up",
+    "The hose reaches 40 of the 43 m from here. If that doesn't clear it, M3 reaches the rest.",
+    "A 43 m hose would reach it all from M4.",
+  ]
+
+  tab.type("Hose length", "43")
+  expect step(tab)[0] == "Jet from M3, which is already up"
+}
+
+test "with nothing in reach, the page says what hose would do from an allowed cover" {
+  tab = orchard_road_job()
+  tab.type("Traffic", "None")
+  tab.click("Private land")
+
+  // M5 is 43 m from M4, which is 67 m from M13.
+  expect step(tab) == []
+  expect tab.is_visible("A 110 m hose would reach it all from M5.")
+}
+
+test "a double click doesn't answer for the next cover too" {
+  tab = new_job()
+  tick(tab, ["3 Glebe Close"])
+  tab.double_click(css(".outcomes [data-flow=running_freely]"))
+  expect tab.count(css(".cover[data-flow]")) == 1
+}
+
+test "the hose is drawn along the pipes, and stops where it runs out" {
+  tab = orchard_road_job()
+  choose(tab, "M17")
+
+  // It goes 32 m to M12, and then 8 of the 29 m toward M4, or 8 of the 19 m up the road.
+  expect tab.attribute(css(".laid-hose .core"), "d")
+    == "M416.0 270.0L512.0 278.0L510.9 301.7M416.0 270.0L512.0 278.0L513.7 254.4"
+  expect tab.count(css(".nozzle")) == 2
+  expect tab.texts(css(".cover-card .reach")) == ["Reaches 16 of 110 m, with 40 m of hose."]
+
+  tab.click("Private land")
+  expect tab.has_text(css(".cover-card .reach"), "Your filters rule it out.")
+  choose(tab, "M5")
+  expect tab.count(css(".laid-hose")) == 0
+  expect tab.is_visible("A 40 m hose reaches no suspect pipe from here.")
+}
+
+test "there's no advice while the reports conflict" {
+  tab = orchard_road_job()
+  record(tab, "M13", "Running freely")
+  expect step(tab) == [] and tab.count(css(".laid-hose, .listed")) == 0
+}
