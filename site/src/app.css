@@ -47,3 +47,7 @@ main {
   bottom: 0;
   z-index: 2;
 }
+
+.panel :global([role="tabpanel"]) {
+  padding-top: 0;
+}

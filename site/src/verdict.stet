@@ -9,7 +9,7 @@ pub view Verdict() {
     match job.verdict {
       :no_backups => {
         <h2>"Who is backing up?"</h2>
-        <p>"Tick each property that has called in."</p>
+        <p>"Tick each property that has called in, on the map or on the tick sheet."</p>
       }
       :narrowed(suspects) => {
         <h2><strong>"{job.suspect_metres} m"</strong> " of pipe could hold the blockage"</h2>

@@ -1,0 +1,46 @@
+// The reports in the order that they came, with how much suspect pipe each one left.
+import icons { Icon }
+import ./blockage { Report }
+import ./findings
+import ./job
+import ./town { network }
+import ./words
+
+pub view ReportLog() {
+  live verdicts =
+    List.filled_by(job.reports.size, i => findings.verdict(network, job.reports[..i + 1]))
+  live most = @verdicts.map(verdict => network.total_length(verdict.suspects())).max() else 0
+
+  if job.reports.is_empty() { <p class="nothing">"Nothing has been ticked yet."</p> }
+  <ol class="log" tabindex="-1">
+    for i, report in job.reports key report.point {
+      <Entry report={report} verdict={@verdicts[i]} most={@most}/>
+    }
+  </ol>
+}
+
+view Entry(report: Report, verdict: findings.Verdict, most: Int) {
+  name = town.name(report.point)
+  metres = network.total_length(verdict.suspects())
+
+  <li data-flow={report.flow.name}>
+    <span class="seen"><b>{name}</b>" {words.flow(report.flow)}"</span>
+    <span class="left">
+      match verdict {
+        :no_backups => "No backup yet"
+        :in_conflict(_) => <span class="danger">"Conflict"</span>
+        :narrowed(_) => {
+          "{metres} m left"
+          <i style.width="{metres * 100 / max(most, 1)}%"></i>
+        }
+      }
+    </span>
+    <button
+      class="ghost icon small"
+      aria-label="Remove {name}"
+      on.click={if event.click_count < 2 { job.report(report.point, none) }}
+    >
+      <Icon name={icons.x}/>
+    </button>
+  </li>
+}

@@ -1,0 +1,30 @@
+import test_tabs { css }
+import ./crew { new_job, orchard_road_job, record, tick }
+
+with test_tabs
+
+// From M13, it's 110 m to M3 and 106 m more to the station. 4 Pippin Close is 89 m above M13.
+test "the log shows how much pipe was left after each report" {
+  tab = orchard_road_job()
+  record(tab, "M14", "Running freely")
+  tab.click("Reports (4)")
+  expect tab.texts(css(".log .seen")) == [
+    "4 Pippin Close backing up",
+    "6 Orchard Road backing up",
+    "M3 running freely",
+    "M14 running freely",
+  ]
+  expect tab.texts(css(".log .left")) == ["305 m left", "216 m left", "110 m left", "Conflict"]
+
+  tab.click("Remove 6 Orchard Road")
+  expect tab.texts(css(".log .left")) == ["305 m left", "199 m left", "89 m left"]
+}
+
+test "the log has words for when nothing is backing up" {
+  tab = new_job()
+  tab.click("Reports (0)")
+  expect tab.is_visible("Nothing has been ticked yet.")
+  record(tab, "M1", "Running freely")
+  tick(tab, ["Boatyard"])
+  expect tab.texts(css(".log .left")) == ["No backup yet", "27 m left"]
+}
