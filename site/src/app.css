@@ -4,19 +4,6 @@
   padding: 0 1rem 1rem;
 }
 
-header {
-  display: flex;
-  flex-wrap: wrap;
-  align-items: center;
-  gap: 0.5rem 0.75rem;
-  padding-block: 0.65rem;
-}
-
-header img { width: 2.25rem; }
-hgroup { margin-inline-end: auto; }
-h1 { font-size: 1.2rem; line-height: 1.2; }
-hgroup p { margin: 0; color: var(--faint); font-size: 0.8rem; }
-
 main {
   display: grid;
   grid-template-columns: minmax(0, 1fr) 29rem;

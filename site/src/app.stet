@@ -1,5 +1,6 @@
 // Which Cover to Lift: an access point finder for a drain crew.
-import icons { Icon }
+import widgets/shortcuts
+import widgets/tooltips
 import ./cover_card { CoverCard }
 import ./job
 import ./kit { Kit }
@@ -7,23 +8,33 @@ import ./legend { Legend }
 import ./lists { Lists }
 import ./map
 import ./next_step { NextStep }
-import ./tick_sheet { TickSheet }
+import ./toolbar { Toolbar }
 import ./verdict { Verdict }
 
-view Page() {
-  var is_ticking = false
+type Shortcut = undo | redo | close_card
 
-  <div class="page dark">
-    <header>
-      <img src="/icon.svg" alt=""/>
-      <hgroup>
-        <h1>"Which Cover to Lift"</h1>
-        <p>"Nether Soaking, two in the morning"</p>
-      </hgroup>
-      <button class="primary" on.click={@is_ticking = true}>
-        <Icon name={icons.list_checks}/>"Tick sheet"
-      </button>
-    </header>
+const commands: List<shortcuts.Command<Shortcut>> = [
+  shortcuts.Command { id: :undo, label: "Undo", keys: "mod+z" },
+  shortcuts.Command { id: :redo, label: "Redo", keys: "mod+shift+z" },
+  shortcuts.Command { id: :close_card, label: "Close the cover's card", keys: "escape" },
+]
+
+fn run(shortcut: Shortcut) {
+  match shortcut {
+    :undo => job.undo_ticks()
+    :redo => job.redo_ticks()
+    :close_card => job.choose(none)
+  }
+}
+
+view Page() {
+  var listener = shortcuts.Listener()
+
+  <div
+    class="page dark"
+    on.keydown={if @listener.press(event, commands) is some(shortcut) { run(shortcut) }}
+  >
+    <Toolbar/>
     <main>
       <div class="drawings">
         <map.Map/>
@@ -38,6 +49,6 @@ view Page() {
         <Lists/>
       </div>
     </main>
-    if @is_ticking { <TickSheet on.close={@is_ticking = false}/> }
+    <tooltips.Tooltips/>
   </div>
 }

@@ -1,7 +1,11 @@
 // What the page tests do and read, in the crew's terms.
 import test_tabs { BrowserTab, css, open_tab }
 
-pub fn new_job() -> BrowserTab { open_tab("/") }
+pub fn new_job() -> BrowserTab {
+  tab = open_tab("/")
+  tab.click("New job")
+  tab
+}
 
 pub fn tick(tab: BrowserTab, properties: [Str]) {
   for name in properties { tab.click(css(".property[aria-label='{name}']")) }
@@ -24,11 +28,6 @@ pub fn record(tab: BrowserTab, cover: Str, button: Str) {
 
 pub fn listed(tab: BrowserTab) -> List<Text> { tab.texts(css(".shortlist b")) }
 
-// The suspects are then the 110 m from M13 to M3, in pipes of 19, 19, 29, 21 and 22 m.
-pub fn orchard_road_job() -> BrowserTab {
-  tab = new_job()
-  tick(tab, ["4 Pippin Close", "6 Orchard Road"])
-  record(tab, "M3", "Running freely")
-  tab.click("Close M3")
-  tab
-}
+// The first visit has backups at 4 Pippin Close and 6 Orchard Road, and M3 running freely. The
+// suspects are the 110 m from M13 to M3, in pipes of 19, 19, 29, 21 and 22 m.
+pub fn orchard_road_job() -> BrowserTab { open_tab("/") }

@@ -1,9 +1,11 @@
 // The job in hand, which is saved in the browser, and all that follows from it.
 import json { Json }
 import storage
+import extra/undo
 import ./advice
 import ./blockage { Flow, Report }
 import ./conflict
+import ./examples { Example }
 import ./findings
 import ./reach { Hose, longest_hose }
 import ./shortlist { Cover, Filters }
@@ -13,7 +15,18 @@ import ./town { network }
 data Saved { ticks: Ticks, hose: Hose = 40, filters: Filters = Filters {} }
 Saved is Json
 
-live store = storage.slot("job", Saved { ticks: Map() })
+var history = undo.History<Ticks>.new()
+
+// The first visit opens on an example. Undo mustn't reach past another tab's work.
+live store = storage.slot(
+  "job",
+  Saved { ticks: Example.orchard_road.ticks() },
+  on.outside_change: @history.clear(),
+)
+
+pub live can_undo = @history.can_undo()
+pub live can_redo = @history.can_redo()
+pub live example = Example.all.first_where(it => it.ticks() == @store.value.ticks)
 
 // The cover whose card is open.
 pub var chosen: Cover? = none
@@ -61,8 +74,33 @@ pub fn set_filters(wanted: Filters) { @store.change(saved => saved.filters = wan
 pub fn flow_at(point: Size) -> Flow? { @reports.first_where(report => report.point == point)?.flow }
 
 pub fn report(point: Size, flow: Flow?) {
-  @store.change(saved => ticks.set(edit saved.ticks, point, flow))
+  before = @store.change(saved => {
+    earlier = copy saved.ticks
+    ticks.set(edit saved.ticks, point, flow)
+    earlier
+  })
+
+  @history.record(before)
 }
+
+// The hose and the filters stay as they are, since it's the same crew.
+pub fn start_over(first: Ticks) {
+  @chosen = none
+  before = swap_ticks(first)
+  if before != first { @history.record(before) }
+}
+
+pub fn undo_ticks() {
+  var shown = copy @store.value.ticks
+  if @history.undo(edit shown) { _ = swap_ticks(shown) }
+}
+
+pub fn redo_ticks() {
+  var shown = copy @store.value.ticks
+  if @history.redo(edit shown) { _ = swap_ticks(shown) }
+}
+
+fn swap_ticks(wanted: Ticks) -> Ticks { @store.change(saved => replace(edit saved.ticks, wanted)) }
 
 // Ticking the same thing again takes it back.
 pub fn toggle(point: Size, flow: Flow) {

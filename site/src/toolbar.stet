@@ -1,0 +1,59 @@
+// The page's heading, and the buttons that act on the whole job.
+import icons { Icon }
+import widgets/menus
+import ./examples { Example }
+import ./job
+import ./tick_sheet { TickSheet }
+
+pub view Toolbar() {
+  var is_ticking = false
+
+  <header>
+    <img src="/icon.svg" alt=""/>
+    <hgroup>
+      <h1>"Which Cover to Lift"</h1>
+      <p>
+        if job.example is some(example) {
+          "Example: {example.title}"
+        } else {
+          "Nether Soaking, two in the morning"
+        }
+      </p>
+    </hgroup>
+    <div class="history">
+      <button
+        class="ghost icon"
+        aria-label="Undo"
+        data-tip="Undo"
+        disabled={not job.can_undo}
+        on.click={job.undo_ticks()}
+      >
+        <Icon name={icons.undo_2}/>
+      </button>
+      <button
+        class="ghost icon"
+        aria-label="Redo"
+        data-tip="Redo"
+        disabled={not job.can_redo}
+        on.click={job.redo_ticks()}
+      >
+        <Icon name={icons.redo_2}/>
+      </button>
+    </div>
+    <div class="actions">
+      <menus.Menu class="ghost">
+        view label() { "Examples" }
+        for example in Example.all {
+          <menus.MenuItem on.click={job.start_over(example.ticks())}>
+            {example.title}
+          </menus.MenuItem>
+        }
+      </menus.Menu>
+      <button class="ghost" on.click={job.start_over(Map())}>"New job"</button>
+      <button class="primary" on.click={@is_ticking = true}>
+        <Icon name={icons.list_checks}/>"Tick sheet"
+      </button>
+    </div>
+  </header>
+  if @is_ticking { <TickSheet on.close={@is_ticking = false}/> }
+}

@@ -1,0 +1,68 @@
+import test_tabs { BrowserTab, css, open_tab }
+import ./crew { choose, new_job, tick, verdict }
+
+with test_tabs
+
+fn suspect_length(tab: BrowserTab) -> List<Text> { tab.texts(css(".verdict strong")) }
+
+test "the first visit opens on an example, and says so until it's changed" {
+  tab = open_tab("/")
+  expect tab.is_visible("Example: Two calls from Orchard Road") and suspect_length(tab) == ["110 m"]
+  expect tab.is_disabled("Undo") and tab.is_disabled("Redo")
+  tick(tab, ["School"])
+  expect tab.is_visible("Nether Soaking, two in the morning")
+}
+
+test "a new job keeps the hose, and one Undo brings the old job back" {
+  tab = open_tab("/")
+  tab.type("Hose length", "60")
+  choose(tab, "M4")
+  tab.click("New job")
+  tab.click("New job")
+  expect verdict(tab)[0] == "Who is backing up?" and tab.count(css(".cover-card")) == 0
+  expect tab.value("Hose length") == "60"
+  tab.click("Undo")
+  expect suspect_length(tab) == ["110 m"] and tab.is_disabled("Undo")
+}
+
+test "the keys undo and redo, and close the card" {
+  tab = open_tab("/")
+  tab.click("M4 is running freely")
+  tab.press("ctrl+z")
+  expect suspect_length(tab) == ["110 m"]
+  tab.press("ctrl+shift+z")
+  expect suspect_length(tab) == ["67 m"]
+  choose(tab, "M4")
+  tab.press("escape")
+  expect tab.count(css(".cover-card")) == 0
+}
+
+test "Undo can't erase another tab's tick" {
+  first = new_job()
+  tick(first, ["School"])
+  tick(open_tab("/"), ["Brewery"])
+  expect first.is_checked("Brewery") and first.is_disabled("Undo")
+}
+
+test "each example shows what its title says" {
+  tab = open_tab("/")
+  for (title, expected) in [
+    (
+      "One house at the top of the hill",
+      "That's 14 pipes, from 3 Glebe Close down to the pumping station.",
+    ),
+    ("Weir Walk is flooding", "That's 4 pipes, from M24 down to M5."),
+    ("Reports that don't add up", "No single blockage explains this"),
+  ] {
+    tab.click("Examples")
+    tab.click(title)
+    expect verdict(tab).has(expected)
+  }
+}
+
+test "a saved job that can't be read gives way to the example" {
+  tab = new_job()
+  tab.store(:local, "job", `{"ticks": {"School": "backing_up"}, "hose": -4}`)
+  tab.reload()
+  expect suspect_length(tab) == ["110 m"] and tab.value("Hose length") == "40"
+}
