@@ -8,6 +8,7 @@ import ./legend { Legend }
 import ./lists { Lists }
 import ./map
 import ./next_step { NextStep }
+import ./side_view { SideView }
 import ./toolbar { Toolbar }
 import ./verdict { Verdict }
 
@@ -41,6 +42,9 @@ view Page() {
         <div class="dock">
           if job.chosen is some(cover) { <CoverCard cover={cover}/> } else { <Legend/> }
         </div>
+        if job.verdict is :narrowed(_) and job.first_backup is some(start) {
+          <SideView start={start}/>
+        }
       </div>
       <div class="panel">
         <Verdict/>

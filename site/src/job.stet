@@ -34,6 +34,7 @@ pub var chosen: Cover? = none
 pub live hose = @store.value.hose
 pub live filters = @store.value.filters
 pub live reports = ticks.reports(@store.value.ticks)
+pub live first_backup = @reports.first_where(it => it.flow == :backing_up)?.point
 pub live verdict = findings.verdict(network, @reports)
 pub live suspects = @verdict.suspects()
 pub live suspect_metres = network.total_length(@suspects)

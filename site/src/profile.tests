@@ -1,0 +1,13 @@
+import ./samples { fork }
+
+test "the stops are at their distances from the start" {
+  expect stops(fork(), 5).map(stop => (Int(stop.point), stop.metres))
+    == [(5, 0), (3, 8), (2, 28), (1, 58), (0, 98)]
+}
+
+test "a hose from a side branch spreads both ways from where the branch joins" {
+  way = stops(fork(), 5)
+  expect reached(way, reach.stretches(fork(), 4, [2, 3, 5], 47)) == some((6, 50))
+  expect reached(way, reach.stretches(fork(), 4, [2], 47)) == some((28, 50))
+  expect reached(way, []) is none
+}

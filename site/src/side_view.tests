@@ -1,0 +1,29 @@
+import test_tabs { css }
+import ./crew { choose, new_job, orchard_road_job }
+
+with test_tabs
+
+test "the side view runs from the first backup to the station" {
+  tab = orchard_road_job()
+  expect tab.texts(css(".shaft text")) == ["M16", "M15", "M13", "M12", "M4", "M3", "M2", "M1"]
+  expect tab.texts(css(".shaft.full text")) == ["M16", "M15", "M13"]
+  expect tab.texts(css(".caption")) == ["From the side: 305 m"]
+  expect tab.count(css(".run[data-state=suspect]")) == 5
+
+  // M4 is 156 m along and 3.4 m deep, and the next junction is 177 m along and 3.6 m deep.
+  expect tab.count(css(".run[data-state=suspect][d='M510 98L573 102']")) == 1
+}
+
+test "the side view brackets what the hose reaches" {
+  tab = orchard_road_job()
+
+  // From M4, that's from 116 m along to 196 m.
+  expect tab.texts(css(".reached text")) == ["80 m in reach of M4"]
+  expect tab.attribute(css(".reached path"), "d") == "M391 126V131H630V126"
+  choose(tab, "M26")
+  expect tab.texts(css(".reached text")) == ["7 m in reach of M26"]
+}
+
+test "there's no side view until something backs up" {
+  expect new_job().count(css(".side-view")) == 0
+}
