@@ -6,11 +6,17 @@ import ./words
 
 pub view Clashes(clashes: List<List<Report>>) {
   for i, clash in clashes key i {
+    others = job.stand_ins(clash).filter(other => not clashes.any(named => named.has(other)))
     <div class="clash">
       <p>{words.why_they_clash(clash)}</p>
       <ul>
         for report in clash key report.point { <Disputed report={report}/> }
       </ul>
+      if not others.is_empty() {
+        <p class="hint">
+          "In conflict in the same way: {others.map(other => town.name(other.point)).join(", ")}."
+        </p>
+      }
     </div>
   }
   <p class="hint">"Check these again. If they all hold, there's more than one fault."</p>
@@ -25,7 +31,11 @@ view Disputed(report: Report) {
       " {words.flow(report.flow)}"
       if job.settles_it(report) { <small>"Without this one, the rest agree."</small> }
     </div>
-    <button class="small" aria-label="Take back {name}" on.click={job.report(report.point, none)}>
+    <button
+      class="small"
+      aria-label="Take back {name}"
+      on.click={if event.click_count < 2 { job.report(report.point, none) }}
+    >
       "Take back"
     </button>
   </li>

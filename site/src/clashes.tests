@@ -27,7 +27,8 @@ test "taking back one of the reports in conflict brings the suspects back" {
     "School backing up Without this one, the rest agree.",
     "M2 running freely Without this one, the rest agree.",
   ]
-  expect tab.count(css(".alarm")) == 3 and tab.count(css("[data-name=M2] .alarm")) == 1
+  expect tab.is_visible("In conflict in the same way: Brewery.")
+  expect tab.count(css(".alarm")) == 4 and tab.count(css("[data-name=M2] .alarm")) == 1
   expect draws(tab, "suspect", []) and draws(tab, "disputed", ["M2", "M1"])
 
   tab.click("Take back School")

@@ -79,3 +79,11 @@ pub fn settles_it(network: Sewer, reports: [Report], report: Report) -> Bool {
 
   agree(network, without(reports, report))
 }
+
+// The other reports that could take a place in a clash, as when the house next door backs up too.
+pub fn stand_ins(network: Sewer, reports: [Report], clash: [Report]) -> List<Report> {
+  reports.filter(other => {
+    not clash.has(other)
+      and clash.any(member => not agree(network, without(clash, member) + [other]))
+  })
+}

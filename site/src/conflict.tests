@@ -25,6 +25,11 @@ test "taking back one of two like reports doesn't settle a conflict" {
   expect reports.filter(report => settles_it(fork(), reports, report)) == [backup(7), free(2)]
 }
 
+test "a report that clashes in the same way is a stand-in, and a bystander isn't" {
+  reports = [backup(5), free(1), backup(6), backup(7), free(2)]
+  expect stand_ins(fork(), reports, [backup(6), backup(7), free(2)]) == [backup(5)]
+}
+
 test "the search ends, and names no report twice" (shape: [(u8, u8)], seen: [(u8, Flow)]) {
   network = grown([(u8(0), u8(9))] + shape)
   named = clashes(network, reports_on(network, seen)).map(clash => Set.of(clash))

@@ -112,9 +112,13 @@ pub fn choose(point: Size?) {
   @chosen = if point is some(cover) { town.cover_at(cover) } else { none }
 }
 
-pub fn is_in_conflict(point: Size) -> Bool {
-  @verdict is :in_conflict(clashes)
-    and clashes.any(clash => clash.any(report => report.point == point))
+live in_conflict: List<Report> = match @verdict {
+  :in_conflict(clashes) => clashes.flat_map(clash => clash + stand_ins(clash))
+  else => []
 }
+
+pub fn is_in_conflict(point: Size) -> Bool { @in_conflict.any(report => report.point == point) }
+
+pub fn stand_ins(clash: [Report]) -> List<Report> { conflict.stand_ins(network, @reports, clash) }
 
 pub fn settles_it(suspected: Report) -> Bool { conflict.settles_it(network, @reports, suspected) }
