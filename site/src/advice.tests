@@ -1,6 +1,8 @@
+import ./drill { Drill, Hidden }
 import ./reach { Hose }
 import ./samples { backup, covers, fork, free }
 import ./shortlist { Filters }
+import ./town
 
 fn advised(reports: [Report], hose: Hose, filters: Filters = Filters {}) -> Text {
   suspects = blockage.suspects(fork(), reports)
@@ -41,3 +43,27 @@ test "two hoses that come in from the same end don't add up" {
 }
 
 expect advised([backup(5)], 0) == "nothing"
+
+// This plays a drill in the village for the first and last metre of every pipe.
+test "a crew that follows the advice with a 40 m hose clears any blockage in a few lifts" {
+  network = town.network
+  for pipe in town.points[1..] {
+    caller =
+      town.properties.first_where(it => network.drains_through(it, pipe)) else panic("a dry pipe")
+    for metre in [1, network.length(pipe)] {
+      var practice = Drill(network, Hidden { pipe, metre }, [caller])
+      for _ in 0..5 { follow_advice(edit practice) }
+      expect practice.is_cleared and practice.lifted.size <= 5
+    }
+  }
+}
+
+fn follow_advice(edit practice: Drill) {
+  suspects = blockage.suspects(town.network, practice.reports)
+  listed = shortlist.shortlist(town.network, town.covers, suspects, 40, Filters {})
+  match advise(town.network, practice.reports, suspects, listed) else panic("nothing is in reach") {
+    :look(it, _) => practice.lift(it.cover.point)
+    :jet(it) | :jet_part(it, none) => practice.jet(it.cover.point, 40)
+    :jet_part(first, some(second)) => for it in [first, second] { practice.jet(it.cover.point, 40) }
+  }
+}
