@@ -1,5 +1,6 @@
 // Which Cover to Lift: an access point finder for a drain crew.
 import widgets/shortcuts
+import widgets/toasts
 import widgets/tooltips
 import ./cover_card { CoverCard }
 import ./job
@@ -8,6 +9,8 @@ import ./legend { Legend }
 import ./lists { Lists }
 import ./map
 import ./next_step { NextStep }
+import ./practice
+import ./practice_parts { Cleared }
 import ./side_view { SideView }
 import ./toolbar { Toolbar }
 import ./verdict { Verdict }
@@ -47,12 +50,17 @@ view Page() {
         }
       </div>
       <div class="panel">
-        <Verdict/>
-        if job.next_step is some(step) { <NextStep step={step}/> }
-        <Kit/>
-        <Lists/>
+        if practice.found is some(found) and practice.current is some(played) {
+          <Cleared found={found} lifted={played.lifted}/>
+        } else {
+          <Verdict/>
+          if job.next_step is some(step) { <NextStep step={step}/> }
+          <Kit/>
+          <Lists/>
+        }
       </div>
     </main>
+    <toasts.ToastList/>
     <tooltips.Tooltips/>
   </div>
 }

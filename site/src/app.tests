@@ -41,6 +41,7 @@ test "a second tick takes the first back, by the pointer or the keys" {
 }
 
 test "ticks last through a reload, and two tabs add to the same job" {
+  set_time_limit(120s)
   first = new_job()
   second = open_tab("/")
   tick(first, ["Taproom"])

@@ -2,6 +2,8 @@
 import icons { Icon }
 import ./blockage { Flow }
 import ./job
+import ./practice
+import ./practice_parts { DrillButtons }
 import ./shortlist { Cover }
 import ./town
 import ./words
@@ -15,10 +17,14 @@ pub view CoverCard(cover: Cover) {
       <p>{words.access(cover)}</p>
       if job.verdict is :narrowed(_) { <p class="reach">{reach_from(cover)}</p> }
     </div>
-    <div class="flows">
-      <FlowButton point={cover.point} flow={:running_freely}/>
-      <FlowButton point={cover.point} flow={:backing_up}/>
-    </div>
+    if practice.is_on {
+      <DrillButtons cover={cover.point}/>
+    } else {
+      <div class="flows">
+        <FlowButton point={cover.point} flow={:running_freely}/>
+        <FlowButton point={cover.point} flow={:backing_up}/>
+      </div>
+    }
     <button class="ghost icon" aria-label="Close {name}" on.click={job.choose(none)}>
       <Icon name={icons.x}/>
     </button>

@@ -7,6 +7,7 @@ import ./blockage { Flow, Report }
 import ./conflict
 import ./examples { Example }
 import ./findings
+import ./practice
 import ./reach { Hose, longest_hose }
 import ./shortlist { Cover, Filters }
 import ./ticks { Ticks }
@@ -24,8 +25,8 @@ live store = storage.slot(
   on.outside_change: @history.clear(),
 )
 
-pub live can_undo = @history.can_undo()
-pub live can_redo = @history.can_redo()
+pub live can_undo = @history.can_undo() and not practice.is_on
+pub live can_redo = @history.can_redo() and not practice.is_on
 pub live example = Example.all.first_where(it => it.ticks() == @store.value.ticks)
 
 // The cover whose card is open.
@@ -33,7 +34,7 @@ pub var chosen: Cover? = none
 
 pub live hose = @store.value.hose
 pub live filters = @store.value.filters
-pub live reports = ticks.reports(@store.value.ticks)
+pub live reports = practice.reports else ticks.reports(@store.value.ticks)
 pub live first_backup = @reports.first_where(it => it.flow == :backing_up)?.point
 pub live verdict = findings.verdict(network, @reports)
 pub live suspects = @verdict.suspects()
@@ -93,12 +94,12 @@ pub fn start_over(first: Ticks) {
 
 pub fn undo_ticks() {
   var shown = copy @store.value.ticks
-  if @history.undo(edit shown) { _ = swap_ticks(shown) }
+  if @can_undo and @history.undo(edit shown) { _ = swap_ticks(shown) }
 }
 
 pub fn redo_ticks() {
   var shown = copy @store.value.ticks
-  if @history.redo(edit shown) { _ = swap_ticks(shown) }
+  if @can_redo and @history.redo(edit shown) { _ = swap_ticks(shown) }
 }
 
 fn swap_ticks(wanted: Ticks) -> Ticks { @store.change(saved => replace(edit saved.ticks, wanted)) }
@@ -106,6 +107,11 @@ fn swap_ticks(wanted: Ticks) -> Ticks { @store.change(saved => replace(edit save
 // Ticking the same thing again takes it back.
 pub fn toggle(point: Size, flow: Flow) {
   report(point, if flow_at(point) == flow { none } else { flow })
+}
+
+pub fn start_practice() {
+  @chosen = none
+  practice.start()
 }
 
 pub fn choose(point: Size?) {

@@ -1,6 +1,8 @@
 // The plan of the village and its sewer.
 import extra/zoomable { Zoomable }
 import ./job
+import ./practice
+import ./practice_parts { Burst }
 import ./reach { Stretch }
 import ./scenery { Scenery }
 import ./sewer
@@ -17,6 +19,7 @@ pub view Map() {
       <StationSign site={sites[sewer.outfall]}/>
       for point in town.properties key point { <PropertySign point={point}/> }
       for cover in town.covers key cover.point { <CoverSign point={cover.point}/> }
+      if practice.found is some(found) { <Burst found={found}/> }
       <ScaleBar/>
     </svg>
   </Zoomable>

@@ -2,6 +2,8 @@
 import ./advice { Advice, Outcomes }
 import ./blockage { Flow }
 import ./job
+import ./practice
+import ./practice_parts { DrillButtons }
 import ./shortlist { Candidate }
 import ./town
 import ./words
@@ -34,15 +36,18 @@ pub view NextStep(step: Advice) {
       </p>
       :jet_part(_, then) => <JetPart first={listed} then={then}/>
     }
+    if practice.is_on { <DrillButtons cover={listed.cover.point}/> }
   </section>
 }
 
 view Look(point: Size, left: Outcomes) {
   <p class="reason">"No listed cover reaches it all yet. What's under this one?"</p>
-  <div class="outcomes">
-    <Outcome point={point} flow={:running_freely} metres={left.if_running_freely}/>
-    <Outcome point={point} flow={:backing_up} metres={left.if_backing_up}/>
-  </div>
+  if not practice.is_on {
+    <div class="outcomes">
+      <Outcome point={point} flow={:running_freely} metres={left.if_running_freely}/>
+      <Outcome point={point} flow={:backing_up} metres={left.if_backing_up}/>
+    </div>
+  }
 }
 
 view Outcome(point: Size, flow: Flow, metres: Int) {

@@ -3,6 +3,7 @@ import icons { Icon }
 import ./blockage { Report }
 import ./findings
 import ./job
+import ./practice
 import ./town { network }
 import ./words
 
@@ -38,6 +39,7 @@ view Entry(report: Report, verdict: findings.Verdict, most: Int) {
     <button
       class="ghost icon small"
       aria-label="Remove {name}"
+      disabled={practice.is_on}
       on.click={if event.click_count < 2 { job.report(report.point, none) }}
     >
       <Icon name={icons.x}/>

@@ -1,5 +1,7 @@
 // The things that stand on the map: properties, covers and the pumping station.
+import widgets/toasts
 import ./job
+import ./practice
 import ./survey { Site, sites }
 import ./town
 import ./words
@@ -14,9 +16,9 @@ pub view PropertySign(point: Size) {
     tabindex="0"
     aria-label={site.name}
     aria-checked={job.flow_at(point) == :backing_up}
-    on.click={job.toggle(point, :backing_up)}
-    on.keydown.space.prevent={job.toggle(point, :backing_up)}
-    on.keydown.enter={job.toggle(point, :backing_up)}
+    on.click={tick(point)}
+    on.keydown.space.prevent={tick(point)}
+    on.keydown.enter={tick(point)}
   >
     if job.is_in_conflict(point) {
       <ellipse class="alarm" rx={if site.kind == :building { 50 } else { 27 }} ry="27"/>
@@ -37,9 +39,18 @@ pub view PropertySign(point: Size) {
   </g>
 }
 
+fn tick(property: Size) {
+  if practice.is_on {
+    toasts.show(
+      "Nobody answers the door at this hour. In practice, only the covers can tell you more."
+    )
+  } else {
+    job.toggle(property, :backing_up)
+  }
+}
+
 pub view CoverSign(point: Size) {
   site = sites[point]
-
   is_chosen = job.chosen?.point == point
   seen = job.flow_at(point)
   label = if seen is some(flow) {

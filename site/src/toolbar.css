@@ -11,4 +11,5 @@ hgroup { margin-inline-end: auto; }
 h1 { font-size: 1.2rem; line-height: 1.2; }
 hgroup p { margin: 0; color: var(--faint); font-size: 0.8rem; }
 
-.history, .actions { display: flex; gap: 0.25rem; }
+.history, .actions { display: flex; align-items: center; gap: 0.25rem; }
+.tally { margin-inline-end: 0.75rem; color: var(--hose); font-weight: 700; }

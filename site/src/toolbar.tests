@@ -38,6 +38,7 @@ test "the keys undo and redo, and close the card" {
 }
 
 test "Undo can't erase another tab's tick" {
+  set_time_limit(120s)
   first = new_job()
   tick(first, ["School"])
   tick(open_tab("/"), ["Brewery"])

@@ -1,0 +1,53 @@
+// The drill that's being played, if any. It isn't saved, and it leaves the real job alone.
+import widgets/toasts
+import ./blockage { Report }
+import ./drill { Drill, Hidden }
+import ./reach { Hose }
+import ./town { network }
+
+const culprits: List<Text> = [
+  "a fatberg",
+  "a rope of wet wipes",
+  "a knot of willow roots",
+  "a lump of builder's plaster",
+  "a toy dinosaur",
+  "somebody's bath towel",
+]
+
+pub var current: Drill? = none
+pub var culprit = ""
+
+pub live is_on = @current is not none
+pub live found = @current?.found()
+
+// Once the blockage is cleared, everything that was backing up runs again.
+pub live reports: List<Report>? = if @found is none {
+  @current?.reports
+} else {
+  @current?.reports.map(report => Report { ..report, flow: :running_freely })
+}
+
+// One or two of the properties above the blockage call in.
+pub fn start() {
+  pipe = one_of(town.points[1..].filter(point => not town.is_property(point)))
+  flooded = town.properties.filter(point => network.drains_through(point, pipe))
+  (first, second) = (one_of(flooded), one_of(flooded))
+  hidden = Hidden { pipe, metre: 1 + Random.below(network.length(pipe)) }
+  @current = Drill(network, hidden, if first == second { [first] } else { [first, second] })
+  @culprit = one_of(culprits)
+}
+
+fn one_of<T: Copy>(choices: [T]) -> T { choices[Random.below(choices.size)] }
+
+pub fn stop() { @current = none }
+
+pub fn lift(cover: Size) {
+  if edit @current is some(playing) { playing.lift(cover) }
+}
+
+pub fn jet(cover: Size, hose: Hose) {
+  if edit @current is some(playing) { playing.jet(cover, hose) }
+  if @found is none {
+    toasts.show("The hose from {town.name(cover)} met nothing. It's still blocked.", kind: :warning)
+  }
+}

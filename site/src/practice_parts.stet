@@ -1,0 +1,51 @@
+// What the page shows only during a drill.
+import icons { Icon }
+import ./drill { Hidden }
+import ./job
+import ./practice
+import ./survey { sites }
+import ./town { network }
+import ./words
+
+// In a drill these stand in for the buttons that report, since the page knows what's down there.
+pub view DrillButtons(cover: Size) {
+  name = town.name(cover)
+
+  if practice.found is none {
+    <div class="drill-buttons">
+      <button
+        disabled={job.flow_at(cover) is not none}
+        on.click={if event.click_count < 2 { practice.lift(cover) }}
+      >
+        <Icon name={icons.flashlight}/>
+        if job.flow_at(cover) is some(seen) {
+          "{name} is {words.flow(seen)}"
+        } else {
+          "Look under {name}"
+        }
+      </button>
+      <button on.click={if event.click_count < 2 { practice.jet(cover, job.hose) }}>
+        <Icon name={icons.droplets}/>"Jet from {name}"
+      </button>
+    </div>
+  }
+}
+
+pub view Cleared(found: Hidden, lifted: [Size]) {
+  <section class="cleared" aria-label="Cleared">
+    <h2 role="status">"Cleared, with {lifted.size.with_noun("cover", "covers")} lifted"</h2>
+    <p>"It was {practice.culprit}, {found.metre} m below {words.place(found.pipe)}."</p>
+    <p>"Put back {lifted.map(town.name).join(", ")} and go home."</p>
+    <button class="primary" autofocus on.click={job.start_practice()}>"Take another call"</button>
+  </section>
+}
+
+// Marks where the blockage was, on the map.
+pub view Burst(found: Hidden) {
+  share = (F64(found.metre) - 0.5) / F64(network.length(found.pipe))
+  at = sites[found.pipe].at.toward(sites[network.lower_end(found.pipe)].at, share)
+
+  <g class="burst" transform="translate({at.x} {at.y})">
+    <path d="M0 -17L4 -8L13 -12L9 -3L18 1L9 5L12 14L3 9L-1 18L-5 9L-14 12L-9 3L-18 -1L-9 -5L-12 -14L-3 -9Z"/>
+  </g>
+}
