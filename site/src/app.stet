@@ -2,6 +2,7 @@
 import widgets/shortcuts
 import widgets/toasts
 import widgets/tooltips
+import ./answer
 import ./cover_card { CoverCard }
 import ./job
 import ./kit { Kit }
@@ -45,7 +46,7 @@ view Page() {
         <div class="dock">
           if job.chosen is some(cover) { <CoverCard cover={cover}/> } else { <Legend/> }
         </div>
-        if job.verdict is :narrowed(_) and job.first_backup is some(start) {
+        if answer.verdict is :narrowed(_) and job.first_backup is some(start) {
           <SideView start={start}/>
         }
       </div>
@@ -54,7 +55,7 @@ view Page() {
           <Cleared found={found} lifted={played.lifted}/>
         } else {
           <Verdict/>
-          if job.next_step is some(step) { <NextStep step={step}/> }
+          if answer.next_step is some(step) { <NextStep step={step}/> }
           <Kit/>
           <Lists/>
         }

@@ -1,4 +1,5 @@
 // Names the reports that are in conflict, and says why they can't all be true.
+import ./answer
 import ./blockage { Report }
 import ./job
 import ./town
@@ -6,7 +7,7 @@ import ./words
 
 pub view Clashes(clashes: List<List<Report>>) {
   for i, clash in clashes key i {
-    others = job.stand_ins(clash).filter(other => not clashes.any(named => named.has(other)))
+    others = answer.stand_ins(clash).filter(other => not clashes.any(named => named.has(other)))
     <div class="clash">
       <p>{words.why_they_clash(clash)}</p>
       <ul>
@@ -29,7 +30,7 @@ view Disputed(report: Report) {
     <div>
       <b>{name}</b>
       " {words.flow(report.flow)}"
-      if job.settles_it(report) { <small>"Without this one, the rest agree."</small> }
+      if answer.settles_it(report) { <small>"Without this one, the rest agree."</small> }
     </div>
     <button
       class="small"

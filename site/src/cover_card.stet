@@ -1,5 +1,6 @@
 // The card for the cover that's chosen, where the crew records what it found underneath.
 import icons { Icon }
+import ./answer
 import ./blockage { Flow }
 import ./job
 import ./practice
@@ -15,7 +16,7 @@ pub view CoverCard(cover: Cover) {
     <h2>{name}</h2>
     <div class="about">
       <p>{words.access(cover)}</p>
-      if job.verdict is :narrowed(_) { <p class="reach">{reach_from(cover)}</p> }
+      if answer.verdict is :narrowed(_) { <p class="reach">{reach_from(cover)}</p> }
     </div>
     if practice.is_on {
       <DrillButtons cover={cover.point}/>
@@ -32,10 +33,10 @@ pub view CoverCard(cover: Cover) {
 }
 
 fn reach_from(cover: Cover) -> Text {
-  listed = job.hose_laid else return "A {job.hose} m hose reaches no suspect pipe from here."
+  listed = answer.hose_laid else return "A {job.hose} m hose reaches no suspect pipe from here."
   reached =
-    "Reaches {listed.metres} of {job.suspect_metres} m, with {listed.longest_run()} m of hose."
-  if job.is_shortlisted(cover.point) { reached } else { "{reached} Your filters rule it out." }
+    "Reaches {listed.metres} of {answer.suspect_metres} m, with {listed.longest_run()} m of hose."
+  if answer.is_shortlisted(cover.point) { reached } else { "{reached} Your filters rule it out." }
 }
 
 view FlowButton(point: Size, flow: Flow) {

@@ -1,17 +1,14 @@
-// The job in hand, which is saved in the browser, and all that follows from it.
+// The job in hand, which is saved in the browser: what's been ticked, the hose and the filters.
 import json { Json }
 import storage
 import extra/undo
-import ./advice
-import ./blockage { Flow, Report }
-import ./conflict
+import ./blockage { Flow }
 import ./examples { Example }
-import ./findings
 import ./practice
-import ./reach { Hose, longest_hose }
+import ./reach { Hose }
 import ./shortlist { Cover, Filters }
 import ./ticks { Ticks }
-import ./town { network }
+import ./town
 
 data Saved { ticks: Ticks, hose: Hose = 40, filters: Filters = Filters {} }
 Saved is Json
@@ -36,38 +33,6 @@ pub live hose = @store.value.hose
 pub live filters = @store.value.filters
 pub live reports = practice.reports else ticks.reports(@store.value.ticks)
 pub live first_backup = @reports.first_where(it => it.flow == :backing_up)?.point
-pub live verdict = findings.verdict(network, @reports)
-pub live suspects = @verdict.suspects()
-pub live suspect_metres = network.total_length(@suspects)
-
-pub live pipe_states =
-  town.points.map(pipe => findings.pipe_state(network, @reports, @verdict, pipe))
-
-pub live shortlisted = shortlist.shortlist(network, town.covers, @suspects, @hose, @filters)
-
-// These would be on the shortlist if there were no filters.
-live within_reach = shortlist.shortlist(network, town.covers, @suspects, @hose, Filters {})
-
-pub live filtered_out =
-  @within_reach.filter(it => not is_shortlisted(it.cover.point)).map(it => it.cover)
-
-pub live next_step = advice.advise(network, @reports, @suspects, @shortlisted)
-
-// Of the covers that pass the filters, the one that needs the least hose to reach everything.
-pub live with_enough_hose = shortlist.shortlist(
-  network, town.covers, @suspects, longest_hose, @filters,
-).min_by(it => it.longest_run())
-
-// The drawings lay the hose from the chosen cover, or else from the one that's advised.
-pub live hose_laid = if @chosen is some(cover) {
-  @within_reach.first_where(it => it.cover == cover)
-} else {
-  @next_step?.candidate()
-}
-
-pub fn is_shortlisted(point: Size) -> Bool {
-  @shortlisted.any(listed => listed.cover.point == point)
-}
 
 pub fn set_hose(metres: Hose) { @store.change(saved => saved.hose = metres) }
 
@@ -117,14 +82,3 @@ pub fn start_practice() {
 pub fn choose(point: Size?) {
   @chosen = if point is some(cover) { town.cover_at(cover) } else { none }
 }
-
-live in_conflict: List<Report> = match @verdict {
-  :in_conflict(clashes) => clashes.flat_map(clash => clash + stand_ins(clash))
-  else => []
-}
-
-pub fn is_in_conflict(point: Size) -> Bool { @in_conflict.any(report => report.point == point) }
-
-pub fn stand_ins(clash: [Report]) -> List<Report> { conflict.stand_ins(network, @reports, clash) }
-
-pub fn settles_it(suspected: Report) -> Bool { conflict.settles_it(network, @reports, suspected) }

@@ -1,5 +1,6 @@
 // The shortlist and the reports, in a tab each.
 import widgets/tabs
+import ./answer
 import ./job
 import ./report_log { ReportLog }
 import ./shortlist_table { ShortlistTable }
@@ -19,7 +20,7 @@ pub view Lists() {
     >
       view label(tab) {
         match tab {
-          :shortlist => "Shortlist ({job.shortlisted.size})"
+          :shortlist => "Shortlist ({answer.shortlisted.size})"
           :reports => "Reports ({job.reports.size})"
         }
       }

@@ -1,5 +1,6 @@
 // The plan of the village and its sewer.
 import extra/zoomable { Zoomable }
+import ./answer
 import ./job
 import ./practice
 import ./practice_parts { Burst }
@@ -15,7 +16,7 @@ pub view Map() {
     <svg viewBox="0 0 1000 660" role="group" aria-label="Nether Soaking">
       <Scenery/>
       for pipe in town.points[1..] key pipe { <Pipe pipe={pipe}/> }
-      if job.hose_laid is some(listed) { <LaidHose stretches={listed.stretches}/> }
+      if answer.hose_laid is some(listed) { <LaidHose stretches={listed.stretches}/> }
       <StationSign site={sites[sewer.outfall]}/>
       for point in town.properties key point { <PropertySign point={point}/> }
       for cover in town.covers key cover.point { <CoverSign point={cover.point}/> }
@@ -34,7 +35,7 @@ view Pipe(pipe: Size) {
     class="pipe"
     class.drain={town.is_property(pipe)}
     data-from={town.name(pipe)}
-    data-state={job.pipe_states[pipe].name}
+    data-state={answer.pipe_states[pipe].name}
   >
     <path class="glow" d={line}/>
     <path class="bore" d={line}/>

@@ -1,5 +1,6 @@
 // What the crew should do next.
 import ./advice { Advice, Outcomes }
+import ./answer
 import ./blockage { Flow }
 import ./job
 import ./practice
@@ -65,7 +66,7 @@ view Outcome(point: Size, flow: Flow, metres: Int) {
 
 view JetPart(first: Candidate, then: Candidate?) {
   <p class="reason">
-    "The hose reaches {first.metres} of the {job.suspect_metres} m from here. "
+    "The hose reaches {first.metres} of the {answer.suspect_metres} m from here. "
     if then is some(second) {
       "If that doesn't clear it, {town.name(second.cover.point)} reaches the rest."
     } else {
@@ -76,7 +77,7 @@ view JetPart(first: Candidate, then: Candidate?) {
 }
 
 pub view LongerHose() {
-  if job.with_enough_hose is some(listed) {
+  if answer.with_enough_hose is some(listed) {
     <p class="longer-hose">
       "A {listed.longest_run()} m hose would reach it all from {town.name(listed.cover.point)}."
     </p>

@@ -1,6 +1,7 @@
 // The shortlist, and the covers that only the filters keep off it.
 import fields
 import extra/data_table
+import ./answer
 import ./job
 import ./next_step { LongerHose }
 import ./shortlist { Candidate }
@@ -28,10 +29,10 @@ pub view ShortlistTable() {
     data_table.column("depth_cm", "Depth", width: 74),
   ]
   live table =
-    data_table.table(job.shortlisted.map(row_for), row => row.name, @columns, is_paged: false)
+    data_table.table(answer.shortlisted.map(row_for), row => row.name, @columns, is_paged: false)
 
   <div class="shortlist">
-    if job.shortlisted.is_empty() {
+    if answer.shortlisted.is_empty() {
       <div class="nothing"><p>{why_empty()}</p><LongerHose/></div>
     } else {
       <data_table.Table table={@table} label="Shortlist" cards={false}>
@@ -45,11 +46,11 @@ pub view ShortlistTable() {
         }
       </data_table.Table>
     }
-    if not job.filtered_out.is_empty() {
+    if not answer.filtered_out.is_empty() {
       <p class="filtered-out">
         "In reach but filtered out: "
         {
-          job.filtered_out
+          answer.filtered_out
             .map(cover => "{town.name(cover.point)} ({words.objections(cover, job.filters)})")
             .join(", ")
         }
@@ -59,10 +60,10 @@ pub view ShortlistTable() {
 }
 
 fn why_empty() -> Text {
-  match job.verdict {
+  match answer.verdict {
     :no_backups => "Covers are listed here once something is backing up."
     :in_conflict(_) => "There's no shortlist while the reports conflict."
-    :narrowed(_) if job.filtered_out.is_empty() =>
+    :narrowed(_) if answer.filtered_out.is_empty() =>
       "A {job.hose} m hose doesn't reach a suspect pipe from any cover."
     :narrowed(_) => "No cover in reach passes the filters."
   }
@@ -92,9 +93,9 @@ view CoverCell(point: Size) {
 
 view ReachCell(metres: Int) {
   <span class="reaches">
-    if metres == job.suspect_metres { "All {metres} m" } else { "{metres} m" }
+    if metres == answer.suspect_metres { "All {metres} m" } else { "{metres} m" }
   </span>
   <div class="gauge" aria-hidden="true">
-    <div style.width="{metres * 100 / max(job.suspect_metres, 1)}%"></div>
+    <div style.width="{metres * 100 / max(answer.suspect_metres, 1)}%"></div>
   </div>
 }

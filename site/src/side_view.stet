@@ -1,5 +1,5 @@
 // A cut through the ground, from a backup down to the pumping station. Every suspect is along it.
-import ./job
+import ./answer
 import ./profile { Stop }
 import ./survey { sites }
 import ./town { network }
@@ -29,7 +29,7 @@ pub view SideView(start: Size) {
     >
       <rect class="earth" y={ground_level} width="1000" height="120"/>
       <path class="surface" d="M0 {ground_level}H1000"/>
-      if job.hose_laid is some(listed)
+      if answer.hose_laid is some(listed)
           and profile.reached(way, listed.stretches) is some((from, to)) {
         <Reached
           left={x_at(way, from)}
@@ -46,7 +46,7 @@ pub view SideView(start: Size) {
         (top, bottom) = (way[i - 1], way[i])
         <path
           class="run"
-          data-state={job.pipe_states[top.point].name}
+          data-state={answer.pipe_states[top.point].name}
           d="M{x_at(way, top.metres)} {floor_of(top.point)}L{x_at(way, bottom.metres)} {floor_of(bottom.point)}"
         />
       }
@@ -60,12 +60,12 @@ view Shaft(point: Size, x: F64) {
   depth = floor_of(point) - ground_level
 
   // A shaft is full wherever the blockage is, if it drains through every suspect.
-  is_full = job.suspects.all(pipe => network.drains_through(point, pipe))
+  is_full = answer.suspects.all(pipe => network.drains_through(point, pipe))
 
   <g
     class="shaft"
     class.full={is_full}
-    class.listed={job.is_shortlisted(point)}
+    class.listed={answer.is_shortlisted(point)}
     transform="translate({x} {ground_level})"
   >
     <rect class="wall" x="-6" width="12" height={depth + 4.0}/>

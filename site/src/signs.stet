@@ -1,5 +1,6 @@
 // The things that stand on the map: properties, covers and the pumping station.
 import widgets/toasts
+import ./answer
 import ./job
 import ./practice
 import ./survey { Site, sites }
@@ -20,7 +21,7 @@ pub view PropertySign(point: Size) {
     on.keydown.space.prevent={tick(point)}
     on.keydown.enter={tick(point)}
   >
-    if job.is_in_conflict(point) {
+    if answer.is_in_conflict(point) {
       <ellipse class="alarm" rx={if site.kind == :building { 50 } else { 27 }} ry="27"/>
     }
     if site.kind == :building {
@@ -61,8 +62,8 @@ pub view CoverSign(point: Size) {
 
   <g
     class="cover"
-    class.advised={job.next_step?.candidate().cover.point == point}
-    class.listed={job.is_shortlisted(point)}
+    class.advised={answer.next_step?.candidate().cover.point == point}
+    class.listed={answer.is_shortlisted(point)}
     transform="translate({site.at.x} {site.at.y})"
     role="button"
     tabindex="0"
@@ -74,7 +75,7 @@ pub view CoverSign(point: Size) {
     on.keydown.space.prevent={job.choose(point)}
     on.keydown.enter={job.choose(point)}
   >
-    if job.is_in_conflict(point) { <circle class="alarm" r="22"/> }
+    if answer.is_in_conflict(point) { <circle class="alarm" r="22"/> }
     <circle class="beacon" r="19"/>
     <circle class="rim" r="19"/>
     <circle class="lid" r="13"/>

@@ -1,5 +1,6 @@
 // Every property and cover by name, for ticking without the map.
 import widgets/dialog
+import ./answer
 import ./blockage { Flow }
 import ./job
 import ./survey { Street, sites }
@@ -10,11 +11,11 @@ pub view TickSheet(on.close) {
   <dialog.Sheet side={:right} aria-label="Tick sheet" class="tick-sheet" on.close={on.close()}>
     <header>
       <p role="status">
-        match job.verdict {
+        match answer.verdict {
           :no_backups => "Nothing is backing up yet."
           :narrowed(
             _
-          ) => "{job.suspect_metres} m suspect, {job.shortlisted.size.with_noun("cover", "covers")} listed"
+          ) => "{answer.suspect_metres} m suspect, {answer.shortlisted.size.with_noun("cover", "covers")} listed"
           :in_conflict(_) => <span class="danger">"These reports conflict."</span>
         }
       </p>

@@ -1,0 +1,57 @@
+// All that follows from the job's reports, hose and filters. Nothing is stored here.
+import ./advice
+import ./blockage { Report }
+import ./conflict
+import ./findings
+import ./job
+import ./reach { longest_hose }
+import ./shortlist { Filters }
+import ./town { network }
+
+pub live verdict = findings.verdict(network, job.reports)
+pub live suspects = @verdict.suspects()
+pub live suspect_metres = network.total_length(@suspects)
+
+pub live pipe_states =
+  town.points.map(pipe => findings.pipe_state(network, job.reports, @verdict, pipe))
+
+pub live shortlisted = shortlist.shortlist(network, town.covers, @suspects, job.hose, job.filters)
+
+// These would be on the shortlist if there were no filters.
+live within_reach = shortlist.shortlist(network, town.covers, @suspects, job.hose, Filters {})
+
+pub live filtered_out =
+  @within_reach.filter(it => not is_shortlisted(it.cover.point)).map(it => it.cover)
+
+pub live next_step = advice.advise(network, job.reports, @suspects, @shortlisted)
+
+// Of the covers that pass the filters, the one that needs the least hose to reach everything.
+pub live with_enough_hose = shortlist.shortlist(
+  network, town.covers, @suspects, longest_hose, job.filters,
+).min_by(it => it.longest_run())
+
+// The drawings lay the hose from the chosen cover, or else from the one that's advised.
+pub live hose_laid = if job.chosen is some(cover) {
+  @within_reach.first_where(it => it.cover == cover)
+} else {
+  @next_step?.candidate()
+}
+
+pub fn is_shortlisted(point: Size) -> Bool {
+  @shortlisted.any(listed => listed.cover.point == point)
+}
+
+live in_conflict: List<Report> = match @verdict {
+  :in_conflict(clashes) => clashes.flat_map(clash => clash + stand_ins(clash))
+  else => []
+}
+
+pub fn is_in_conflict(point: Size) -> Bool { @in_conflict.any(report => report.point == point) }
+
+pub fn stand_ins(clash: [Report]) -> List<Report> {
+  conflict.stand_ins(network, job.reports, clash)
+}
+
+pub fn settles_it(suspected: Report) -> Bool {
+  conflict.settles_it(network, job.reports, suspected)
+}
