@@ -16,6 +16,19 @@
   --line: #263241;
 }
 
+/* The look's own surfaces take the same night blue as the map. */
+:root,
+.page {
+  --background: var(--night);
+  --popover: #141d28;
+  --card: #141d28;
+  --muted: #18222e;
+  --secondary: #222e3d;
+  --accent: #2b394b;
+  --selected: #1f2c3b;
+  --border: var(--line);
+}
+
 html,
 body,
 .page {

@@ -4,6 +4,7 @@ import widgets/toasts
 import widgets/tooltips
 import ./answer
 import ./cover_card { CoverCard }
+import ./help { Help }
 import ./job
 import ./kit { Kit }
 import ./legend { Legend }
@@ -44,7 +45,8 @@ view Page() {
       <div class="drawings">
         <map.Map/>
         <div class="dock">
-          if job.chosen is some(cover) { <CoverCard cover={cover}/> } else { <Legend/> }
+          <Legend/>
+          if job.chosen is some(cover) { <CoverCard cover={cover}/> }
         </div>
         if answer.verdict is :narrowed(_) and job.first_backup is some(start) {
           <SideView start={start}/>
@@ -58,6 +60,7 @@ view Page() {
           if answer.next_step is some(step) { <NextStep step={step}/> }
           <Kit/>
           <Lists/>
+          <Help/>
         }
       </div>
     </main>

@@ -1,4 +1,4 @@
-import test_tabs { css, open_tab }
+import test_tabs { css, open_blank_tab, open_tab, wait }
 import ./crew { draws, new_job, record, tick, verdict }
 
 with test_tabs
@@ -68,4 +68,33 @@ test "what's under a cover cuts the suspects from one end or the other" {
   expect draws(tab, "suspect", ["Taproom", "M21", "M20", "M19"])
   tab.click("Close M20")
   expect tab.count(css(".cover-card")) == 0
+}
+
+test "dragging the zoomed map from a house doesn't tick it" {
+  tab = new_job()
+  tab.click("Zoom in")
+  wait(1s)
+  tab.drag("Chip shop", "5 High Street")
+  expect tab.count(css(".property[aria-checked=true]")) == 0
+  tick(tab, ["Chip shop"])
+  expect tab.is_checked("Chip shop")
+}
+
+test "a phone can work the page by touch, and nothing spills off its screen" {
+  tab = open_blank_tab()
+  tab.add_touch_screen()
+  tab.resize(360, 740)
+  tab.visit("/")
+  tab.tap("Cover M4")
+  expect not tab.overflows_horizontally(css("html"))
+  expect not tab.overflows_horizontally(css(".cover-card"))
+  tab.tap("Running freely")
+  expect tab.texts(css(".verdict strong")) == ["67 m"]
+  tab.tap("Tick sheet")
+  expect not tab.overflows_horizontally(css(".tick-sheet"))
+}
+
+test "random use doesn't break the page" {
+  set_time_limit(120s)
+  open_tab("/").run_random_steps(60)
 }

@@ -12,3 +12,9 @@ h2 { margin: 0; font-size: 1.4rem; }
 .about p { margin: 0; color: var(--faint); font-size: 0.85rem; }
 .about .reach { color: var(--chalk); }
 .flows { display: flex; gap: 0.5rem; }
+
+@media (max-width: 40rem) {
+  .cover-card { flex-wrap: wrap; padding-bottom: 0.75rem; }
+  .flows, .cover-card > :global(.drill-buttons) { order: 1; width: 100%; padding-inline-end: 0.5rem; }
+  .flows button { flex: 1; }
+}

@@ -2,7 +2,7 @@
 import ./ticks { Ticks }
 
 pub table Example | title: Str {
-  orchard_road    | "Two calls from Orchard Road"
+  orchard_road    | "Two calls from the orchard"
   one_house       | "One house at the top of the hill"
   weir_walk       | "Weir Walk is flooding"
   conflict        | "Reports that don't add up"

@@ -16,6 +16,7 @@ label { color: var(--faint); font-size: 0.8rem; }
 }
 
 .hose .input input { min-width: 0; text-align: end; }
+.hose .input { padding-inline-end: 0.6rem; }
 .hose small { grid-column: 1 / -1; }
 
 .filters {

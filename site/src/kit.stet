@@ -92,7 +92,7 @@ view FilterFields(filters: Filters) {
       </select>
     </label>
     <label class="private">
-      "Private land"
+      "Allow private land"
       <input
         type="checkbox"
         role="switch"

@@ -1,13 +1,23 @@
 .legend {
+  display: grid;
+  align-content: center;
+  gap: 0.2rem;
+  min-height: 4rem;
+  padding: 0.4rem 1rem;
+  font-size: 0.82rem;
+  text-align: center;
+}
+
+p { margin: 0; }
+
+ul {
   display: flex;
   flex-wrap: wrap;
-  place-content: center;
-  gap: 0.25rem 1.25rem;
-  min-height: 4rem;
+  justify-content: center;
+  gap: 0.1rem 1rem;
   margin: 0;
-  padding: 0.5rem 1rem;
+  padding: 0;
   color: var(--faint);
-  font-size: 0.82rem;
 }
 
 li { display: flex; align-items: center; gap: 0.45rem; margin: 0; }

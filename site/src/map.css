@@ -14,14 +14,14 @@ svg {
 }
 
 .pipe.drain { --width: 2px; }
-.pipe[data-state="suspect"] { --width: 10px; color: var(--suspect); }
+.pipe[data-state="suspect"] { --width: 12px; color: var(--suspect); }
 .pipe[data-state="backed_up"] { --width: 4px; color: var(--backup); }
 .pipe[data-state="clear"], .pipe[data-state="disputed"] { --width: 5px; color: var(--free); }
 
 .bore { stroke: currentColor; stroke-width: var(--width); }
 .arrow { fill: currentColor; }
-.glow { stroke: currentColor; stroke-width: 26; opacity: 0; transition: opacity 0.3s; }
-[data-state="suspect"] .glow { opacity: 0.2; }
+.glow { stroke: currentColor; stroke-width: 14; filter: blur(7px); opacity: 0; transition: opacity 0.3s; }
+[data-state="suspect"] .glow { opacity: 0.7; }
 [data-state="suspect"] .arrow { fill: var(--night); d: path("M-3 -2.5L3 0L-3 2.5Z"); }
 [data-state="disputed"] .water { stroke: var(--backup); stroke-width: 5; stroke-dasharray: 5 14; }
 
@@ -40,7 +40,7 @@ svg {
 }
 
 .laid-hose path { fill: none; stroke-linecap: round; stroke-linejoin: round; }
-.casing { stroke: var(--night); stroke-width: 6; }
+.casing { stroke: var(--night); stroke-width: 5; }
 .core { stroke: var(--hose); stroke-width: 2.5; }
 .nozzle { fill: var(--hose); stroke: var(--night); stroke-width: 2; }
 

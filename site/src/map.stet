@@ -15,7 +15,8 @@ pub view Map() {
   <Zoomable label="Map of the sewer" most={4.0} class="map">
     <svg viewBox="0 0 1000 660" role="group" aria-label="Nether Soaking">
       <Scenery/>
-      for pipe in town.points[1..] key pipe { <Pipe pipe={pipe}/> }
+      // Each pipe is drawn over those that drain into it.
+      for pipe in town.points[1..].reversed() key pipe { <Pipe pipe={pipe}/> }
       if answer.hose_laid is some(listed) { <LaidHose stretches={listed.stretches}/> }
       <StationSign site={sites[sewer.outfall]}/>
       for point in town.properties key point { <PropertySign point={point}/> }

@@ -33,7 +33,7 @@ test "a pipe that's longer than the hose takes two covers, or a longer hose" {
 test "with nothing in reach, the page says what hose would do from an allowed cover" {
   tab = orchard_road_job()
   tab.type("Traffic", "None")
-  tab.click("Private land")
+  tab.click("Allow private land")
 
   // M5 is 43 m from M4, which is 67 m from M13.
   expect step(tab) == []
@@ -57,7 +57,7 @@ test "the hose is drawn along the pipes, and stops where it runs out" {
   expect tab.count(css(".nozzle")) == 2
   expect tab.texts(css(".cover-card .reach")) == ["Reaches 16 of 110 m, with 40 m of hose."]
 
-  tab.click("Private land")
+  tab.click("Allow private land")
   expect tab.has_text(css(".cover-card .reach"), "Your filters rule it out.")
   choose(tab, "M5")
   expect tab.count(css(".laid-hose")) == 0

@@ -24,9 +24,9 @@ fn row_for(listed: Candidate) -> Row {
 pub view ShortlistTable() {
   live columns = [
     data_table.column("name", "Cover"),
-    data_table.column("reaches", "Reaches", width: 96),
-    data_table.column("away", "Away", width: 70),
-    data_table.column("depth_cm", "Depth", width: 74),
+    data_table.column("reaches", "Reaches", width: 92),
+    data_table.column("away", "Away", width: 72),
+    data_table.column("depth_cm", "Depth", width: 76),
   ]
   live table =
     data_table.table(answer.shortlisted.map(row_for), row => row.name, @columns, is_paged: false)

@@ -27,7 +27,7 @@ test "each filter takes its covers off the list and the map, and says why" {
   tab = orchard_road_job()
   tab.type("Traffic", "Quiet or none")
   expect listed(tab) == ["M12", "M13", "M17", "M26", "M15", "M14"]
-  tab.click("Private land")
+  tab.click("Allow private land")
   tab.type("Deepest", "Up to 2.5 m")
   expect listed(tab) == ["M13", "M15", "M14"]
   expect tab.count(css(".cover.listed")) == 3 and tab.count(css(".listed[data-name=M15]")) == 1
@@ -41,7 +41,7 @@ test "each filter takes its covers off the list and the map, and says why" {
   expect tab.is_visible("No cover in reach passes the filters.")
   tab.type("Traffic", "Any")
   tab.type("Deepest", "Any")
-  tab.click("Private land")
+  tab.click("Allow private land")
   expect listed(tab).size == 8 and tab.count(css(".filtered-out")) == 0
 }
 

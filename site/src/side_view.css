@@ -1,10 +1,9 @@
 .side-view {
   margin: 0;
-  overflow-x: auto;
   border-top: 1px solid var(--line);
 }
 
-svg { display: block; width: 100%; min-width: 44rem; }
+svg { display: block; width: 100%; }
 text { fill: var(--faint); font-size: 12px; text-anchor: middle; }
 .caption { font-style: italic; text-anchor: start; }
 
@@ -27,3 +26,10 @@ text { fill: var(--faint); font-size: 12px; text-anchor: middle; }
 .reached rect { fill: var(--hose); opacity: 0.08; }
 .reached path { fill: none; stroke: var(--hose); stroke-width: 2; }
 .reached text { fill: var(--hose); }
+
+@media (max-width: 40rem) {
+  svg { overflow: visible; }
+  text { font-size: 26px; }
+  .reached text { translate: 0 14px; }
+  .caption { display: none; }
+}

@@ -87,6 +87,6 @@ view Reached(left: F64, right: F64, label: Str) {
   <g class="reached">
     <rect x={left} y={ground_level} width={right - left} height="87"/>
     <path d="M{left} 126V131H{right}V126"/>
-    <text x={((left + right) / 2.0).clamp(240.0, 920.0)} y="147">{label}</text>
+    <text x={((left + right) / 2.0).clamp(240.0, 860.0)} y="147">{label}</text>
   </g>
 }

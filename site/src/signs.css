@@ -44,3 +44,8 @@ text {
 
 .station rect { fill: #17303f; stroke: #3f7592; }
 .station text { font-size: 11px; }
+
+/* The map is small on a phone, so the covers are drawn larger than life. */
+@media (max-width: 40rem) {
+  .cover > :not(.beacon) { scale: 1.4; }
+}

@@ -13,3 +13,12 @@ hgroup p { margin: 0; color: var(--faint); font-size: 0.8rem; }
 
 .history, .actions { display: flex; align-items: center; gap: 0.25rem; }
 .tally { margin-inline-end: 0.75rem; color: var(--hose); font-weight: 700; }
+
+@media (max-width: 48rem) {
+  header { column-gap: 0.5rem; }
+  hgroup { flex: 1; }
+  .history { gap: 0; }
+  .actions { flex-wrap: wrap; justify-content: space-between; gap: 0; width: 100%; }
+  .actions > :global(button) { padding-inline: 0.55rem; }
+  .actions :global(svg) { display: none; }
+}

@@ -7,7 +7,7 @@ fn suspect_length(tab: BrowserTab) -> List<Text> { tab.texts(css(".verdict stron
 
 test "the first visit opens on an example, and says so until it's changed" {
   tab = open_tab("/")
-  expect tab.is_visible("Example: Two calls from Orchard Road") and suspect_length(tab) == ["110 m"]
+  expect tab.is_visible("Example: Two calls from the orchard") and suspect_length(tab) == ["110 m"]
   expect tab.is_disabled("Undo") and tab.is_disabled("Redo")
   tick(tab, ["School"])
   expect tab.is_visible("Nether Soaking, two in the morning")
