@@ -38,6 +38,15 @@ test "a pipe that's too long for the hose is jetted from both ends, if they meet
   expect advised([backup(2), free(1)], 14) == "jet 1 in part"
 }
 
+test "two covers that are up are used before a third is lifted" {
+  expect advised([backup(3), free(1)], 30) == "jet 1 then 3"
+  expect advised([backup(5), backup(6), free(1)], 30) == "jet 2"
+}
+
+test "of two covers that are needed, the one that's up goes first" {
+  expect advised([backup(5), backup(6), free(2)], 12) == "jet 2 then 3"
+}
+
 test "two hoses that come in from the same end don't add up" {
   expect advised([backup(1)], 39, Filters {}) == "jet 1 in part"
 }
