@@ -17,7 +17,6 @@
 }
 
 /* The look's own surfaces take the same night blue as the map. */
-:root,
 .page {
   --background: var(--night);
   --popover: #141d28;

@@ -1,6 +1,8 @@
 .nothing { margin: 0; padding: 1.5rem 1rem; color: var(--faint); text-align: center; }
 .filtered-out { margin: 0.6rem 0 0; color: var(--faint); font-size: 0.85rem; }
 
+.shortlist :global(:is(thead, th)) { background: var(--night); }
+.shortlist :global(tr:not(:hover, :has([aria-current="true"]))) { --row-background: var(--night); }
 .shortlist :global(table) { width: 100% !important; min-width: 0 !important; }
 .shortlist :global(:is(th, td)) { padding-inline: 0.4rem; }
 
