@@ -54,7 +54,7 @@ test "two hoses that come in from the same end don't add up" {
 expect advised([backup(5)], 0) == "nothing"
 
 // This plays a drill in the village for the first and last metre of every pipe.
-test "a crew that follows the advice with a 40 m hose clears any blockage in a few lifts" {
+test "a crew that follows the advice with a 40 m hose clears any blockage in four lifts" {
   network = town.network
   for pipe in town.points[1..] {
     caller =
@@ -62,7 +62,7 @@ test "a crew that follows the advice with a 40 m hose clears any blockage in a f
     for metre in [1, network.length(pipe)] {
       var practice = Drill(network, Hidden { pipe, metre }, [caller])
       for _ in 0..5 { follow_advice(edit practice) }
-      expect practice.is_cleared and practice.lifted.size <= 5
+      expect practice.is_cleared and practice.lifted.size <= 4
     }
   }
 }

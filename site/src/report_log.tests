@@ -1,5 +1,6 @@
 import test_tabs { css }
 import ./crew { new_job, orchard_road_job, record, tick }
+import ./town
 
 with test_tabs
 
@@ -27,4 +28,14 @@ test "the log has words for when nothing is backing up" {
   record(tab, "M1", "Running freely")
   tick(tab, ["Boatyard"])
   expect tab.texts(css(".log .left")) == ["No backup yet", "27 m left"]
+}
+
+test "the page copes with everything ticked against everything else" {
+  set_time_limit(120s)
+  free = town.covers.map(cover => "\"{town.name(cover.point)}\": \"running_freely\"")
+  backups = town.properties.map(point => "\"{town.name(point)}\": \"backing_up\"")
+  tab = new_job()
+  tab.store(:local, "job", "\{\"ticks\": \{{(free + backups).join(", ")}}}")
+  tab.click("Reports (75)")
+  expect tab.count(css(".log li")) == 75 and tab.is_visible("No single blockage explains this")
 }
