@@ -35,7 +35,7 @@ These hold for any branching sewer, in the calls that return. The files are in s
 | Every suspect pipe is downstream of all the reported backups, and of no point that runs freely. Every such pipe is a suspect, so true reports never clear the blocked one. | blockage.stet |
 | Reach is measured along an unbroken route of pipes, no other route is shorter, and the hose that's paid out never exceeds the length given. | route.stet, reach.stet |
 | The shortlist has exactly the covers that are in reach and pass the filters, each with the metres that it reaches. | shortlist.stet |
-| A further report never adds a suspect, or a cover to the shortlist for those suspects. | blockage.stet, shortlist.stet |
+| After the first backup, a further report never adds a suspect, or a cover to the shortlist. | blockage.stet, shortlist.stet |
 | Once something is backing up, the verdict is a conflict just when no single blockage explains the reports. Each clash that's named can't be explained, and can be with any one of its reports left out. The reports in no clash agree. | findings.stet, conflict.stet |
 | The cover that's advised is on the shortlist. A look is only advised when no listed cover reaches everything. It rules something out whatever it finds, and no other listed look is sure to rule out more. | advice.stet |
 | A drill's reports never rule out its hidden blockage. | drill.stet |

@@ -57,6 +57,12 @@ test "the hose is drawn along the pipes, and stops where it runs out" {
   expect tab.count(css(".nozzle")) == 2
   expect tab.texts(css(".cover-card .reach")) == ["Reaches 16 of 110 m, with 40 m of hose."]
 
+  // With hose to spare, it stops at the ends of the suspects. M3 is 32 + 29 + 43 m away.
+  tab.type("Hose length", "120")
+  expect tab.count(css(".nozzle")) == 0
+  expect tab.texts(css(".cover-card .reach")) == ["Reaches 110 of 110 m, with 104 m of hose."]
+
+  tab.type("Hose length", "40")
   tab.click("Allow private land")
   expect tab.has_text(css(".cover-card .reach"), "Your filters rule it out.")
   choose(tab, "M5")

@@ -53,3 +53,15 @@ test "nothing that's done in practice changes the real job" {
   tab.click("Back to the job")
   expect tab.texts(css(".log b")) == ["4 Pippin Close", "6 Orchard Road", "M3", "M4"]
 }
+
+test "Redo waits until practice is over" {
+  tab = orchard_road_job()
+  tab.click("New job")
+  tab.click("Undo")
+  tab.click("Practice")
+  tab.press("ctrl+shift+z")
+  tab.click("Back to the job")
+  expect tab.is_checked("4 Pippin Close")
+  tab.press("ctrl+shift+z")
+  expect not tab.is_checked("4 Pippin Close")
+}

@@ -3,8 +3,7 @@ import icons { Icon }
 import ./drill { Hidden }
 import ./job
 import ./practice
-import ./survey { sites }
-import ./town { network }
+import ./town
 import ./words
 
 // In a drill these stand in for the buttons that report, since the page knows what's down there.
@@ -42,8 +41,7 @@ pub view Cleared(found: Hidden, lifted: [Size]) {
 
 // Marks where the blockage was, on the map.
 pub view Burst(found: Hidden) {
-  share = (F64(found.metre) - 0.5) / F64(network.length(found.pipe))
-  at = sites[found.pipe].at.toward(sites[network.lower_end(found.pipe)].at, share)
+  at = town.spot_in(found.pipe, found.metre)
 
   <g class="burst" transform="translate({at.x} {at.y})">
     <path d="M0 -17L4 -8L13 -12L9 -3L18 1L9 5L12 14L3 9L-1 18L-5 9L-14 12L-9 3L-18 -1L-9 -5L-12 -14L-3 -9Z"/>

@@ -16,6 +16,7 @@ test "the log shows how much pipe was left after each report" {
     "M14 running freely",
   ]
   expect tab.texts(css(".log .left")) == ["305 m left", "216 m left", "110 m left", "Conflict"]
+  expect tab.attribute(css(".log li:nth-child(3) i"), "style") == "width: 36%;"
 
   tab.click("Remove 6 Orchard Road")
   expect tab.texts(css(".log .left")) == ["305 m left", "199 m left", "89 m left"]

@@ -18,6 +18,8 @@ test "the shortlist has each cover in reach, with figures that were worked out b
     "M14 Orchard Road Quiet road 3 m 37 m 1.5 m",
   ]
 
+  expect tab.attribute(css("tr:has([aria-label='Show M4']) .gauge div"), "style") == "width: 72%;"
+
   tab.type("Hose length", "100")
   expect tab.texts(css(".shortlist tbody tr:has([aria-label='Show M4'])"))
     == ["M4 High Street Main road All 110 m On it 3.4 m"]

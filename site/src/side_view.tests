@@ -1,5 +1,5 @@
 import test_tabs { css }
-import ./crew { choose, new_job, orchard_road_job }
+import ./crew { choose, new_job, orchard_road_job, record, tick }
 
 with test_tabs
 
@@ -26,4 +26,11 @@ test "the side view brackets what the hose reaches" {
 
 test "there's no side view until something backs up" {
   expect new_job().count(css(".side-view")) == 0
+}
+
+test "the side view starts at a backup even if a free cover was ticked first" {
+  tab = new_job()
+  record(tab, "M7", "Running freely")
+  tick(tab, ["School"])
+  expect tab.texts(css(".shaft text")) == ["M27", "M26", "M3", "M2", "M1"]
 }

@@ -59,3 +59,9 @@ pub fn hose_line(stretch: Stretch) -> List<Spot> {
   tip = if stretch.enters_at_top() { top.toward(bottom, share) } else { bottom.toward(top, share) }
   stretch.approach.points.map(corner => sites[corner].at) + [tip]
 }
+
+// The middle of one metre of a pipe, counting from 1 at its top.
+pub fn spot_in(pipe: Size, metre: Int) -> Spot {
+  share = (F64(metre) - 0.5) / F64(network.length(pipe))
+  sites[pipe].at.toward(sites[network.lower_end(pipe)].at, share)
+}

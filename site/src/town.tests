@@ -27,3 +27,8 @@ test "a cover takes its traffic and its owner from its street" {
     == Cover { point: point("M17"), depth_cm: 160, traffic: :off_road, is_private: true }
   expect cover_at(point("J1")) is none
 }
+
+test "a pipe's first metre is at its top" {
+  at = spot_in(point("M1"), 1)
+  expect (at.x.round(), at.y.round()) == (821.0, 495.0)
+}
