@@ -36,6 +36,7 @@ fn find_clash(network: Sewer, reports: [Report]) -> List<Report> {
 
   var kept: List<Report> = reports
   for done, report in reports {
+    // What is kept stays in conflict, and each report that has been tried is needed for that.
     invariant not can_agree(network, kept)
     invariant every other in kept { reports.has(other) }
     invariant every other in reports[..done] {

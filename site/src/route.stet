@@ -51,17 +51,8 @@ pub fn between(network: Sewer, from: Size, to: Size) -> Route {
     Route { points: [from] + rest.points, metres: network.length(from) + rest.metres }
   } else {
     start = between(network, from, network.lower_end(to))
-    proof adding_a_point(network, start.points, to)
     Route { points: start.points + [to], metres: start.metres + network.length(to) }
   }
-}
-
-proof fn adding_a_point(network: Sewer, points: [Size], point: Size) {
-  require points.size > 0 and network.has_pipe(point) and points[points.size - 1] < point
-  claim route_length(network, points + [point])
-    == route_length(network, points) + network.length(point)
-
-  if points.size > 1 { adding_a_point(network, points[1..], point) }
 }
 
 proof fn one_pipe_apart(network: Sewer, pipe: Size, to: Size) {

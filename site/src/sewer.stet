@@ -46,11 +46,7 @@ pub fn Sewer.drains_through(self, point: Size, pipe: Size) -> Bool {
   claim result == is_downstream(self, pipe, point)
 
   var at = point
-  while @has_pipe(at) and at > pipe {
-    invariant is_downstream(self, pipe, at) == is_downstream(self, pipe, point)
-
-    at = @lower_end(at)
-  }
+  while @has_pipe(at) and at > pipe { at = @lower_end(at) }
 
   @has_pipe(at) and at == pipe
 }

@@ -125,6 +125,4 @@ pub proof fn a_new_report_adds_no_cover(
   spec before = shortlist(network, covers, blockage.suspects(network, reports), hose, filters)
   spec after = shortlist(network, covers, blockage.suspects(network, more), hose, filters)
   claim every listed in after { before.any(earlier => earlier.cover == listed.cover) }
-
-  blockage.a_new_report_adds_no_suspect(network, reports, more)
 }
