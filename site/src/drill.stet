@@ -1,10 +1,14 @@
 // A practice call-out. A blockage is hidden, and the crew finds it by lifting covers.
 import ./blockage { Report, explains }
-import ./reach { Hose }
+import ./reach { Hose, hose_needed }
 import ./sewer { Sewer }
 
 // The blockage is in this metre of the pipe, counting from 1 at its top.
 pub data Hidden { pipe: Size, metre: Int }
+
+fn is_in_a_pipe(network: Sewer, hidden: Hidden) -> Bool {
+  network.has_pipe(hidden.pipe) and 1 <= hidden.metre <= network.length(hidden.pipe)
+}
 
 pub type Drill {
   network: Sewer,
@@ -15,9 +19,12 @@ pub type Drill {
 }
   // A drill never lies, so its reports can't conflict or rule out the blockage.
   claim explains(@network, @hidden.pipe, @reports)
+  claim is_in_a_pipe(@network, @hidden)
 
 pub fn Drill.new(network: Sewer, hidden: Hidden, callers: [Size]) -> Drill {
-  require network.has_pipe(hidden.pipe)
+  require is_in_a_pipe(network, hidden)
+  claim result.network == network and result.hidden == hidden
+  claim result.lifted.is_empty() and not result.is_cleared
 
   reports =
     callers.map(point => Report { point, flow: blockage.flow_at(network, point, hidden.pipe) })
@@ -26,17 +33,33 @@ pub fn Drill.new(network: Sewer, hidden: Hidden, callers: [Size]) -> Drill {
 
 // The blockage stays a secret until it's cleared.
 pub fn Drill.found(self) -> Hidden? {
+  claim if @is_cleared { result == @hidden } else { result is none }
+
   if @is_cleared { @hidden } else { none }
 }
 
 // A cover stays up once it's lifted, so it only counts once.
 pub fn Drill.lift(edit self, cover: Size) {
+  // A look neither moves the blockage nor clears it.
+  claim identical(self, Drill { ..old self, reports: @reports, lifted: @lifted })
+  claim @lifted
+    == old @lifted + if old @is_cleared or old @lifted.has(cover) { [] } else { [cover] }
+
   if @is_cleared or @lifted.has(cover) { return }
   @lifted.push(cover)
   @reports.push(Report { point: cover, flow: blockage.flow_at(@network, cover, @hidden.pipe) })
 }
 
 pub fn Drill.jet(edit self, cover: Size, hose: Hose) {
+  require cover < @network.size()
+
+  // A jet clears the blockage just when that's within the hose's length of the cover.
+  claim @is_cleared
+    == (old @is_cleared or hose_needed(@network, cover, @hidden.pipe, @hidden.metre) <= hose)
+  claim @hidden == old @hidden and @network == old @network
+  claim @lifted
+    == old @lifted + if old @is_cleared or old @lifted.has(cover) { [] } else { [cover] }
+
   @lift(cover)
   stretch = reach.stretch_into(@network, cover, @hidden.pipe, hose) else return
   from_bottom = @network.length(@hidden.pipe) + 1 - @hidden.metre

@@ -23,6 +23,24 @@ pub spec fn in_reach(network: Sewer, cover: Size, pipe: Size, hose: Hose) -> Int
   max(0, min(hose - to_nearer_end, network.length(pipe)))
 }
 
+// The hose that it takes to get through one metre of a pipe, counting from 1 at the pipe's top.
+pub spec fn hose_needed(network: Sewer, cover: Size, pipe: Size, metre: Int) -> Int {
+  if not network.has_pipe(pipe) { return 0 }
+  by_top = distance(network, cover, pipe) + metre
+  by_bottom = distance(network, cover, network.lower_end(pipe)) + network.length(pipe) + 1 - metre
+  min(by_top, by_bottom)
+}
+
+// Whether that metre of its pipe is part of the stretch.
+pub spec fn takes_in(network: Sewer, stretch: Stretch, metre: Int) -> Bool {
+  network.has_pipe(stretch.pipe)
+    and if stretch.enters_at_top() {
+      metre <= stretch.metres
+    } else {
+      metre > network.length(stretch.pipe) - stretch.metres
+    }
+}
+
 // The stretch could really be laid: it follows pipes all the way from the cover, and it takes no
 // more hose than there is.
 pub spec fn can_be_laid(network: Sewer, cover: Size, hose: Hose, stretch: Stretch) -> Bool {
@@ -45,6 +63,13 @@ pub fn stretch_into(network: Sewer, cover: Size, pipe: Size, hose: Hose) -> Stre
       and can_be_laid(network, cover, hose, stretch)
   }
 
+  // The stretch has each metre that's within the hose's length, and no other.
+  claim every metre in 1..=network.length(pipe) {
+    (hose_needed(network, cover, pipe, metre) <= hose)
+      == (result is some(stretch) and takes_in(network, stretch, metre))
+  }
+
+  proof route.far_end_is_a_length_further(network, cover, pipe)
   to_top = route.between(network, cover, pipe)
   to_bottom = route.between(network, cover, network.lower_end(pipe))
   approach = if to_top.metres < to_bottom.metres { to_top } else { to_bottom }

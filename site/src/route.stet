@@ -74,3 +74,15 @@ pub proof fn no_route_is_shorter(network: Sewer, points: [Size], from: Size, to:
     one_pipe_apart(network, max(from, points[1]), to)
   }
 }
+
+// There's only one way into a pipe: the way to its far end goes in at the near one.
+pub proof fn far_end_is_a_length_further(network: Sewer, from: Size, pipe: Size) {
+  require from < network.size() and network.has_pipe(pipe)
+  decreases from
+  claim (distance(network, from, pipe) - distance(network, from, network.lower_end(pipe))).abs()
+    == network.length(pipe)
+
+  if from > pipe {
+    far_end_is_a_length_further(network, network.lower_end(from), pipe)
+  }
+}
