@@ -15,12 +15,15 @@ pub fn Stretch.run(self) -> Int { @approach.metres + @metres }
 
 pub fn Stretch.enters_at_top(self) -> Bool { @approach.points.last() == @pipe }
 
+pub spec fn to_nearer_end(network: Sewer, cover: Size, pipe: Size) -> Int {
+  if not network.has_pipe(pipe) { return 0 }
+  min(distance(network, cover, pipe), distance(network, cover, network.lower_end(pipe)))
+}
+
 // How much of the pipe is within the hose's length of the cover.
 pub spec fn in_reach(network: Sewer, cover: Size, pipe: Size, hose: Hose) -> Int {
   if not network.has_pipe(pipe) { return 0 }
-  to_nearer_end =
-    min(distance(network, cover, pipe), distance(network, cover, network.lower_end(pipe)))
-  max(0, min(hose - to_nearer_end, network.length(pipe)))
+  max(0, min(hose - to_nearer_end(network, cover, pipe), network.length(pipe)))
 }
 
 // The hose that it takes to get through one metre of a pipe, counting from 1 at the pipe's top.
@@ -53,20 +56,40 @@ pub spec fn can_be_laid(network: Sewer, cover: Size, hose: Hose, stretch: Stretc
     and stretch.approach.metres + stretch.metres <= hose
 }
 
+// The stretch goes into its pipe by the shortest way, and as far as the hose will go. So it has
+// each metre that's within the hose's length, and no other.
+pub spec fn is_furthest(network: Sewer, cover: Size, hose: Hose, stretch: Stretch) -> Bool {
+  network.has_pipe(stretch.pipe)
+    and stretch.approach.metres == to_nearer_end(network, cover, stretch.pipe)
+    and stretch.metres == in_reach(network, cover, stretch.pipe, hose)
+    and every metre in 1..=network.length(stretch.pipe) {
+      takes_in(network, stretch, metre)
+        == (hose_needed(network, cover, stretch.pipe, metre) <= hose)
+    }
+}
+
+// These are the hose's stretches into these pipes, with none left out.
+pub spec fn are_all_in_reach(
+  network: Sewer,
+  cover: Size,
+  pipes: [Size],
+  hose: Hose,
+  found: [Stretch],
+) -> Bool {
+  found.all(stretch => pipes.has(stretch.pipe) and is_furthest(network, cover, hose, stretch))
+    and every pipe in pipes {
+      in_reach(network, cover, pipe, hose) == 0 or found.any(stretch => stretch.pipe == pipe)
+    }
+}
+
 // This is none for a hose that stops short of the pipe, or just at its mouth.
 pub fn stretch_into(network: Sewer, cover: Size, pipe: Size, hose: Hose) -> Stretch? {
   require cover < network.size() and network.has_pipe(pipe)
   claim (result is none) == (in_reach(network, cover, pipe, hose) == 0)
   claim if result is some(stretch) {
     stretch.pipe == pipe
-      and stretch.metres == in_reach(network, cover, pipe, hose)
+      and is_furthest(network, cover, hose, stretch)
       and can_be_laid(network, cover, hose, stretch)
-  }
-
-  // The stretch has each metre that's within the hose's length, and no other.
-  claim every metre in 1..=network.length(pipe) {
-    (hose_needed(network, cover, pipe, metre) <= hose)
-      == (result is some(stretch) and takes_in(network, stretch, metre))
   }
 
   proof route.far_end_is_a_length_further(network, cover, pipe)
@@ -85,6 +108,7 @@ pub fn stretches(network: Sewer, cover: Size, pipes: [Size], hose: Hose) -> List
     pipes.has(stretch.pipe) and can_be_laid(network, cover, hose, stretch)
   }
 
+  claim are_all_in_reach(network, cover, pipes, hose, result)
   claim result.sum(stretch => stretch.metres)
     == pipes.sum(pipe => in_reach(network, cover, pipe, hose))
 

@@ -1,6 +1,6 @@
 // The covers that the crew is willing to lift, and from which the hose gets into a suspect pipe.
 import ./blockage { Report }
-import ./reach { Hose, Stretch, can_be_laid, in_reach }
+import ./reach { Hose, Stretch, are_all_in_reach, can_be_laid, in_reach, to_nearer_end }
 import ./sewer { Sewer }
 
 // These are in order, from the safest place to work to the most dangerous.
@@ -42,6 +42,9 @@ pub data Candidate { cover: Cover, stretches: List<Stretch>, metres: Int }
 
 // How far it is along the pipes to the nearest suspect.
 pub fn Candidate.away(self) -> Int {
+  claim every stretch in @stretches { result <= stretch.approach.metres }
+  claim @stretches.is_empty() or @stretches.any(stretch => stretch.approach.metres == result)
+
   @stretches.map(stretch => stretch.approach.metres).min() else 0
 }
 
@@ -62,6 +65,14 @@ pub spec fn belongs(
 ) -> Bool {
   is_allowed(cover, filters)
     and any pipe in suspects { in_reach(network, cover.point, pipe, hose) > 0 }
+}
+
+// The candidate's stretches and metres are what this hose really reaches from its cover.
+pub spec fn is_measured(network: Sewer, suspects: [Size], hose: Hose, listed: Candidate) -> Bool {
+  not listed.stretches.is_empty()
+    and listed.stretches.all(stretch => stretch.metres > 0)
+    and are_all_in_reach(network, listed.cover.point, suspects, hose, listed.stretches)
+    and listed.metres == suspects.sum(pipe => in_reach(network, listed.cover.point, pipe, hose))
 }
 
 // The covers that reach the most come first, and of those the easiest to work at.
@@ -94,6 +105,12 @@ pub fn shortlist(
     listed.metres == suspects.sum(pipe => in_reach(network, listed.cover.point, pipe, hose))
   }
 
+  claim every listed in result { is_measured(network, suspects, hose, listed) }
+
+  // No cover is listed twice.
+  claim result.size == covers.count(cover => belongs(network, cover, suspects, hose, filters))
+  claim every i in 1..result.size { result[i - 1].metres >= result[i].metres }
+
   var found = List<Candidate>()
   for cover in covers {
     stretches = reach.stretches(network, cover.point, suspects, hose)
@@ -125,4 +142,22 @@ pub proof fn a_new_report_adds_no_cover(
   spec before = shortlist(network, covers, blockage.suspects(network, reports), hose, filters)
   spec after = shortlist(network, covers, blockage.suspects(network, more), hose, filters)
   claim every listed in after { before.any(earlier => earlier.cover == listed.cover) }
+}
+
+// "Away" is the distance along the pipes to the nearest suspect, even one that's out of reach.
+pub proof fn away_is_to_the_nearest_suspect(
+  network: Sewer,
+  suspects: [Size],
+  hose: Hose,
+  listed: Candidate,
+) {
+  require suspects.all(pipe => network.has_pipe(pipe))
+  require is_measured(network, suspects, hose, listed)
+  claim every pipe in suspects {
+    listed.away() <= to_nearer_end(network, listed.cover.point, pipe)
+  }
+
+  claim any pipe in suspects {
+    listed.away() == to_nearer_end(network, listed.cover.point, pipe)
+  }
 }
