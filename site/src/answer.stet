@@ -4,7 +4,6 @@ import ./blockage { Report }
 import ./conflict
 import ./findings
 import ./job
-import ./reach { longest_hose }
 import ./shortlist { Filters }
 import ./town { network }
 
@@ -25,10 +24,7 @@ pub live filtered_out =
 
 pub live next_step = advice.advise(network, job.reports, @suspects, @shortlisted)
 
-// Of the covers that pass the filters, the one that needs the least hose to reach everything.
-pub live with_enough_hose = shortlist.shortlist(
-  network, town.covers, @suspects, longest_hose, job.filters,
-).min_by(it => it.longest_run())
+pub live with_enough_hose = shortlist.with_least_hose(network, town.covers, @suspects, job.filters)
 
 // The drawings lay the hose from the chosen cover, or else from the one that's advised.
 pub live hose_laid = if job.chosen is some(cover) {

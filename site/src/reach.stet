@@ -8,7 +8,8 @@ pub const longest_hose = 999
 pub type Hose = Int where 0 <= it <= longest_hose
 
 // The hose follows `approach` to one end of the pipe, and goes `metres` into it.
-pub data Stretch { pipe: Size, approach: Route, metres: Int }
+pub type Stretch { pub readonly pipe: Size, pub readonly approach: Route, pub readonly metres: Int }
+  claim @approach.metres >= 0 and @metres > 0 and @approach.metres + @metres <= longest_hose
 
 // The length of hose that's paid out.
 pub fn Stretch.run(self) -> Int { @approach.metres + @metres }
@@ -32,6 +33,15 @@ pub spec fn hose_needed(network: Sewer, cover: Size, pipe: Size, metre: Int) -> 
   by_top = distance(network, cover, pipe) + metre
   by_bottom = distance(network, cover, network.lower_end(pipe)) + network.length(pipe) + 1 - metre
   min(by_top, by_bottom)
+}
+
+// Whether a hose of this length gets through every metre of these pipes.
+pub spec fn reaches_all(network: Sewer, cover: Size, pipes: [Size], hose: Int) -> Bool {
+  every pipe in pipes {
+    network.has_pipe(pipe) and every metre in 1..=network.length(pipe) {
+      hose_needed(network, cover, pipe, metre) <= hose
+    }
+  }
 }
 
 // Whether that metre of its pipe is part of the stretch.
@@ -118,4 +128,20 @@ pub fn stretches(network: Sewer, cover: Size, pipes: [Size], hose: Hose) -> List
   }
 
   found
+}
+
+// A hose has to get through the last metre of each pipe, which is at its far end.
+pub proof fn reaches_all_by_far_ends(network: Sewer, cover: Size, pipes: [Size], hose: Int) {
+  require cover < network.size() and pipes.all(pipe => network.has_pipe(pipe))
+  claim reaches_all(network, cover, pipes, hose)
+    == pipes.all(pipe => to_nearer_end(network, cover, pipe) + network.length(pipe) <= hose)
+
+  prove every pipe in pipes {
+    max(
+      hose_needed(network, cover, pipe, 1),
+      hose_needed(network, cover, pipe, network.length(pipe)),
+    ) == to_nearer_end(network, cover, pipe) + network.length(pipe)
+  } by {
+    route.far_end_is_a_length_further(network, cover, pipe)
+  }
 }

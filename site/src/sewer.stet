@@ -30,7 +30,15 @@ pub fn Sewer.lower_end(self, pipe: Size) -> Size { @pipes[pipe].into }
 
 pub fn Sewer.length(self, pipe: Size) -> Int { @pipes[pipe].metres }
 
-pub fn Sewer.total_length(self, pipes: [Size]) -> Int { pipes.sum(pipe => @length(pipe)) }
+pub spec fn metres_in(network: Sewer, pipes: [Size]) -> Int {
+  pipes.sum(pipe => if pipe < network.size() { network.length(pipe) } else { 0 })
+}
+
+pub fn Sewer.total_length(self, pipes: [Size]) -> Int {
+  claim result == metres_in(self, pipes)
+
+  pipes.sum(pipe => @length(pipe))
+}
 
 // What "downstream" means: the pipe is the one that leaves the point, or is downstream of where
 // that one ends.

@@ -1,7 +1,9 @@
 // The covers that the crew is willing to lift, and from which the hose gets into a suspect pipe.
 import ./blockage { Report }
-import ./reach { Hose, Stretch, are_all_in_reach, can_be_laid, in_reach, to_nearer_end }
-import ./sewer { Sewer }
+import ./reach {
+  Hose, Stretch, are_all_in_reach, can_be_laid, in_reach, longest_hose, reaches_all, to_nearer_end,
+}
+import ./sewer { Sewer, metres_in }
 
 // These are in order, from the safest place to work to the most dangerous.
 pub table Traffic | label: Str {
@@ -50,6 +52,7 @@ pub fn Candidate.away(self) -> Int {
 
 // The most hose that's paid out in any one direction.
 pub fn Candidate.longest_run(self) -> Int {
+  claim never panics
   claim every stretch in @stretches { stretch.run() <= result }
   claim @stretches.is_empty() or @stretches.any(stretch => stretch.run() == result)
 
@@ -70,7 +73,6 @@ pub spec fn belongs(
 // The candidate's stretches and metres are what this hose really reaches from its cover.
 pub spec fn is_measured(network: Sewer, suspects: [Size], hose: Hose, listed: Candidate) -> Bool {
   not listed.stretches.is_empty()
-    and listed.stretches.all(stretch => stretch.metres > 0)
     and are_all_in_reach(network, listed.cover.point, suspects, hose, listed.stretches)
     and listed.metres == suspects.sum(pipe => in_reach(network, listed.cover.point, pipe, hose))
 }
@@ -123,6 +125,55 @@ pub fn shortlist(
   found
 }
 
+// Of the covers that pass the filters, the one that needs the least hose to reach every suspect.
+// That length is its `longest_run`.
+pub fn with_least_hose(
+  network: Sewer,
+  covers: [Cover],
+  suspects: [Size],
+  filters: Filters,
+) -> Candidate? {
+  require covers.all(cover => cover.point < network.size())
+    and suspects.all(pipe => network.has_pipe(pipe))
+  claim if result is some(best) {
+    covers.has(best.cover)
+      and is_allowed(best.cover, filters)
+      and best.longest_run() <= longest_hose
+      and reaches_all(network, best.cover.point, suspects, best.longest_run())
+  }
+
+  // No shorter hose would do from any of them. If there's no answer, no hose at all would.
+  spec too_short = if result is some(best) { best.longest_run() - 1 } else { longest_hose }
+  claim suspects.is_empty() or every cover in covers {
+    not (is_allowed(cover, filters) and reaches_all(network, cover.point, suspects, too_short))
+  }
+
+  total = network.total_length(suspects)
+  listed = shortlist(network, covers, suspects, longest_hose, filters)
+  prove every it in listed {
+    (it.metres == total) == reaches_all(network, it.cover.point, suspects, longest_hose)
+      and if it.metres == total {
+        it.longest_run() <= longest_hose
+          and reaches_all(network, it.cover.point, suspects, it.longest_run())
+          and not reaches_all(network, it.cover.point, suspects, it.longest_run() - 1)
+      }
+  } by {
+    all_means_every_metre(network, suspects, longest_hose, it)
+  }
+
+  prove every cover in covers {
+    if not suspects.is_empty()
+        and is_allowed(cover, filters)
+        and reaches_all(network, cover.point, suspects, longest_hose) {
+      belongs(network, cover, suspects, longest_hose, filters)
+    }
+  } by {
+    reach.reaches_all_by_far_ends(network, cover.point, suspects, longest_hose)
+  }
+
+  listed.filter(it => it.metres == total).min_by(it => it.longest_run())
+}
+
 // Traffic needs cones and private land needs a knock on the door, so they count before depth.
 pub fn Cover.effort(self) -> (Bool, Bool, Int, Int) {
   (@traffic == :main_road, @is_private, Int(@traffic), @depth_cm)
@@ -160,4 +211,29 @@ pub proof fn away_is_to_the_nearest_suspect(
   claim any pipe in suspects {
     listed.away() == to_nearer_end(network, listed.cover.point, pipe)
   }
+}
+
+// A cover that's said to reach all of the suspects' metres gets through each one of them, and its
+// longest run is just the hose that it takes.
+pub proof fn all_means_every_metre(
+  network: Sewer,
+  suspects: [Size],
+  hose: Hose,
+  listed: Candidate,
+) {
+  require listed.cover.point < network.size() and suspects.all(pipe => network.has_pipe(pipe))
+  require is_measured(network, suspects, hose, listed)
+
+  spec cover = listed.cover.point
+  spec total = metres_in(network, suspects)
+  claim 0 < listed.metres <= total and listed.longest_run() <= hose
+  claim (listed.metres == total) == reaches_all(network, cover, suspects, hose)
+  claim if listed.metres == total {
+    reaches_all(network, cover, suspects, listed.longest_run())
+      and not reaches_all(network, cover, suspects, listed.longest_run() - 1)
+  }
+
+  reach.reaches_all_by_far_ends(network, cover, suspects, hose)
+  reach.reaches_all_by_far_ends(network, cover, suspects, listed.longest_run())
+  reach.reaches_all_by_far_ends(network, cover, suspects, listed.longest_run() - 1)
 }

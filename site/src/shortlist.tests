@@ -28,3 +28,23 @@ test "every objection to a cover is given" {
   expect objections(covers[1], strict) == [:too_deep, :too_busy]
   expect objections(covers[2], strict) == [:too_deep, :private_land]
 }
+
+fn least_hose(network: Sewer, suspects: [Size], filters: Filters) -> (Int, Int)? {
+  best = try with_least_hose(network, covers, suspects, filters)
+  (Int(best.cover.point), best.longest_run())
+}
+
+test "the least hose is from the middle of the suspects, if the filters allow" {
+  expect least_hose(fork(), [2, 3], Filters {}) == some((2, 30))
+  expect least_hose(fork(), [2, 3], Filters { deepest_cm: 150 }) == some((4, 55))
+  expect least_hose(fork(), [2, 3], Filters { deepest_cm: 100 }) is none
+  expect least_hose(fork(), [], Filters {}) is none
+}
+
+test "no hose is suggested for a pipe that's longer than any hose" {
+  var network = fork()
+  network.add(3, 999)
+  network.add(3, 1000)
+  expect least_hose(network, [8], Filters {}) == some((3, 999))
+  expect least_hose(network, [9], Filters {}) is none
+}
