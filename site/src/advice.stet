@@ -1,8 +1,8 @@
 // Which cover of the shortlist to lift next.
 import ./blockage { Report }
-import ./reach { Stretch }
+import ./reach { Hose, Stretch, hose_needed, reaches_all, takes_in }
 import ./sewer { Sewer }
-import ./shortlist { Candidate }
+import ./shortlist { Candidate, Cover, Filters, is_measured }
 
 // The metres of suspect pipe that would be left after looking under a cover.
 pub data Outcomes { if_backing_up: Int, if_running_freely: Int }
@@ -31,7 +31,20 @@ pub fn Advice.candidate(self) -> Candidate {
   }
 }
 
+// Each metre of these pipes is in one of the stretches.
+pub spec fn leave_no_gap(network: Sewer, pipes: [Size], stretches: [Stretch]) -> Bool {
+  every pipe in pipes { has_no_gap(network, pipe, stretches) }
+}
+
+pub spec fn has_no_gap(network: Sewer, pipe: Size, stretches: [Stretch]) -> Bool {
+  network.has_pipe(pipe) and every metre in 1..=network.length(pipe) {
+    any stretch in stretches { stretch.pipe == pipe and takes_in(network, stretch, metre) }
+  }
+}
+
 pub fn advise(network: Sewer, reports: [Report], suspects: [Size], listed: [Candidate]) -> Advice? {
+  require suspects.all(pipe => network.has_pipe(pipe))
+
   spec total = network.total_length(suspects)
   claim (result is none) == listed.is_empty()
   claim if result is some(advice) { listed.has(advice.candidate()) }
@@ -47,6 +60,23 @@ pub fn advise(network: Sewer, reports: [Report], suspects: [Size], listed: [Cand
       and listed.all(
         other => left.at_worst() <= outcomes(network, suspects, other.cover.point).at_worst()
       )
+  }
+
+  // A second cover is on the list too, and is only named if the first leaves something to reach.
+  claim if result is some(:jet_part(first, _)) { first.metres != total }
+  claim if result is some(:jet_part(first, some(second))) {
+    listed.has(second) and leave_no_gap(network, suspects, first.stretches + second.stretches)
+  }
+
+  // The crew is only left with part of the job if no cover, pair or look would do better.
+  claim if result is some(:jet_part(_, none)) {
+    every first in listed {
+      first.metres != total
+        and outcomes(network, suspects, first.cover.point).at_worst() >= total
+        and every second in listed {
+          not leave_no_gap(network, suspects, first.stretches + second.stretches)
+        }
+    }
   }
 
   metres = network.total_length(suspects)
@@ -94,7 +124,20 @@ fn best_pair(
   suspects: [Size],
   listed: [Candidate],
 ) -> (Candidate, Candidate)? {
-  claim if result is some((first, second)) { listed.has(first) and listed.has(second) }
+  proved require suspects.all(pipe => network.has_pipe(pipe))
+  claim if result is some((first, second)) {
+    listed.has(first)
+      and listed.has(second)
+      and leave_no_gap(network, suspects, first.stretches + second.stretches)
+  }
+
+  claim if result is none {
+    every first in listed {
+      every second in listed {
+        not leave_no_gap(network, suspects, first.stretches + second.stretches)
+      }
+    }
+  }
 
   var pairs = List<(Candidate, Candidate)>()
   for first in listed {
@@ -112,16 +155,119 @@ fn reach_all_between_them(
   first: Candidate,
   second: Candidate,
 ) -> Bool {
+  proved require suspects.all(pipe => network.has_pipe(pipe))
+  claim result == leave_no_gap(network, suspects, first.stretches + second.stretches)
+
   both = first.stretches + second.stretches
-  suspects.all(pipe => {
-    from_top = furthest(both, pipe, at_top: true)
-    from_bottom = furthest(both, pipe, at_top: false)
-    from_top + from_bottom >= network.length(pipe)
-  })
+  suspects.all(pipe => ends_meet(network, pipe, both))
+}
+
+fn ends_meet(network: Sewer, pipe: Size, stretches: [Stretch]) -> Bool {
+  proved require network.has_pipe(pipe)
+  claim result == has_no_gap(network, pipe, stretches)
+
+  from_top = furthest(stretches, pipe, at_top: true)
+  from_bottom = furthest(stretches, pipe, at_top: false)
+
+  // If there's a gap, it begins just past the stretch that comes from the top.
+  prove from_top + from_bottom >= network.length(pipe) or every stretch in stretches {
+    not (stretch.pipe == pipe and takes_in(network, stretch, from_top + 1))
+  }
+
+  from_top + from_bottom >= network.length(pipe)
 }
 
 // The furthest that any of the stretches gets into a pipe from one of its ends.
 fn furthest(stretches: [Stretch], pipe: Size, at_top: Bool) -> Int {
   entering = stretches.filter(it => it.pipe == pipe and it.enters_at_top() == at_top)
   entering.map(it => it.metres).max() else 0
+}
+
+// What the card says about jetting, in terms of the crew's own hose and the distances in the sewer.
+pub proof fn jets_reach_what_is_promised(
+  network: Sewer,
+  covers: [Cover],
+  reports: [Report],
+  suspects: [Size],
+  hose: Hose,
+  filters: Filters,
+) {
+  require covers.all(cover => cover.point < network.size())
+    and suspects.all(pipe => network.has_pipe(pipe))
+
+  spec listed = shortlist.shortlist(network, covers, suspects, hose, filters)
+  spec advised = advise(network, reports, suspects, listed)
+
+  // "38 m of hose reaches every suspect pipe from here."
+  claim if advised is some(:jet(it)) {
+    it.longest_run() <= hose and reaches_all(network, it.cover.point, suspects, it.longest_run())
+  }
+
+  // "No listed cover reaches it all yet."
+  claim if advised is some(:look(_, _)) {
+    every it in listed { not reaches_all(network, it.cover.point, suspects, hose) }
+  }
+
+  // "If that doesn't clear it, M3 reaches the rest."
+  claim if advised is some(:jet_part(first, some(second))) {
+    first.cover != second.cover
+      and reach_it_together(network, suspects, hose, first.cover, second.cover)
+  }
+
+  claim if advised is some(:jet_part(_, none)) {
+    every first in listed {
+      every second in listed {
+        not reach_it_together(network, suspects, hose, first.cover, second.cover)
+      }
+    }
+  }
+
+  prove every it in listed {
+    (it.metres == sewer.metres_in(network, suspects))
+        == reaches_all(network, it.cover.point, suspects, hose)
+      and it.longest_run() <= hose
+      and if it.metres == sewer.metres_in(network, suspects) {
+        reaches_all(network, it.cover.point, suspects, it.longest_run())
+      }
+  } by {
+    shortlist.all_means_every_metre(network, suspects, hose, it)
+  }
+
+  prove every first in listed {
+    every second in listed {
+      leave_no_gap(network, suspects, first.stretches + second.stretches)
+        == reach_it_together(network, suspects, hose, first.cover, second.cover)
+    }
+  } by {
+    no_gap_means_every_metre(network, suspects, hose, first, second)
+  }
+}
+
+// Each metre of these pipes is within the hose's length of one cover or the other.
+pub spec fn reach_it_together(
+  network: Sewer,
+  pipes: [Size],
+  hose: Hose,
+  a: Cover,
+  b: Cover,
+) -> Bool {
+  every pipe in pipes {
+    network.has_pipe(pipe) and every metre in 1..=network.length(pipe) {
+      hose_needed(network, a.point, pipe, metre) <= hose
+        or hose_needed(network, b.point, pipe, metre) <= hose
+    }
+  }
+}
+
+proof fn no_gap_means_every_metre(
+  network: Sewer,
+  suspects: [Size],
+  hose: Hose,
+  first: Candidate,
+  second: Candidate,
+) {
+  require is_measured(network, suspects, hose, first)
+    and is_measured(network, suspects, hose, second)
+  claim leave_no_gap(network, suspects, first.stretches + second.stretches)
+    == reach_it_together(network, suspects, hose, first.cover, second.cover)
 }
