@@ -1,15 +1,30 @@
 // Which cover of the shortlist to lift next.
-import ./blockage { Report }
+import ./blockage { Flow, Report, left_by }
 import ./reach { Hose, Stretch, hose_needed, reaches_all, takes_in }
-import ./sewer { Sewer }
+import ./sewer { Sewer, metres_in }
 import ./shortlist { Candidate, Cover, Filters, is_measured }
 
 // The metres of suspect pipe that would be left after looking under a cover.
 pub data Outcomes { if_backing_up: Int, if_running_freely: Int }
 
-pub fn Outcomes.at_worst(self) -> Int { max(@if_backing_up, @if_running_freely) }
+pub fn Outcomes.after(self, flow: Flow) -> Int {
+  if flow == :backing_up { @if_backing_up } else { @if_running_freely }
+}
+
+pub fn Outcomes.at_worst(self) -> Int {
+  claim every flow: Flow { @after(flow) <= result }
+  claim any flow: Flow { @after(flow) == result }
+
+  max(@if_backing_up, @if_running_freely)
+}
 
 pub fn outcomes(network: Sewer, suspects: [Size], point: Size) -> Outcomes {
+  claim result.if_backing_up
+    == metres_in(network, left_by(network, suspects, Report { point, flow: :backing_up }))
+  claim result.if_running_freely
+    == metres_in(network, left_by(network, suspects, Report { point, flow: :running_freely }))
+  claim result.if_backing_up + result.if_running_freely == metres_in(network, suspects)
+
   Outcomes {
     if_backing_up: network.total_length(
       suspects.filter(pipe => network.drains_through(point, pipe))
@@ -183,6 +198,38 @@ fn furthest(stretches: [Stretch], pipe: Size, at_top: Bool) -> Int {
   entering.map(it => it.metres).max() else 0
 }
 
+// Here the crew looks under the advised cover, and `more` is the reports with what it saw.
+pub proof fn a_look_leaves_what_is_promised(
+  network: Sewer,
+  reports: [Report],
+  listed: [Candidate],
+  seen: Report,
+  more: [Report],
+) {
+  require every report: Report { more.has(report) == (reports.has(report) or report == seen) }
+
+  spec before = blockage.suspects(network, reports)
+  spec after = blockage.suspects(network, more)
+  spec advised = advise(network, reports, before, listed)
+
+  // "Leaves 67 m" is the length of the suspects that are left.
+  claim if advised is some(:look(it, left)) and it.cover.point == seen.point {
+    left.after(seen.flow) == metres_in(network, after)
+  }
+
+  // The harm would be to lift a cover and learn nothing, or to be led into a conflict.
+  claim if advised is some(:look(it, _)) and it.cover.point == seen.point {
+    not reports.has(seen) and 0 < after.size < before.size
+  }
+
+  blockage.a_new_report_filters_the_suspects(network, reports, seen, more)
+
+  // A report that's there already would leave every suspect.
+  prove if reports.has(seen) { left_by(network, before, seen) == before } by {
+    blockage.a_new_report_filters_the_suspects(network, reports, seen, reports)
+  }
+}
+
 // What the card says about jetting, in terms of the crew's own hose and the distances in the sewer.
 pub proof fn jets_reach_what_is_promised(
   network: Sewer,
@@ -223,10 +270,10 @@ pub proof fn jets_reach_what_is_promised(
   }
 
   prove every it in listed {
-    (it.metres == sewer.metres_in(network, suspects))
+    (it.metres == metres_in(network, suspects))
         == reaches_all(network, it.cover.point, suspects, hose)
       and it.longest_run() <= hose
-      and if it.metres == sewer.metres_in(network, suspects) {
+      and if it.metres == metres_in(network, suspects) {
         reaches_all(network, it.cover.point, suspects, it.longest_run())
       }
   } by {

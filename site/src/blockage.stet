@@ -12,6 +12,11 @@ pub spec fn explains(network: Sewer, pipe: Size, reports: [Report]) -> Bool {
   }
 }
 
+// Those of the pipes whose blockage would cause what was seen.
+pub spec fn left_by(network: Sewer, pipes: [Size], seen: Report) -> [Size] {
+  pipes.filter(pipe => is_downstream(network, pipe, seen.point) == (seen.flow == :backing_up))
+}
+
 // What the crew would see at a point, if this pipe were the blocked one.
 pub fn flow_at(network: Sewer, point: Size, blocked: Size) -> Flow {
   claim (result == :backing_up) == is_downstream(network, blocked, point)
@@ -58,4 +63,20 @@ pub proof fn true_reports_never_clear_the_blockage(
 pub proof fn a_new_report_adds_no_suspect(network: Sewer, reports: [Report], more: [Report]) {
   require every report in reports { more.has(report) }
   claim every pipe in suspects(network, more) { suspects(network, reports).has(pipe) }
+}
+
+pub proof fn a_new_report_filters_the_suspects(
+  network: Sewer,
+  reports: [Report],
+  seen: Report,
+  more: [Report],
+) {
+  require every report: Report { more.has(report) == (reports.has(report) or report == seen) }
+  claim suspects(network, more) == left_by(network, suspects(network, reports), seen)
+
+  same_members_sorted(
+    suspects(network, more),
+    left_by(network, suspects(network, reports), seen),
+    (a, b) => a < b,
+  )
 }

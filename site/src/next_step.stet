@@ -45,13 +45,13 @@ view Look(point: Size, left: Outcomes) {
   <p class="reason">"No listed cover reaches it all yet. What's under this one?"</p>
   if not practice.is_on {
     <div class="outcomes">
-      <Outcome point={point} flow={:running_freely} metres={left.if_running_freely}/>
-      <Outcome point={point} flow={:backing_up} metres={left.if_backing_up}/>
+      <Outcome point={point} flow={:running_freely} left={left}/>
+      <Outcome point={point} flow={:backing_up} left={left}/>
     </div>
   }
 }
 
-view Outcome(point: Size, flow: Flow, metres: Int) {
+view Outcome(point: Size, flow: Flow, left: Outcomes) {
   // The next cover's buttons take the same place, so a double click would answer for that one too.
   <button
     class="flow-button"
@@ -60,7 +60,7 @@ view Outcome(point: Size, flow: Flow, metres: Int) {
     on.click={if event.click_count < 2 { job.report(point, flow) }}
   >
     "It's {words.flow(flow)}"
-    <small>"leaves {metres} m"</small>
+    <small>"leaves {left.after(flow)} m"</small>
   </button>
 }
 
