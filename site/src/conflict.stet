@@ -1,6 +1,6 @@
 // Which reports are in conflict, when no single blockage explains them all.
-import ./blockage { Report, explains, suspects }
-import ./sewer { Sewer }
+import ./blockage { Flow, Report, explains, suspects }
+import ./sewer { Sewer, is_downstream }
 
 pub spec fn can_agree(network: Sewer, reports: [Report]) -> Bool {
   any pipe: Size { explains(network, pipe, reports) }
@@ -11,6 +11,28 @@ pub spec fn can_agree(network: Sewer, reports: [Report]) -> Bool {
 pub spec fn is_clash(network: Sewer, reports: [Report]) -> Bool {
   not can_agree(network, reports)
     and every report in reports { can_agree(network, without(reports, report)) }
+}
+
+// What the page says of a clash: one or two points are backing up, and one other runs freely
+// through every pipe that's downstream of them all.
+pub spec fn has_the_usual_shape(network: Sewer, clash: [Report]) -> Bool {
+  backups = clash.filter(report => report.flow == :backing_up)
+  free = clash.filter(report => report.flow == :running_freely)
+  1 <= backups.size <= 2 and free.size == 1 and every pipe: Size {
+    if backups.all(backup => is_downstream(network, pipe, backup.point)) {
+      is_downstream(network, pipe, free[0].point)
+    }
+  }
+}
+
+// The backups agree among themselves, and so do the points that run freely.
+pub spec fn each_kind_agrees(network: Sewer, reports: [Report]) -> Bool {
+  can_agree(network, reports.filter(report => report.flow == :backing_up))
+    and can_agree(network, reports.filter(report => report.flow == :running_freely))
+}
+
+pub spec fn has_no_repeats(reports: [Report]) -> Bool {
+  reports.all_distinct(report => report.point)
 }
 
 fn without(reports: [Report], left_out: Report) -> List<Report> {
@@ -33,6 +55,7 @@ fn find_clash(network: Sewer, reports: [Report]) -> List<Report> {
   proved require not can_agree(network, reports)
   claim is_clash(network, result)
   claim every report in result { reports.has(report) }
+  claim if has_no_repeats(reports) { has_no_repeats(result) }
 
   var kept: List<Report> = reports
   for done, report in reports {
@@ -58,6 +81,14 @@ pub fn clashes(network: Sewer, reports: [Report]) -> List<List<Report>> {
     is_clash(network, clash) and clash.all(report => reports.has(report))
   }
 
+  claim if has_no_repeats(reports) and each_kind_agrees(network, reports) {
+    every clash in result { has_the_usual_shape(network, clash) }
+  }
+
+  claim every later in 0..result.size {
+    every earlier in 0..later { result[later].all(report => not result[earlier].has(report)) }
+  }
+
   claim can_agree(network, reports.filter(report => not result.any(clash => clash.has(report))))
 
   var found = List<List<Report>>(), rest: List<Report> = reports
@@ -66,7 +97,15 @@ pub fn clashes(network: Sewer, reports: [Report]) -> List<List<Report>> {
       rest.has(report) == (reports.has(report) and not found.any(clash => clash.has(report)))
     }
 
+    invariant if has_no_repeats(reports) { has_no_repeats(rest) }
+
     clash = find_clash(network, rest)
+    prove if has_no_repeats(reports) and each_kind_agrees(network, reports) {
+      has_the_usual_shape(network, clash)
+    } by {
+      a_clash_has_the_usual_shape(network, reports, clash)
+    }
+
     rest.retain(report => not clash.has(report))
     found.push(clash)
   }
@@ -87,4 +126,67 @@ pub fn stand_ins(network: Sewer, reports: [Report], clash: [Report]) -> List<Rep
     not clash.has(other)
       and clash.any(member => not agree(network, without(clash, member) + [other]))
   })
+}
+
+proof fn a_clash_has_the_usual_shape(network: Sewer, reports: [Report], clash: [Report]) {
+  require is_clash(network, clash) and has_no_repeats(clash)
+  require each_kind_agrees(network, reports) and clash.all(report => reports.has(report))
+  claim has_the_usual_shape(network, clash)
+
+  backups = clash.filter(report => report.flow == :backing_up)
+  free = clash.filter(report => report.flow == :running_freely)
+
+  // A clash of just one kind would be explained by the pipe that explains all of that kind.
+  prove every flow: Flow {
+    every pipe: Size {
+      if explains(network, pipe, reports.filter(report => report.flow == flow))
+          and clash.all(report => report.flow == flow) {
+        explains(network, pipe, clash)
+      }
+    }
+  }
+
+  prove any report in clash { report.flow != :running_freely }
+  prove any report in clash { report.flow != :backing_up }
+  prove has_no_repeats(backups) and has_no_repeats(free)
+  if backups.size > 2 {
+    one_of_two_is_spare(network, clash, backups[0], backups[1], backups[2])
+  }
+
+  if free.size > 1 {
+    one_of_two_is_spare(network, clash, backups[0], free[0], free[1])
+  }
+}
+
+// A backup puts the blockage along one line of pipes. Two like reports cut that line from the same
+// end, so one of them adds nothing to the other.
+proof fn one_of_two_is_spare(
+  network: Sewer,
+  clash: [Report],
+  backup: Report,
+  a: Report,
+  b: Report,
+) {
+  require clash.has(backup) and clash.has(a) and clash.has(b) and backup.flow == :backing_up
+  require a.flow == b.flow and a != b and a != backup and b != backup
+  claim not is_clash(network, clash)
+
+  prove every p: Size {
+    every q: Size {
+      if p <= q
+          and is_downstream(network, p, backup.point)
+          and is_downstream(network, q, backup.point) {
+        (not is_downstream(network, q, a.point) or is_downstream(network, p, a.point))
+          and (not is_downstream(network, q, b.point) or is_downstream(network, p, b.point))
+      }
+    }
+  } by {
+    if is_downstream(network, q, a.point) {
+      sewer.lower_pipe_takes_it_too(network, backup.point, p, q, a.point)
+    }
+
+    if is_downstream(network, q, b.point) {
+      sewer.lower_pipe_takes_it_too(network, backup.point, p, q, b.point)
+    }
+  }
 }

@@ -15,6 +15,13 @@ test "three reports can clash although any two of them agree" {
   expect clashes(fork(), reports) == [[backup(5), backup(7), free(2)]]
 }
 
+// The page has no words for this, so the village is proved to have one pipe that takes everything.
+test "backups clash by themselves in a sewer that has two ways to the outfall" {
+  var network = fork()
+  network.add(0, 10)
+  expect clashes(network, [backup(5), backup(8)]) == [[backup(5), backup(8)]]
+}
+
 test "separate conflicts are each named" {
   expect clashes(fork(), [backup(3), free(5), backup(4), free(7)])
     == [[backup(4), free(7)], [backup(3), free(5)]]

@@ -58,3 +58,23 @@ pub fn Sewer.drains_through(self, point: Size, pipe: Size) -> Bool {
 
   @has_pipe(at) and at == pipe
 }
+
+// A point has one way out, so whatever drains through a pipe on it also drains through those below.
+pub proof fn lower_pipe_takes_it_too(
+  network: Sewer,
+  start: Size,
+  lower: Size,
+  upper: Size,
+  other: Size,
+) {
+  require is_downstream(network, lower, start) and is_downstream(network, upper, start)
+  require lower <= upper and is_downstream(network, upper, other)
+  decreases start + other
+  claim is_downstream(network, lower, other)
+
+  if start > upper {
+    lower_pipe_takes_it_too(network, network.lower_end(start), lower, upper, other)
+  } else if other > upper {
+    lower_pipe_takes_it_too(network, start, lower, upper, network.lower_end(other))
+  }
+}

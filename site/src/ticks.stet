@@ -1,12 +1,18 @@
 // What the crew has ticked, as it's saved. Sites go by name, so a change to the survey can't move a
 // tick to another site.
 import ./blockage { Flow, Report }
-import ./town
+import ./conflict
+import ./town { network }
 
 pub type Ticks = Map<Text, Flow>
 
 // A site that's ticked again counts as the newest report.
 pub fn set(edit ticks: Ticks, point: Size, flow: Flow?) {
+  claim ticks.get(town.name(point)) == flow
+  claim every name: Text {
+    name == town.name(point) or ticks.get(name) == (old ticks).get(name)
+  }
+
   name = town.name(point)
   ticks.retain((other, _) => other != name)
   if flow is some(seen) { ticks[name] = seen }
@@ -14,15 +20,36 @@ pub fn set(edit ticks: Ticks, point: Size, flow: Flow?) {
 
 // Saved ticks may have been written by hand, so this leaves out any that the page couldn't make.
 pub fn reports(ticks: Ticks) -> List<Report> {
+  claim conflict.has_no_repeats(result)
+  claim every report in result {
+    town.can_be_seen(report.point, report.flow)
+      and ticks.get(town.name(report.point)) == report.flow
+  }
+
+  claim every name, flow in ticks {
+    if town.find(name) is some(point) and town.can_be_seen(point, flow) {
+      result.has(Report { point, flow })
+    }
+  }
+
   var found = List<Report>()
   for name, flow in ticks {
+    invariant every report in found { not _rest.has(town.name(report.point)) }
+
     point = town.find(name) else continue
-    is_possible =
-      town.cover_at(point) is not none or (town.is_property(point) and flow == :backing_up)
-    if is_possible { found.push(Report { point, flow }) }
+    if town.can_be_seen(point, flow) { found.push(Report { point, flow }) }
   }
 
   found
+}
+
+// The page's sentence about a clash is true, whatever has been ticked in the village.
+pub proof fn every_clash_has_the_usual_shape(ticks: Ticks) {
+  claim every clash in conflict.clashes(network, reports(ticks)) {
+    conflict.has_the_usual_shape(network, clash)
+  }
+
+  town.reports_of_one_kind_agree(reports(ticks))
 }
 
 pub fn of(backing_up: [Str], running_freely: [Str]) -> Ticks {

@@ -1,4 +1,6 @@
 // The village's sewer, as the rules need it. A point's number is its place in the survey.
+import ./blockage { Flow, Report, explains }
+import ./conflict
 import ./reach { Stretch }
 import ./sewer { Sewer }
 import ./shortlist { Cover }
@@ -64,4 +66,32 @@ pub fn hose_line(stretch: Stretch) -> List<Spot> {
 pub fn spot_in(pipe: Size, metre: Int) -> Spot {
   share = (F64(metre) - 0.5) / F64(network.length(pipe))
   sites[pipe].at.toward(sites[network.lower_end(pipe)].at, share)
+}
+
+// Any cover can be looked under, but a property can only be said to be backing up.
+pub fn can_be_seen(point: Size, flow: Flow) -> Bool {
+  point < sites.size
+    and (sites[point].kind == :cover or (is_property(point) and flow == :backing_up))
+}
+
+const last_pipe: Size = point("M1")
+const a_drain: Size = properties[0]
+
+// A blockage in the last pipe would back everything up, and one in a property's drain would leave
+// every cover running freely.
+pub proof fn reports_of_one_kind_agree(reports: [Report]) {
+  require every report in reports { can_be_seen(report.point, report.flow) }
+  claim conflict.each_kind_agrees(network, reports)
+
+  prove network.has_pipe(last_pipe) and network.has_pipe(a_drain)
+  prove every point in 0..sites.size {
+    not can_be_seen(point, :backing_up) or network.drains_through(point, last_pipe)
+  }
+
+  prove every point in 0..sites.size {
+    not can_be_seen(point, :running_freely) or not network.drains_through(point, a_drain)
+  }
+
+  prove explains(network, last_pipe, reports.filter(report => report.flow == :backing_up))
+  prove explains(network, a_drain, reports.filter(report => report.flow == :running_freely))
 }
