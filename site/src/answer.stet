@@ -37,15 +37,13 @@ pub fn is_shortlisted(point: Size) -> Bool {
   @shortlisted.any(listed => listed.cover.point == point)
 }
 
-live in_conflict: List<Report> = match @verdict {
-  :in_conflict(clashes) => clashes.flat_map(clash => clash + stand_ins(clash))
-  else => []
-}
+live clashes: List<List<Report>> = if @verdict is :in_conflict(found) { found } else { [] }
+live in_conflict: List<Report> = @clashes.flat_map(clash => clash + stand_ins(clash))
 
 pub fn is_in_conflict(point: Size) -> Bool { @in_conflict.any(report => report.point == point) }
 
 pub fn stand_ins(clash: [Report]) -> List<Report> {
-  conflict.stand_ins(network, job.reports, clash)
+  conflict.stand_ins(network, job.reports, @clashes, clash)
 }
 
 pub fn settles_it(suspected: Report) -> Bool {

@@ -7,7 +7,7 @@ import ./words
 
 pub view Clashes(clashes: List<List<Report>>) {
   for i, clash in clashes key i {
-    others = answer.stand_ins(clash).filter(other => not clashes.any(named => named.has(other)))
+    others = answer.stand_ins(clash)
     <div class="clash">
       <p>{words.why_they_clash(clash)}</p>
       <ul>

@@ -120,12 +120,53 @@ pub fn settles_it(network: Sewer, reports: [Report], report: Report) -> Bool {
   agree(network, without(reports, report))
 }
 
-// The other reports that could take a place in a clash, as when the house next door backs up too.
-pub fn stand_ins(network: Sewer, reports: [Report], clash: [Report]) -> List<Report> {
-  reports.filter(other => {
-    not clash.has(other)
-      and clash.any(member => not agree(network, without(clash, member) + [other]))
-  })
+// In the place of a like report, this one would keep the clash from being explained.
+pub spec fn can_stand_in(network: Sewer, clash: [Report], other: Report) -> Bool {
+  any member in clash {
+    member.flow == other.flow and every pipe: Size {
+      not (explains(network, pipe, without(clash, member)) and explains(network, pipe, [other]))
+    }
+  }
+}
+
+// The reports in no clash that could take a place in this one, as when the house next door backs up
+// too.
+pub fn stand_ins(
+  network: Sewer,
+  reports: [Report],
+  found: [List<Report>],
+  clash: [Report],
+) -> List<Report> {
+  claim every other: Report {
+    result.has(other)
+      == (reports.has(other)
+        and not found.any(named => named.has(other))
+        and can_stand_in(network, clash, other))
+  }
+
+  // The harm would be to cast doubt on a report that fits in with the clash's other reports.
+  claim if is_clash(network, clash) {
+    every other in result {
+      any member in clash {
+        can_agree(network, without(clash, member))
+          and every pipe in suspects(network, without(clash, member)) {
+            blockage.flow_at(network, other.point, pipe) != other.flow
+          }
+      }
+    }
+  }
+
+  reports.filter(
+    other => not found.any(named => named.has(other)) and stands_in(network, clash, other)
+  )
+}
+
+fn stands_in(network: Sewer, clash: [Report], other: Report) -> Bool {
+  claim result == can_stand_in(network, clash, other)
+
+  clash.any(
+    member => member.flow == other.flow and not agree(network, without(clash, member) + [other])
+  )
 }
 
 proof fn a_clash_has_the_usual_shape(network: Sewer, reports: [Report], clash: [Report]) {

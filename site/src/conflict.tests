@@ -34,7 +34,15 @@ test "taking back one of two like reports doesn't settle a conflict" {
 
 test "a report that clashes in the same way is a stand-in, and a bystander isn't" {
   reports = [backup(5), free(1), backup(6), backup(7), free(2)]
-  expect stand_ins(fork(), reports, [backup(6), backup(7), free(2)]) == [backup(5)]
+  clash: List<Report> = [backup(6), backup(7), free(2)]
+  expect stand_ins(fork(), reports, [clash], clash) == [backup(5)]
+}
+
+test "a report that's named in another clash isn't a stand-in too" {
+  reports = [backup(1), backup(2), free(3), free(5), free(6)]
+  found = clashes(fork(), reports)
+  expect found == [[backup(2), free(6)], [backup(1), free(5)]]
+  for clash in found { expect stand_ins(fork(), reports, found, clash) == [free(3)] }
 }
 
 test "the search ends, and names no report twice" (shape: [(u8, u8)], seen: [(u8, Flow)]) {

@@ -43,7 +43,7 @@ pub fn objections(cover: Cover, filters: Filters) -> Text {
   reasons.join(", ")
 }
 
-// In the village, a clash has one point that runs freely, and one or two backups. ticks.stet proves it.
+// ticks.stet proves that a clash has one point that runs freely, and one or two backups.
 pub fn why_they_clash(clash: [Report]) -> Text {
   backups = names(clash, :backing_up)
   cause = if clash.count(report => report.flow == :backing_up) == 1 {
