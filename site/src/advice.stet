@@ -61,6 +61,7 @@ pub fn advise(network: Sewer, reports: [Report], suspects: [Size], listed: [Cand
   require suspects.all(pipe => network.has_pipe(pipe))
 
   spec total = network.total_length(suspects)
+  claim terminates
   claim (result is none) == listed.is_empty()
   claim if result is some(advice) { listed.has(advice.candidate()) }
 

@@ -80,3 +80,29 @@ pub proof fn a_new_report_filters_the_suspects(
     (a, b) => a < b,
   )
 }
+
+// If there's a suspect lower down than this one, then the very next pipe is a suspect too.
+pub proof fn suspects_have_no_gap(
+  network: Sewer,
+  reports: [Report],
+  backup: Report,
+  lower: Size,
+  upper: Size,
+) {
+  require reports.has(backup) and backup.flow == :backing_up
+  require explains(network, lower, reports) and explains(network, upper, reports) and lower < upper
+  claim lower <= network.lower_end(upper) and explains(network, network.lower_end(upper), reports)
+
+  next = network.lower_end(upper)
+  sewer.lower_pipe_takes_it_too(network, backup.point, lower, upper, upper)
+  prove is_downstream(network, lower, next) and is_downstream(network, next, upper)
+  prove every report in reports {
+    is_downstream(network, next, report.point) == (report.flow == :backing_up)
+  } by {
+    if report.flow == :backing_up {
+      sewer.lower_pipe_takes_it_too(network, upper, next, upper, report.point)
+    } else if is_downstream(network, next, report.point) {
+      sewer.lower_pipe_takes_it_too(network, next, lower, next, report.point)
+    }
+  }
+}

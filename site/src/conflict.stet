@@ -93,6 +93,7 @@ pub fn clashes(network: Sewer, reports: [Report]) -> List<List<Report>> {
 
   var found = List<List<Report>>(), rest: List<Report> = reports
   while not agree(network, rest) {
+    decreases rest.size
     invariant every report: Report {
       rest.has(report) == (reports.has(report) and not found.any(clash => clash.has(report)))
     }
@@ -104,6 +105,12 @@ pub fn clashes(network: Sewer, reports: [Report]) -> List<List<Report>> {
       has_the_usual_shape(network, clash)
     } by {
       a_clash_has_the_usual_shape(network, reports, clash)
+    }
+
+    prove rest.any(report => clash.has(report)) by {
+      prove explains(network, 1, [])
+      prove clash.size > 0
+      prove rest.has(clash[0])
     }
 
     rest.retain(report => not clash.has(report))

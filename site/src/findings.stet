@@ -1,7 +1,7 @@
 // What the reports say about a sewer, as a whole and pipe by pipe.
-import ./blockage { Flow, Report }
+import ./blockage { Flow, Report, explains }
 import ./conflict
-import ./sewer { Sewer }
+import ./sewer { Sewer, is_downstream }
 
 // The suspects are one unbroken run of pipe, and are listed from its downstream end.
 pub type Verdict =
@@ -11,6 +11,7 @@ pub type Verdict =
 
 pub fn verdict(network: Sewer, reports: [Report]) -> Verdict {
   require network.size() > 1
+  claim terminates
   claim (result is :no_backups) == reports.all(report => report.flow == :running_freely)
   claim match result {
     :no_backups => true
@@ -34,10 +35,35 @@ pub fn Verdict.suspects(self) -> List<Size> {
   if self is :narrowed(suspects) { suspects } else { [] }
 }
 
+// The page takes its suspects from the verdict, so this says the brief's rule of that.
+pub proof fn the_verdict_has_just_the_suspects(network: Sewer, reports: [Report]) {
+  require network.size() > 1
+
+  spec run = verdict(network, reports).suspects()
+  spec has_backup = reports.any(report => report.flow == :backing_up)
+  claim if has_backup { run == blockage.suspects(network, reports) } else { run.is_empty() }
+
+  // So its two ends are enough to say where it is.
+  claim every i in 1..run.size { network.lower_end(run[i]) == run[i - 1] }
+
+  if reports.first_where(report => report.flow == :backing_up) is some(backup) {
+    prove every i in 1..run.size { network.lower_end(run[i]) == run[i - 1] } by {
+      blockage.suspects_have_no_gap(network, reports, backup, run[i - 1], run[i])
+    }
+  }
+}
+
 // A pipe is disputed if a clash's backups point to it, and its other report clears it.
 pub type PipeState = unknown | suspect | backed_up | clear | disputed
 
 pub fn pipe_state(network: Sewer, reports: [Report], found: Verdict, pipe: Size) -> PipeState {
+  claim (result == :suspect) == found.suspects().has(pipe)
+  claim if result == :clear {
+    any report in reports {
+      report.flow == :running_freely and is_downstream(network, pipe, report.point)
+    }
+  }
+
   match found {
     :narrowed(suspects) if suspects.has(pipe) => :suspect
     :in_conflict(clashes) if clashes.any(clash => is_shared(network, clash, pipe)) => :disputed

@@ -87,6 +87,7 @@ pub fn shortlist(
 ) -> List<Candidate> {
   require covers.all(cover => cover.point < network.size())
     and suspects.all(pipe => network.has_pipe(pipe))
+  claim terminates
   claim every listed in result {
     covers.has(listed.cover) and belongs(network, listed.cover, suspects, hose, filters)
   }
