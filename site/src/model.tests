@@ -1,0 +1,119 @@
+// A slow, plain model of the village, for checking what the page shows. It reads the survey and
+// shares no code with the rules, so that one slip can't change both.
+import ./survey { sites }
+
+pub data Seen { point: Size, is_backing_up: Bool }
+
+// What the crew has told the page. `busiest` is 0 for no traffic, 1 for quiet roads and 2 for any.
+pub data Job {
+  seen: List<Seen> = [],
+  hose: Int = 40,
+  deepest_cm: Int? = none,
+  busiest: Int = 2,
+  allows_private: Bool = true,
+}
+
+const points: List<Size> = List.filled_by(sites.size, point => point)
+pub const pipes: List<Size> = points[1..]
+pub const covers: List<Size> = points.filter(point => sites[point].kind == :cover)
+pub const properties: List<Size> = points.filter(point => sites[point].kind is :house | :building)
+
+pub fn name(point: Size) -> Text { sites[point].name }
+
+pub fn named(wanted: Str) -> Size {
+  sites.find_where(site => site.name == wanted) else panic("no site has this name")
+}
+
+const next: List<Size> = points.map(point => if point == 0 { 0 } else { named(sites[point].into) })
+
+// The map has three units to the metre.
+const lengths: List<Int> = points.map(point => {
+  (from, to) = (sites[point].at, sites[next[point]].at)
+  ((from.x - to.x).hypot(from.y - to.y) / 3.0).round().to_int_clamped(0, 9999)
+})
+
+pub fn metres_in(run: [Size]) -> Int { run.sum(pipe => lengths[pipe]) }
+
+// The pipes that a point's water goes through.
+pub fn way_out(point: Size) -> List<Size> {
+  var passed = List<Size>(), at = point
+  while at != 0 {
+    passed.push(at)
+    at = next[at]
+  }
+
+  passed
+}
+
+// The way between two points is the pipes that take the water of just one of them.
+fn distance(a: Size, b: Size) -> Int {
+  (from_a, from_b) = (way_out(a), way_out(b))
+  metres_in(from_a.filter(it => not from_b.has(it)) + from_b.filter(it => not from_a.has(it)))
+}
+
+// The hose that it takes to get through each metre of these pipes, each from its top.
+pub fn hose_needed(cover: Size, run: [Size]) -> List<Int> {
+  run.flat_map(pipe => {
+    (top, bottom) = (distance(cover, pipe), distance(cover, next[pipe]))
+    List.filled_by(lengths[pipe], i => min(top + i + 1, bottom + lengths[pipe] - i))
+  })
+}
+
+// The pipes whose blockage would cause all of this.
+pub fn explanations(seen: [Seen]) -> List<Size> {
+  ways = seen.map(it => (way_out(it.point), it.is_backing_up))
+  pipes.filter(pipe => ways.all(((way, is_backing_up)) => way.has(pipe) == is_backing_up))
+}
+
+pub fn Job.has_backup(self) -> Bool { @seen.any(it => it.is_backing_up) }
+
+pub fn Job.suspects(self) -> List<Size> {
+  if @has_backup() { explanations(@seen) } else { [] }
+}
+
+pub fn Job.is_in_conflict(self) -> Bool { @has_backup() and @suspects().is_empty() }
+
+pub fn Job.at(self, point: Size) -> Seen? { @seen.first_where(it => it.point == point) }
+
+pub fn Job.take_back(edit self, point: Size) { @seen.retain(it => it.point != point) }
+
+// Pressing the same button again takes the report back.
+pub fn Job.press(edit self, seen: Seen) {
+  was_there = @seen.has(seen)
+  @take_back(seen.point)
+  if not was_there { @seen.push(seen) }
+}
+
+pub fn Job.allows(self, cover: Size) -> Bool {
+  site = sites[cover]
+  traffic = match site.street.traffic {
+    :off_road => 0
+    :quiet_road => 1
+    :main_road => 2
+  }
+
+  if @deepest_cm is some(deepest) and site.depth_cm > deepest { return false }
+  traffic <= @busiest and (@allows_private or not site.street.is_private)
+}
+
+// The suspect metres that the hose gets through.
+pub fn Job.reach(self, cover: Size) -> Int {
+  hose_needed(cover, @suspects()).count(needed => needed <= @hose)
+}
+
+pub fn Job.shortlist(self) -> List<Size> { covers.filter(it => @allows(it) and @reach(it) > 0) }
+
+// These figures were worked out by hand for the tests of the shortlist and the next step.
+test "the model gives the answers that are known for the first visit" {
+  job = Job {
+    seen: [
+      Seen { point: named("4 Pippin Close"), is_backing_up: true },
+      Seen { point: named("6 Orchard Road"), is_backing_up: true },
+      Seen { point: named("M3"), is_backing_up: false },
+    ],
+  }
+
+  expect metres_in(job.suspects()) == 110 and job.shortlist().size == 8
+  expect ["M4", "M17", "M5"].map(cover => job.reach(named(cover))) == [80, 16, 0]
+  expect hose_needed(named("M5"), job.suspects()).max() == 110
+}
