@@ -103,6 +103,22 @@ pub fn Job.reach(self, cover: Size) -> Int {
 
 pub fn Job.shortlist(self) -> List<Size> { covers.filter(it => @allows(it) and @reach(it) > 0) }
 
+pub fn Job.hose_for_all(self, cover: Size) -> Int {
+  hose_needed(cover, @suspects()).max() else panic("nothing is suspect")
+}
+
+pub fn Job.reach_it_together(self, first: Size, second: Size) -> Bool {
+  (from_first, from_second) = (hose_needed(first, @suspects()), hose_needed(second, @suspects()))
+  List.filled_by(from_first.size, i => min(from_first[i], from_second[i])).all(it => it <= @hose)
+}
+
+// The suspect metres that would be left by one more report.
+pub fn Job.left_by(self, seen: Seen) -> Int { metres_in(explanations(@seen + [seen])) }
+
+pub fn Job.left_at_worst(self, point: Size) -> Int {
+  max(@left_by(Seen { point, is_backing_up: true }), @left_by(Seen { point, is_backing_up: false }))
+}
+
 // These figures were worked out by hand for the tests of the shortlist and the next step.
 test "the model gives the answers that are known for the first visit" {
   job = Job {
@@ -115,5 +131,5 @@ test "the model gives the answers that are known for the first visit" {
 
   expect metres_in(job.suspects()) == 110 and job.shortlist().size == 8
   expect ["M4", "M17", "M5"].map(cover => job.reach(named(cover))) == [80, 16, 0]
-  expect hose_needed(named("M5"), job.suspects()).max() == 110
+  expect job.hose_for_all(named("M5")) == 110 and job.left_at_worst(named("M4")) == 67
 }

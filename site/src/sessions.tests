@@ -24,6 +24,8 @@ fn Session.truth(self, point: Size) -> Seen {
 }
 
 fn Session.press(edit self, seen: Seen) {
+  @job.press(seen)
+
   // Without a pause, a second press in the same place is a double click, which zooms the map.
   wait(1s)
   if model.properties.has(seen.point) {
@@ -34,10 +36,27 @@ fn Session.press(edit self, seen: Seen) {
       name(seen.point),
       if seen.is_backing_up { "Backing up" } else { "Running freely" },
     )
+    screen.expect_card(@tab, @job, seen.point)
     @tab.press("escape")
   }
+}
 
-  @job.press(seen)
+// This answers the green card's question, or takes back a report that's in conflict.
+fn Session.do_as_asked(edit self) {
+  if @tab.count(css(".outcomes")) > 0 {
+    seen = @truth(screen.advised(@tab) else panic("the card names no cover"))
+    @tab.click(
+      css(
+        ".outcomes [data-flow={if seen.is_backing_up { "backing_up" } else { "running_freely" }}]"
+      )
+    )
+    @job.press(seen)
+  } else if @dice.choice(@tab.texts(css(".clash b"))) is some(site) {
+    @tab.click("Take back {site}")
+    @job.take_back(model.named(site))
+  } else {
+    @change_the_kit()
+  }
 }
 
 fn Session.take_a_call(edit self) {
@@ -75,13 +94,14 @@ fn Session.change_the_kit(edit self) {
 }
 
 fn Session.step(edit self) {
-  match @dice.below(16) {
+  match @dice.below(20) {
     0 => @take_a_call()
     1 => @tab.reload()
     2 => @press(Seen { point: @one_of(model.properties), is_backing_up: true })
     3 => @press(Seen { point: @one_of(model.covers), is_backing_up: @dice.below(2) == 0 })
     4..=5 => @press(@truth(@one_of(model.properties.filter(it => way_out(it).has(@blocked)))))
     6..=9 => @press(@truth(@one_of(model.covers)))
+    10..=15 => @do_as_asked()
     else => @change_the_kit()
   }
 }
@@ -94,4 +114,39 @@ test "the page agrees with a plain model after every step" {
     session.step()
     screen.expect_to_show(session.tab, session.job)
   }
+}
+
+fn Session.report(edit self, backing_up: [Str], running_freely: [Str]) {
+  for site in backing_up {
+    @press(Seen { point: model.named(site), is_backing_up: true })
+  }
+
+  for site in running_freely {
+    @press(Seen { point: model.named(site), is_backing_up: false })
+  }
+}
+
+// The sentence shows that this is the screen that was meant, and the model checks all of it.
+fn Session.expect_with_hose(edit self, hose: Int, sentence: Str) {
+  @tab.type("Hose length", "{hose}")
+  @job.hose = hose
+  expect @tab.has_text(css(".panel"), sentence)
+  screen.expect_to_show(@tab, @job)
+}
+
+test "the page agrees with the model on the screens that chance may miss" {
+  set_time_limit(120s)
+  var session = Session { tab: new_job(), dice: random.new(0), blocked: 1 }
+  session.tab.set_frame_rate(2)
+
+  // That leaves the 43 m from M5 to M4, so two hoses meet from 22 m up.
+  session.report(["M5"], ["M4"])
+  session.expect_with_hose(0, "A 43 m hose would reach it all")
+  session.expect_with_hose(21, "Looking under another listed cover wouldn't narrow it down.")
+  session.expect_with_hose(22, "reaches the rest.")
+  session.expect_with_hose(43, "43 m of hose reaches every suspect pipe")
+
+  session.report(["M12", "M22", "School"], ["M16", "M15", "M25", "M24"])
+  session.expect_with_hose(43, "In conflict in the same way")
+  expect session.tab.count(css(".clash")) > 1
 }
