@@ -15,7 +15,7 @@ It's written in Stet and has no server. Stet's pages are experimental, and this 
 3. Give the hose's length, and filter the shortlist by depth, traffic and private land.
 4. Follow the green card, which says where to look next or where to jet from.
 
-The job is saved in the browser, and Ctrl+Z undoes a tick. **Practice** hides a blockage for you to find, and leaves the job alone.
+The job is saved in the browser, and Ctrl+Z undoes a tick. **Practice** hides a blockage for you to find. It leaves the job's ticks alone, along with what Undo and Redo will do. The hose and the filters are the crew's, so a change to them during a drill is still there back at the job.
 
 ## What it takes for granted
 

@@ -40,7 +40,10 @@ pub fn set_filters(wanted: Filters) { @store.change(saved => saved.filters = wan
 
 pub fn flow_at(point: Size) -> Flow? { @reports.first_where(report => report.point == point)?.flow }
 
+// Ticks only change here and in `swap_ticks`, so a drill's controls must never get to either.
 pub fn report(point: Size, flow: Flow?) {
+  tested claim not practice.is_on
+
   before = @store.change(saved => {
     earlier = copy saved.ticks
     ticks.set(edit saved.ticks, point, flow)
@@ -67,7 +70,11 @@ pub fn redo_ticks() {
   if @can_redo and @history.redo(edit shown) { _ = swap_ticks(shown) }
 }
 
-fn swap_ticks(wanted: Ticks) -> Ticks { @store.change(saved => replace(edit saved.ticks, wanted)) }
+fn swap_ticks(wanted: Ticks) -> Ticks {
+  tested claim not practice.is_on
+
+  @store.change(saved => replace(edit saved.ticks, wanted))
+}
 
 // Ticking the same thing again takes it back.
 pub fn toggle(point: Size, flow: Flow) {

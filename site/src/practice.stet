@@ -1,4 +1,4 @@
-// The drill that's being played, if any. It isn't saved, and it leaves the real job alone.
+// The drill that's being played, if any. It isn't saved, and it leaves the job's ticks alone.
 import widgets/toasts
 import ./blockage { Report }
 import ./drill { Drill, Hidden }

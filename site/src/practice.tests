@@ -1,5 +1,8 @@
-import test_tabs { BrowserTab, css }
+import test_tabs { BrowserTab, css, open_tab, role }
 import ./crew { choose, orchard_road_job, tick }
+import ./model { Job }
+import ./screen
+import ./words
 
 with test_tabs
 
@@ -38,7 +41,7 @@ test "a jet that misses still costs a lift, but only once" {
   expect tally(tab) == ["1 cover lifted"]
 }
 
-test "nothing that's done in practice changes the real job" {
+test "nothing that's done in practice changes the job's reports" {
   tab = orchard_road_job()
   tab.click("M4 is running freely")
   tab.click("Practice")
@@ -64,4 +67,99 @@ test "Redo waits until practice is over" {
   expect tab.is_checked("4 Pippin Close")
   tab.press("ctrl+shift+z")
   expect not tab.is_checked("4 Pippin Close")
+}
+
+fn jet_from_the_card(tab: BrowserTab) {
+  tab.click(css(".next-step .drill-buttons button:last-child"))
+}
+
+// Looks where the card says to, for as long as it does. Each screen has to be the model's.
+fn narrow_it_down(tab: BrowserTab, kit: Job) {
+  for _ in model.covers {
+    screen.expect_to_show(tab, Job { ..kit, seen: screen.ticked(tab) })
+    if not tab.has_text(css(".next-step h2"), "and look") { return }
+    tab.click(css(".next-step .drill-buttons button:first-child"))
+  }
+}
+
+test "a whole drill leaves what's saved, and what Undo and Redo will do" {
+  set_time_limit(120s)
+  tab = orchard_road_job()
+  tab.type("Hose length", "60")
+  tick(tab, ["5 Pippin Close", "School"])
+  tab.click("Undo")
+  (saved, shown) = (tab.stored(:local, "job"), screen.ticked(tab))
+  expect saved is not none and shown.size == 4
+
+  tab.click("Practice")
+  for button in ["Undo", "Redo", "Examples", "New job", "Tick sheet"] {
+    expect not tab.is_visible(role(:button, button))
+  }
+
+  for key in ["space", "enter", "ctrl+z", "ctrl+z", "ctrl+shift+z"] {
+    tab.press_in("Boatyard", key)
+  }
+
+  narrow_it_down(tab, Job { hose: 60 })
+  jet_from_the_card(tab)
+  tab.click("Take another call")
+  jet_from_the_card(tab)
+  expect tab.stored(:local, "job") == saved
+
+  tab.click("Back to the job")
+  screen.expect_to_show(tab, Job { seen: shown, hose: 60 })
+  tab.click("Redo")
+  expect tab.is_checked("School") and tab.is_disabled("Redo")
+  for _ in 0..2 { tab.click("Undo") }
+  expect tab.is_visible("Example: Two calls from the orchard") and tab.is_disabled("Undo")
+}
+
+test "the hose and the filters are the crew's, in a drill and after it" {
+  set_time_limit(120s)
+  tab = orchard_road_job()
+  job = Job { seen: screen.ticked(tab), hose: 77, busiest: 1, allows_private: false }
+  tab.click("Allow private land")
+  tab.click("Practice")
+  tab.type("Hose length", "77")
+  tab.type("Traffic", "Quiet or none")
+  narrow_it_down(tab, job)
+
+  tab.click("Back to the job")
+  screen.expect_to_show(tab, job)
+}
+
+test "a reload ends a drill, and another tab's tick goes to the job and not to the drill" {
+  set_time_limit(120s)
+  tab = practising()
+  callers = screen.ticked(tab)
+  other = open_tab("/")
+  expect tally(other) == []
+  other.click("M4 is running freely")
+  expect screen.ticked(tab) == callers
+
+  tab.reload()
+  expect tally(tab) == [] and tab.texts(css(".verdict strong")) == ["67 m"]
+}
+
+test "a drill's jet first clears it with just the hose that the blockage is away" {
+  set_time_limit(120s)
+  tab = practising()
+  narrow_it_down(tab, Job {})
+  cover = screen.advised(tab) else panic("nothing is advised")
+  choose(tab, model.name(cover))
+
+  var hose = 0
+  while tab.count(css(".cleared")) == 0 and hose < 100 {
+    hose += 1
+    tab.type("Slide the hose length", "{hose}")
+    tab.click(css(".cover-card button", text: "Jet from {model.name(cover)}"))
+  }
+
+  // Once it's cleared, the page says which metre of which pipe it was in.
+  said = tab.texts(css(".cleared p"))[0]
+  pipe = model.pipes.first_where(it => said.ends_with(" m below {words.place(it)}."))
+    else panic("no such pipe")
+  needed = model.hose_needed(cover, [pipe])
+  metre = needed.find(hose) else panic("that hose doesn't end in this pipe")
+  expect said.contains(", {metre + 1} m below ")
 }

@@ -32,7 +32,9 @@ pub fn ticked(tab: BrowserTab) -> List<Seen> {
   }
 
   for (flow, is_backing_up) in [("backing_up", true), ("running_freely", false)] {
-    for point in covers_on_map(tab, "[data-flow={flow}]") { seen.push(Seen { point, is_backing_up }) }
+    for point in covers_on_map(tab, "[data-flow={flow}]") {
+      seen.push(Seen { point, is_backing_up })
+    }
   }
 
   seen
@@ -80,11 +82,17 @@ fn expect_shortlist(tab: BrowserTab, job: Job) {
 
 // The covers that are named in a sentence, in order.
 fn covers_in(sentence: Str) -> List<Size> {
-  sentence.replace(",", " ").replace(".", " ").words().list()
+  sentence
+    .replace(",", " ")
+    .replace(".", " ")
+    .words()
+    .list()
     .filter_map(word => model.covers.first_where(cover => name(cover) == word))
 }
 
-pub fn advised(tab: BrowserTab) -> Size? { covers_in(tab.texts(css(".next-step h2")).join(" ")).first() }
+pub fn advised(tab: BrowserTab) -> Size? {
+  covers_in(tab.texts(css(".next-step h2")).join(" ")).first()
+}
 
 // Covers may tie, so this takes the card's choice, and checks what's said of it.
 fn expect_next_step(tab: BrowserTab, job: Job) {
@@ -103,11 +111,12 @@ fn expect_next_step(tab: BrowserTab, job: Job) {
     return
   }
 
-  expect heading == if job.at(cover) is none {
-    "Lift {name(cover)} and jet"
-  } else {
-    "Jet from {name(cover)}, which is already up"
-  }
+  expect heading
+    == if job.at(cover) is none {
+      "Lift {name(cover)} and jet"
+    } else {
+      "Jet from {name(cover)}, which is already up"
+    }
 
   if job.reach(cover) == metres_in(suspects) {
     expect reason == "{job.hose_for_all(cover)} m of hose reaches every suspect pipe from here."
