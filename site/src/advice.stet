@@ -226,9 +226,7 @@ pub proof fn a_look_leaves_what_is_promised(
   blockage.a_new_report_filters_the_suspects(network, reports, seen, more)
 
   // A report that's there already would leave every suspect.
-  prove if reports.has(seen) { left_by(network, before, seen) == before } by {
-    blockage.a_new_report_filters_the_suspects(network, reports, seen, reports)
-  }
+  prove if reports.has(seen) { left_by(network, before, seen) == before }
 }
 
 // What the card says about jetting, in terms of the crew's own hose and the distances in the sewer.

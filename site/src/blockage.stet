@@ -96,6 +96,9 @@ pub proof fn suspects_have_no_gap(
   next = network.lower_end(upper)
   sewer.lower_pipe_takes_it_too(network, backup.point, lower, upper, upper)
   prove is_downstream(network, lower, next) and is_downstream(network, next, upper)
+
+  // A backup drains through `upper`, and so through the next pipe. A point that runs freely can't,
+  // or it would drain through `lower` too.
   prove every report in reports {
     is_downstream(network, next, report.point) == (report.flow == :backing_up)
   } by {

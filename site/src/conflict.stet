@@ -107,11 +107,8 @@ pub fn clashes(network: Sewer, reports: [Report]) -> List<List<Report>> {
       a_clash_has_the_usual_shape(network, reports, clash)
     }
 
-    prove rest.any(report => clash.has(report)) by {
-      prove explains(network, 1, [])
-      prove clash.size > 0
-      prove rest.has(clash[0])
-    }
+    // A clash is never empty, so fewer reports are left each time.
+    prove rest.any(report => clash.has(report)) by { prove rest.has(clash[0]) }
 
     rest.retain(report => not clash.has(report))
     found.push(clash)
@@ -233,6 +230,7 @@ proof fn one_of_two_is_spare(
       sewer.lower_pipe_takes_it_too(network, backup.point, p, q, a.point)
     }
 
+    // The same goes for the other report.
     if is_downstream(network, q, b.point) {
       sewer.lower_pipe_takes_it_too(network, backup.point, p, q, b.point)
     }

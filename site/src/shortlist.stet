@@ -168,8 +168,6 @@ pub fn with_least_hose(
         and reaches_all(network, cover.point, suspects, longest_hose) {
       belongs(network, cover, suspects, longest_hose, filters)
     }
-  } by {
-    reach.reaches_all_by_far_ends(network, cover.point, suspects, longest_hose)
   }
 
   listed.filter(it => it.metres == total).min_by(it => it.longest_run())
