@@ -28,23 +28,35 @@ The job is saved in the browser, and Ctrl+Z undoes a tick. **Practice** hides a 
 
 ## What's proved
 
-These hold for any branching sewer, in the calls that return. The files are in site/src.
+These are proved of the rules, for any branching sewer, in the calls that return. The verdict, the shortlist and the advice are proved never to loop forever, but not to be free of panics. No proof covers what the page passes to the rules, or what it draws. The files are in site/src.
 
 | Rule | Where |
 |-|-|
-| Every suspect pipe is downstream of all the reported backups, and of no point that runs freely. Every such pipe is a suspect, so true reports never clear the blocked one. | blockage.stet |
-| Reach is measured along an unbroken route of pipes, no other route is shorter, and the hose that's paid out never exceeds the length given. | route.stet, reach.stet |
-| The shortlist has exactly the covers that are in reach and pass the filters, each with the metres that it reaches. | shortlist.stet |
-| After the first backup, a further report never adds a suspect, or a cover to the shortlist. | blockage.stet, shortlist.stet |
-| Once something is backing up, the verdict is a conflict just when no single blockage explains the reports. Each clash that's named can't be explained, and can be with any one of its reports left out. The reports in no clash agree. | findings.stet, conflict.stet |
-| The cover that's advised is on the shortlist. A look is only advised when no listed cover reaches everything. It rules something out whatever it finds, and no other listed look is sure to rule out more. | advice.stet |
-| A drill's reports never rule out its hidden blockage. | drill.stet |
+| Every suspect pipe is downstream of all the reported backups, and of no point that runs freely. Once something is backing up, every such pipe is a suspect, so true reports never clear the blocked one. The suspects are one unbroken run. | blockage.stet, findings.stet |
+| Reach is measured along an unbroken route of pipes, no other route is shorter, and the hose that's paid out never exceeds the length given. A metre of pipe counts as reached just when it's within that length. | route.stet, reach.stet |
+| The shortlist has exactly the covers that are in reach and pass the filters, those that reach the most first. Each has the metres that it reaches, and "Away" is the distance along the pipes to its nearest suspect. | shortlist.stet |
+| After the first backup, a further report never adds a suspect, or a cover to the shortlist. Changing a report or taking one back may. | blockage.stet, shortlist.stet |
+| Once something is backing up, the verdict is a conflict just when no single blockage explains the reports. Each clash that's named can't be explained, and can be with any one of its reports left out. No report is in two clashes, and those in none agree. | findings.stet, conflict.stet |
+| The reports "in conflict in the same way" are just those in no clash that could replace a report of their own kind in this one, and still leave it unexplained. | conflict.stet |
+| The cover that's advised is on the shortlist. A look is only advised when no listed cover reaches everything, and no other listed look is sure to leave fewer metres. Whatever it finds, it rules out a pipe and leaves a pipe, and "leaves 67 m" is the length of the suspects once that report is added. | advice.stet |
+| A cover that's said to reach every suspect pipe does, with the length that's named, which is no more than the crew's hose. If a second cover "reaches the rest", it's another cover of the shortlist, and each suspect metre is within the hose's length of one of the two. The card only settles for a part if no listed cover or pair reaches it all, and no listed look is sure to narrow it down. | advice.stet |
+| "A 43 m hose would reach it all from M4" names a cover that passes the filters, and a hose that reaches every suspect metre from it. No shorter hose does from any such cover. If there are suspects and none is named, then no hose up to 999 m would do. | shortlist.stet |
+| A drill's reports never rule out its hidden blockage. A jet clears it just when it's within the hose's length, a look never does, and a cover counts as one lift however often it's used. | drill.stet |
+
+These two are proved of the village alone, for any ticks, even ones that were saved by hand.
+
+| Rule | Where |
+|-|-|
+| The reports are the ticks, one for each site, less any that the page couldn't have made. Setting a tick changes no other. | ticks.stet |
+| Every clash has one or two backups, and one point that runs freely through all the pipes below them, as its sentence says. That needs one pipe to take all the water, so a survey with a second way into the station fails the proof. | ticks.stet, town.stet, conflict.stet |
 
 ## What's only tested
 
-- All that the page draws and says, the fields that feed the rules, saving and undo. The page tests read the figures, lists and drawings back, and compare them with answers worked out by hand.
-- The village's own survey, the shortlist's order, and the further reports that are named as being "in conflict in the same way".
-- Which cover or pair of covers is picked to jet from, the longer hose that's suggested, and whether a jet clears a drill.
+- That the page gives the rules the job's own reports, hose and filters, and shows what they return. Eight random sessions of 20 steps work its controls, and after each step the verdict, the suspects, the shortlist, the cards and the clashes are compared with a plain model that shares only the survey with the rules. The seeds are fixed. See sessions.tests, screen.tests and model.tests.
+- The rest of what the page draws and says, saving and undo. The page tests read the figures, lists and drawings back, and compare them with answers worked out by hand.
+- That a drill leaves the job's ticks and its undo history alone, and that it uses the crew's hose and filters. Two tested claims in job.stet fail any page test in which a drill's control gets to the ticks. They aren't checked in the built page.
+- The village's own survey, the order of the reports, and the order of covers that reach the same amount.
+- Which cover or pair is picked to jet from when several would do, and that a cover that's up is preferred.
 - That a crew with a 40 m hose and no filters, following the advice, clears a blockage at either end of any pipe in the village with four lifts at most. The advice looks one step ahead, so it may not be the fewest possible.
 
 ## The code
