@@ -51,3 +51,16 @@ test "two conflicts are both named" {
   expect tab.count(css(".clash")) == 2
   expect tab.texts(css(".clash b")) == ["M22", "M25", "M12", "M15"]
 }
+
+test "a further report doesn't hide those that were in conflict before it" {
+  tab = new_job()
+  tick(tab, ["School", "Chip shop"])
+  for cover in ["M4", "M19"] { record(tab, cover, "Running freely") }
+  expect tab.texts(css(".clash b")) == ["School", "Chip shop", "M4"]
+
+  // M3 and M4 clash by themselves, but the two properties can no more be explained than before.
+  record(tab, "M3", "Backing up")
+  expect tab.texts(css(".clash b")) == ["M4", "M3"]
+  expect verdict(tab).has("Also in conflict: School, Chip shop.")
+  expect tab.count(css(".alarm")) == 4 and tab.count(css("[aria-label=School] .alarm")) == 1
+}
