@@ -38,7 +38,12 @@ pub fn is_shortlisted(point: Size) -> Bool {
 }
 
 live clashes: List<List<Report>> = if @verdict is :in_conflict(found) { found } else { [] }
-live in_conflict: List<Report> = @clashes.flat_map(clash => clash + stand_ins(clash))
+
+live in_conflict: List<Report> = if @clashes.is_empty() {
+  []
+} else {
+  conflict.all_in_conflict(network, job.reports)
+}
 
 pub fn is_in_conflict(point: Size) -> Bool { @in_conflict.any(report => report.point == point) }
 

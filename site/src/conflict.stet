@@ -173,6 +173,19 @@ fn stands_in(network: Sewer, clash: [Report], other: Report) -> Bool {
   )
 }
 
+// The reports that the page names, and rings on the map.
+pub fn all_in_conflict(network: Sewer, reports: [Report]) -> List<Report> {
+  found = clashes(network, reports)
+  found.flat_map(clash => clash + stand_ins(network, reports, found, clash))
+}
+
+// The harm would be to let the crew trust a report that's in a clash, whichever clash that is.
+pub proof fn every_clash_is_named(network: Sewer, reports: [Report], clash: [Report]) {
+  require network.size() > 1
+  require is_clash(network, clash) and clash.all(report => reports.has(report))
+  claim every member in clash { all_in_conflict(network, reports).has(member) }
+}
+
 proof fn a_clash_has_the_usual_shape(network: Sewer, reports: [Report], clash: [Report]) {
   require is_clash(network, clash) and has_no_repeats(clash)
   require each_kind_agrees(network, reports) and clash.all(report => reports.has(report))

@@ -73,6 +73,15 @@ pub fn Job.suspects(self) -> List<Size> {
 
 pub fn Job.is_in_conflict(self) -> Bool { @has_backup() and @suspects().is_empty() }
 
+// A report is in conflict if it spoils others that agree. In the village, two others are enough.
+pub fn Job.in_conflict(self) -> List<Seen> {
+  pairs = @seen.flat_map(one => @seen.map(other => explanations([one, other])))
+  @seen.filter(it => {
+    alone = explanations([it])
+    pairs.any(agreed => not agreed.is_empty() and not agreed.any(pipe => alone.has(pipe)))
+  })
+}
+
 pub fn Job.at(self, point: Size) -> Seen? { @seen.first_where(it => it.point == point) }
 
 pub fn Job.take_back(edit self, point: Size) { @seen.retain(it => it.point != point) }

@@ -214,7 +214,12 @@ fn expect_clashes(tab: BrowserTab, job: Job) {
       == clash.filter(it => agree(without(job.seen, it))).map(it => name(it.point))
   }
 
-  expect tab.count(css(".alarm")) == marked.size
+  // Whichever clashes those are, the page has to name and ring every report that's in conflict.
+  in_conflict = job.in_conflict()
+  expect marked.all(it => in_conflict.has(it)) and tab.count(css(".alarm")) == in_conflict.size
+  also = in_conflict.filter(it => not marked.has(it)).map(it => name(it.point))
+  expect tab.texts(css(".also"))
+    == if also.is_empty() { [] } else { ["Also in conflict: {also.join(", ")}."] }
 }
 
 fn sentence_for(clash: [Seen]) -> Text {
