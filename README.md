@@ -37,6 +37,7 @@ These are proved of the rules, for any branching sewer, in the calls that return
 | The shortlist has exactly the covers that are in reach and pass the filters, those that reach the most first. Each has the metres that it reaches, and "Away" is the distance along the pipes to its nearest suspect. | shortlist.stet |
 | After the first backup, a further report never adds a suspect, or a cover to the shortlist. Changing a report or taking one back may. | blockage.stet, shortlist.stet |
 | Once something is backing up, the verdict is a conflict just when no single blockage explains the reports. Each clash that's named can't be explained, and can be with any one of its reports left out. No report is in two clashes, and those in none agree. | findings.stet, conflict.stet |
+| Every report that's part of any clash is among those in conflict, even where clashes overlap. Each of those can't be explained along with some others that agree. | conflict.stet |
 | The reports "in conflict in the same way" are just those in no clash that could replace a report of their own kind in this one, and still leave it unexplained. | conflict.stet |
 | The cover that's advised is on the shortlist. A look is only advised when no listed cover reaches everything, and no other listed look is sure to leave fewer metres. Whatever it finds, it rules out a pipe and leaves a pipe, and "leaves 67 m" is the length of the suspects once that report is added. | advice.stet |
 | A cover that's said to reach every suspect pipe does, with the length that's named, which is no more than the crew's hose. If a second cover "reaches the rest", it's another cover of the shortlist, and each suspect metre is within the hose's length of one of the two. The card only settles for a part if no listed cover or pair reaches it all, and no listed look is sure to narrow it down. | advice.stet |

@@ -45,6 +45,10 @@ live in_conflict: List<Report> = if @clashes.is_empty() {
   conflict.all_in_conflict(network, job.reports)
 }
 
+// These only clash in ways that overlap the clashes that are spelled out.
+pub live also_in_conflict = @in_conflict.filter(report => not @spelled_out.has(report))
+live spelled_out: List<Report> = @clashes.flat_map(clash => clash + stand_ins(clash))
+
 pub fn is_in_conflict(point: Size) -> Bool { @in_conflict.any(report => report.point == point) }
 
 pub fn stand_ins(clash: [Report]) -> List<Report> {

@@ -14,14 +14,17 @@ pub view Clashes(clashes: List<List<Report>>) {
         for report in clash key report.point { <Disputed report={report}/> }
       </ul>
       if not others.is_empty() {
-        <p class="hint">
-          "In conflict in the same way: {others.map(other => town.name(other.point)).join(", ")}."
-        </p>
+        <p class="hint">"In conflict in the same way: {names(others)}."</p>
       }
     </div>
   }
+  if not answer.also_in_conflict.is_empty() {
+    <p class="hint also">"Also in conflict: {names(answer.also_in_conflict)}."</p>
+  }
   <p class="hint">"Check these again. If they all hold, there's more than one fault."</p>
 }
+
+fn names(reports: [Report]) -> Text { reports.map(report => town.name(report.point)).join(", ") }
 
 view Disputed(report: Report) {
   name = town.name(report.point)

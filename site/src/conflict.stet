@@ -173,15 +173,44 @@ fn stands_in(network: Sewer, clash: [Report], other: Report) -> Bool {
   )
 }
 
-// The reports that the page names, and rings on the map.
+// The reports that a blockage in this pipe would cause.
+fn caused_by(network: Sewer, pipe: Size, reports: [Report]) -> List<Report> {
+  claim every report: Report {
+    result.has(report)
+      == (reports.has(report)
+        and is_downstream(network, pipe, report.point) == (report.flow == :backing_up))
+  }
+
+  reports.filter(report => blockage.flow_at(network, report.point, pipe) == report.flow)
+}
+
+// Some blockage explains a group of the reports, but none explains them along with this one.
+pub spec fn spoils_others(network: Sewer, reports: [Report], report: Report) -> Bool {
+  any pipe in 1..network.size() {
+    every other: Size {
+      not (explains(network, other, caused_by(network, pipe, reports))
+        and explains(network, other, [report]))
+    }
+  }
+}
+
+// Every report that's in conflict. Clashes can overlap, so this may be more than `clashes` has.
 pub fn all_in_conflict(network: Sewer, reports: [Report]) -> List<Report> {
-  found = clashes(network, reports)
-  found.flat_map(clash => clash + stand_ins(network, reports, found, clash))
+  claim every report: Report {
+    result.has(report) == (reports.has(report) and spoils_others(network, reports, report))
+  }
+
+  groups =
+    List.filled_by(network.size() - 1, i => suspects(network, caused_by(network, i + 1, reports)))
+  reports.filter(
+    report => groups.any(
+      pipes => pipes.all(pipe => blockage.flow_at(network, report.point, pipe) != report.flow)
+    )
+  )
 }
 
 // The harm would be to let the crew trust a report that's in a clash, whichever clash that is.
 pub proof fn every_clash_is_named(network: Sewer, reports: [Report], clash: [Report]) {
-  require network.size() > 1
   require is_clash(network, clash) and clash.all(report => reports.has(report))
   claim every member in clash { all_in_conflict(network, reports).has(member) }
 }
