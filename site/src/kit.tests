@@ -1,5 +1,6 @@
-import test_tabs { css, open_tab }
-import ./crew { orchard_road_job }
+import random
+import test_tabs { BrowserTab, css, open_tab }
+import ./crew { new_job, orchard_road_job }
 
 with test_tabs
 
@@ -24,4 +25,45 @@ test "the field follows another tab's hose, even while it has the focus" {
   open_tab("/").type("Hose length", "90")
   expect tab.is_visible("72 m of hose reaches every suspect pipe from here.")
   expect tab.value("Hose length") == "90"
+}
+
+fn hose_in_use(tab: BrowserTab) -> Int? {
+  saved = try tab.stored(:local, "job")
+  (try saved.cut_text(`"hose":`).1).cut(',').0.to_int()
+}
+
+fn edit_at_random(tab: BrowserTab, edit dice: random.Rng) {
+  metres = dice.below(151)
+  match dice.below(8) {
+    0 => tab.type("Slide the hose length", "{metres}")
+    1 => tab.store(:local, "job", "\{\"ticks\":\{},\"hose\":{metres},\"filters\":\{}}")
+    2 => tab.type("Hose length", "{metres}")
+    3 => {
+      tab.press_in("Hose length", "ctrl+a")
+      tab.paste(
+        "Hose length",
+        ["{metres}.9", ".{metres}", "{metres} m", " {metres}"][dice.below(4)],
+      )
+    }
+    else => {
+      tab.press_in("Hose length", "end")
+      for _ in 0..dice.below(3) { tab.press("left") }
+      tab.press([".", "backspace", "{metres % 10}"][dice.below(3)])
+    }
+  }
+}
+
+test "however the field is edited, the hose in use is its whole metres, and never more" {
+  set_time_limit(120s)
+  tab = new_job()
+  var dice = random.new(each(0..3))
+  for _ in 0..40 {
+    edit_at_random(tab, edit dice)
+    used = F64(hose_in_use(tab) else panic("no hose is saved"))
+    if tab.value("Hose length").cut('m').0.trim().to_float() is some(entered) {
+      expect used <= entered and (used == entered.floor() or entered >= 1000.0)
+    } else {
+      expect tab.count(css(".hose small")) == 1
+    }
+  }
 }
