@@ -21,7 +21,7 @@ The job is saved in the browser, and Ctrl+Z undoes a tick. **Practice** hides a 
 
 - There's one blockage. It backs up everything that drains through its pipe, and nothing else. A real sewer takes time to fill, so a cover far above a fresh blockage could mislead it.
 - Any cover is an inspection point. A property can only be ticked as backing up.
-- A hose goes with the flow or against it, and turns at any junction. It's measured in whole metres, up to 999, from the bottom of the shaft.
+- A hose goes with the flow or against it, and turns at any junction. It's measured in whole metres, up to 999, from the bottom of the shaft. A fraction is rounded down.
 - A cover is in reach if the hose gets at least a metre into a suspect pipe. The shortlist says how much it reaches.
 - Nothing is suspect until something is backing up, and nothing is while the reports conflict.
 - A cover that has a report is taken to be up already.

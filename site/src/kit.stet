@@ -5,6 +5,7 @@ import ./shortlist { Filters, Traffic }
 import ./words
 
 const depth_limits_cm = [400, 300, 250, 200, 150]
+const digits = ascii_set("0123456789")
 
 table busiest_label(traffic: Traffic) -> Str {
   :main_road  => "Any"
@@ -21,14 +22,27 @@ pub view Kit() {
 
 fn read_hose(typed: Str) -> Hose? { Hose.of(try typed.trim().to_int()) }
 
+// The whole metres that the text begins with. It rounds down, so reach is never overstated.
+fn whole_metres(typed: Str) -> Hose? {
+  text = typed.trim()
+  if text.starts_with(".") { return 0 }
+  read_hose(text) else read_hose(text[..text.bytes.skip(0, digits)])
+}
+
 view HoseField() {
-  // What's in the field while someone is typing in it, which may not be a length yet.
+  // What was last typed in the field, which may not be a length yet. It gives way if another tab
+  // changes the hose.
   var draft: Text? = none
-  live is_unreadable = @draft is some(typed) and read_hose(typed) is none
+  live shown = match @draft {
+    some(typed) if (whole_metres(typed) else job.hose) == job.hose => typed
+    else => "{job.hose}"
+  }
+
+  live is_unreadable = read_hose(@shown) is none
 
   fn take_typed(typed: Str) {
     @draft = typed
-    if read_hose(typed) is some(metres) { job.set_hose(metres) }
+    if whole_metres(typed) is some(metres) { job.set_hose(metres) }
   }
 
   fn slide(metres: Hose) {
@@ -52,7 +66,7 @@ view HoseField() {
         inputmode="numeric"
         autocomplete="off"
         aria-invalid={@is_unreadable}
-        value={@draft else "{job.hose}"}
+        value={@shown}
         on.input={take_typed(value)}
         on.blur={@draft = none}
       />
