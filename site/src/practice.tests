@@ -163,3 +163,12 @@ test "a drill's jet first clears it with just the hose that the blockage is away
   metre = needed.find(hose) else panic("that hose doesn't end in this pipe")
   expect said.contains(", {metre + 1} m below ")
 }
+
+test "when a drill needs two jets, the card has a button for each" {
+  set_time_limit(120s)
+  tab = practising()
+  tab.type("Hose length", "15")
+  narrow_it_down(tab, Job { hose: 15 })
+  expect tab.has_text(css(".next-step .reason"), "M12 reaches the rest.")
+  expect tab.texts(css(".next-step button")) == ["Jet from M4", "Jet from M12"]
+}
