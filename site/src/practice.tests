@@ -172,3 +172,26 @@ test "when a drill needs two jets, the card has a button for each" {
   expect tab.has_text(css(".next-step .reason"), "M12 reaches the rest.")
   expect tab.texts(css(".next-step button")) == ["Jet from M4", "Jet from M12"]
 }
+
+// Presses the card's first button for a look, or else each one that jets, until it's cleared.
+fn follow_the_card(tab: BrowserTab) {
+  for _ in 0..6 {
+    buttons = tab.texts(css(".next-step button"))
+    is_a_look = tab.texts(css(".next-step h2")).any(it => it.ends_with("and look"))
+    for text in if is_a_look { buttons[..1] } else { buttons.filter(it => it.starts_with("Jet")) } {
+      if tab.count(css(".cleared")) == 0 { tab.click(css(".next-step button", text: text)) }
+    }
+  }
+}
+
+// With any of these hoses, each metre that a drill can block is in reach of some cover.
+test "the card's own buttons are enough to finish a drill" {
+  set_time_limit(120s)
+  tab = practising()
+  for hose in [30, 35, 40, 45, 50, 60, 80, 30, 40] {
+    tab.type("Hose length", "{hose}")
+    follow_the_card(tab)
+    expect tab.count(css(".cleared")) == 1
+    tab.click("Take another call")
+  }
+}
