@@ -4,7 +4,7 @@ import ./answer
 import ./blockage { Flow }
 import ./job
 import ./practice
-import ./practice_parts { DrillButtons }
+import ./practice_parts { DrillButtons, TwoJets }
 import ./shortlist { Candidate }
 import ./town
 import ./words
@@ -37,7 +37,13 @@ pub view NextStep(step: Advice) {
       </p>
       :jet_part(_, then) => <JetPart first={listed} then={then}/>
     }
-    if practice.is_on { <DrillButtons cover={listed.cover.point}/> }
+    if practice.is_on {
+      if step is :jet_part(_, some(second)) {
+        <TwoJets first={listed.cover.point} second={second.cover.point}/>
+      } else {
+        <DrillButtons cover={listed.cover.point}/>
+      }
+    }
   </section>
 }
 

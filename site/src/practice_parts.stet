@@ -23,11 +23,20 @@ pub view DrillButtons(cover: Size) {
           "Look under {name}"
         }
       </button>
-      <button on.click={if event.click_count < 2 { practice.jet(cover, job.hose) }}>
-        <Icon name={icons.droplets}/>"Jet from {name}"
-      </button>
+      <JetButton cover={cover}/>
     </div>
   }
+}
+
+// For when it takes two covers to reach it all.
+pub view TwoJets(first: Size, second: Size) {
+  <div class="drill-buttons"><JetButton cover={first}/><JetButton cover={second}/></div>
+}
+
+view JetButton(cover: Size) {
+  <button on.click={if event.click_count < 2 { practice.jet(cover, job.hose) }}>
+    <Icon name={icons.droplets}/>"Jet from {town.name(cover)}"
+  </button>
 }
 
 pub view Cleared(found: Hidden, lifted: [Size]) {
