@@ -75,3 +75,12 @@ test "there's no advice while the reports conflict" {
   record(tab, "M13", "Running freely")
   expect step(tab) == [] and tab.count(css(".laid-hose, .listed")) == 0
 }
+
+// M3 is up already, and it's 72 m from M12, so a 40 m hose from each leaves no gap. M12's also gets
+// through the 38 m above it.
+test "one lift isn't spent on a look when it would finish the job" {
+  expect step(orchard_road_job())[..2] == [
+    "Jet from M3, which is already up",
+    "The hose reaches 40 of the 110 m from here. If that doesn't clear it, M12 reaches the rest.",
+  ]
+}
