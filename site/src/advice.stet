@@ -57,6 +57,20 @@ pub spec fn has_no_gap(network: Sewer, pipe: Size, stretches: [Stretch]) -> Bool
   }
 }
 
+// A cover that has a report is up already, so it takes no lift.
+spec fn lifts(reports: [Report], listed: Candidate) -> Int {
+  if every report in reports { report.point != listed.cover.point } { 1 } else { 0 }
+}
+
+// A look counts as two, since it may leave another cover to lift.
+spec fn lifts_to_follow(reports: [Report], advice: Advice) -> Int {
+  match advice {
+    :jet(only) | :jet_part(only, none) => lifts(reports, only)
+    :jet_part(first, some(second)) => lifts(reports, first) + lifts(reports, second)
+    :look(_, _) => 2
+  }
+}
+
 pub fn advise(network: Sewer, reports: [Report], suspects: [Size], listed: [Candidate]) -> Advice? {
   require suspects.all(pipe => network.has_pipe(pipe))
 
@@ -65,7 +79,19 @@ pub fn advise(network: Sewer, reports: [Report], suspects: [Size], listed: [Cand
   claim (result is none) == listed.is_empty()
   claim if result is some(advice) { listed.has(advice.candidate()) }
 
-  // The crew is never sent to lift a cover just for a look while one lift would do the job.
+  // The harm would be a needless lift. No cover or pair that reaches it all takes fewer.
+  claim if result is some(advice) {
+    every first in listed {
+      (first.metres != total or lifts_to_follow(reports, advice) <= lifts(reports, first))
+        and every second in listed {
+          if leave_no_gap(network, suspects, first.stretches + second.stretches) {
+            lifts_to_follow(reports, advice) <= lifts(reports, first) + lifts(reports, second)
+          }
+        }
+    }
+  }
+
+  // A look is only advised when no cover reaches it all, and a jet when its own does.
   claim if result is some(:look(_, _)) { listed.all(it => it.metres != total) }
   claim if result is some(:jet(chosen)) { chosen.metres == total }
 

@@ -121,6 +121,21 @@ pub fn Job.reach_it_together(self, first: Size, second: Size) -> Bool {
   List.filled_by(from_first.size, i => min(from_first[i], from_second[i])).all(it => it <= @hose)
 }
 
+// The covers among these that aren't up yet.
+pub fn Job.lifts(self, used: [Size]) -> Int { covers.count(it => used.has(it) and @at(it) is none) }
+
+// The fewest lifts with which one or two listed covers reach every suspect metre.
+pub fn Job.fewest_lifts(self) -> Int? {
+  listed = @shortlist()
+  listed
+    .flat_map(
+      first => listed
+        .filter(it => it >= first and @reach_it_together(first, it))
+        .map(it => @lifts([first, it]))
+    )
+    .min()
+}
+
 // The suspect metres that would be left by one more report.
 pub fn Job.left_by(self, seen: Seen) -> Int { metres_in(explanations(@seen + [seen])) }
 

@@ -120,6 +120,7 @@ fn expect_next_step(tab: BrowserTab, job: Job) {
 
   if job.reach(cover) == metres_in(suspects) {
     expect reason == "{job.hose_for_all(cover)} m of hose reaches every suspect pipe from here."
+    expect job.lifts([cover]) == job.fewest_lifts()
     return
   }
 
@@ -127,6 +128,7 @@ fn expect_next_step(tab: BrowserTab, job: Job) {
   if covers_in(reason) is [second] {
     expect reason == "{part} If that doesn't clear it, {name(second)} reaches the rest."
     expect listed.has(second) and job.reach_it_together(cover, second)
+    expect job.lifts([cover, second]) == job.fewest_lifts()
   } else {
     expect reason == "{part} Looking under another listed cover wouldn't narrow it down."
     expect listed.all(other => job.left_at_worst(other) == metres_in(suspects))
@@ -137,6 +139,7 @@ fn expect_next_step(tab: BrowserTab, job: Job) {
 }
 
 fn expect_look(tab: BrowserTab, job: Job, cover: Size) {
+  expect (job.fewest_lifts() else 2) == 2
   for other in job.shortlist() {
     expect job.reach(other) < metres_in(job.suspects())
     expect job.left_at_worst(cover) <= job.left_at_worst(other)
