@@ -128,17 +128,22 @@ pub fn advise(network: Sewer, reports: [Report], suspects: [Size], listed: [Cand
 
   // Jetting twice from covers that are up beats lifting another.
   up = listed.filter(it => is_up(reports, it))
-  if best_pair(network, reports, suspects, up) is some((first, second)) {
+  if find_pair(network, suspects, up, up) is some((first, second)) {
     return :jet_part(first, second)
   }
 
   if easiest is some(it) { return :jet(it) }
 
+  // One lift that's sure to finish the job beats one for a look.
+  if find_pair(network, suspects, up, listed) is some((first, second)) {
+    return :jet_part(first, second)
+  }
+
   best = try listed.min_by(it => outcomes(network, suspects, it.cover.point).at_worst())
   left = outcomes(network, suspects, best.cover.point)
   if left.at_worst() < metres { return :look(best, left) }
 
-  if best_pair(network, reports, suspects, listed) is some((first, second)) {
+  if find_pair(network, suspects, listed, listed) is some((first, second)) {
     return :jet_part(first, second)
   }
 
@@ -159,36 +164,36 @@ fn trouble(reports: [Report], listed: Candidate) -> Int {
   }
 }
 
-// Two covers that reach every suspect between them. As many as can be are up, and those go first.
-fn best_pair(
+// A cover from each list, which reach every suspect between them.
+fn find_pair(
   network: Sewer,
-  reports: [Report],
   suspects: [Size],
-  listed: [Candidate],
+  firsts: [Candidate],
+  seconds: [Candidate],
 ) -> (Candidate, Candidate)? {
   proved require suspects.all(pipe => network.has_pipe(pipe))
   claim if result is some((first, second)) {
-    listed.has(first)
-      and listed.has(second)
+    firsts.has(first)
+      and seconds.has(second)
       and leave_no_gap(network, suspects, first.stretches + second.stretches)
   }
 
   claim if result is none {
-    every first in listed {
-      every second in listed {
+    every first in firsts {
+      every second in seconds {
         not leave_no_gap(network, suspects, first.stretches + second.stretches)
+          and not leave_no_gap(network, suspects, second.stretches + first.stretches)
       }
     }
   }
 
-  var pairs = List<(Candidate, Candidate)>()
-  for first in listed {
-    for second in listed {
-      if reach_all_between_them(network, suspects, first, second) { pairs.push((first, second)) }
+  for first in firsts {
+    for second in seconds {
+      if reach_all_between_them(network, suspects, first, second) { return (first, second) }
     }
   }
 
-  pairs.min_by(pair => (not is_up(reports, pair.0), not is_up(reports, pair.1)))
+  none
 }
 
 fn reach_all_between_them(

@@ -7,19 +7,23 @@ fn step(tab: BrowserTab) -> List<Text> {
   tab.texts(css(".next-step :is(h2, .reason, .longer-hose)"))
 }
 
-test "following the advice finds the blockage with two lifts" {
+test "a look narrows the suspects to the length that its button says" {
   tab = orchard_road_job()
+
+  // That's just too short for the hoses from M3 and M12 to meet.
+  tab.type("Hose length", "35")
   expect step(tab)[0] == "Lift M4 and look" and tab.count(css(".advised[data-name=M4]")) == 1
   expect tab.texts(css(".outcomes button"))
     == ["It's running freely leaves 67 m", "It's backing up leaves 43 m"]
   tab.click("M4 is running freely")
   expect tab.texts(css(".verdict strong")) == ["67 m"]
+  tab.type("Hose length", "40")
   expect step(tab) == ["Lift M12 and jet", "38 m of hose reaches every suspect pipe from here."]
 }
 
 test "a pipe that's longer than the hose takes two covers, or a longer hose" {
   tab = orchard_road_job()
-  tab.click("M4 is backing up")
+  record(tab, "M4", "Backing up")
   expect step(tab) == [
     "Jet from M4, which is already up",
     "The hose reaches 40 of the 43 m from here. If that doesn't clear it, M3 reaches the rest.",

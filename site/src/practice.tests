@@ -1,5 +1,5 @@
 import test_tabs { BrowserTab, css, open_tab, role }
-import ./crew { choose, orchard_road_job, tick }
+import ./crew { choose, orchard_road_job, record, tick }
 import ./model { Job }
 import ./screen
 import ./words
@@ -43,7 +43,7 @@ test "a jet that misses still costs a lift, but only once" {
 
 test "nothing that's done in practice changes the job's reports" {
   tab = orchard_road_job()
-  tab.click("M4 is running freely")
+  record(tab, "M4", "Running freely")
   tab.click("Practice")
   tick(tab, ["School"])
   expect tab.has_text(css(".toasts"), "Nobody answers the door")
@@ -134,7 +134,7 @@ test "a reload ends a drill, and another tab's tick goes to the job and not to t
   callers = screen.ticked(tab)
   other = open_tab("/")
   expect tally(other) == []
-  other.click("M4 is running freely")
+  record(other, "M4", "Running freely")
   expect screen.ticked(tab) == callers
 
   tab.reload()

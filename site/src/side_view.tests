@@ -16,8 +16,10 @@ test "the side view runs from the first backup to the station" {
 
 test "the side view brackets what the hose reaches" {
   tab = orchard_road_job()
+  expect tab.texts(css(".reached text")) == ["40 m in reach of M3"]
 
   // From M4, that's from 116 m along to 196 m.
+  choose(tab, "M4")
   expect tab.texts(css(".reached text")) == ["80 m in reach of M4"]
   expect tab.attribute(css(".reached path"), "d") == "M391 126V131H630V126"
   choose(tab, "M26")

@@ -1,5 +1,5 @@
 import test_tabs { BrowserTab, css, open_tab }
-import ./crew { choose, new_job, tick, verdict }
+import ./crew { choose, new_job, record, tick, verdict }
 
 with test_tabs
 
@@ -27,7 +27,7 @@ test "a new job keeps the hose, and one Undo brings the old job back" {
 
 test "the keys undo and redo, and close the card" {
   tab = open_tab("/")
-  tab.click("M4 is running freely")
+  record(tab, "M4", "Running freely")
   tab.press("ctrl+z")
   expect suspect_length(tab) == ["110 m"]
   tab.press("ctrl+shift+z")
