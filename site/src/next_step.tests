@@ -88,3 +88,16 @@ test "one lift isn't spent on a look when it would finish the job" {
     "The hose reaches 40 of the 110 m from here. If that doesn't clear it, M12 reaches the rest.",
   ]
 }
+
+// The suspect is the 43 m pipe from M5 down to M4, and only M4 is up.
+test "no cover is lifted to do just what one that's up would do" {
+  tab = new_job()
+  tick(tab, ["1 High Street", "Chip shop"])
+  record(tab, "M4", "Running freely")
+  tab.type("Hose length", "20")
+  expect step(tab) == [
+    "Jet from M4, which is already up",
+    "The hose reaches 20 of the 43 m from here. Looking under another listed cover wouldn't narrow it down.",
+    "A 43 m hose would reach it all from M4.",
+  ]
+}
