@@ -121,6 +121,14 @@ pub fn advise(network: Sewer, reports: [Report], suspects: [Size], listed: [Cand
     }
   }
 
+  // That part is the most that any cover reaches, and none reaches as much with fewer lifts.
+  claim if result is some(:jet_part(chosen, none)) {
+    every other in listed {
+      other.metres < chosen.metres
+        or (other.metres == chosen.metres and lifts(reports, chosen) <= lifts(reports, other))
+    }
+  }
+
   metres = network.total_length(suspects)
   reaching_all = listed.filter(it => it.metres == metres)
   easiest = copy reaching_all.min_by(it => trouble(reports, it))

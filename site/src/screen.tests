@@ -132,6 +132,9 @@ fn expect_next_step(tab: BrowserTab, job: Job) {
   } else {
     expect reason == "{part} Looking under another listed cover wouldn't narrow it down."
     expect listed.all(other => job.left_at_worst(other) == metres_in(suspects))
+    expect listed.all(
+      other => (-job.reach(cover), job.lifts([cover])) <= (-job.reach(other), job.lifts([other]))
+    )
     expect listed.all(first => not listed.any(other => job.reach_it_together(first, other)))
   }
 
@@ -162,7 +165,8 @@ fn expect_longer_hose(tab: BrowserTab, job: Job) {
   }
 
   least = allowed.map(cover => job.hose_for_all(cover)).min() else panic("no covers")
-  best = allowed.filter(cover => job.hose_for_all(cover) == least)
+  tied = allowed.filter(cover => job.hose_for_all(cover) == least)
+  best = tied.filter(cover => tied.all(other => job.lifts([cover]) <= job.lifts([other])))
   expect best.any(cover => said == ["A {least} m hose would reach it all from {name(cover)}."])
 }
 

@@ -140,7 +140,9 @@ test "the page agrees with the model on the screens that chance may miss" {
   session.tab.set_frame_rate(2)
 
   // That leaves the 43 m from M5 to M4, so two hoses meet from 22 m up.
-  session.report(["M5"], ["M4"])
+  session.report(["1 High Street", "Chip shop"], ["M4"])
+  session.expect_with_hose(21, "Looking under another listed cover wouldn't narrow it down.")
+  session.report(["M5"], [])
   session.expect_with_hose(0, "A 43 m hose would reach it all")
   session.expect_with_hose(21, "Looking under another listed cover wouldn't narrow it down.")
   session.expect_with_hose(22, "reaches the rest.")
