@@ -132,10 +132,10 @@ pub fn advise(network: Sewer, reports: [Report], suspects: [Size], listed: [Cand
   metres = network.total_length(suspects)
   reaching_all = listed.filter(it => it.metres == metres)
   easiest = copy reaching_all.min_by(it => trouble(reports, it))
-  if easiest is some(it) and is_up(reports, it) { return :jet(it) }
+  if easiest is some(it) and it.cover.is_up(reports) { return :jet(it) }
 
   // Jetting twice from covers that are up beats lifting another.
-  up = listed.filter(it => is_up(reports, it))
+  up = listed.filter(it => it.cover.is_up(reports))
   if find_pair(network, suspects, up, up) is some((first, second)) {
     return :jet_part(first, second)
   }
@@ -155,12 +155,7 @@ pub fn advise(network: Sewer, reports: [Report], suspects: [Size], listed: [Cand
     return :jet_part(first, second)
   }
 
-  :jet_part(listed[0], none)
-}
-
-// A cover that has a report must have been lifted.
-fn is_up(reports: [Report], listed: Candidate) -> Bool {
-  reports.any(report => report.point == listed.cover.point)
+  :jet_part(try listed.min_by(it => (-it.metres, trouble(reports, it))), none)
 }
 
 // A cover that's up is the least trouble, and one that runs freely is the drier place to work.

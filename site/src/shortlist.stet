@@ -14,6 +14,11 @@ pub table Traffic | label: Str {
 
 pub data Cover { point: Size, depth_cm: Int, traffic: Traffic, is_private: Bool }
 
+// A cover that has a report must have been lifted.
+pub fn Cover.is_up(self, reports: [Report]) -> Bool {
+  reports.any(report => report.point == @point)
+}
+
 // What the crew will take on. With no `deepest_cm`, any depth will do.
 pub data Filters {
   deepest_cm: Int? = none,
@@ -127,10 +132,11 @@ pub fn shortlist(
 }
 
 // Of the covers that pass the filters, the one that needs the least hose to reach every suspect.
-// That length is its `longest_run`.
+// That length is its `longest_run`. A cover that's up wins a tie.
 pub fn with_least_hose(
   network: Sewer,
   covers: [Cover],
+  reports: [Report],
   suspects: [Size],
   filters: Filters,
 ) -> Candidate? {
@@ -170,7 +176,9 @@ pub fn with_least_hose(
     }
   }
 
-  listed.filter(it => it.metres == total).min_by(it => it.longest_run())
+  listed
+    .filter(it => it.metres == total)
+    .min_by(it => (it.longest_run(), not it.cover.is_up(reports)))
 }
 
 // Traffic needs cones and private land needs a knock on the door, so they count before depth.

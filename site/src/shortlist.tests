@@ -30,7 +30,7 @@ test "every objection to a cover is given" {
 }
 
 fn least_hose(network: Sewer, suspects: [Size], filters: Filters) -> (Int, Int)? {
-  best = try with_least_hose(network, covers, suspects, filters)
+  best = try with_least_hose(network, covers, [], suspects, filters)
   (Int(best.cover.point), best.longest_run())
 }
 
