@@ -1,5 +1,5 @@
 import test_tabs { css }
-import ./crew { draws, new_job }
+import ./crew { choose, draws, new_job }
 
 with test_tabs
 
@@ -24,4 +24,19 @@ test "the sheet's ticks are the map's" {
   expect tab.attribute("M21 running freely", "aria-pressed") == "false"
   tab.click("Done")
   expect tab.is_checked("Taproom") and draws(tab, "suspect", ["M20", "M19"])
+}
+
+test "the keys undo and redo on the sheet, and Escape closes only the sheet" {
+  tab = new_job()
+  choose(tab, "M4")
+  tab.click("Tick sheet")
+  tab.click("School backing up")
+  tab.press("ctrl+z")
+  expect tab.attribute("School backing up", "aria-pressed") == "false"
+  tab.press("ctrl+shift+z")
+  expect tab.attribute("School backing up", "aria-pressed") == "true"
+
+  expect tab.count(css(".tick-sheet")) == 1
+  tab.press("escape")
+  expect tab.count(css(".tick-sheet")) == 0 and tab.count(css(".cover-card")) == 1
 }
