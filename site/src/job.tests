@@ -1,0 +1,89 @@
+// Works the job at random, and expects Undo and Redo to bring back just what was saved before.
+import random
+import test_tabs { BrowserTab, css, open_tab, wait }
+
+with test_tabs
+
+type Walk { tab: BrowserTab, dice: random.Rng, past: List<Text> = [], future: List<Text> = [] }
+
+// The text has the ticks in their order.
+fn Walk.saved(self) -> Text { @tab.stored(:local, "job") else panic("nothing is saved") }
+
+fn Walk.one_of(edit self, choices: [Str]) -> Text { choices[@dice.below(choices.size)] }
+
+fn Walk.is_on_the_sheet(self) -> Bool { @tab.count(css(".tick-sheet")) > 0 }
+
+// The pause keeps two presses in one place from being a double click.
+fn Walk.click(self, target: Str) {
+  wait(1s)
+  @tab.click(target)
+}
+
+fn Walk.change_by(edit self, target: Str) {
+  before = @saved()
+  @click(target)
+  if @saved() != before {
+    @past.push(before)
+    @future.clear()
+  }
+}
+
+fn Walk.change(edit self) {
+  if @is_on_the_sheet() {
+    @change_by(@one_of(["School backing up", "M3 backing up", "M3 running freely"]))
+    return
+  }
+
+  match @dice.below(6) {
+    0 => @change_by("New job")
+    1..=3 => {
+      @click("Examples")
+      @change_by("Two calls from the orchard")
+    }
+    else => {
+      property = @one_of(["4 Pippin Close", "6 Orchard Road"])
+      for _ in 0..=@dice.below(2) { @change_by(css(".property[aria-label='{property}']")) }
+    }
+  }
+}
+
+// The keys have to work wherever the focus is, except in the hose's own text.
+fn Walk.press(edit self, button: Str, keys: Str) {
+  if @is_on_the_sheet() {
+    @tab.press(keys)
+  } else if @dice.below(3) == 0 and @tab.is_enabled(button) {
+    @click(button)
+  } else {
+    focused = @one_of(["Boatyard", "Traffic", "Slide the hose length", "Examples"])
+    @tab.press_in(focused, keys)
+  }
+}
+
+fn Walk.undo(edit self) {
+  before = @saved()
+  @press("Undo", "ctrl+z")
+  expect @saved() == (@past.last() else before)
+  if @past.pop() is not none { @future.push(before) }
+}
+
+fn Walk.redo(edit self) {
+  before = @saved()
+  @press("Redo", "ctrl+shift+z")
+  expect @saved() == (@future.last() else before)
+  if @future.pop() is not none { @past.push(before) }
+}
+
+test "Undo and Redo bring back exactly the ticks that there were" {
+  set_time_limit(120s)
+  var walk = Walk { tab: open_tab("/"), dice: random.new(each(0..3)) }
+  walk.tab.set_frame_rate(2)
+  walk.tab.type("Hose length", "50")
+  for _ in 0..40 {
+    match walk.dice.below(12) {
+      0..=5 => walk.change()
+      6..=8 => walk.undo()
+      9..=10 => walk.redo()
+      else => walk.click(if walk.is_on_the_sheet() { "Done" } else { "Tick sheet" })
+    }
+  }
+}
