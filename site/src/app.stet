@@ -6,6 +6,7 @@ import ./answer
 import ./cover_card { CoverCard }
 import ./help { Help }
 import ./job
+import ./keys
 import ./kit { Kit }
 import ./legend { Legend }
 import ./lists { Lists }
@@ -17,28 +18,12 @@ import ./side_view { SideView }
 import ./toolbar { Toolbar }
 import ./verdict { Verdict }
 
-type Shortcut = undo | redo | close_card
-
-const commands: List<shortcuts.Command<Shortcut>> = [
-  shortcuts.Command { id: :undo, label: "Undo", keys: "mod+z" },
-  shortcuts.Command { id: :redo, label: "Redo", keys: "mod+shift+z" },
-  shortcuts.Command { id: :close_card, label: "Close the cover's card", keys: "escape" },
-]
-
-fn run(shortcut: Shortcut) {
-  match shortcut {
-    :undo => job.undo_ticks()
-    :redo => job.redo_ticks()
-    :close_card => job.choose(none)
-  }
-}
-
 view Page() {
   var listener = shortcuts.Listener()
 
   <div
     class="page dark"
-    on.keydown={if @listener.press(event, commands) is some(shortcut) { run(shortcut) }}
+    on.keydown={if @listener.press(event, keys.on_the_page) is some(shortcut) { keys.run(shortcut) }}
   >
     <Toolbar/>
     <main>

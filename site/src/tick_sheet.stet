@@ -1,14 +1,26 @@
 // Every property and cover by name, for ticking without the map.
 import widgets/dialog
+import widgets/shortcuts
 import ./answer
 import ./blockage { Flow }
 import ./job
+import ./keys
 import ./survey { Street, sites }
 import ./town
 import ./words
 
 pub view TickSheet(on.close) {
-  <dialog.Sheet side={:right} aria-label="Tick sheet" class="tick-sheet" on.close={on.close()}>
+  var listener = shortcuts.Listener()
+
+  <dialog.Sheet
+    side={:right}
+    aria-label="Tick sheet"
+    class="tick-sheet"
+    on.close={on.close()}
+    on.keydown={
+      if @listener.press(event, keys.in_a_dialog) is some(shortcut) { keys.run(shortcut) }
+    }
+  >
     <header>
       <p role="status">
         match answer.verdict {
