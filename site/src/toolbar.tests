@@ -67,3 +67,14 @@ test "a saved job that can't be read gives way to the example" {
   tab.reload()
   expect suspect_length(tab) == ["110 m"] and tab.value("Hose length") == "40"
 }
+
+test "an example that only changes the reports' order is a step to undo" {
+  tab = open_tab("/")
+  tab.click("Reports (3)")
+  for key in ["space", "enter"] { tab.press_in("4 Pippin Close", key) }
+  tab.click("Examples")
+  tab.click("Two calls from the orchard")
+  expect tab.texts(css(".log b")) == ["4 Pippin Close", "6 Orchard Road", "M3"]
+  tab.click("Undo")
+  expect tab.texts(css(".log b")) == ["6 Orchard Road", "M3", "4 Pippin Close"]
+}
