@@ -36,15 +36,25 @@ fn Walk.change(edit self) {
 
   match @dice.below(6) {
     0 => @change_by("New job")
-    1..=3 => {
-      @click("Examples")
-      @change_by("Two calls from the orchard")
+    1 => @load_the_example()
+    2 => {
+      // A second tick puts the report last, so these may differ only in their order.
+      @load_the_example()
+      @tick_once_or_twice()
+      @load_the_example()
     }
-    else => {
-      property = @one_of(["4 Pippin Close", "6 Orchard Road"])
-      for _ in 0..=@dice.below(2) { @change_by(css(".property[aria-label='{property}']")) }
-    }
+    else => @tick_once_or_twice()
   }
+}
+
+fn Walk.load_the_example(edit self) {
+  @click("Examples")
+  @change_by("Two calls from the orchard")
+}
+
+fn Walk.tick_once_or_twice(edit self) {
+  property = @one_of(["4 Pippin Close", "6 Orchard Road"])
+  for _ in 0..=@dice.below(2) { @change_by(css(".property[aria-label='{property}']")) }
 }
 
 // The keys have to work wherever the focus is, except in the hose's own text.
