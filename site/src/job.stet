@@ -50,14 +50,19 @@ pub fn report(point: Size, flow: Flow?) {
     earlier
   })
 
-  @history.record(before)
+  record_step(before)
 }
 
 // The hose and the filters stay as they are, since it's the same crew.
 pub fn start_over(first: Ticks) {
   @chosen = none
-  before = swap_ticks(first)
-  if before != first { @history.record(before) }
+  record_step(swap_ticks(first))
+}
+
+// The log shows the ticks in order, which `==` on a Map ignores.
+fn record_step(before: Ticks) {
+  after = @store.value.ticks
+  if before != after or before.keys() != after.keys() { @history.record(before) }
 }
 
 pub fn undo_ticks() {
