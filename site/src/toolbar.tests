@@ -78,3 +78,13 @@ test "an example that only changes the reports' order is a step to undo" {
   tab.click("Undo")
   expect tab.texts(css(".log b")) == ["6 Orchard Road", "M3", "4 Pippin Close"]
 }
+
+// A tab that's frozen, as a phone's are in the background, isn't told of another's saves.
+test "a tab that missed another's work doesn't save over it" {
+  theirs = `{"ticks": {"School": "backing_up"}, "filters": {"deepest_cm": 150}}`
+  tab = open_tab("/")
+  tick(tab, ["Brewery"])
+  tab.store(:local, "job", theirs, is_heard: false)
+  tab.click(each("Undo", "Allow private land"))
+  expect tab.is_checked("School") and tab.value("Deepest") == "150"
+}
