@@ -6,8 +6,10 @@ with test_tabs
 
 type Walk { tab: BrowserTab, dice: random.Rng, past: List<Text> = [], future: List<Text> = [] }
 
-// The text has the ticks in their order.
-fn Walk.saved(self) -> Text { @tab.stored(:local, "job") else panic("nothing is saved") }
+fn Walk.whole_job(self) -> Text { @tab.stored(:local, "job") else panic("nothing is saved") }
+
+// The text of the ticks, in their order.
+fn Walk.saved(self) -> Text { @whole_job().cut_text(`"hose"`).0 }
 
 fn Walk.one_of(edit self, choices: [Str]) -> Text { choices[@dice.below(choices.size)] }
 
@@ -83,16 +85,41 @@ fn Walk.redo(edit self) {
   if @future.pop() is not none { @past.push(before) }
 }
 
+// This tab may not hear of it. Either way, Undo mustn't reach past it.
+fn Walk.save_from_another_tab(edit self) {
+  ticked = "\{\"{@one_of(["Brewery", "Taproom", "School"])}\":\"backing_up\"}"
+  limits =
+    "\{\"deepest_cm\":{100 + @dice.below(400)},\"busiest\":\"off_road\",\"allows_private\":true}"
+  is_heard = @dice.below(4) == 0
+  @tab.store(
+    :local,
+    "job",
+    "\{\"ticks\":{ticked},\"hose\":50,\"filters\":{limits}}",
+    is_heard: is_heard,
+  )
+  @past.clear()
+  @future.clear()
+}
+
+fn Walk.change_one_filter(self) {
+  if @is_on_the_sheet() { return }
+  before = @whole_job()
+  @click("Allow private land")
+  expect @whole_job().replace("false", "true") == before.replace("false", "true")
+}
+
 test "Undo and Redo bring back exactly the ticks that there were" {
   set_time_limit(120s)
-  var walk = Walk { tab: open_tab("/"), dice: random.new(each(0..3)) }
+  var walk = Walk { tab: open_tab("/"), dice: random.new(each(0..4)) }
   walk.tab.set_frame_rate(2)
   walk.tab.type("Hose length", "50")
   for _ in 0..40 {
-    match walk.dice.below(12) {
+    match walk.dice.below(16) {
       0..=5 => walk.change()
       6..=8 => walk.undo()
       9..=10 => walk.redo()
+      11..=12 => walk.save_from_another_tab()
+      13..=14 => walk.change_one_filter()
       else => walk.click(if walk.is_on_the_sheet() { "Done" } else { "Tick sheet" })
     }
   }
