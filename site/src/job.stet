@@ -6,7 +6,7 @@ import ./blockage { Flow }
 import ./examples { Example }
 import ./practice
 import ./reach { Hose }
-import ./shortlist { Cover, Filters }
+import ./shortlist { Cover, Filters, Traffic }
 import ./ticks { Ticks }
 import ./town
 
@@ -36,7 +36,13 @@ pub live first_backup = @reports.first_where(it => it.flow == :backing_up)?.poin
 
 pub fn set_hose(metres: Hose) { @store.change(saved => saved.hose = metres) }
 
-pub fn set_filters(wanted: Filters) { @store.change(saved => saved.filters = wanted) }
+pub fn set_deepest(limit_cm: Int?) { @store.change(saved => saved.filters.deepest_cm = limit_cm) }
+
+pub fn set_busiest(traffic: Traffic) { @store.change(saved => saved.filters.busiest = traffic) }
+
+pub fn set_allows_private(allows: Bool) {
+  @store.change(saved => saved.filters.allows_private = allows)
+}
 
 pub fn flow_at(point: Size) -> Flow? { @reports.first_where(report => report.point == point)?.flow }
 
@@ -65,12 +71,15 @@ fn record_step(before: Ticks) {
   if before != after or before.keys() != after.keys() { @history.record(before) }
 }
 
+// A tab that was frozen hasn't heard of the others' saves, so these two look for themselves.
 pub fn undo_ticks() {
+  @store.read_again()
   var shown = copy @store.value.ticks
   if @can_undo and @history.undo(edit shown) { _ = swap_ticks(shown) }
 }
 
 pub fn redo_ticks() {
+  @store.read_again()
   var shown = copy @store.value.ticks
   if @can_redo and @history.redo(edit shown) { _ = swap_ticks(shown) }
 }

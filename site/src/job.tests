@@ -89,12 +89,12 @@ fn Walk.redo(edit self) {
 fn Walk.save_from_another_tab(edit self) {
   ticked = "\{\"{@one_of(["Brewery", "Taproom", "School"])}\":\"backing_up\"}"
   limits =
-    "\{\"deepest_cm\":{100 + @dice.below(400)},\"busiest\":\"off_road\",\"allows_private\":true}"
+    "\{\"deepest_cm\":{150 + 50 * @dice.below(4)},\"busiest\":\"off_road\",\"allows_private\":true}"
   is_heard = @dice.below(4) == 0
   @tab.store(
     :local,
     "job",
-    "\{\"ticks\":{ticked},\"hose\":50,\"filters\":{limits}}",
+    "\{\"ticks\":{ticked},\"hose\":{100 + @dice.below(900)},\"filters\":{limits}}",
     is_heard: is_heard,
   )
   @past.clear()

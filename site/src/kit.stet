@@ -86,7 +86,7 @@ view FilterFields(filters: Filters) {
       "Deepest"
       <select
         value={filters.deepest_cm}
-        on.change={job.set_filters(Filters { ..filters, deepest_cm: value })}
+        on.change={job.set_deepest(value)}
       >
         <option value="">"Any"</option>
         for limit in depth_limits_cm {
@@ -98,7 +98,7 @@ view FilterFields(filters: Filters) {
       "Traffic"
       <select
         value={filters.busiest}
-        on.change={job.set_filters(Filters { ..filters, busiest: value })}
+        on.change={job.set_busiest(value)}
       >
         for traffic in Traffic.all.reversed() {
           <option value={traffic.name}>{busiest_label(traffic)}</option>
@@ -111,7 +111,7 @@ view FilterFields(filters: Filters) {
         type="checkbox"
         role="switch"
         checked={filters.allows_private}
-        on.change={job.set_filters(Filters { ..filters, allows_private: checked })}
+        on.change={job.set_allows_private(checked)}
       />
     </label>
   </div>
