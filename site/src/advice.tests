@@ -53,12 +53,13 @@ test "two hoses that come in from the same end don't add up" {
 
 expect advised([backup(5)], 0) == "nothing"
 
-// This plays a drill in the village for the first and last metre of every pipe.
+// For each caller, this plays a drill for the first and last metre of every pipe below it.
 test "a crew that follows the advice with a 40 m hose clears any blockage in four lifts" {
+  set_time_limit(120s)
   network = town.network
-  for pipe in town.points[1..] {
-    caller =
-      town.properties.first_where(it => network.drains_through(it, pipe)) else panic("a dry pipe")
+  expect town.points[1..].all(pipe => town.properties.any(it => network.drains_through(it, pipe)))
+  caller = town.properties[each(0..town.properties.size)]
+  for pipe in town.points.filter(it => network.drains_through(caller, it)) {
     for metre in [1, network.length(pipe)] {
       var practice = Drill(network, Hidden { pipe, metre }, [caller])
       for _ in 0..5 { follow_advice(edit practice) }
