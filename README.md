@@ -8,6 +8,14 @@ A page for a drain crew that wants to lift as few covers as it can. It narrows t
 
 It's written in Stet and has no server. Stet's pages are experimental, and this one has only been tried in Chromium.
 
+## Questions for the owner
+
+- **Should the advice search for the fewest lifts?** It looks one step ahead, and can take a lift more than it had to. With a 40 m hose, a call from 4 Weir Walk can take four where three would do. A full search would sometimes advise a look that splits the suspects unevenly.
+- **Should New job and Examples ask first?** They replace the ticks at once. Undo brings them back, but not after a reload, or after another tab has saved anything, even a hose length.
+- **Is a cover that's backing up always up?** The advice counts it as no lift, though a crew may only have seen it overflow. The alternative is a separate "lifted" tick.
+- **Should a jet that misses count as a report?** It doesn't, so the card goes on naming the same first cover. The alternative is to rule out the metres that it went through.
+- **Must the job outlast a crash?** A browser that's killed can lose about a minute of ticks. Stet has a sturdier storage area, but the jobs that are saved now would have to be moved to it.
+
 ## Using it
 
 1. Press **New job**, and tick the properties that are backing up, on the map or on the **Tick sheet**.
@@ -40,6 +48,7 @@ These are proved of the rules, for any branching sewer, in the calls that return
 | Every report that's part of any clash is among those in conflict, even where clashes overlap. Each of those can't be explained along with some others that agree. | conflict.stet |
 | The reports "in conflict in the same way" are just those in no clash that could replace a report of their own kind in this one, and still leave it unexplained. | conflict.stet |
 | The cover that's advised is on the shortlist. A look is only advised when no listed cover reaches everything, and no other listed look is sure to leave fewer metres. Whatever it finds, it rules out a pipe and leaves a pipe, and "leaves 67 m" is the length of the suspects once that report is added. | advice.stet |
+| If one or two listed covers reach everything with one lift or none, the advice is to jet, and not to look. No listed cover or pair that reaches everything takes fewer lifts than the jets that are advised. If only a part can be reached, no listed cover reaches more, or as much with fewer lifts. | advice.stet |
 | A cover that's said to reach every suspect pipe does, with the length that's named, which is no more than the crew's hose. If a second cover "reaches the rest", it's another cover of the shortlist, and each suspect metre is within the hose's length of one of the two. The card only settles for a part if no listed cover or pair reaches it all, and no listed look is sure to narrow it down. | advice.stet |
 | "A 43 m hose would reach it all from M4" names a cover that passes the filters, and a hose that reaches every suspect metre from it. No shorter hose does from any such cover. If there are suspects and none is named, then no hose up to 999 m would do. | shortlist.stet |
 | A drill's reports never rule out its hidden blockage. A jet clears it just when it's within the hose's length, a look never does, and a cover counts as one lift however often it's used. | drill.stet |
@@ -54,11 +63,14 @@ These two are proved of the village alone, for any ticks, even ones that were sa
 ## What's only tested
 
 - That the page gives the rules the job's own reports, hose and filters, and shows what they return. Eight random sessions of 20 steps work its controls, and after each step the verdict, the suspects, the shortlist, the cards and the clashes are compared with a plain model that shares only the survey with the rules. The seeds are fixed. See sessions.tests, screen.tests and model.tests.
-- The rest of what the page draws and says, saving and undo. The page tests read the figures, lists and drawings back, and compare them with answers worked out by hand.
+- That the rules don't panic in the village, on generated ticks, hoses and filters. See village.tests.
+- That the hose in use is never more than the number in its field, however that's edited. If the field has no length that can be used, the page warns, and keeps the last one. See kit.tests.
+- That Undo and Redo bring back just the ticks that there were, in their order, and never save over another tab's. See job.tests.
+- The rest of what the page draws and says, and saving. The page tests read the figures, lists and drawings back, and compare them with answers worked out by hand.
 - That a drill leaves the job's ticks and its undo history alone, and that it uses the crew's hose and filters. Two tested claims in job.stet fail any page test in which a drill's control gets to the ticks. They aren't checked in the built page.
 - The village's own survey, the order of the reports, and the order of covers that reach the same amount.
-- Which cover or pair is picked to jet from when several would do, and that a cover that's up is preferred.
-- That a crew with a 40 m hose and no filters, following the advice, clears a blockage at either end of any pipe in the village with four lifts at most. The advice looks one step ahead, so it may not be the fewest possible.
+- Which cover or pair is picked to jet from when several take as few lifts, and that the hint about a longer hose names a cover that's up if it ties.
+- That a crew with a 40 m hose and no filters, following the advice, clears a blockage at either end of any pipe below any one caller with four lifts at most.
 
 ## The code
 

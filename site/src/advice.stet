@@ -91,7 +91,7 @@ pub fn advise(network: Sewer, reports: [Report], suspects: [Size], listed: [Cand
     }
   }
 
-  // A look is only advised when no cover reaches it all, and a jet when its own does.
+  // A look is only advised when no cover reaches it all, and a single jet when its cover does.
   claim if result is some(:look(_, _)) { listed.all(it => it.metres != total) }
   claim if result is some(:jet(chosen)) { chosen.metres == total }
 

@@ -24,7 +24,8 @@ pub live filtered_out =
 
 pub live next_step = advice.advise(network, job.reports, @suspects, @shortlisted)
 
-pub live with_enough_hose = shortlist.with_least_hose(network, town.covers, job.reports, @suspects, job.filters)
+pub live with_enough_hose =
+  shortlist.with_least_hose(network, town.covers, job.reports, @suspects, job.filters)
 
 // The drawings lay the hose from the chosen cover, or else from the one that's advised.
 pub live hose_laid = if job.chosen is some(cover) {

@@ -23,7 +23,9 @@ view Page() {
 
   <div
     class="page dark"
-    on.keydown={if @listener.press(event, keys.on_the_page) is some(shortcut) { keys.run(shortcut) }}
+    on.keydown={
+      if @listener.press(event, keys.on_the_page) is some(shortcut) { keys.run(shortcut) }
+    }
   >
     <Toolbar/>
     <main>

@@ -10,8 +10,8 @@ pub const in_a_dialog: List<Command<Shortcut>> = [
   Command { id: :redo, label: "Redo", keys: "mod+shift+z" },
 ]
 
-pub const on_the_page: List<Command<Shortcut>> =
-  in_a_dialog + [Command { id: Shortcut.close_card, label: "Close the cover's card", keys: "escape" }]
+pub const on_the_page: List<Command<Shortcut>> = in_a_dialog
+  + [Command { id: Shortcut.close_card, label: "Close the cover's card", keys: "escape" }]
 
 pub fn run(shortcut: Shortcut) {
   match shortcut {

@@ -84,10 +84,7 @@ view FilterFields(filters: Filters) {
   <div class="filters">
     <label>
       "Deepest"
-      <select
-        value={filters.deepest_cm}
-        on.change={job.set_deepest(value)}
-      >
+      <select value={filters.deepest_cm} on.change={job.set_deepest(value)}>
         <option value="">"Any"</option>
         for limit in depth_limits_cm {
           <option value={limit}>"Up to {words.depth(limit)}"</option>
@@ -96,10 +93,7 @@ view FilterFields(filters: Filters) {
     </label>
     <label>
       "Traffic"
-      <select
-        value={filters.busiest}
-        on.change={job.set_busiest(value)}
-      >
+      <select value={filters.busiest} on.change={job.set_busiest(value)}>
         for traffic in Traffic.all.reversed() {
           <option value={traffic.name}>{busiest_label(traffic)}</option>
         }
