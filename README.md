@@ -8,22 +8,17 @@ A page for a drain crew that wants to lift as few covers as it can. It narrows t
 
 It's written in Stet and has no server. Stet's pages are experimental, and this one has only been tried in Chromium.
 
-## Questions for the owner
-
-- **Should the advice search for the fewest lifts?** It looks one step ahead, and can take a lift more than it had to. With a 40 m hose, a call from 4 Weir Walk can take four where three would do. A full search would sometimes advise a look that splits the suspects unevenly.
-- **Should New job and Examples ask first?** They replace the ticks at once. Undo brings them back, but not after a reload, or after another tab has saved anything, even a hose length.
-- **Is a cover that's backing up always up?** The advice counts it as no lift, though a crew may only have seen it overflow. The alternative is a separate "lifted" tick.
-- **Should a jet that misses count as a report?** It doesn't, so the card goes on naming the same first cover. The alternative is to rule out the metres that it went through.
-- **Must the job outlast a crash?** A browser that's killed can lose about a minute of ticks. Stet has a sturdier storage area, but the jobs that are saved now would have to be moved to it.
-
 ## Using it
 
 1. Press **New job**, and tick the properties that are backing up, on the map or on the **Tick sheet**.
 2. Pick a cover to say whether it's running freely or backing up, and to see where its hose gets to.
 3. Give the hose's length, and filter the shortlist by depth, traffic and private land.
 4. Follow the green card, which says where to look next or where to jet from.
+5. If a jet misses, press **Met nothing**. On the green card, that records a jet from its first cover, with the whole hose. Any cover's own card can record one too, whatever the filters, with the metres paid out: from 1 to the hose's length, and a fraction is rounded down. A jet that would reach no suspect metre can't be recorded.
 
-The job is saved in the browser, and Ctrl+Z undoes a tick. **Practice** hides a blockage for you to find. It leaves the job's ticks alone, along with what Undo and Redo will do. The hose and the filters are the crew's, so a change to them during a drill is still there back at the job.
+A jet is a report, as a tick is. It's listed in its turn under **Reports**, can be taken back alone, and can be in conflict. New job and Examples clear the jets.
+
+The job is saved in the browser, and Ctrl+Z undoes a tick or a jet. **Practice** hides a blockage for you to find. There a jet that misses records itself, after the report that lifting its cover gives, and can't be taken back. Practice leaves the job's reports alone, along with what Undo and Redo will do. The hose and the filters are the crew's, so a change to them during a drill is still there back at the job.
 
 ## What it takes for granted
 
@@ -32,7 +27,12 @@ The job is saved in the browser, and Ctrl+Z undoes a tick. **Practice** hides a 
 - A hose goes with the flow or against it, and turns at any junction. It's measured in whole metres, up to 999, from the bottom of the shaft. A fraction is rounded down.
 - A cover is in reach if the hose gets at least a metre into a suspect pipe. The shortlist says how much it reaches.
 - Nothing is suspect until something is backing up, and nothing is while the reports conflict.
-- A cover that has a report is taken to be up already.
+- A jet that met nothing rules out the metres that were suspect at that moment and lay within its length of the cover, and no others. The crew is taken to have jetted each way that the suspects lay. Those metres then stay ruled out, whatever happens to the hose, the filters or the other reports.
+- A pipe is counted while any of it is suspect. Every length counts only the metres that are left.
+- A cover that has a report is taken to be up already, even one that the crew only saw overflow. So is a jetted cover, which wins a tie for a look, since a jet doesn't say whether it's running freely.
+- The advice looks one step ahead, and can take a lift more than it had to. With a 40 m hose, a call from 4 Weir Walk can take four where three would do.
+- New job and Examples replace the reports without asking. Undo brings them back, but not after a reload, or after another tab has saved anything, even a hose length.
+- A browser that's killed can lose about a minute of reports.
 
 ## What's proved
 
