@@ -1,7 +1,7 @@
 // Which cover of the shortlist to lift next.
 import ./blockage { Flow, Report, left_by }
 import ./reach { Hose, Stretch, hose_needed, reaches_all, takes_in }
-import ./sewer { Sewer, metres_in }
+import ./sewer { Sewer, Span, metres_in, total_length }
 import ./shortlist { Candidate, Cover, Filters, is_measured }
 
 // The metres of suspect pipe that would be left after looking under a cover.
@@ -18,19 +18,17 @@ pub fn Outcomes.at_worst(self) -> Int {
   max(@if_backing_up, @if_running_freely)
 }
 
-pub fn outcomes(network: Sewer, suspects: [Size], point: Size) -> Outcomes {
+pub fn outcomes(network: Sewer, suspects: [Span], point: Size) -> Outcomes {
   claim result.if_backing_up
-    == metres_in(network, left_by(network, suspects, Report { point, flow: :backing_up }))
+    == metres_in(left_by(network, suspects, Report { point, flow: :backing_up }))
   claim result.if_running_freely
-    == metres_in(network, left_by(network, suspects, Report { point, flow: :running_freely }))
-  claim result.if_backing_up + result.if_running_freely == metres_in(network, suspects)
+    == metres_in(left_by(network, suspects, Report { point, flow: :running_freely }))
+  claim result.if_backing_up + result.if_running_freely == metres_in(suspects)
 
   Outcomes {
-    if_backing_up: network.total_length(
-      suspects.filter(pipe => network.drains_through(point, pipe))
-    ),
-    if_running_freely: network.total_length(
-      suspects.filter(pipe => not network.drains_through(point, pipe))
+    if_backing_up: total_length(suspects.filter(span => network.drains_through(point, span.pipe))),
+    if_running_freely: total_length(
+      suspects.filter(span => not network.drains_through(point, span.pipe))
     ),
   }
 }
@@ -46,14 +44,14 @@ pub fn Advice.candidate(self) -> Candidate {
   }
 }
 
-// Each metre of these pipes is in one of the stretches.
-pub spec fn leave_no_gap(network: Sewer, pipes: [Size], stretches: [Stretch]) -> Bool {
-  every pipe in pipes { has_no_gap(network, pipe, stretches) }
+// Each metre of these spans is in one of the stretches.
+pub spec fn leave_no_gap(spans: [Span], stretches: [Stretch]) -> Bool {
+  every span in spans { has_no_gap(span, stretches) }
 }
 
-pub spec fn has_no_gap(network: Sewer, pipe: Size, stretches: [Stretch]) -> Bool {
-  network.has_pipe(pipe) and every metre in 1..=network.length(pipe) {
-    any stretch in stretches { stretch.pipe == pipe and takes_in(network, stretch, metre) }
+pub spec fn has_no_gap(span: Span, stretches: [Stretch]) -> Bool {
+  every metre in span.from + 1..=span.to {
+    any stretch in stretches { stretch.span == span and takes_in(stretch, metre) }
   }
 }
 
@@ -71,10 +69,10 @@ spec fn lifts_to_follow(reports: [Report], advice: Advice) -> Int {
   }
 }
 
-pub fn advise(network: Sewer, reports: [Report], suspects: [Size], listed: [Candidate]) -> Advice? {
-  require suspects.all(pipe => network.has_pipe(pipe))
+pub fn advise(network: Sewer, reports: [Report], suspects: [Span], listed: [Candidate]) -> Advice? {
+  require suspects.all(span => network.has_span(span))
 
-  spec total = network.total_length(suspects)
+  spec total = total_length(suspects)
   claim terminates
   claim (result is none) == listed.is_empty()
   claim if result is some(advice) { listed.has(advice.candidate()) }
@@ -84,7 +82,7 @@ pub fn advise(network: Sewer, reports: [Report], suspects: [Size], listed: [Cand
     every first in listed {
       (first.metres != total or lifts_to_follow(reports, advice) <= lifts(reports, first))
         and every second in listed {
-          if leave_no_gap(network, suspects, first.stretches + second.stretches) {
+          if leave_no_gap(suspects, first.stretches + second.stretches) {
             lifts_to_follow(reports, advice) <= lifts(reports, first) + lifts(reports, second)
           }
         }
@@ -107,7 +105,7 @@ pub fn advise(network: Sewer, reports: [Report], suspects: [Size], listed: [Cand
   // A second cover is on the list too, and is only named if the first leaves something to reach.
   claim if result is some(:jet_part(first, _)) { first.metres != total }
   claim if result is some(:jet_part(first, some(second))) {
-    listed.has(second) and leave_no_gap(network, suspects, first.stretches + second.stretches)
+    listed.has(second) and leave_no_gap(suspects, first.stretches + second.stretches)
   }
 
   // The crew is only left with part of the job if no cover, pair or look would do better.
@@ -116,7 +114,7 @@ pub fn advise(network: Sewer, reports: [Report], suspects: [Size], listed: [Cand
       first.metres != total
         and outcomes(network, suspects, first.cover.point).at_worst() >= total
         and every second in listed {
-          not leave_no_gap(network, suspects, first.stretches + second.stretches)
+          not leave_no_gap(suspects, first.stretches + second.stretches)
         }
     }
   }
@@ -129,29 +127,25 @@ pub fn advise(network: Sewer, reports: [Report], suspects: [Size], listed: [Cand
     }
   }
 
-  metres = network.total_length(suspects)
+  metres = total_length(suspects)
   reaching_all = listed.filter(it => it.metres == metres)
   easiest = copy reaching_all.min_by(it => trouble(reports, it))
   if easiest is some(it) and it.cover.is_up(reports) { return :jet(it) }
 
   // Jetting twice from covers that are up beats lifting another.
   up = listed.filter(it => it.cover.is_up(reports))
-  if find_pair(network, suspects, up, up) is some((first, second)) {
-    return :jet_part(first, second)
-  }
+  if find_pair(suspects, up, up) is some((first, second)) { return :jet_part(first, second) }
 
   if easiest is some(it) { return :jet(it) }
 
   // One lift that's sure to finish the job beats one for a look.
-  if find_pair(network, suspects, up, listed) is some((first, second)) {
-    return :jet_part(first, second)
-  }
+  if find_pair(suspects, up, listed) is some((first, second)) { return :jet_part(first, second) }
 
   best = try listed.min_by(it => outcomes(network, suspects, it.cover.point).at_worst())
   left = outcomes(network, suspects, best.cover.point)
   if left.at_worst() < metres { return :look(best, left) }
 
-  if find_pair(network, suspects, listed, listed) is some((first, second)) {
+  if find_pair(suspects, listed, listed) is some((first, second)) {
     return :jet_part(first, second)
   }
 
@@ -169,67 +163,58 @@ fn trouble(reports: [Report], listed: Candidate) -> Int {
 
 // A cover from each list, which reach every suspect between them.
 fn find_pair(
-  network: Sewer,
-  suspects: [Size],
+  suspects: [Span],
   firsts: [Candidate],
   seconds: [Candidate],
 ) -> (Candidate, Candidate)? {
-  proved require suspects.all(pipe => network.has_pipe(pipe))
   claim if result is some((first, second)) {
     firsts.has(first)
       and seconds.has(second)
-      and leave_no_gap(network, suspects, first.stretches + second.stretches)
+      and leave_no_gap(suspects, first.stretches + second.stretches)
   }
 
   claim if result is none {
     every first in firsts {
       every second in seconds {
-        not leave_no_gap(network, suspects, first.stretches + second.stretches)
-          and not leave_no_gap(network, suspects, second.stretches + first.stretches)
+        not leave_no_gap(suspects, first.stretches + second.stretches)
+          and not leave_no_gap(suspects, second.stretches + first.stretches)
       }
     }
   }
 
   for first in firsts {
     for second in seconds {
-      if reach_all_between_them(network, suspects, first, second) { return (first, second) }
+      if reach_all_between_them(suspects, first, second) { return (first, second) }
     }
   }
 
   none
 }
 
-fn reach_all_between_them(
-  network: Sewer,
-  suspects: [Size],
-  first: Candidate,
-  second: Candidate,
-) -> Bool {
-  proved require suspects.all(pipe => network.has_pipe(pipe))
-  claim result == leave_no_gap(network, suspects, first.stretches + second.stretches)
+fn reach_all_between_them(suspects: [Span], first: Candidate, second: Candidate) -> Bool {
+  claim result == leave_no_gap(suspects, first.stretches + second.stretches)
 
   both = first.stretches + second.stretches
-  suspects.all(pipe => ends_meet(network, pipe, both))
+  suspects.all(span => ends_meet(span, both))
 }
 
-fn ends_meet(network: Sewer, pipe: Size, stretches: [Stretch]) -> Bool {
-  proved require network.has_pipe(pipe)
-  claim result == has_no_gap(network, pipe, stretches)
+fn ends_meet(span: Span, stretches: [Stretch]) -> Bool {
+  claim result == has_no_gap(span, stretches)
 
-  from_top = furthest(stretches, pipe, at_top: true)
-  from_bottom = furthest(stretches, pipe, at_top: false)
+  from_top = furthest(stretches, span, at_top: true)
+  from_bottom = furthest(stretches, span, at_top: false)
 
   // If there's a gap, it begins just past the stretch that comes from the top.
-  prove from_top + from_bottom >= network.length(pipe) or every stretch in stretches {
-    not (stretch.pipe == pipe and takes_in(network, stretch, from_top + 1))
+  prove from_top + from_bottom >= span.length() or every stretch in stretches {
+    not (stretch.span == span and takes_in(stretch, span.from + from_top + 1))
   }
 
-  from_top + from_bottom >= network.length(pipe)
+  from_top + from_bottom >= span.length()
 }
 
-// The furthest that any of the stretches gets into a pipe from one of its ends.
-fn furthest(stretches: [Stretch], pipe: Size, at_top: Bool) -> Int {
-  entering = stretches.filter(it => it.pipe == pipe and it.enters_at_top() == at_top)
+// The furthest that any of the stretches gets into a span from one of its ends.
+fn furthest(stretches: [Stretch], span: Span, at_top: Bool) -> Int {
+  entering = stretches.filter(it => it.span == span and it.enters_at_top() == at_top)
   entering.map(it => it.metres).max() else 0
 }
 
@@ -249,7 +234,7 @@ pub proof fn a_look_leaves_what_is_promised(
 
   // "Leaves 67 m" is the length of the suspects that are left.
   claim if advised is some(:look(it, left)) and it.cover.point == seen.point {
-    left.after(seen.flow) == metres_in(network, after)
+    left.after(seen.flow) == metres_in(after)
   }
 
   // The harm would be to lift a cover and learn nothing, or to be led into a conflict.
@@ -268,12 +253,12 @@ pub proof fn jets_reach_what_is_promised(
   network: Sewer,
   covers: [Cover],
   reports: [Report],
-  suspects: [Size],
+  suspects: [Span],
   hose: Hose,
   filters: Filters,
 ) {
   require covers.all(cover => cover.point < network.size())
-    and suspects.all(pipe => network.has_pipe(pipe))
+    and suspects.all(span => network.has_span(span))
 
   spec listed = shortlist.shortlist(network, covers, suspects, hose, filters)
   spec advised = advise(network, reports, suspects, listed)
@@ -303,10 +288,9 @@ pub proof fn jets_reach_what_is_promised(
   }
 
   prove every it in listed {
-    (it.metres == metres_in(network, suspects))
-        == reaches_all(network, it.cover.point, suspects, hose)
+    (it.metres == metres_in(suspects)) == reaches_all(network, it.cover.point, suspects, hose)
       and it.longest_run() <= hose
-      and if it.metres == metres_in(network, suspects) {
+      and if it.metres == metres_in(suspects) {
         reaches_all(network, it.cover.point, suspects, it.longest_run())
       }
   } by {
@@ -315,7 +299,7 @@ pub proof fn jets_reach_what_is_promised(
 
   prove every first in listed {
     every second in listed {
-      leave_no_gap(network, suspects, first.stretches + second.stretches)
+      leave_no_gap(suspects, first.stretches + second.stretches)
         == reach_it_together(network, suspects, hose, first.cover, second.cover)
     }
   } by {
@@ -323,31 +307,31 @@ pub proof fn jets_reach_what_is_promised(
   }
 }
 
-// Each metre of these pipes is within the hose's length of one cover or the other.
+// Each metre of these spans is within the hose's length of one cover or the other.
 pub spec fn reach_it_together(
   network: Sewer,
-  pipes: [Size],
+  spans: [Span],
   hose: Hose,
   a: Cover,
   b: Cover,
 ) -> Bool {
-  every pipe in pipes {
-    network.has_pipe(pipe) and every metre in 1..=network.length(pipe) {
-      hose_needed(network, a.point, pipe, metre) <= hose
-        or hose_needed(network, b.point, pipe, metre) <= hose
+  every span in spans {
+    network.has_span(span) and every metre in span.from + 1..=span.to {
+      hose_needed(network, a.point, span.pipe, metre) <= hose
+        or hose_needed(network, b.point, span.pipe, metre) <= hose
     }
   }
 }
 
 proof fn no_gap_means_every_metre(
   network: Sewer,
-  suspects: [Size],
+  suspects: [Span],
   hose: Hose,
   first: Candidate,
   second: Candidate,
 ) {
   require is_measured(network, suspects, hose, first)
     and is_measured(network, suspects, hose, second)
-  claim leave_no_gap(network, suspects, first.stretches + second.stretches)
+  claim leave_no_gap(suspects, first.stretches + second.stretches)
     == reach_it_together(network, suspects, hose, first.cover, second.cover)
 }

@@ -1,6 +1,7 @@
-import ./drill { Drill, Hidden }
+import ./drill { Drill }
 import ./reach { Hose }
 import ./samples { backup, covers, fork, free }
+import ./sewer { Place }
 import ./shortlist { Filters }
 import ./town
 
@@ -61,7 +62,7 @@ test "a crew that follows the advice with a 40 m hose clears any blockage in fou
   caller = town.properties[each(0..town.properties.size)]
   for pipe in town.points.filter(it => network.drains_through(caller, it)) {
     for metre in [1, network.length(pipe)] {
-      var practice = Drill(network, Hidden { pipe, metre }, [caller])
+      var practice = Drill(network, Place { pipe, metre }, [caller])
       for _ in 0..5 { follow_advice(edit practice) }
       expect practice.is_cleared and practice.lifted.size <= 4
     }

@@ -4,12 +4,13 @@ import ./blockage { Report }
 import ./conflict
 import ./findings
 import ./job
+import ./sewer
 import ./shortlist { Filters }
 import ./town { network }
 
 pub live verdict = findings.verdict(network, job.reports)
 pub live suspects = @verdict.suspects()
-pub live suspect_metres = network.total_length(@suspects)
+pub live suspect_metres = sewer.total_length(@suspects)
 
 pub live pipe_states =
   town.points.map(pipe => findings.pipe_state(network, job.reports, @verdict, pipe))

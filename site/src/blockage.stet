@@ -1,6 +1,6 @@
 // Where a single blockage could be, given what the crew has seen. A blockage backs up every point
 // that drains through its pipe, and leaves every other point running freely.
-import ./sewer { Sewer, is_downstream }
+import ./sewer { Sewer, Span, is_downstream }
 
 pub type Flow = backing_up | running_freely
 pub data Report { point: Size, flow: Flow }
@@ -12,9 +12,9 @@ pub spec fn explains(network: Sewer, pipe: Size, reports: [Report]) -> Bool {
   }
 }
 
-// Those of the pipes whose blockage would cause what was seen.
-pub spec fn left_by(network: Sewer, pipes: [Size], seen: Report) -> [Size] {
-  pipes.filter(pipe => is_downstream(network, pipe, seen.point) == (seen.flow == :backing_up))
+// Those of the spans where a blockage would cause what was seen.
+pub spec fn left_by(network: Sewer, spans: [Span], seen: Report) -> [Span] {
+  spans.filter(span => is_downstream(network, span.pipe, seen.point) == (seen.flow == :backing_up))
 }
 
 // What the crew would see at a point, if this pipe were the blocked one.
@@ -25,7 +25,7 @@ pub fn flow_at(network: Sewer, point: Size, blocked: Size) -> Flow {
 }
 
 // The pipes that could hold the blockage, from the outfall upward.
-pub fn suspects(network: Sewer, reports: [Report]) -> List<Size> {
+pub fn suspect_pipes(network: Sewer, reports: [Report]) -> List<Size> {
   claim every pipe: Size { result.has(pipe) == explains(network, pipe, reports) }
   claim every later in 0..result.size {
     every earlier in 0..later { result[earlier] < result[later] }
@@ -41,10 +41,15 @@ pub fn suspects(network: Sewer, reports: [Report]) -> List<Size> {
   found
 }
 
+// The metres that could hold the blockage, from the outfall upward.
+pub fn suspects(network: Sewer, reports: [Report]) -> List<Span> {
+  suspect_pipes(network, reports).map(pipe => network.whole(pipe))
+}
+
 pub proof fn suspects_are_below_every_backup(network: Sewer, reports: [Report]) {
-  claim every pipe in suspects(network, reports) {
+  claim every span in suspects(network, reports) {
     every report in reports {
-      if report.flow == :backing_up { is_downstream(network, pipe, report.point) }
+      if report.flow == :backing_up { is_downstream(network, span.pipe, report.point) }
     }
   }
 }
@@ -57,12 +62,12 @@ pub proof fn true_reports_never_clear_the_blockage(
 ) {
   require network.has_pipe(blocked)
   require every report in reports { report.flow == flow_at(network, report.point, blocked) }
-  claim suspects(network, reports).has(blocked)
+  claim suspects(network, reports).has(network.whole(blocked))
 }
 
 pub proof fn a_new_report_adds_no_suspect(network: Sewer, reports: [Report], more: [Report]) {
   require every report in reports { more.has(report) }
-  claim every pipe in suspects(network, more) { suspects(network, reports).has(pipe) }
+  claim every span in suspects(network, more) { suspects(network, reports).has(span) }
 }
 
 pub proof fn a_new_report_filters_the_suspects(
@@ -77,7 +82,7 @@ pub proof fn a_new_report_filters_the_suspects(
   same_members_sorted(
     suspects(network, more),
     left_by(network, suspects(network, reports), seen),
-    (a, b) => a < b,
+    (a, b) => a.pipe < b.pipe,
   )
 }
 

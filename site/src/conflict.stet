@@ -1,5 +1,5 @@
 // Which reports are in conflict, when no single blockage explains them all.
-import ./blockage { Flow, Report, explains, suspects }
+import ./blockage { Flow, Report, explains, suspect_pipes }
 import ./sewer { Sewer, is_downstream }
 
 pub spec fn can_agree(network: Sewer, reports: [Report]) -> Bool {
@@ -46,7 +46,7 @@ fn without(reports: [Report], left_out: Report) -> List<Report> {
 pub fn agree(network: Sewer, reports: [Report]) -> Bool {
   claim result == can_agree(network, reports)
 
-  not suspects(network, reports).is_empty()
+  not suspect_pipes(network, reports).is_empty()
 }
 
 // Leaves out each report that the conflict doesn't need. It tries the oldest first, so the clash
@@ -153,7 +153,7 @@ pub fn stand_ins(
     every other in result {
       any member in clash {
         can_agree(network, without(clash, member))
-          and every pipe in suspects(network, without(clash, member)) {
+          and every pipe in suspect_pipes(network, without(clash, member)) {
             blockage.flow_at(network, other.point, pipe) != other.flow
           }
       }
@@ -200,8 +200,10 @@ pub fn all_in_conflict(network: Sewer, reports: [Report]) -> List<Report> {
     result.has(report) == (reports.has(report) and spoils_others(network, reports, report))
   }
 
-  groups =
-    List.filled_by(network.size() - 1, i => suspects(network, caused_by(network, i + 1, reports)))
+  groups = List.filled_by(
+    network.size() - 1,
+    i => suspect_pipes(network, caused_by(network, i + 1, reports)),
+  )
   reports.filter(
     report => groups.any(
       pipes => pipes.all(pipe => blockage.flow_at(network, report.point, pipe) != report.flow)

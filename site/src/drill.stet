@@ -1,28 +1,21 @@
 // A practice call-out. A blockage is hidden, and the crew finds it by lifting covers.
 import ./blockage { Report, explains }
 import ./reach { Hose, hose_needed }
-import ./sewer { Sewer }
-
-// The blockage is in this metre of the pipe, counting from 1 at its top.
-pub data Hidden { pipe: Size, metre: Int }
-
-fn is_in_a_pipe(network: Sewer, hidden: Hidden) -> Bool {
-  network.has_pipe(hidden.pipe) and 1 <= hidden.metre <= network.length(hidden.pipe)
-}
+import ./sewer { Place, Sewer }
 
 pub type Drill {
   network: Sewer,
-  hidden: Hidden,
+  hidden: Place,
   pub readonly reports: List<Report> = [],
   pub readonly lifted: List<Size> = [],
   pub readonly is_cleared: Bool = false,
 }
   // A drill never lies, so its reports can't conflict or rule out the blockage.
   claim explains(@network, @hidden.pipe, @reports)
-  claim is_in_a_pipe(@network, @hidden)
+  claim @network.has_place(@hidden)
 
-pub fn Drill.new(network: Sewer, hidden: Hidden, callers: [Size]) -> Drill {
-  require is_in_a_pipe(network, hidden)
+pub fn Drill.new(network: Sewer, hidden: Place, callers: [Size]) -> Drill {
+  require network.has_place(hidden)
   claim result.network == network and result.hidden == hidden
   claim result.lifted.is_empty() and not result.is_cleared
 
@@ -32,7 +25,7 @@ pub fn Drill.new(network: Sewer, hidden: Hidden, callers: [Size]) -> Drill {
 }
 
 // The blockage stays a secret until it's cleared.
-pub fn Drill.found(self) -> Hidden? {
+pub fn Drill.found(self) -> Place? {
   claim if @is_cleared { result == @hidden } else { result is none }
 
   if @is_cleared { @hidden } else { none }
@@ -61,7 +54,7 @@ pub fn Drill.jet(edit self, cover: Size, hose: Hose) {
     == old @lifted + if old @is_cleared or old @lifted.has(cover) { [] } else { [cover] }
 
   @lift(cover)
-  stretch = reach.stretch_into(@network, cover, @hidden.pipe, hose) else return
+  stretch = reach.stretch_into(@network, cover, @network.whole(@hidden.pipe), hose) else return
   from_bottom = @network.length(@hidden.pipe) + 1 - @hidden.metre
   needed = if stretch.enters_at_top() { @hidden.metre } else { from_bottom }
   if stretch.metres >= needed { @is_cleared = true }

@@ -1,6 +1,6 @@
 import ./samples { backup, fork, free }
 
-fn in_pipe_two() -> Drill { Drill(fork(), Hidden { pipe: 2, metre: 10 }, [5]) }
+fn in_pipe_two() -> Drill { Drill(fork(), Place { pipe: 2, metre: 10 }, [5]) }
 
 fn clears(cover: Size, hose: Hose) -> Bool {
   var drill = in_pipe_two()
@@ -26,5 +26,5 @@ test "nothing more is lifted once it's cleared" {
   var drill = in_pipe_two()
   drill.jet(2, 40)
   drill.jet(4, 1)
-  expect drill.lifted == [2] and drill.found() == Hidden { pipe: 2, metre: 10 }
+  expect drill.lifted == [2] and drill.found() == Place { pipe: 2, metre: 10 }
 }

@@ -1,12 +1,12 @@
 // What the reports say about a sewer, as a whole and pipe by pipe.
 import ./blockage { Flow, Report, explains }
 import ./conflict
-import ./sewer { Sewer, is_downstream }
+import ./sewer { Sewer, Span, is_downstream }
 
 // The suspects are one unbroken run of pipe, and are listed from its downstream end.
 pub type Verdict =
   | no_backups
-  | narrowed(suspects: List<Size>)
+  | narrowed(suspects: List<Span>)
   | in_conflict(clashes: List<List<Report>>)
 
 pub fn verdict(network: Sewer, reports: [Report]) -> Verdict {
@@ -31,7 +31,7 @@ pub fn verdict(network: Sewer, reports: [Report]) -> Verdict {
   }
 }
 
-pub fn Verdict.suspects(self) -> List<Size> {
+pub fn Verdict.suspects(self) -> List<Span> {
   if self is :narrowed(suspects) { suspects } else { [] }
 }
 
@@ -44,11 +44,11 @@ pub proof fn the_verdict_has_just_the_suspects(network: Sewer, reports: [Report]
   claim if has_backup { run == blockage.suspects(network, reports) } else { run.is_empty() }
 
   // So its two ends are enough to say where it is.
-  claim every i in 1..run.size { network.lower_end(run[i]) == run[i - 1] }
+  claim every i in 1..run.size { network.lower_end(run[i].pipe) == run[i - 1].pipe }
 
   if reports.first_where(report => report.flow == :backing_up) is some(backup) {
-    prove every i in 1..run.size { network.lower_end(run[i]) == run[i - 1] } by {
-      blockage.suspects_have_no_gap(network, reports, backup, run[i - 1], run[i])
+    prove every i in 1..run.size { network.lower_end(run[i].pipe) == run[i - 1].pipe } by {
+      blockage.suspects_have_no_gap(network, reports, backup, run[i - 1].pipe, run[i].pipe)
     }
   }
 }
@@ -57,7 +57,7 @@ pub proof fn the_verdict_has_just_the_suspects(network: Sewer, reports: [Report]
 pub type PipeState = unknown | suspect | backed_up | clear | disputed
 
 pub fn pipe_state(network: Sewer, reports: [Report], found: Verdict, pipe: Size) -> PipeState {
-  claim (result == :suspect) == found.suspects().has(pipe)
+  claim (result == :suspect) == found.suspects().any(span => span.pipe == pipe)
   claim if result == :clear {
     any report in reports {
       report.flow == :running_freely and is_downstream(network, pipe, report.point)
@@ -65,7 +65,7 @@ pub fn pipe_state(network: Sewer, reports: [Report], found: Verdict, pipe: Size)
   }
 
   match found {
-    :narrowed(suspects) if suspects.has(pipe) => :suspect
+    :narrowed(suspects) if suspects.any(span => span.pipe == pipe) => :suspect
     :in_conflict(clashes) if clashes.any(clash => is_shared(network, clash, pipe)) => :disputed
     _ if is_below(network, reports, :running_freely, pipe) => :clear
     _ if is_below(network, reports, :backing_up, pipe) => :backed_up

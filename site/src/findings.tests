@@ -22,5 +22,5 @@ test "in a conflict, the pipes that both sides speak for are disputed" {
 test "the suspects are one unbroken run" (shape: [(u8, u8)], seen: [(u8, Flow)]) {
   network = grown([(u8(0), u8(9))] + shape)
   run = verdict(network, reports_on(network, seen)).suspects()
-  for i in 1..run.size { expect network.lower_end(run[i]) == run[i - 1] }
+  for i in 1..run.size { expect network.lower_end(run[i].pipe) == run[i - 1].pipe }
 }

@@ -60,7 +60,7 @@ view LaidHose(stretches: [Stretch]) {
   <g class="laid-hose">
     <path class="casing" d={outline}/>
     <path class="core" d={outline}/>
-    for i, stretch in stretches key stretch.pipe {
+    for i, stretch in stretches key i {
       // A nozzle shows where the hose runs out.
       if stretch.run() == job.hose and lines[i].last() is some(tip) {
         <circle class="nozzle" cx={tip.x.round()} cy={tip.y.round()} r="6"/>

@@ -1,8 +1,9 @@
 // The drill that's being played, if any. It isn't saved, and it leaves the job's ticks alone.
 import widgets/toasts
 import ./blockage { Report }
-import ./drill { Drill, Hidden }
+import ./drill { Drill }
 import ./reach { Hose }
+import ./sewer { Place }
 import ./town { network }
 
 const culprits: List<Text> = [
@@ -32,7 +33,7 @@ pub fn start() {
   pipe = one_of(town.points[1..].filter(point => not town.is_property(point)))
   flooded = town.properties.filter(point => network.drains_through(point, pipe))
   (first, second) = (one_of(flooded), one_of(flooded))
-  hidden = Hidden { pipe, metre: 1 + Random.below(network.length(pipe)) }
+  hidden = Place { pipe, metre: 1 + Random.below(network.length(pipe)) }
   @current = Drill(network, hidden, if first == second { [first] } else { [first, second] })
   @culprit = one_of(culprits)
 }

@@ -1,8 +1,8 @@
 // What the page shows only during a drill.
 import icons { Icon }
-import ./drill { Hidden }
 import ./job
 import ./practice
+import ./sewer { Place }
 import ./town
 import ./words
 
@@ -39,7 +39,7 @@ view JetButton(cover: Size) {
   </button>
 }
 
-pub view Cleared(found: Hidden, lifted: [Size]) {
+pub view Cleared(found: Place, lifted: [Size]) {
   <section class="cleared" aria-label="Cleared">
     <h2 role="status">"Cleared, with {lifted.size.with_noun("cover", "covers")} lifted"</h2>
     <p>"It was {practice.culprit}, {found.metre} m below {words.place(found.pipe)}."</p>
@@ -49,7 +49,7 @@ pub view Cleared(found: Hidden, lifted: [Size]) {
 }
 
 // Marks where the blockage was, on the map.
-pub view Burst(found: Hidden) {
+pub view Burst(found: Place) {
   at = town.spot_in(found.pipe, found.metre)
 
   <g class="burst" transform="translate({at.x} {at.y})">

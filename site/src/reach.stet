@@ -1,30 +1,49 @@
 // How far a hose gets into a pipe, when it's fed in at a cover.
 import ./route { Route, distance, is_route, route_length }
-import ./sewer { Sewer }
+import ./sewer { Sewer, Span }
 
 pub const longest_hose = 999
 
 // A length in metres.
 pub type Hose = Int where 0 <= it <= longest_hose
 
-// The hose follows `approach` to one end of the pipe, and goes `metres` into it.
-pub type Stretch { pub readonly pipe: Size, pub readonly approach: Route, pub readonly metres: Int }
-  claim @approach.metres >= 0 and @metres > 0 and @approach.metres + @metres <= longest_hose
+// The hose follows `approach` to one end of the span's pipe. It gets to the span when `away` metres
+// are paid out, and goes `metres` into it.
+pub type Stretch {
+  pub readonly span: Span,
+  pub readonly approach: Route,
+  pub readonly away: Int,
+  pub readonly metres: Int,
+}
+  claim 0 <= @approach.metres <= @away and @away + @metres <= longest_hose
+  claim 0 < @metres <= @span.length()
 
 // The length of hose that's paid out.
-pub fn Stretch.run(self) -> Int { @approach.metres + @metres }
+pub fn Stretch.run(self) -> Int { @away + @metres }
 
-pub fn Stretch.enters_at_top(self) -> Bool { @approach.points.last() == @pipe }
+pub fn Stretch.enters_at_top(self) -> Bool { @approach.points.last() == @span.pipe }
 
-pub spec fn to_nearer_end(network: Sewer, cover: Size, pipe: Size) -> Int {
-  if not network.has_pipe(pipe) { return 0 }
-  min(distance(network, cover, pipe), distance(network, cover, network.lower_end(pipe)))
+// The part of the span that the hose gets through.
+pub fn Stretch.reached(self) -> Span {
+  if @enters_at_top() {
+    Span { ..@span, to: @span.from + @metres }
+  } else {
+    Span { ..@span, from: @span.to - @metres }
+  }
 }
 
-// How much of the pipe is within the hose's length of the cover.
-pub spec fn in_reach(network: Sewer, cover: Size, pipe: Size, hose: Hose) -> Int {
-  if not network.has_pipe(pipe) { return 0 }
-  max(0, min(hose - to_nearer_end(network, cover, pipe), network.length(pipe)))
+pub spec fn to_nearer_end(network: Sewer, cover: Size, span: Span) -> Int {
+  if not network.has_span(span) { return 0 }
+  min(
+    distance(network, cover, span.pipe) + span.from,
+    distance(network, cover, network.lower_end(span.pipe)) + network.length(span.pipe) - span.to,
+  )
+}
+
+// How much of the span is within the hose's length of the cover.
+pub spec fn in_reach(network: Sewer, cover: Size, span: Span, hose: Hose) -> Int {
+  if not network.has_span(span) { return 0 }
+  max(0, min(hose - to_nearer_end(network, cover, span), span.length()))
 }
 
 // The hose that it takes to get through one metre of a pipe, counting from 1 at the pipe's top.
@@ -35,113 +54,119 @@ pub spec fn hose_needed(network: Sewer, cover: Size, pipe: Size, metre: Int) -> 
   min(by_top, by_bottom)
 }
 
-// Whether a hose of this length gets through every metre of these pipes.
-pub spec fn reaches_all(network: Sewer, cover: Size, pipes: [Size], hose: Int) -> Bool {
-  every pipe in pipes {
-    network.has_pipe(pipe) and every metre in 1..=network.length(pipe) {
-      hose_needed(network, cover, pipe, metre) <= hose
+// Whether a hose of this length gets through every metre of these spans.
+pub spec fn reaches_all(network: Sewer, cover: Size, spans: [Span], hose: Int) -> Bool {
+  every span in spans {
+    network.has_span(span) and every metre in span.from + 1..=span.to {
+      hose_needed(network, cover, span.pipe, metre) <= hose
     }
   }
 }
 
-// Whether that metre of its pipe is part of the stretch.
-pub spec fn takes_in(network: Sewer, stretch: Stretch, metre: Int) -> Bool {
-  network.has_pipe(stretch.pipe)
-    and if stretch.enters_at_top() {
-      metre <= stretch.metres
-    } else {
-      metre > network.length(stretch.pipe) - stretch.metres
-    }
+// Whether that metre of its span is part of the stretch.
+pub spec fn takes_in(stretch: Stretch, metre: Int) -> Bool {
+  if stretch.enters_at_top() {
+    metre <= stretch.span.from + stretch.metres
+  } else {
+    metre > stretch.span.to - stretch.metres
+  }
 }
 
 // The stretch could really be laid: it follows pipes all the way from the cover, and it takes no
 // more hose than there is.
 pub spec fn can_be_laid(network: Sewer, cover: Size, hose: Hose, stretch: Stretch) -> Bool {
-  points = stretch.approach.points
-  network.has_pipe(stretch.pipe)
-    and (is_route(network, points, cover, stretch.pipe)
-      or is_route(network, points, cover, network.lower_end(stretch.pipe)))
+  (span, points) = (stretch.span, stretch.approach.points)
+  along_the_pipe = stretch.away - stretch.approach.metres
+  network.has_span(span)
+    and ((is_route(network, points, cover, span.pipe) and along_the_pipe == span.from)
+      or (is_route(network, points, cover, network.lower_end(span.pipe))
+        and along_the_pipe == network.length(span.pipe) - span.to))
     and stretch.approach.metres == route_length(network, points)
-    and 0 < stretch.metres <= network.length(stretch.pipe)
-    and stretch.approach.metres + stretch.metres <= hose
+    and 0 < stretch.metres <= span.length()
+    and stretch.away + stretch.metres <= hose
 }
 
-// The stretch goes into its pipe by the shortest way, and as far as the hose will go. So it has
+// The stretch goes into its span by the shortest way, and as far as the hose will go. So it has
 // each metre that's within the hose's length, and no other.
 pub spec fn is_furthest(network: Sewer, cover: Size, hose: Hose, stretch: Stretch) -> Bool {
-  network.has_pipe(stretch.pipe)
-    and stretch.approach.metres == to_nearer_end(network, cover, stretch.pipe)
-    and stretch.metres == in_reach(network, cover, stretch.pipe, hose)
-    and every metre in 1..=network.length(stretch.pipe) {
-      takes_in(network, stretch, metre)
-        == (hose_needed(network, cover, stretch.pipe, metre) <= hose)
+  span = stretch.span
+  network.has_span(span)
+    and stretch.away == to_nearer_end(network, cover, span)
+    and stretch.metres == in_reach(network, cover, span, hose)
+    and every metre in span.from + 1..=span.to {
+      takes_in(stretch, metre) == (hose_needed(network, cover, span.pipe, metre) <= hose)
     }
 }
 
-// These are the hose's stretches into these pipes, with none left out.
+// These are the hose's stretches into these spans, with none left out.
 pub spec fn are_all_in_reach(
   network: Sewer,
   cover: Size,
-  pipes: [Size],
+  spans: [Span],
   hose: Hose,
   found: [Stretch],
 ) -> Bool {
-  found.all(stretch => pipes.has(stretch.pipe) and is_furthest(network, cover, hose, stretch))
-    and every pipe in pipes {
-      in_reach(network, cover, pipe, hose) == 0 or found.any(stretch => stretch.pipe == pipe)
+  found.all(stretch => spans.has(stretch.span) and is_furthest(network, cover, hose, stretch))
+    and every span in spans {
+      in_reach(network, cover, span, hose) == 0 or found.any(stretch => stretch.span == span)
     }
 }
 
-// This is none for a hose that stops short of the pipe, or just at its mouth.
-pub fn stretch_into(network: Sewer, cover: Size, pipe: Size, hose: Hose) -> Stretch? {
-  require cover < network.size() and network.has_pipe(pipe)
-  claim (result is none) == (in_reach(network, cover, pipe, hose) == 0)
+// This is none for a hose that stops short of the span, or just at its end.
+pub fn stretch_into(network: Sewer, cover: Size, span: Span, hose: Hose) -> Stretch? {
+  require cover < network.size() and network.has_span(span)
+  claim (result is none) == (in_reach(network, cover, span, hose) == 0)
   claim if result is some(stretch) {
-    stretch.pipe == pipe
+    stretch.span == span
       and is_furthest(network, cover, hose, stretch)
       and can_be_laid(network, cover, hose, stretch)
   }
 
-  proof route.far_end_is_a_length_further(network, cover, pipe)
-  to_top = route.between(network, cover, pipe)
-  to_bottom = route.between(network, cover, network.lower_end(pipe))
-  approach = if to_top.metres < to_bottom.metres { to_top } else { to_bottom }
-  if approach.metres >= hose { return none }
-  Stretch { pipe, approach, metres: min(hose - approach.metres, network.length(pipe)) }
-}
-
-// The parts of these pipes that the hose gets into.
-pub fn stretches(network: Sewer, cover: Size, pipes: [Size], hose: Hose) -> List<Stretch> {
-  require cover < network.size() and pipes.all(pipe => network.has_pipe(pipe))
-  claim result.is_empty() == pipes.all(pipe => in_reach(network, cover, pipe, hose) == 0)
-  claim every stretch in result {
-    pipes.has(stretch.pipe) and can_be_laid(network, cover, hose, stretch)
+  proof route.far_end_is_a_length_further(network, cover, span.pipe)
+  to_top = route.between(network, cover, span.pipe)
+  to_bottom = route.between(network, cover, network.lower_end(span.pipe))
+  (away, approach) = if to_top.metres < to_bottom.metres {
+    (to_top.metres + span.from, to_top)
+  } else {
+    (to_bottom.metres + network.length(span.pipe) - span.to, to_bottom)
   }
 
-  claim are_all_in_reach(network, cover, pipes, hose, result)
+  if away >= hose { return none }
+  Stretch { span, approach, away, metres: min(hose - away, span.length()) }
+}
+
+// The parts of these spans that the hose gets into.
+pub fn stretches(network: Sewer, cover: Size, spans: [Span], hose: Hose) -> List<Stretch> {
+  require cover < network.size() and spans.all(span => network.has_span(span))
+  claim result.is_empty() == spans.all(span => in_reach(network, cover, span, hose) == 0)
+  claim every stretch in result {
+    spans.has(stretch.span) and can_be_laid(network, cover, hose, stretch)
+  }
+
+  claim are_all_in_reach(network, cover, spans, hose, result)
   claim result.sum(stretch => stretch.metres)
-    == pipes.sum(pipe => in_reach(network, cover, pipe, hose))
+    == spans.sum(span => in_reach(network, cover, span, hose))
 
   var found = List<Stretch>()
-  for pipe in pipes {
-    if stretch_into(network, cover, pipe, hose) is some(stretch) { found.push(stretch) }
+  for span in spans {
+    if stretch_into(network, cover, span, hose) is some(stretch) { found.push(stretch) }
   }
 
   found
 }
 
-// A hose has to get through the last metre of each pipe, which is at its far end.
-pub proof fn reaches_all_by_far_ends(network: Sewer, cover: Size, pipes: [Size], hose: Int) {
-  require cover < network.size() and pipes.all(pipe => network.has_pipe(pipe))
-  claim reaches_all(network, cover, pipes, hose)
-    == pipes.all(pipe => to_nearer_end(network, cover, pipe) + network.length(pipe) <= hose)
+// A hose has to get through the last metre of each span, which is at its far end.
+pub proof fn reaches_all_by_far_ends(network: Sewer, cover: Size, spans: [Span], hose: Int) {
+  require cover < network.size() and spans.all(span => network.has_span(span))
+  claim reaches_all(network, cover, spans, hose)
+    == spans.all(span => to_nearer_end(network, cover, span) + span.length() <= hose)
 
-  prove every pipe in pipes {
+  prove every span in spans {
     max(
-      hose_needed(network, cover, pipe, 1),
-      hose_needed(network, cover, pipe, network.length(pipe)),
-    ) == to_nearer_end(network, cover, pipe) + network.length(pipe)
+      hose_needed(network, cover, span.pipe, span.from + 1),
+      hose_needed(network, cover, span.pipe, span.to),
+    ) == to_nearer_end(network, cover, span) + span.length()
   } by {
-    route.far_end_is_a_length_further(network, cover, pipe)
+    route.far_end_is_a_length_further(network, cover, span.pipe)
   }
 }

@@ -4,13 +4,14 @@ import ./blockage { Report }
 import ./findings
 import ./job
 import ./practice
+import ./sewer
 import ./town { network }
 import ./words
 
 pub view ReportLog() {
   live verdicts =
     List.filled_by(job.reports.size, i => findings.verdict(network, job.reports[..i + 1]))
-  live most = @verdicts.map(verdict => network.total_length(verdict.suspects())).max() else 0
+  live most = @verdicts.map(verdict => sewer.total_length(verdict.suspects())).max() else 0
 
   if job.reports.is_empty() { <p class="nothing">"Nothing has been ticked yet."</p> }
   <ol class="log" tabindex="-1">
@@ -22,7 +23,7 @@ pub view ReportLog() {
 
 view Entry(report: Report, verdict: findings.Verdict, most: Int) {
   name = town.name(report.point)
-  metres = network.total_length(verdict.suspects())
+  metres = sewer.total_length(verdict.suspects())
 
   <li data-flow={report.flow.name}>
     <span class="seen"><b>{name}</b>" {words.flow(report.flow)}"</span>

@@ -1,6 +1,6 @@
 // Sewers for the tests of the rules.
 import ./blockage { Flow, Report }
-import ./sewer { Sewer }
+import ./sewer { Sewer, Span }
 import ./shortlist { Cover }
 
 //   5 ─8─┐
@@ -13,6 +13,9 @@ pub fn fork() -> Sewer {
   for (into, metres) in pipes { network.add(into, metres) }
   network
 }
+
+// The whole of each of these pipes of `fork`.
+pub fn whole(pipes: [Size]) -> List<Span> { pipes.map(pipe => fork().whole(pipe)) }
 
 // Makes a sewer of any shape from generated numbers.
 pub fn grown(shape: [(u8, u8)]) -> Sewer {

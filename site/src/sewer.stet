@@ -30,14 +30,32 @@ pub fn Sewer.lower_end(self, pipe: Size) -> Size { @pipes[pipe].into }
 
 pub fn Sewer.length(self, pipe: Size) -> Int { @pipes[pipe].metres }
 
-pub spec fn metres_in(network: Sewer, pipes: [Size]) -> Int {
-  pipes.sum(pipe => if pipe < network.size() { network.length(pipe) } else { 0 })
+// One metre of a pipe, counting from 1 at its top.
+pub data Place { pipe: Size, metre: Int }
+
+pub fn Sewer.has_place(self, place: Place) -> Bool {
+  @has_pipe(place.pipe) and 1 <= place.metre <= @length(place.pipe)
 }
 
-pub fn Sewer.total_length(self, pipes: [Size]) -> Int {
-  claim result == metres_in(self, pipes)
+// A pipe or a part of one. Its ends are given in metres below the pipe's top.
+pub data Span { pipe: Size, from: Int, to: Int } where 0 <= from < to
 
-  pipes.sum(pipe => @length(pipe))
+pub fn Span.length(self) -> Int { @to - @from }
+
+pub fn Span.has(self, place: Place) -> Bool { place.pipe == @pipe and @from < place.metre <= @to }
+
+pub fn Sewer.has_span(self, span: Span) -> Bool {
+  @has_pipe(span.pipe) and span.to <= @length(span.pipe)
+}
+
+pub fn Sewer.whole(self, pipe: Size) -> Span { Span { pipe, from: 0, to: @length(pipe) } }
+
+pub spec fn metres_in(spans: [Span]) -> Int { spans.sum(span => span.to - span.from) }
+
+pub fn total_length(spans: [Span]) -> Int {
+  claim result == metres_in(spans)
+
+  spans.sum(span => span.length())
 }
 
 // What "downstream" means: the pipe is the one that leaves the point, or is downstream of where

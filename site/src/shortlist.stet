@@ -3,7 +3,7 @@ import ./blockage { Report }
 import ./reach {
   Hose, Stretch, are_all_in_reach, can_be_laid, in_reach, longest_hose, reaches_all, to_nearer_end,
 }
-import ./sewer { Sewer, metres_in }
+import ./sewer { Sewer, Span, metres_in, total_length }
 
 // These are in order, from the safest place to work to the most dangerous.
 pub table Traffic | label: Str {
@@ -49,10 +49,10 @@ pub data Candidate { cover: Cover, stretches: List<Stretch>, metres: Int }
 
 // How far it is along the pipes to the nearest suspect.
 pub fn Candidate.away(self) -> Int {
-  claim every stretch in @stretches { result <= stretch.approach.metres }
-  claim @stretches.is_empty() or @stretches.any(stretch => stretch.approach.metres == result)
+  claim every stretch in @stretches { result <= stretch.away }
+  claim @stretches.is_empty() or @stretches.any(stretch => stretch.away == result)
 
-  @stretches.map(stretch => stretch.approach.metres).min() else 0
+  @stretches.map(stretch => stretch.away).min() else 0
 }
 
 // The most hose that's paid out in any one direction.
@@ -67,31 +67,31 @@ pub fn Candidate.longest_run(self) -> Int {
 pub spec fn belongs(
   network: Sewer,
   cover: Cover,
-  suspects: [Size],
+  suspects: [Span],
   hose: Hose,
   filters: Filters,
 ) -> Bool {
   is_allowed(cover, filters)
-    and any pipe in suspects { in_reach(network, cover.point, pipe, hose) > 0 }
+    and any span in suspects { in_reach(network, cover.point, span, hose) > 0 }
 }
 
 // The candidate's stretches and metres are what this hose really reaches from its cover.
-pub spec fn is_measured(network: Sewer, suspects: [Size], hose: Hose, listed: Candidate) -> Bool {
+pub spec fn is_measured(network: Sewer, suspects: [Span], hose: Hose, listed: Candidate) -> Bool {
   not listed.stretches.is_empty()
     and are_all_in_reach(network, listed.cover.point, suspects, hose, listed.stretches)
-    and listed.metres == suspects.sum(pipe => in_reach(network, listed.cover.point, pipe, hose))
+    and listed.metres == suspects.sum(span => in_reach(network, listed.cover.point, span, hose))
 }
 
 // The covers that reach the most come first, and of those the easiest to work at.
 pub fn shortlist(
   network: Sewer,
   covers: [Cover],
-  suspects: [Size],
+  suspects: [Span],
   hose: Hose,
   filters: Filters,
 ) -> List<Candidate> {
   require covers.all(cover => cover.point < network.size())
-    and suspects.all(pipe => network.has_pipe(pipe))
+    and suspects.all(span => network.has_span(span))
   claim terminates
   claim every listed in result {
     covers.has(listed.cover) and belongs(network, listed.cover, suspects, hose, filters)
@@ -105,12 +105,12 @@ pub fn shortlist(
 
   claim every listed in result {
     every stretch in listed.stretches {
-      suspects.has(stretch.pipe) and can_be_laid(network, listed.cover.point, hose, stretch)
+      suspects.has(stretch.span) and can_be_laid(network, listed.cover.point, hose, stretch)
     }
   }
 
   claim every listed in result {
-    listed.metres == suspects.sum(pipe => in_reach(network, listed.cover.point, pipe, hose))
+    listed.metres == suspects.sum(span => in_reach(network, listed.cover.point, span, hose))
   }
 
   claim every listed in result { is_measured(network, suspects, hose, listed) }
@@ -137,11 +137,11 @@ pub fn with_least_hose(
   network: Sewer,
   covers: [Cover],
   reports: [Report],
-  suspects: [Size],
+  suspects: [Span],
   filters: Filters,
 ) -> Candidate? {
   require covers.all(cover => cover.point < network.size())
-    and suspects.all(pipe => network.has_pipe(pipe))
+    and suspects.all(span => network.has_span(span))
   claim if result is some(best) {
     covers.has(best.cover)
       and is_allowed(best.cover, filters)
@@ -155,7 +155,7 @@ pub fn with_least_hose(
     not (is_allowed(cover, filters) and reaches_all(network, cover.point, suspects, too_short))
   }
 
-  total = network.total_length(suspects)
+  total = total_length(suspects)
   listed = shortlist(network, covers, suspects, longest_hose, filters)
   prove every it in listed {
     (it.metres == total) == reaches_all(network, it.cover.point, suspects, longest_hose)
@@ -205,18 +205,18 @@ pub proof fn a_new_report_adds_no_cover(
 // "Away" is the distance along the pipes to the nearest suspect, even one that's out of reach.
 pub proof fn away_is_to_the_nearest_suspect(
   network: Sewer,
-  suspects: [Size],
+  suspects: [Span],
   hose: Hose,
   listed: Candidate,
 ) {
-  require suspects.all(pipe => network.has_pipe(pipe))
+  require suspects.all(span => network.has_span(span))
   require is_measured(network, suspects, hose, listed)
-  claim every pipe in suspects {
-    listed.away() <= to_nearer_end(network, listed.cover.point, pipe)
+  claim every span in suspects {
+    listed.away() <= to_nearer_end(network, listed.cover.point, span)
   }
 
-  claim any pipe in suspects {
-    listed.away() == to_nearer_end(network, listed.cover.point, pipe)
+  claim any span in suspects {
+    listed.away() == to_nearer_end(network, listed.cover.point, span)
   }
 }
 
@@ -224,15 +224,15 @@ pub proof fn away_is_to_the_nearest_suspect(
 // longest run is just the hose that it takes.
 pub proof fn all_means_every_metre(
   network: Sewer,
-  suspects: [Size],
+  suspects: [Span],
   hose: Hose,
   listed: Candidate,
 ) {
-  require listed.cover.point < network.size() and suspects.all(pipe => network.has_pipe(pipe))
+  require listed.cover.point < network.size() and suspects.all(span => network.has_span(span))
   require is_measured(network, suspects, hose, listed)
 
   spec cover = listed.cover.point
-  spec total = metres_in(network, suspects)
+  spec total = metres_in(suspects)
   claim 0 < listed.metres <= total and listed.longest_run() <= hose
   claim (listed.metres == total) == reaches_all(network, cover, suspects, hose)
   claim if listed.metres == total {

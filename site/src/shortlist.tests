@@ -1,13 +1,20 @@
-import ./samples { covers, fork }
+import ./samples { covers, fork, whole }
 
 fn listed(hose: Hose, filters: Filters) -> List<Int> {
-  shortlist(fork(), covers, [2, 3], hose, filters).map(candidate => Int(candidate.cover.point))
+  shortlist(fork(), covers, whole([2, 3]), hose, filters)
+    .map(candidate => Int(candidate.cover.point))
 }
 
 test "the covers that reach the most come first, and the easier of two that tie" {
-  found = shortlist(fork(), covers, [2, 3], 40, Filters {})
+  found = shortlist(fork(), covers, whole([2, 3]), 40, Filters {})
   expect found.map(it => (Int(it.cover.point), it.metres, it.longest_run()))
     == [(2, 50, 30), (1, 40, 40), (3, 40, 40), (4, 30, 40)]
+}
+
+test "only the suspect parts of a pipe count" {
+  parts = [Span { pipe: 2, from: 20, to: 27 }, Span { pipe: 2, from: 5, to: 10 }]
+  found = shortlist(fork(), covers, parts, 22, Filters {})
+  expect found.map(it => (Int(it.cover.point), it.metres, it.away())) == [(1, 9, 3), (2, 7, 5)]
 }
 
 test "a cover that's out of reach isn't listed" {
@@ -29,7 +36,8 @@ test "every objection to a cover is given" {
   expect objections(covers[2], strict) == [:too_deep, :private_land]
 }
 
-fn least_hose(network: Sewer, suspects: [Size], filters: Filters) -> (Int, Int)? {
+fn least_hose(network: Sewer, pipes: [Size], filters: Filters) -> (Int, Int)? {
+  suspects = pipes.map(pipe => network.whole(pipe))
   best = try with_least_hose(network, covers, [], suspects, filters)
   (Int(best.cover.point), best.longest_run())
 }

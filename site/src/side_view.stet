@@ -60,7 +60,7 @@ view Shaft(point: Size, x: F64) {
   depth = floor_of(point) - ground_level
 
   // A shaft is full wherever the blockage is, if it drains through every suspect.
-  is_full = answer.suspects.all(pipe => network.drains_through(point, pipe))
+  is_full = answer.suspects.all(span => network.drains_through(point, span.pipe))
 
   <g
     class="shaft"

@@ -56,8 +56,9 @@ pub fn bearing(pipe: Size) -> F64 {
 
 // The corners of a hose on the map, from its cover to its tip.
 pub fn hose_line(stretch: Stretch) -> List<Spot> {
-  (top, bottom) = (sites[stretch.pipe].at, sites[network.lower_end(stretch.pipe)].at)
-  share = F64(stretch.metres) / F64(network.length(stretch.pipe))
+  pipe = stretch.span.pipe
+  (top, bottom) = (sites[pipe].at, sites[network.lower_end(pipe)].at)
+  share = F64(stretch.run() - stretch.approach.metres) / F64(network.length(pipe))
   tip = if stretch.enters_at_top() { top.toward(bottom, share) } else { bottom.toward(top, share) }
   stretch.approach.points.map(corner => sites[corner].at) + [tip]
 }

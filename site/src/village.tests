@@ -36,7 +36,7 @@ test "any job gets the model's answers, with no panic" (
 
   suspects = findings.verdict(network, reports).suspects()
   listed = shortlist.shortlist(network, town.covers, suspects, hose, filters)
-  expect suspects == job.suspects()
+  expect suspects == job.suspects().map(pipe => network.whole(pipe))
   expect listed.map(it => it.cover.point).sorted() == job.shortlist()
   expect (advice.advise(network, reports, suspects, listed) is none) == listed.is_empty()
   expect conflict.all_in_conflict(network, reports).map(it => it.point)
