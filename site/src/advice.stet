@@ -19,10 +19,8 @@ pub fn Outcomes.at_worst(self) -> Int {
 }
 
 pub fn outcomes(network: Sewer, suspects: [Span], point: Size) -> Outcomes {
-  claim result.if_backing_up
-    == metres_in(left_by(network, suspects, Report { point, flow: :backing_up }))
-  claim result.if_running_freely
-    == metres_in(left_by(network, suspects, Report { point, flow: :running_freely }))
+  claim result.if_backing_up == metres_in(left_by(network, suspects, point, :backing_up))
+  claim result.if_running_freely == metres_in(left_by(network, suspects, point, :running_freely))
   claim result.if_backing_up + result.if_running_freely == metres_in(suspects)
 
   Outcomes {
@@ -154,7 +152,7 @@ pub fn advise(network: Sewer, reports: [Report], suspects: [Span], listed: [Cand
 
 // A cover that's up is the least trouble, and one that runs freely is the drier place to work.
 fn trouble(reports: [Report], listed: Candidate) -> Int {
-  match reports.first_where(report => report.point == listed.cover.point)?.flow {
+  match reports.first_where(report => report.point == listed.cover.point)?.flow() {
     some(:running_freely) => 0
     some(:backing_up) => 1
     none => 2
@@ -223,29 +221,33 @@ pub proof fn a_look_leaves_what_is_promised(
   network: Sewer,
   reports: [Report],
   listed: [Candidate],
-  seen: Report,
+  point: Size,
+  flow: Flow,
   more: [Report],
 ) {
-  require every report: Report { more.has(report) == (reports.has(report) or report == seen) }
+  require every report: Report {
+    more.has(report) == (reports.has(report) or report == blockage.tick(point, flow))
+  }
 
+  spec seen = blockage.tick(point, flow)
   spec before = blockage.suspects(network, reports)
   spec after = blockage.suspects(network, more)
   spec advised = advise(network, reports, before, listed)
 
   // "Leaves 67 m" is the length of the suspects that are left.
-  claim if advised is some(:look(it, left)) and it.cover.point == seen.point {
-    left.after(seen.flow) == metres_in(after)
+  claim if advised is some(:look(it, left)) and it.cover.point == point {
+    left.after(flow) == metres_in(after)
   }
 
   // The harm would be to lift a cover and learn nothing, or to be led into a conflict.
-  claim if advised is some(:look(it, _)) and it.cover.point == seen.point {
+  claim if advised is some(:look(it, _)) and it.cover.point == point {
     not reports.has(seen) and 0 < after.size < before.size
   }
 
-  blockage.a_new_report_filters_the_suspects(network, reports, seen, more)
+  blockage.a_new_tick_filters_the_suspects(network, reports, point, flow, more)
 
   // A report that's there already would leave every suspect.
-  prove if reports.has(seen) { left_by(network, before, seen) == before }
+  prove if reports.has(seen) { left_by(network, before, point, flow) == before }
 }
 
 // What the card says about jetting, in terms of the crew's own hose and the distances in the sewer.

@@ -31,8 +31,8 @@ test "the suspects match a plain model" (shape: [(u8, u8)], seen: [(u8, Flow)]) 
       at = network.lower_end(at)
     }
 
-    left.retain(pipe => passed.has(pipe) == (report.flow == :backing_up))
+    left.retain(pipe => passed.has(pipe) == (report.flow() == :backing_up))
   }
 
-  expect suspect_pipes(network, reports) == left
+  expect suspects(network, reports) == left.map(pipe => network.whole(pipe))
 }

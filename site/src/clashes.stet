@@ -29,10 +29,10 @@ fn names(reports: [Report]) -> Text { reports.map(report => town.name(report.poi
 view Disputed(report: Report) {
   name = town.name(report.point)
 
-  <li data-flow={report.flow.name}>
+  <li data-flow={report.flow()?.name}>
     <div>
       <b>{name}</b>
-      " {words.flow(report.flow)}"
+      " {words.finding(report)}"
       if answer.settles_it(report) { <small>"Without this one, the rest agree."</small> }
     </div>
     <button

@@ -1,9 +1,9 @@
 // Which reports are in conflict, when no single blockage explains them all.
-import ./blockage { Flow, Report, explains, suspect_pipes }
-import ./sewer { Sewer, is_downstream }
+import ./blockage { Flow, Report, explains, fits, suspects }
+import ./sewer { Place, Sewer, Span, is_downstream, is_in }
 
 pub spec fn can_agree(network: Sewer, reports: [Report]) -> Bool {
-  any pipe: Size { explains(network, pipe, reports) }
+  any place: Place { explains(network, place, reports) }
 }
 
 // A clash can't be explained, and nobody is named in it for nothing: it can be explained once any
@@ -13,11 +13,11 @@ pub spec fn is_clash(network: Sewer, reports: [Report]) -> Bool {
     and every report in reports { can_agree(network, without(reports, report)) }
 }
 
-// What the page says of a clash: one or two points are backing up, and one other runs freely
-// through every pipe that's downstream of them all.
+// What the page says of a clash of ticks: one or two points are backing up, and one other runs
+// freely through every pipe that's downstream of them all.
 pub spec fn has_the_usual_shape(network: Sewer, clash: [Report]) -> Bool {
-  backups = clash.filter(report => report.flow == :backing_up)
-  free = clash.filter(report => report.flow == :running_freely)
+  backups = clash.filter(report => report.flow() == :backing_up)
+  free = clash.filter(report => report.flow() == :running_freely)
   1 <= backups.size <= 2 and free.size == 1 and every pipe: Size {
     if backups.all(backup => is_downstream(network, pipe, backup.point)) {
       is_downstream(network, pipe, free[0].point)
@@ -27,13 +27,13 @@ pub spec fn has_the_usual_shape(network: Sewer, clash: [Report]) -> Bool {
 
 // The backups agree among themselves, and so do the points that run freely.
 pub spec fn each_kind_agrees(network: Sewer, reports: [Report]) -> Bool {
-  can_agree(network, reports.filter(report => report.flow == :backing_up))
-    and can_agree(network, reports.filter(report => report.flow == :running_freely))
+  can_agree(network, reports.filter(report => report.flow() == :backing_up))
+    and can_agree(network, reports.filter(report => report.flow() == :running_freely))
 }
 
-pub spec fn has_no_repeats(reports: [Report]) -> Bool {
-  reports.all_distinct(report => report.point)
-}
+pub spec fn has_no_repeats(reports: [Report]) -> Bool { reports.all_distinct(report => report) }
+
+pub fn has_a_jet(reports: [Report]) -> Bool { reports.any(report => report.is_jet()) }
 
 fn without(reports: [Report], left_out: Report) -> List<Report> {
   claim every report: Report {
@@ -46,7 +46,7 @@ fn without(reports: [Report], left_out: Report) -> List<Report> {
 pub fn agree(network: Sewer, reports: [Report]) -> Bool {
   claim result == can_agree(network, reports)
 
-  not suspect_pipes(network, reports).is_empty()
+  not suspects(network, reports).is_empty()
 }
 
 // Leaves out each report that the conflict doesn't need. It tries the oldest first, so the clash
@@ -82,7 +82,7 @@ pub fn clashes(network: Sewer, reports: [Report]) -> List<List<Report>> {
   }
 
   claim if has_no_repeats(reports) and each_kind_agrees(network, reports) {
-    every clash in result { has_the_usual_shape(network, clash) }
+    every clash in result { has_a_jet(clash) or has_the_usual_shape(network, clash) }
   }
 
   claim every later in 0..result.size {
@@ -101,7 +101,9 @@ pub fn clashes(network: Sewer, reports: [Report]) -> List<List<Report>> {
     invariant if has_no_repeats(reports) { has_no_repeats(rest) }
 
     clash = find_clash(network, rest)
-    prove if has_no_repeats(reports) and each_kind_agrees(network, reports) {
+    prove if has_no_repeats(reports)
+        and each_kind_agrees(network, reports)
+        and not has_a_jet(clash) {
       has_the_usual_shape(network, clash)
     } by {
       a_clash_has_the_usual_shape(network, reports, clash)
@@ -127,8 +129,8 @@ pub fn settles_it(network: Sewer, reports: [Report], report: Report) -> Bool {
 // In the place of a like report, this one would keep the clash from being explained.
 pub spec fn can_stand_in(network: Sewer, clash: [Report], other: Report) -> Bool {
   any member in clash {
-    member.flow == other.flow and every pipe: Size {
-      not (explains(network, pipe, without(clash, member)) and explains(network, pipe, [other]))
+    member.flow() == other.flow() and every place: Place {
+      not (explains(network, place, without(clash, member)) and explains(network, place, [other]))
     }
   }
 }
@@ -152,10 +154,9 @@ pub fn stand_ins(
   claim if is_clash(network, clash) {
     every other in result {
       any member in clash {
-        can_agree(network, without(clash, member))
-          and every pipe in suspect_pipes(network, without(clash, member)) {
-            blockage.flow_at(network, other.point, pipe) != other.flow
-          }
+        can_agree(network, without(clash, member)) and every place: Place {
+          if explains(network, place, without(clash, member)) { not fits(network, place, other) }
+        }
       }
     }
   }
@@ -169,28 +170,30 @@ fn stands_in(network: Sewer, clash: [Report], other: Report) -> Bool {
   claim result == can_stand_in(network, clash, other)
 
   clash.any(
-    member => member.flow == other.flow and not agree(network, without(clash, member) + [other])
+    member => member.flow() == other.flow()
+      and not agree(network, without(clash, member) + [copy other])
   )
 }
 
-// The reports that a blockage in this pipe would cause.
-fn caused_by(network: Sewer, pipe: Size, reports: [Report]) -> List<Report> {
+// The reports that a blockage here would cause.
+fn caused_by(network: Sewer, place: Place, reports: [Report]) -> List<Report> {
   claim every report: Report {
-    result.has(report)
-      == (reports.has(report)
-        and is_downstream(network, pipe, report.point) == (report.flow == :backing_up))
+    result.has(report) == (reports.has(report) and fits(network, place, report))
   }
 
-  reports.filter(report => blockage.flow_at(network, report.point, pipe) == report.flow)
+  reports.filter(report => report.allows(network, place.pipe) and not report.has_jetted(place))
 }
 
 // Some blockage explains a group of the reports, but none explains them along with this one.
 pub spec fn spoils_others(network: Sewer, reports: [Report], report: Report) -> Bool {
-  any pipe in 1..network.size() {
-    every other: Size {
-      not (explains(network, other, caused_by(network, pipe, reports))
-        and explains(network, other, [report]))
-    }
+  any place: Place {
+    network.has_place(place) and spoils(network, caused_by(network, place, reports), report)
+  }
+}
+
+spec fn spoils(network: Sewer, group: [Report], report: Report) -> Bool {
+  every place: Place {
+    not (explains(network, place, group) and fits(network, place, report))
   }
 }
 
@@ -200,15 +203,28 @@ pub fn all_in_conflict(network: Sewer, reports: [Report]) -> List<Report> {
     result.has(report) == (reports.has(report) and spoils_others(network, reports, report))
   }
 
-  groups = List.filled_by(
-    network.size() - 1,
-    i => suspect_pipes(network, caused_by(network, i + 1, reports)),
-  )
-  reports.filter(
-    report => groups.any(
-      pipes => pipes.all(pipe => blockage.flow_at(network, report.point, pipe) != report.flow)
-    )
-  )
+  groups = places_to_try(network, reports)
+    .map(place => suspects(network, caused_by(network, place, reports)))
+  reports.filter(report => groups.any(spans => spans.all(span => rules_out(network, report, span))))
+}
+
+// The top of each pipe, and the metre below each jetted span. A blockage anywhere else causes no
+// more of the reports than one in the metre above it.
+fn places_to_try(network: Sewer, reports: [Report]) -> List<Place> {
+  tops = List.filled_by(network.size(), pipe => Place { pipe, metre: 1 })
+  below_jets = blockage.jetted(reports).map(span => Place { pipe: span.pipe, metre: span.to + 1 })
+  (tops + below_jets).filter(place => network.has_place(place))
+}
+
+fn rules_out(network: Sewer, report: Report, span: Span) -> Bool {
+  claim result == every place: Place { not (span.has(place) and fits(network, place, report)) }
+
+  if not report.allows(network, span.pipe) { return true }
+  for metre in span.from + 1..=span.to {
+    if not report.has_jetted(Place { pipe: span.pipe, metre }) { return false }
+  }
+
+  true
 }
 
 // The harm would be to let the crew trust a report that's in a clash, whichever clash that is.
@@ -218,25 +234,25 @@ pub proof fn every_clash_is_named(network: Sewer, reports: [Report], clash: [Rep
 }
 
 proof fn a_clash_has_the_usual_shape(network: Sewer, reports: [Report], clash: [Report]) {
-  require is_clash(network, clash) and has_no_repeats(clash)
+  require is_clash(network, clash) and has_no_repeats(clash) and not has_a_jet(clash)
   require each_kind_agrees(network, reports) and clash.all(report => reports.has(report))
   claim has_the_usual_shape(network, clash)
 
-  backups = clash.filter(report => report.flow == :backing_up)
-  free = clash.filter(report => report.flow == :running_freely)
+  backups = clash.filter(report => report.flow() == :backing_up)
+  free = clash.filter(report => report.flow() == :running_freely)
 
   // A clash of just one kind would be explained by the pipe that explains all of that kind.
   prove every flow: Flow {
-    every pipe: Size {
-      if explains(network, pipe, reports.filter(report => report.flow == flow))
-          and clash.all(report => report.flow == flow) {
-        explains(network, pipe, clash)
+    every place: Place {
+      if explains(network, place, reports.filter(report => report.flow() == flow))
+          and clash.all(report => report.flow() == flow) {
+        explains(network, place, clash)
       }
     }
   }
 
-  prove any report in clash { report.flow != :running_freely }
-  prove any report in clash { report.flow != :backing_up }
+  prove any report in clash { report.flow() != :running_freely }
+  prove any report in clash { report.flow() != :backing_up }
   prove has_no_repeats(backups) and has_no_repeats(free)
   if backups.size > 2 {
     one_of_two_is_spare(network, clash, backups[0], backups[1], backups[2])
@@ -256,8 +272,8 @@ proof fn one_of_two_is_spare(
   a: Report,
   b: Report,
 ) {
-  require clash.has(backup) and clash.has(a) and clash.has(b) and backup.flow == :backing_up
-  require a.flow == b.flow and a != b and a != backup and b != backup
+  require clash.has(backup) and clash.has(a) and clash.has(b) and backup.flow() == :backing_up
+  require a.flow() == b.flow() and a != b and a != backup and b != backup
   claim not is_clash(network, clash)
 
   prove every p: Size {

@@ -1,5 +1,5 @@
 import ./blockage { Flow }
-import ./samples { backup, fork, free, grown, reports_on }
+import ./samples { backup, fork, free, grown, reports_on, then_missed }
 
 test "reports that agree have no clash" {
   expect clashes(fork(), []).is_empty()
@@ -43,6 +43,17 @@ test "a report that's named in another clash isn't a stand-in too" {
   found = clashes(fork(), reports)
   expect found == [[backup(2), free(6)], [backup(1), free(5)]]
   for clash in found { expect stand_ins(fork(), reports, found, clash) == [free(3)] }
+}
+
+test "jets that leave no metre clash with the ticks that point there" {
+  reports = then_missed(then_missed([backup(2), backup(5), free(1)], 2, 12), 1, 18)
+  expect clashes(fork(), reports) == [[backup(2)] + reports[2..]]
+  expect all_in_conflict(fork(), reports) == [backup(2)] + reports[2..]
+}
+
+test "a jet that leaves a metre has no part in a clash of ticks" {
+  reports = then_missed([backup(2), free(1)], 2, 29) + [free(4)]
+  expect all_in_conflict(fork(), reports) == [backup(2), free(4)]
 }
 
 test "the search ends, and names no report twice" (shape: [(u8, u8)], seen: [(u8, Flow)]) {

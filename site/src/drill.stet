@@ -11,7 +11,7 @@ pub type Drill {
   pub readonly is_cleared: Bool = false,
 }
   // A drill never lies, so its reports can't conflict or rule out the blockage.
-  claim explains(@network, @hidden.pipe, @reports)
+  claim explains(@network, @hidden, @reports)
   claim @network.has_place(@hidden)
 
 pub fn Drill.new(network: Sewer, hidden: Place, callers: [Size]) -> Drill {
@@ -20,7 +20,7 @@ pub fn Drill.new(network: Sewer, hidden: Place, callers: [Size]) -> Drill {
   claim result.lifted.is_empty() and not result.is_cleared
 
   reports =
-    callers.map(point => Report { point, flow: blockage.flow_at(network, point, hidden.pipe) })
+    callers.map(point => blockage.tick(point, blockage.flow_at(network, point, hidden.pipe)))
   Drill { network, hidden, reports }
 }
 
@@ -40,7 +40,7 @@ pub fn Drill.lift(edit self, cover: Size) {
 
   if @is_cleared or @lifted.has(cover) { return }
   @lifted.push(cover)
-  @reports.push(Report { point: cover, flow: blockage.flow_at(@network, cover, @hidden.pipe) })
+  @reports.push(blockage.tick(cover, blockage.flow_at(@network, cover, @hidden.pipe)))
 }
 
 pub fn Drill.jet(edit self, cover: Size, hose: Hose) {

@@ -3,7 +3,7 @@ import ./blockage { Flow, Report, explains }
 import ./conflict
 import ./sewer { Sewer, Span, is_downstream }
 
-// The suspects are one unbroken run of pipe, and are listed from its downstream end.
+// The suspects lie along one line of pipes, and are listed from its downstream end.
 pub type Verdict =
   | no_backups
   | narrowed(suspects: List<Span>)
@@ -12,7 +12,7 @@ pub type Verdict =
 pub fn verdict(network: Sewer, reports: [Report]) -> Verdict {
   require network.size() > 1
   claim terminates
-  claim (result is :no_backups) == reports.all(report => report.flow == :running_freely)
+  claim (result is :no_backups) == reports.all(report => report.flow() != :backing_up)
   claim match result {
     :no_backups => true
     :narrowed(suspects) =>
@@ -22,7 +22,7 @@ pub fn verdict(network: Sewer, reports: [Report]) -> Verdict {
       and clashes == conflict.clashes(network, reports)
   }
 
-  if not reports.any(report => report.flow == :backing_up) { return :no_backups }
+  if not reports.any(report => report.flow() == :backing_up) { return :no_backups }
   suspects = blockage.suspects(network, reports)
   if suspects.is_empty() {
     :in_conflict(conflict.clashes(network, reports))
@@ -40,13 +40,15 @@ pub proof fn the_verdict_has_just_the_suspects(network: Sewer, reports: [Report]
   require network.size() > 1
 
   spec run = verdict(network, reports).suspects()
-  spec has_backup = reports.any(report => report.flow == :backing_up)
+  spec has_backup = reports.any(report => report.flow() == :backing_up)
   claim if has_backup { run == blockage.suspects(network, reports) } else { run.is_empty() }
 
-  // So its two ends are enough to say where it is.
-  claim every i in 1..run.size { network.lower_end(run[i].pipe) == run[i - 1].pipe }
+  // Only a jet can break the run.
+  claim conflict.has_a_jet(reports)
+    or every i in 1..run.size { network.lower_end(run[i].pipe) == run[i - 1].pipe }
 
-  if reports.first_where(report => report.flow == :backing_up) is some(backup) {
+  if not conflict.has_a_jet(reports)
+      and reports.first_where(report => report.flow() == :backing_up) is some(backup) {
     prove every i in 1..run.size { network.lower_end(run[i].pipe) == run[i - 1].pipe } by {
       blockage.suspects_have_no_gap(network, reports, backup, run[i - 1].pipe, run[i].pipe)
     }
@@ -60,7 +62,7 @@ pub fn pipe_state(network: Sewer, reports: [Report], found: Verdict, pipe: Size)
   claim (result == :suspect) == found.suspects().any(span => span.pipe == pipe)
   claim if result == :clear {
     any report in reports {
-      report.flow == :running_freely and is_downstream(network, pipe, report.point)
+      report.flow() == :running_freely and is_downstream(network, pipe, report.point)
     }
   }
 
@@ -74,7 +76,7 @@ pub fn pipe_state(network: Sewer, reports: [Report], found: Verdict, pipe: Size)
 }
 
 fn is_below(network: Sewer, reports: [Report], flow: Flow, pipe: Size) -> Bool {
-  reports.any(report => report.flow == flow and network.drains_through(report.point, pipe))
+  reports.any(report => report.flow() == flow and network.drains_through(report.point, pipe))
 }
 
 fn is_shared(network: Sewer, reports: [Report], pipe: Size) -> Bool {

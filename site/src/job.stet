@@ -32,7 +32,7 @@ pub var chosen: Cover? = none
 pub live hose = @store.value.hose
 pub live filters = @store.value.filters
 pub live reports = practice.reports else ticks.reports(@store.value.ticks)
-pub live first_backup = @reports.first_where(it => it.flow == :backing_up)?.point
+pub live first_backup = @reports.first_where(it => it.flow() == :backing_up)?.point
 
 pub fn set_hose(metres: Hose) { @store.change(saved => saved.hose = metres) }
 
@@ -44,7 +44,9 @@ pub fn set_allows_private(allows: Bool) {
   @store.change(saved => saved.filters.allows_private = allows)
 }
 
-pub fn flow_at(point: Size) -> Flow? { @reports.first_where(report => report.point == point)?.flow }
+pub fn flow_at(point: Size) -> Flow? {
+  @reports.first_where(report => report.point == point)?.flow()
+}
 
 // Ticks only change here and in `swap_ticks`, so a drill's controls must never get to either.
 pub fn report(point: Size, flow: Flow?) {

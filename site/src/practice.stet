@@ -25,7 +25,11 @@ pub live found = @current?.found()
 pub live reports: List<Report>? = if @found is none {
   @current?.reports
 } else {
-  @current?.reports.map(report => Report { ..report, flow: :running_freely })
+  @current?.reports.map(report => if report.is_jet() {
+    report
+  } else {
+    blockage.tick(report.point, :running_freely)
+  })
 }
 
 // One or two of the properties above the blockage call in.

@@ -25,8 +25,8 @@ view Entry(report: Report, verdict: findings.Verdict, most: Int) {
   name = town.name(report.point)
   metres = sewer.total_length(verdict.suspects())
 
-  <li data-flow={report.flow.name}>
-    <span class="seen"><b>{name}</b>" {words.flow(report.flow)}"</span>
+  <li data-flow={report.flow()?.name}>
+    <span class="seen"><b>{name}</b>" {words.finding(report)}"</span>
     <span class="left">
       match verdict {
         :no_backups => "No backup yet"

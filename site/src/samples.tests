@@ -1,5 +1,6 @@
 // Sewers for the tests of the rules.
 import ./blockage { Flow, Report }
+import ./jets
 import ./sewer { Sewer, Span }
 import ./shortlist { Cover }
 
@@ -27,16 +28,21 @@ pub fn grown(shape: [(u8, u8)]) -> Sewer {
   network
 }
 
-pub fn backup(point: Size) -> Report { Report { point, flow: :backing_up } }
+pub fn backup(point: Size) -> Report { blockage.tick(point, :backing_up) }
 
-pub fn free(point: Size) -> Report { Report { point, flow: :running_freely } }
+pub fn free(point: Size) -> Report { blockage.tick(point, :running_freely) }
+
+// These reports about `fork`, and then a jet that met nothing.
+pub fn then_missed(reports: [Report], cover: Size, length: Int) -> List<Report> {
+  jet = jets.missed(fork(), blockage.suspects(fork(), reports), cover, length)
+  reports + [jet else panic("this jet reaches no suspect")]
+}
 
 // Makes reports about that sewer from generated numbers.
 pub fn reports_on(network: Sewer, seen: [(u8, Flow)]) -> List<Report> {
-  seen[..min(seen.size, 8)].map(((point, flow)) => Report {
-    point: Size(point) % network.size(),
-    flow,
-  })
+  seen[..min(seen.size, 8)].map(
+    ((point, flow)) => blockage.tick(Size(point) % network.size(), flow)
+  )
 }
 
 // The covers of `fork`.

@@ -50,6 +50,43 @@ pub fn Sewer.has_span(self, span: Span) -> Bool {
 
 pub fn Sewer.whole(self, pipe: Size) -> Span { Span { pipe, from: 0, to: @length(pipe) } }
 
+pub fn is_in(spans: [Span], place: Place) -> Bool { spans.any(span => span.has(place)) }
+
+// The order is from the outfall upward. Two spans that overlap or touch in one pipe have none.
+pub fn Span.is_before(self, other: Span) -> Bool {
+  @pipe < other.pipe or (@pipe == other.pipe and @from > other.to)
+}
+
+// So no metre is counted twice.
+pub spec fn are_in_order(spans: [Span]) -> Bool {
+  every later in 0..spans.size {
+    every earlier in 0..later { spans[earlier].is_before(spans[later]) }
+  }
+}
+
+// What's left of a pipe without these spans, from its lower end.
+pub fn Sewer.rest_of(self, pipe: Size, taken: [Span]) -> List<Span> {
+  require @has_pipe(pipe)
+  claim every place: Place {
+    is_in(result, place) == (place.pipe == pipe and @has_place(place) and not is_in(taken, place))
+  }
+
+  claim result.all(span => span.pipe == pipe and @has_span(span)) and are_in_order(result)
+
+  here = taken.filter(span => span.pipe == pipe)
+  if here.is_empty() { return [@whole(pipe)] }
+
+  var found = List<Span>(), to = @length(pipe)
+  for metre in reverse 0..=@length(pipe) {
+    if metre == 0 or is_in(here, Place { pipe, metre }) {
+      if metre < to { found.push(Span { pipe, from: metre, to }) }
+      to = metre - 1
+    }
+  }
+
+  found
+}
+
 pub spec fn metres_in(spans: [Span]) -> Int { spans.sum(span => span.to - span.from) }
 
 pub fn total_length(spans: [Span]) -> Int {

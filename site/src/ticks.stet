@@ -20,15 +20,16 @@ pub fn set(edit ticks: Ticks, point: Size, flow: Flow?) {
 
 // Saved ticks may have been written by hand, so this leaves out any that the page couldn't make.
 pub fn reports(ticks: Ticks) -> List<Report> {
-  claim conflict.has_no_repeats(result)
+  claim result.all_distinct(report => report.point)
   claim every report in result {
-    town.can_be_seen(report.point, report.flow)
-      and ticks.get(town.name(report.point)) == report.flow
+    report.flow() is some(flow)
+      and town.can_be_seen(report.point, flow)
+      and ticks.get(town.name(report.point)) == flow
   }
 
   claim every name, flow in ticks {
     if town.find(name) is some(point) and town.can_be_seen(point, flow) {
-      result.has(Report { point, flow })
+      result.has(blockage.tick(point, flow))
     }
   }
 
@@ -37,7 +38,7 @@ pub fn reports(ticks: Ticks) -> List<Report> {
     invariant every report in found { not _rest.has(town.name(report.point)) }
 
     point = town.find(name) else continue
-    if town.can_be_seen(point, flow) { found.push(Report { point, flow }) }
+    if town.can_be_seen(point, flow) { found.push(blockage.tick(point, flow)) }
   }
 
   found

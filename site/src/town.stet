@@ -2,7 +2,7 @@
 import ./blockage { Flow, Report, explains }
 import ./conflict
 import ./reach { Stretch }
-import ./sewer { Sewer }
+import ./sewer { Place, Sewer }
 import ./shortlist { Cover }
 import ./survey { Site, Spot, sites }
 
@@ -81,7 +81,10 @@ const a_drain: Size = properties[0]
 // A blockage in the last pipe would back everything up, and one in a property's drain would leave
 // every cover running freely.
 pub proof fn reports_of_one_kind_agree(reports: [Report]) {
-  require every report in reports { can_be_seen(report.point, report.flow) }
+  require every report in reports {
+    if report.flow() is some(flow) { can_be_seen(report.point, flow) }
+  }
+
   claim conflict.each_kind_agrees(network, reports)
 
   prove network.has_pipe(last_pipe) and network.has_pipe(a_drain)
@@ -93,6 +96,14 @@ pub proof fn reports_of_one_kind_agree(reports: [Report]) {
     not can_be_seen(point, :running_freely) or not network.drains_through(point, a_drain)
   }
 
-  prove explains(network, last_pipe, reports.filter(report => report.flow == :backing_up))
-  prove explains(network, a_drain, reports.filter(report => report.flow == :running_freely))
+  prove explains(
+    network,
+    Place { pipe: last_pipe, metre: 1 },
+    reports.filter(report => report.flow() == :backing_up),
+  )
+  prove explains(
+    network,
+    Place { pipe: a_drain, metre: 1 },
+    reports.filter(report => report.flow() == :running_freely),
+  )
 }

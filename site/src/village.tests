@@ -27,7 +27,7 @@ test "any job gets the model's answers, with no panic" (
   set_time_limit(120s)
   reports = reports_from(ticked)
   job = Job {
-    seen: reports.map(it => Seen { point: it.point, is_backing_up: it.flow == :backing_up }),
+    seen: reports.map(it => Seen { point: it.point, is_backing_up: it.flow() == :backing_up }),
     hose,
     deepest_cm: filters.deepest_cm,
     busiest: Int(filters.busiest),
@@ -42,7 +42,7 @@ test "any job gets the model's answers, with no panic" (
   expect conflict.all_in_conflict(network, reports).map(it => it.point)
     == job.in_conflict().map(it => it.point)
 
-  if reports.first_where(it => it.flow == :backing_up) is some(backup) {
+  if reports.first_where(it => it.flow() == :backing_up) is some(backup) {
     way = profile.stops(network, backup.point)
     for it in listed {
       (from, to) = profile.reached(way, it.stretches) else panic("a suspect is off the way")

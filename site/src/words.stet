@@ -25,6 +25,14 @@ pub fn flow(seen: Flow) -> Str {
   if seen == :backing_up { "backing up" } else { "running freely" }
 }
 
+// What a report says of its site.
+pub fn finding(report: Report) -> Text {
+  match report.finding {
+    :saw(seen) => flow(seen)
+    :met_nothing(jet) => "jet of {jet.length} m met nothing"
+  }
+}
+
 pub fn depth(centimetres: Int) -> Text { "{(F64(centimetres) / 100.0).to_fixed(1)} m" }
 
 // Says what it takes to work at a cover.
@@ -46,7 +54,7 @@ pub fn objections(cover: Cover, filters: Filters) -> Text {
 // ticks.stet proves that a clash has one point that runs freely, and one or two backups.
 pub fn why_they_clash(clash: [Report]) -> Text {
   backups = names(clash, :backing_up)
-  cause = if clash.count(report => report.flow == :backing_up) == 1 {
+  cause = if clash.count(report => report.flow() == :backing_up) == 1 {
     "{backups} is backing up, so the blockage is downstream of it."
   } else {
     "{backups} are backing up, so the blockage is downstream of both."
@@ -56,7 +64,10 @@ pub fn why_they_clash(clash: [Report]) -> Text {
 }
 
 fn names(reports: [Report], seen: Flow) -> Text {
-  reports.filter(report => report.flow == seen).map(report => town.name(report.point)).join(" and ")
+  reports
+    .filter(report => report.flow() == seen)
+    .map(report => town.name(report.point))
+    .join(" and ")
 }
 
 expect extent([town.point("M1")]) == "1 pipe, from M1 down to the pumping station"
