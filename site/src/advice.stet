@@ -100,6 +100,14 @@ pub fn advise(network: Sewer, reports: [Report], suspects: [Span], listed: [Cand
       )
   }
 
+  // A cover that's up wins a tie for a look.
+  claim if result is some(:look(chosen, left)) {
+    every other in listed {
+      left.at_worst() < outcomes(network, suspects, other.cover.point).at_worst()
+        or lifts(reports, chosen) <= lifts(reports, other)
+    }
+  }
+
   // A second cover is on the list too, and is only named if the first leaves something to reach.
   claim if result is some(:jet_part(first, _)) { first.metres != total }
   claim if result is some(:jet_part(first, some(second))) {
@@ -139,7 +147,9 @@ pub fn advise(network: Sewer, reports: [Report], suspects: [Span], listed: [Cand
   // One lift that's sure to finish the job beats one for a look.
   if find_pair(suspects, up, listed) is some((first, second)) { return :jet_part(first, second) }
 
-  best = try listed.min_by(it => outcomes(network, suspects, it.cover.point).at_worst())
+  best = try listed.min_by(
+    it => (outcomes(network, suspects, it.cover.point).at_worst(), not it.cover.is_up(reports))
+  )
   left = outcomes(network, suspects, best.cover.point)
   if left.at_worst() < metres { return :look(best, left) }
 
@@ -152,11 +162,8 @@ pub fn advise(network: Sewer, reports: [Report], suspects: [Span], listed: [Cand
 
 // A cover that's up is the least trouble, and one that runs freely is the drier place to work.
 fn trouble(reports: [Report], listed: Candidate) -> Int {
-  match reports.first_where(report => report.point == listed.cover.point)?.flow() {
-    some(:running_freely) => 0
-    some(:backing_up) => 1
-    none => 2
-  }
+  if reports.has(blockage.tick(listed.cover.point, :running_freely)) { return 0 }
+  if listed.cover.is_up(reports) { 1 } else { 2 }
 }
 
 // A cover from each list, which reach every suspect between them.

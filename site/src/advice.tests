@@ -1,6 +1,6 @@
 import ./drill { Drill }
 import ./reach { Hose }
-import ./samples { backup, covers, fork, free }
+import ./samples { backup, covers, fork, free, then_missed }
 import ./sewer { Place }
 import ./shortlist { Filters }
 import ./town
@@ -50,6 +50,31 @@ test "of two covers that are needed, the one that's up goes first" {
 
 test "two hoses that come in from the same end don't add up" {
   expect advised([backup(1)], 39, Filters {}) == "jet 1 in part"
+}
+
+test "a jetted cover is up, so it's used before an easier one is lifted" {
+  expect advised([backup(5)], 99) == "jet 4"
+  expect advised(then_missed([backup(5)], 2, 1), 99) == "jet 2"
+}
+
+test "a cover that runs freely is the drier one, even if it was jetted first" {
+  expect advised(then_missed([backup(3)], 2, 1) + [free(2)], 99) == "jet 2"
+}
+
+// Covers 2 and 4 split the suspects in the same place, and 2 comes first on the shortlist.
+test "a jetted cover wins a tie for a look" {
+  shallow = Filters { deepest_cm: 300 }
+  expect advised([backup(5)], 30, shallow) == "look 2: 70 or 28"
+  expect advised(then_missed([backup(5)], 4, 26), 30, shallow) == "look 4: 69 or 27"
+}
+
+test "two hoses only have to meet across the metres that are left" {
+  reports = then_missed([backup(2), free(1)], 2, 20)
+  expect advised(reports, 10) == "jet 1" and advised(reports, 9) == "jet 1 in part"
+
+  // That leaves the top 5 m and the bottom 10 m.
+  middle = then_missed(then_missed([backup(2), free(1)], 2, 5), 2, 20)[3]
+  expect advised([backup(2), free(1), middle], 10) == "jet 1 then 2"
 }
 
 expect advised([backup(5)], 0) == "nothing"
