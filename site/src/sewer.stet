@@ -87,6 +87,21 @@ pub fn Sewer.rest_of(self, pipe: Size, taken: [Span]) -> List<Span> {
   found
 }
 
+// The metres that are in both.
+pub fn overlap(these: [Span], those: [Span]) -> List<Span> {
+  claim every place: Place { is_in(result, place) == (is_in(these, place) and is_in(those, place)) }
+
+  var found = List<Span>()
+  for one in these {
+    for other in those {
+      (from, to) = (max(one.from, other.from), min(one.to, other.to))
+      if one.pipe == other.pipe and from < to { found.push(Span { pipe: one.pipe, from, to }) }
+    }
+  }
+
+  found
+}
+
 pub spec fn metres_in(spans: [Span]) -> Int { spans.sum(span => span.to - span.from) }
 
 pub fn total_length(spans: [Span]) -> Int {

@@ -1,8 +1,7 @@
 // What the crew has ticked, as it's saved. Sites go by name, so a change to the survey can't move a
 // tick to another site.
 import ./blockage { Flow, Report }
-import ./conflict
-import ./town { network }
+import ./town
 
 pub type Ticks = Map<Text, Flow>
 
@@ -42,15 +41,6 @@ pub fn reports(ticks: Ticks) -> List<Report> {
   }
 
   found
-}
-
-// The page's sentence about a clash is true, whatever has been ticked in the village.
-pub proof fn every_clash_has_the_usual_shape(ticks: Ticks) {
-  claim every clash in conflict.clashes(network, reports(ticks)) {
-    conflict.has_the_usual_shape(network, clash)
-  }
-
-  town.reports_of_one_kind_agree(reports(ticks))
 }
 
 pub fn of(backing_up: [Str], running_freely: [Str]) -> Ticks {

@@ -51,7 +51,7 @@ pub fn objections(cover: Cover, filters: Filters) -> Text {
   reasons.join(", ")
 }
 
-// ticks.stet proves that a clash has one point that runs freely, and one or two backups.
+// logbook.stet proves that a clash of ticks has one point that runs freely, and one or two backups.
 pub fn why_they_clash(clash: [Report]) -> Text {
   backups = names(clash, :backing_up)
   cause = if clash.count(report => report.flow() == :backing_up) == 1 {

@@ -1,0 +1,126 @@
+// The job's ticks and jets, as they're saved. Like a tick, a jet goes by the names of its sites.
+import ./blockage { Flow, Jet, Report }
+import ./conflict
+import ./findings
+import ./jets
+import ./reach { Hose, hose_needed }
+import ./sewer { Place, Span, is_in }
+import ./ticks { Ticks }
+import ./town { network }
+
+pub data SavedSpan { pipe: Text, from: Int, to: Int }
+
+// `ticks_before` keeps the jet's turn among the ticks.
+pub data SavedJet { cover: Text, length: Int, ruled_out: List<SavedSpan>, ticks_before: Size }
+
+pub data Logbook { ticks: Ticks, jets: List<SavedJet> = [] }
+
+// The ticks and the jets, in the order that they came.
+pub fn Logbook.reports(self) -> List<Report> {
+  claim conflict.has_no_repeats(result)
+  claim every report: Report {
+    result.has(report)
+      == (ticks.reports(@ticks).has(report) or @jets.any(saved => saved.report() == report))
+  }
+
+  var found = ticks.reports(@ticks)
+  var turn = found.size
+  for saved in reverse @jets {
+    report = saved.report() else continue
+    turn = min(turn, saved.ticks_before)
+    if not found.has(report) { found.insert(turn, report) }
+  }
+
+  found
+}
+
+// A saved jet may have been written by hand, so this is none for one that doesn't fit the village.
+fn SavedJet.report(self) -> Report? {
+  cover = try town.cover_at(try town.find(@cover))
+  length = try Hose.of(@length)
+  ruled_out = @ruled_out.filter_map(saved => saved.span())
+  if length == 0 or ruled_out.is_empty() or ruled_out.size < @ruled_out.size { return none }
+  Report { point: cover.point, finding: :met_nothing(Jet { length, ruled_out }) }
+}
+
+fn SavedSpan.span(self) -> Span? {
+  pipe = try town.find(@pipe)
+  if not (network.has_pipe(pipe) and 0 <= @from < @to <= network.length(pipe)) { return none }
+  Span { pipe, from: @from, to: @to }
+}
+
+pub fn Logbook.set_tick(edit self, point: Size, flow: Flow?) {
+  // What a jet ruled out is fixed.
+  claim @jets.size == old @jets.size
+  claim every i in 0..@jets.size { @jets[i].report() == (old @jets)[i].report() }
+
+  if ticks.reports(@ticks).find_where(report => report.point == point) is some(turn) {
+    for edit saved in @jets {
+      if saved.ticks_before > turn { saved.ticks_before -= 1 }
+    }
+  }
+
+  ticks.set(edit @ticks, point, flow)
+}
+
+fn Logbook.suspects(self) -> List<Span> { findings.verdict(network, @reports()).suspects() }
+
+// `shown` is the suspects that the crew went by, which are out of date in a tab that has missed
+// another's save. Returns false if the jet rules nothing out, and so isn't recorded.
+pub fn Logbook.record_jet(edit self, shown: [Span], cover: Size, length: Hose) -> Bool {
+  require town.cover_at(cover) is not none
+  claim identical(@ticks, old @ticks)
+  claim if not result { @jets == old @jets }
+
+  // What's read back is the old jets, and then one that rules out just the right metres.
+  claim if result {
+    @jets.size == old @jets.size + 1
+      and @jets[..@jets.size - 1] == old @jets
+      and @jets[@jets.size - 1].report() is some(report)
+      and report.point == cover
+      and every place: Place {
+        report.has_jetted(place)
+          == (is_in(shown, place)
+            and is_in((old self).suspects(), place)
+            and hose_needed(network, cover, place.pipe, place.metre) <= length)
+      }
+  }
+
+  report = jets.missed(network, sewer.overlap(shown, @suspects()), cover, length) else return false
+  :met_nothing(jet) = report.finding else panic("a miss is a jet")
+  @jets.push(SavedJet {
+    cover: town.name(cover),
+    length,
+    ruled_out: jet.ruled_out.map(it => SavedSpan {
+      pipe: town.name(it.pipe),
+      from: it.from,
+      to: it.to,
+    }),
+    ticks_before: ticks.reports(@ticks).size,
+  })
+
+  true
+}
+
+pub fn Logbook.take_back(edit self, report: Report) {
+  claim if report.is_jet() {
+    every other: Report {
+      @reports().has(other) == ((old self).reports().has(other) and other != report)
+    }
+  }
+
+  if report.is_jet() {
+    @jets.retain(saved => saved.report() != report)
+  } else {
+    @set_tick(report.point, none)
+  }
+}
+
+// The page's sentence about a clash of ticks is true, whatever has been reported in the village.
+pub proof fn every_clash_has_the_usual_shape(book: Logbook) {
+  claim every clash in conflict.clashes(network, book.reports()) {
+    conflict.has_a_jet(clash) or conflict.has_the_usual_shape(network, clash)
+  }
+
+  town.reports_of_one_kind_agree(book.reports())
+}
