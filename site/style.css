@@ -7,6 +7,7 @@
   --suspect: #ffb627;
   --backup: #ff6b81;
   --free: #45c4f5;
+  --jetted: #d9c7ff;
   --hose: #c8f560;
   --pipe: #66778c;
   --night: #0c1219;
@@ -40,6 +41,7 @@ h2 {
 
 [data-flow="backing_up"] { --flow: var(--backup); }
 [data-flow="running_freely"] { --flow: var(--free); }
+[data-flow="jetted"] { --flow: var(--jetted); }
 
 .flow-button {
   border: 1px solid color-mix(in srgb, var(--flow) 60%, transparent);

@@ -11,7 +11,7 @@ pub view Clashes(clashes: List<List<Report>>) {
     <div class="clash">
       <p>{words.why_they_clash(clash)}</p>
       <ul>
-        for report in clash key report.point { <Disputed report={report}/> }
+        for report in clash key report { <Disputed report={report}/> }
       </ul>
       if not others.is_empty() {
         <p class="hint">"In conflict in the same way: {names(others)}."</p>
@@ -24,12 +24,12 @@ pub view Clashes(clashes: List<List<Report>>) {
   <p class="hint">"Check these again. If they all hold, there's more than one fault."</p>
 }
 
-fn names(reports: [Report]) -> Text { reports.map(report => town.name(report.point)).join(", ") }
+fn names(reports: [Report]) -> Text { reports.map(words.name).join(", ") }
 
 view Disputed(report: Report) {
   name = town.name(report.point)
 
-  <li data-flow={report.flow()?.name}>
+  <li data-flow={report.flow()?.name else "jetted"}>
     <div>
       <b>{name}</b>
       " {words.finding(report)}"
@@ -37,8 +37,8 @@ view Disputed(report: Report) {
     </div>
     <button
       class="small"
-      aria-label="Take back {name}"
-      on.click={if event.click_count < 2 { job.report(report.point, none) }}
+      aria-label="Take back {words.name(report)}"
+      on.click={if event.click_count < 2 { job.take_back(report) }}
     >
       "Take back"
     </button>

@@ -1,5 +1,5 @@
 // What the page tests do and read, in the crew's terms.
-import test_tabs { BrowserTab, css, open_tab }
+import test_tabs { BrowserTab, css, open_tab, wait }
 
 pub fn new_job() -> BrowserTab {
   tab = open_tab("/")
@@ -31,3 +31,28 @@ pub fn listed(tab: BrowserTab) -> List<Text> { tab.texts(css(".shortlist b")) }
 // The first visit has backups at 4 Pippin Close and 6 Orchard Road, and M3 running freely. The
 // suspects are the 110 m from M13 to M3, in pipes of 19, 19, 29, 21 and 22 m.
 pub fn orchard_road_job() -> BrowserTab { open_tab("/") }
+
+pub fn suspect_length(tab: BrowserTab) -> Text { tab.texts(css(".verdict strong")).join("") }
+
+pub fn step(tab: BrowserTab) -> List<Text> {
+  tab.texts(css(".next-step :is(h2, .reason, .longer-hose)"))
+}
+
+// The pause keeps two presses from being a double click.
+pub fn meet_nothing(tab: BrowserTab) {
+  wait(1s)
+  tab.click("Met nothing")
+}
+
+// The 40 m above M3 are ruled out, which leaves 70 m.
+pub fn orchard_after_a_miss() -> BrowserTab {
+  tab = orchard_road_job()
+  meet_nothing(tab)
+  tab
+}
+
+// Opens the Reports, and reads them.
+pub fn log(tab: BrowserTab) -> List<Text> {
+  tab.click(css("[role=tab]:last-child"))
+  tab.texts(css(".log li"))
+}

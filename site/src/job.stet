@@ -1,19 +1,30 @@
-// The job in hand, which is saved in the browser: what's been ticked, the hose and the filters.
+// The job in hand, which is saved in the browser: the ticks, the jets, the hose and the filters.
 import json { Json }
 import storage
 import extra/undo
-import ./blockage { Flow }
+import widgets/toasts
+import ./blockage { Flow, Report }
 import ./examples { Example }
+import ./logbook { Logbook, SavedJet }
 import ./practice
 import ./reach { Hose }
+import ./sewer { Span }
 import ./shortlist { Cover, Filters, Traffic }
 import ./ticks { Ticks }
 import ./town
 
-data Saved { ticks: Ticks, hose: Hose = 40, filters: Filters = Filters {} }
+data Saved {
+  ticks: Ticks,
+  jets: List<SavedJet> = [],
+  hose: Hose = 40,
+  filters: Filters = Filters {},
+}
+
 Saved is Json
 
-var history = undo.History<Ticks>.new()
+fn Saved.logbook(self) -> Logbook { Logbook { ticks: @ticks, jets: @jets } }
+
+var history = undo.History<Logbook>.new()
 
 // The first visit opens on an example. Undo mustn't reach past another tab's work.
 live store = storage.slot(
@@ -24,14 +35,16 @@ live store = storage.slot(
 
 pub live can_undo = @history.can_undo() and not practice.is_on
 pub live can_redo = @history.can_redo() and not practice.is_on
-pub live example = Example.all.first_where(it => it.ticks() == @store.value.ticks)
+
+pub live example =
+  Example.all.first_where(it => Logbook { ticks: it.ticks() } == @store.value.logbook())
 
 // The cover whose card is open.
 pub var chosen: Cover? = none
 
 pub live hose = @store.value.hose
 pub live filters = @store.value.filters
-pub live reports = practice.reports else ticks.reports(@store.value.ticks)
+pub live reports = practice.reports else @store.value.logbook().reports()
 pub live first_backup = @reports.first_where(it => it.flow() == :backing_up)?.point
 
 pub fn set_hose(metres: Hose) { @store.change(saved => saved.hose = metres) }
@@ -45,51 +58,67 @@ pub fn set_allows_private(allows: Bool) {
 }
 
 pub fn flow_at(point: Size) -> Flow? {
-  @reports.first_where(report => report.point == point)?.flow()
+  @reports.first_where(report => report.point == point and not report.is_jet())?.flow()
 }
 
-// Ticks only change here and in `swap_ticks`, so a drill's controls must never get to either.
 pub fn report(point: Size, flow: Flow?) {
-  tested claim not practice.is_on
+  record_step(change_logbook(book => book.set_tick(point, flow)))
+}
 
-  before = @store.change(saved => {
-    earlier = copy saved.ticks
-    ticks.set(edit saved.ticks, point, flow)
-    earlier
-  })
-
+// `shown` is the suspects that are on the screen.
+pub fn record_jet(shown: List<Span>, cover: Size, length: Hose) {
+  before = change_logbook(book => _ = book.record_jet(shown, cover, length))
   record_step(before)
+  if before.jets == @store.value.jets {
+    toasts.show(
+      "That jet wasn't recorded, since it reaches no metre that's still suspect.",
+      kind: :warning,
+    )
+  }
+}
+
+pub fn take_back(unwanted: Report) {
+  record_step(change_logbook(book => book.take_back(unwanted)))
 }
 
 // The hose and the filters stay as they are, since it's the same crew.
 pub fn start_over(first: Ticks) {
   @chosen = none
-  record_step(swap_ticks(first))
+  record_step(change_logbook(book => book = Logbook { ticks: copy first }))
 }
 
 // The log shows the ticks in order, which `==` on a Map ignores.
-fn record_step(before: Ticks) {
-  after = @store.value.ticks
-  if before != after or before.keys() != after.keys() { @history.record(before) }
+fn record_step(before: Logbook) {
+  after = @store.value.logbook()
+  if before != after or before.ticks.keys() != after.ticks.keys() { @history.record(before) }
 }
 
 // A tab that was frozen hasn't heard of the others' saves, so these two look for themselves.
-pub fn undo_ticks() {
+pub fn undo_report() {
   @store.read_again()
-  var shown = copy @store.value.ticks
-  if @can_undo and @history.undo(edit shown) { _ = swap_ticks(shown) }
+  var shown = @store.value.logbook()
+  if @can_undo and @history.undo(edit shown) { _ = change_logbook(book => book = copy shown) }
 }
 
-pub fn redo_ticks() {
+pub fn redo_report() {
   @store.read_again()
-  var shown = copy @store.value.ticks
-  if @can_redo and @history.redo(edit shown) { _ = swap_ticks(shown) }
+  var shown = @store.value.logbook()
+  if @can_redo and @history.redo(edit shown) { _ = change_logbook(book => book = copy shown) }
 }
 
-fn swap_ticks(wanted: Ticks) -> Ticks {
+// Ticks and jets only change here, so a drill's controls must never get to it. Returns them as they
+// were.
+fn change_logbook(make_change: pure fn(edit Logbook)) -> Logbook {
   tested claim not practice.is_on
 
-  @store.change(saved => replace(edit saved.ticks, wanted))
+  @store.change(saved => {
+    var book = saved.logbook()
+    make_change(edit book)
+    Logbook {
+      ticks: replace(edit saved.ticks, book.ticks),
+      jets: replace(edit saved.jets, book.jets),
+    }
+  })
 }
 
 // Ticking the same thing again takes it back.

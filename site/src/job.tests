@@ -8,7 +8,7 @@ type Walk { tab: BrowserTab, dice: random.Rng, past: List<Text> = [], future: Li
 
 fn Walk.whole_job(self) -> Text { @tab.stored(:local, "job") else panic("nothing is saved") }
 
-// The text of the ticks, in their order.
+// The text of the ticks and the jets, in their order.
 fn Walk.saved(self) -> Text { @whole_job().cut_text(`"hose"`).0 }
 
 fn Walk.one_of(edit self, choices: [Str]) -> Text { choices[@dice.below(choices.size)] }
@@ -36,7 +36,7 @@ fn Walk.change(edit self) {
     return
   }
 
-  match @dice.below(6) {
+  match @dice.below(9) {
     0 => @change_by("New job")
     1 => @load_the_example()
     2 => {
@@ -45,8 +45,18 @@ fn Walk.change(edit self) {
       @tick_once_or_twice()
       @load_the_example()
     }
+    3..=5 => @miss_and_maybe_take_it_back()
     else => @tick_once_or_twice()
   }
+}
+
+fn Walk.miss_and_maybe_take_it_back(edit self) {
+  if not @tab.is_visible("Met nothing") { @load_the_example() }
+  if not @tab.is_visible("Met nothing") { return }
+  @change_by("Met nothing")
+  @click(css("[role=tab]:last-child"))
+  remove = css(".log li[data-flow=jetted]:last-child button")
+  if @tab.count(remove) > 0 and @dice.below(3) == 0 { @change_by(remove) }
 }
 
 fn Walk.load_the_example(edit self) {
@@ -94,7 +104,7 @@ fn Walk.save_from_another_tab(edit self) {
   @tab.store(
     :local,
     "job",
-    "\{\"ticks\":{ticked},\"hose\":{100 + @dice.below(900)},\"filters\":{limits}}",
+    "\{\"ticks\":{ticked},\"jets\":[],\"hose\":{100 + @dice.below(900)},\"filters\":{limits}}",
     is_heard: is_heard,
   )
   @past.clear()
@@ -108,7 +118,7 @@ fn Walk.change_one_filter(self) {
   expect @whole_job().replace("false", "true") == before.replace("false", "true")
 }
 
-test "Undo and Redo bring back exactly the ticks that there were" {
+test "Undo and Redo bring back exactly the reports that there were" {
   set_time_limit(120s)
   var walk = Walk { tab: open_tab("/"), dice: random.new(each(0..4)) }
   walk.tab.set_frame_rate(2)

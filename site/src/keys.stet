@@ -15,8 +15,8 @@ pub const on_the_page: List<Command<Shortcut>> = in_a_dialog
 
 pub fn run(shortcut: Shortcut) {
   match shortcut {
-    :undo => job.undo_ticks()
-    :redo => job.redo_ticks()
+    :undo => job.undo_report()
+    :redo => job.redo_report()
     :close_card => job.choose(none)
   }
 }

@@ -12,7 +12,7 @@ import ./words
 pub view NextStep(step: Advice) {
   listed = step.candidate()
   name = town.name(listed.cover.point)
-  is_up = job.flow_at(listed.cover.point) is not none
+  is_up = listed.cover.is_up(job.reports)
 
   <section class="next-step" aria-label="Next step">
     <header>
@@ -20,7 +20,7 @@ pub view NextStep(step: Advice) {
       <div aria-live="polite">
         <h2>
           if step is :look(_, _) {
-            "Lift {name} and look"
+            if is_up { "Look under {name}, which is already up" } else { "Lift {name} and look" }
           } else if is_up {
             "Jet from {name}, which is already up"
           } else {
@@ -43,8 +43,23 @@ pub view NextStep(step: Advice) {
       } else {
         <DrillButtons cover={listed.cover.point}/>
       }
+    } else if step is not :look(_, _) {
+      <MetNothing cover={listed.cover.point}/>
     }
   </section>
+}
+
+view MetNothing(cover: Size) {
+  // The next jet's button takes the same place, so a double click or a held key would record it
+  // too.
+  <button
+    class="flow-button"
+    data-flow="jetted"
+    on.click={if event.click_count < 2 { job.record_jet(answer.suspects, cover, job.hose) }}
+    on.keydown.enter={if event.repeat { event.prevent_default() }}
+  >
+    "Met nothing"
+  </button>
 }
 
 view Look(point: Size, left: Outcomes) {

@@ -1,11 +1,7 @@
 import test_tabs { BrowserTab, css }
-import ./crew { choose, new_job, orchard_road_job, record, tick }
+import ./crew { choose, new_job, orchard_road_job, record, step, tick }
 
 with test_tabs
-
-fn step(tab: BrowserTab) -> List<Text> {
-  tab.texts(css(".next-step :is(h2, .reason, .longer-hose)"))
-}
 
 test "a look narrows the suspects to the length that its button says" {
   tab = orchard_road_job()

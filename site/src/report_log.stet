@@ -15,7 +15,7 @@ pub view ReportLog() {
 
   if job.reports.is_empty() { <p class="nothing">"Nothing has been ticked yet."</p> }
   <ol class="log" tabindex="-1">
-    for i, report in job.reports key report.point {
+    for i, report in job.reports key report {
       <Entry report={report} verdict={@verdicts[i]} most={@most}/>
     }
   </ol>
@@ -25,7 +25,7 @@ view Entry(report: Report, verdict: findings.Verdict, most: Int) {
   name = town.name(report.point)
   metres = sewer.total_length(verdict.suspects())
 
-  <li data-flow={report.flow()?.name}>
+  <li data-flow={report.flow()?.name else "jetted"}>
     <span class="seen"><b>{name}</b>" {words.finding(report)}"</span>
     <span class="left">
       match verdict {
@@ -39,9 +39,9 @@ view Entry(report: Report, verdict: findings.Verdict, most: Int) {
     </span>
     <button
       class="ghost icon small"
-      aria-label="Remove {name}"
+      aria-label="Remove {words.name(report)}"
       disabled={practice.is_on}
-      on.click={if event.click_count < 2 { job.report(report.point, none) }}
+      on.click={if event.click_count < 2 { job.take_back(report) }}
     >
       <Icon name={icons.x}/>
     </button>

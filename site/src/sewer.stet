@@ -89,7 +89,9 @@ pub fn Sewer.rest_of(self, pipe: Size, taken: [Span]) -> List<Span> {
 
 // The metres that are in both.
 pub fn overlap(these: [Span], those: [Span]) -> List<Span> {
-  claim every place: Place { is_in(result, place) == (is_in(these, place) and is_in(those, place)) }
+  claim every place: Place {
+    is_in(result, place) == (is_in(these, place) and is_in(those, place))
+  }
 
   var found = List<Span>()
   for one in these {

@@ -44,7 +44,7 @@ view JobButtons() {
       aria-label="Undo"
       data-tip="Undo"
       disabled={not job.can_undo}
-      on.click={job.undo_ticks()}
+      on.click={job.undo_report()}
     >
       <Icon name={icons.undo_2}/>
     </button>
@@ -53,7 +53,7 @@ view JobButtons() {
       aria-label="Redo"
       data-tip="Redo"
       disabled={not job.can_redo}
-      on.click={job.redo_ticks()}
+      on.click={job.redo_report()}
     >
       <Icon name={icons.redo_2}/>
     </button>

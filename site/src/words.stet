@@ -25,6 +25,12 @@ pub fn flow(seen: Flow) -> Str {
   if seen == :backing_up { "backing up" } else { "running freely" }
 }
 
+// A site has one tick at most, but a cover can have several jets.
+pub fn name(report: Report) -> Text {
+  site = town.name(report.point)
+  if report.finding is :met_nothing(jet) { "the {jet.length} m jet from {site}" } else { site }
+}
+
 // What a report says of its site.
 pub fn finding(report: Report) -> Text {
   match report.finding {

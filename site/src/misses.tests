@@ -1,0 +1,133 @@
+// Recording a jet that met nothing, and what follows from it.
+import test_tabs { BrowserTab, css, open_tab }
+import ./crew {
+  listed, log, meet_nothing, new_job, orchard_after_a_miss, orchard_road_job, record, step,
+  suspect_length, tick,
+}
+
+with test_tabs
+
+fn reaches(tab: BrowserTab) -> List<Text> { tab.texts(css(".shortlist .reaches")) }
+
+// What the shortlist gives a cover under "Reaches" and "Away".
+fn figures(tab: BrowserTab, cover: Str) -> List<Text> {
+  tab.texts(css("tr:has([aria-label='Show {cover}']) > :is(:nth-child(2), :nth-child(3))"))
+}
+
+test "a miss rules out what the hose went through, and the card moves on" {
+  tab = orchard_road_job()
+  expect suspect_length(tab) == "110 m" and step(tab)[0] == "Jet from M3, which is already up"
+  meet_nothing(tab)
+  expect suspect_length(tab) == "70 m"
+  expect listed(tab) == ["M12", "M4", "M13", "M17", "M15", "M14"]
+  expect reaches(tab) == ["All 70 m", "43 m", "40 m", "16 m", "4 m", "3 m"]
+  expect step(tab) == ["Lift M12 and jet", "38 m of hose reaches every suspect pipe from here."]
+  expect log(tab)[3..] == ["M3 jet of 40 m met nothing 70 m left"]
+
+  tab.click("Undo")
+  expect suspect_length(tab) == "110 m"
+  tab.click("Redo")
+  expect suspect_length(tab) == "70 m"
+  tab.reload()
+  expect suspect_length(tab) == "70 m"
+}
+
+test "what a jet ruled out doesn't change with the hose" {
+  tab = orchard_after_a_miss()
+  tab.type("Hose length", "60")
+  expect suspect_length(tab) == "70 m" and figures(tab, "M3") == ["20 m", "40 m"]
+  tab.type("Hose length", "20")
+  expect suspect_length(tab) == "70 m"
+  expect listed(tab) == ["M12", "M4", "M13"] and reaches(tab) == ["40 m", "23 m", "20 m"]
+}
+
+test "a jet outlasts its cover's tick, and leaves the cover up" {
+  tab = orchard_after_a_miss()
+  tab.click("Reports (4)")
+  tab.click("Remove M3")
+  expect suspect_length(tab) == "176 m"
+  expect step(tab)[0] == "Look under M3, which is already up"
+  expect tab.texts(css(".next-step button"))
+    == ["It's running freely leaves 70 m", "It's backing up leaves 106 m"]
+
+  tab.click("M3 is backing up")
+  expect log(tab)[2..] == ["M3 jet of 40 m met nothing 176 m left", "M3 backing up 106 m left"]
+  expect tab.is_visible("Cover M3, backing up")
+  tab.click("Remove the 40 m jet from M3")
+  expect log(tab)[2..] == ["M3 backing up 106 m left"]
+}
+
+test "misses use up the allowed covers, and then the page asks for a longer hose" {
+  tab = new_job()
+  tick(tab, ["1 School Lane"])
+  record(tab, "M26", "Backing up")
+  record(tab, "M19", "Running freely")
+  tab.press("escape")
+  tab.type("Traffic", "Quiet or none")
+  expect step(tab)[0] == "Jet from M26, which is already up"
+  expect step(tab)[1].starts_with("The hose reaches 40 of the 74 m from here.")
+  meet_nothing(tab)
+  expect step(tab)[0] == "Jet from M19, which is already up"
+  expect step(tab)[1].starts_with("The hose reaches 9 of the 34 m from here.")
+  meet_nothing(tab)
+  expect suspect_length(tab) == "25 m" and listed(tab) == [] and step(tab) == []
+  expect tab.texts(css(".longer-hose")) == ["A 65 m hose would reach it all from M26."]
+}
+
+test "New job and an example clear the jets, and Undo brings them back" {
+  tab = orchard_after_a_miss()
+  expect tab.is_visible("Nether Soaking, two in the morning")
+  tab.click("New job")
+  expect log(tab) == []
+  tab.click("Undo")
+  expect log(tab).size == 4 and suspect_length(tab) == "70 m"
+  tab.click("Examples")
+  tab.click("Two calls from the orchard")
+  expect log(tab).size == 3 and suspect_length(tab) == "110 m"
+  tab.click("Undo")
+  expect suspect_length(tab) == "70 m"
+}
+
+test "a job that was saved before there were jets still opens" {
+  tab = new_job()
+  tab.store(
+    :local,
+    "job",
+    `{"ticks":{"1 School Lane":"backing_up","M26":"backing_up","M19":"running_freely"},"hose":35,"filters":{"deepest_cm":300,"busiest":"quiet_road","allows_private":false}}`,
+  )
+  tab.reload()
+  expect log(tab).size == 3 and suspect_length(tab) == "74 m"
+  expect ["Hose length", "Deepest", "Traffic"].map(it => tab.value(it))
+    == ["35", "300", "quiet_road"]
+  expect not tab.is_checked("Allow private land")
+}
+
+test "a double click on the green card records one jet" {
+  tab = orchard_road_job()
+  tab.double_click("Met nothing")
+  expect log(tab).size == 4 and suspect_length(tab) == "70 m"
+}
+
+test "two tabs add jets and ticks to the same job, and Undo can't erase the other's" {
+  set_time_limit(120s)
+  first = orchard_road_job()
+  tick(first, ["5 Pippin Close"])
+  second = orchard_after_a_miss()
+  expect suspect_length(first) == "70 m" and first.is_disabled("Undo")
+  record(first, "M12", "Backing up")
+  expect log(second)[4..] == ["M3 jet of 40 m met nothing 70 m left", "M12 backing up 32 m left"]
+}
+
+// The other tab took back M3's tick. This crew wasn't shown the pipes below M3, so it didn't jet
+// them.
+test "a tab that missed another's save adds its jet to the newest job" {
+  tab = orchard_road_job()
+  tab.store(:local, "job", `{"ticks": {"M13": "backing_up"}, "hose": 99}`, is_heard: false)
+  meet_nothing(tab)
+  expect log(tab) == ["M13 backing up 216 m left", "M3 jet of 40 m met nothing 176 m left"]
+  expect tab.value("Hose length") == "99"
+
+  tab.store(:local, "job", `{"ticks": {"Boatyard": "backing_up"}}`, is_heard: false)
+  meet_nothing(tab)
+  expect tab.has_text(css(".toasts"), "That jet wasn't recorded") and tab.is_visible("Reports (1)")
+}
