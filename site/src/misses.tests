@@ -2,7 +2,7 @@
 import test_tabs { BrowserTab, css, open_tab }
 import ./crew {
   listed, log, meet_nothing, new_job, orchard_after_a_miss, orchard_road_job, record, step,
-  suspect_length, tick,
+  suspect_length, tick, verdict,
 }
 
 with test_tabs
@@ -19,6 +19,7 @@ test "a miss rules out what the hose went through, and the card moves on" {
   expect suspect_length(tab) == "110 m" and step(tab)[0] == "Jet from M3, which is already up"
   meet_nothing(tab)
   expect suspect_length(tab) == "70 m"
+  expect verdict(tab)[1] == "That's 4 pipes, from M13 down to 3 m below M4."
   expect listed(tab) == ["M12", "M4", "M13", "M17", "M15", "M14"]
   expect reaches(tab) == ["All 70 m", "43 m", "40 m", "16 m", "4 m", "3 m"]
   expect step(tab) == ["Lift M12 and jet", "38 m of hose reaches every suspect pipe from here."]
@@ -46,6 +47,8 @@ test "a jet outlasts its cover's tick, and leaves the cover up" {
   tab.click("Reports (4)")
   tab.click("Remove M3")
   expect suspect_length(tab) == "176 m"
+  expect verdict(tab)[1]
+    == "That's 8 pipes, in 2 separate runs: from M13 down to 3 m below M4, and from M3 down to the pumping station."
   expect step(tab)[0] == "Look under M3, which is already up"
   expect tab.texts(css(".next-step button"))
     == ["It's running freely leaves 70 m", "It's backing up leaves 106 m"]

@@ -104,6 +104,21 @@ pub fn overlap(these: [Span], those: [Span]) -> List<Span> {
   found
 }
 
+// Splits spans that are in order into the runs that have no break.
+pub fn Sewer.runs(self, spans: [Span]) -> List<List<Span>> {
+  var found = List<List<Span>>()
+  for i, span in spans {
+    if i == 0 or not @runs_into(span, spans[i - 1]) { found.push([]) }
+    found[found.size - 1].push(span)
+  }
+
+  found
+}
+
+fn Sewer.runs_into(self, upper: Span, lower: Span) -> Bool {
+  upper.to == @length(upper.pipe) and @lower_end(upper.pipe) == lower.pipe and lower.from == 0
+}
+
 pub spec fn metres_in(spans: [Span]) -> Int { spans.sum(span => span.to - span.from) }
 
 pub fn total_length(spans: [Span]) -> Int {

@@ -13,7 +13,7 @@ pub view Verdict() {
       }
       :narrowed(suspects) => {
         <h2><strong>"{answer.suspect_metres} m"</strong> " of pipe could hold the blockage"</h2>
-        <p>"That's {words.extent(suspects.map(span => span.pipe))}."</p>
+        <p>"That's {words.extent(suspects)}."</p>
       }
       :in_conflict(found) => {
         <h2 class="conflict">

@@ -1,6 +1,7 @@
 // How the page puts the rules' answers into words.
 import unicode
 import ./blockage { Flow, Report }
+import ./sewer { Span }
 import ./shortlist { Cover, Filters }
 import ./survey { sites }
 import ./town { network }
@@ -15,10 +16,23 @@ pub fn place(point: Size) -> Text {
   }
 }
 
-// Says where a run of pipes is, given them from its downstream end.
-pub fn extent(run: [Size]) -> Text {
-  (top, bottom) = (run[run.size - 1], network.lower_end(run[0]))
-  "{run.size.with_noun("pipe", "pipes")}, from {place(top)} down to {place(bottom)}"
+// Says where the suspects are, given them from their downstream end.
+pub fn extent(suspects: [Span]) -> Text {
+  pipes = Set.of(suspects.map(span => span.pipe)).size.with_noun("pipe", "pipes")
+  runs = network.runs(suspects).reversed().map(run => ends(run))
+  if runs is [only] { return "{pipes}, {only}" }
+  "{pipes}, in {runs.size} separate runs: {runs[..runs.size - 1].join(", ")}, and {runs[runs.size - 1]}"
+}
+
+fn ends(run: [Span]) -> Text {
+  (top, bottom) = (run[run.size - 1], run[0])
+  "from {place_along(top.pipe, top.from)} down to {place_along(bottom.pipe, bottom.to)}"
+}
+
+fn place_along(pipe: Size, metres: Int) -> Text {
+  if metres == 0 { return place(pipe) }
+  if metres == network.length(pipe) { return place(network.lower_end(pipe)) }
+  "{metres} m below {place(pipe)}"
 }
 
 pub fn flow(seen: Flow) -> Str {
@@ -76,7 +90,10 @@ fn names(reports: [Report], seen: Flow) -> Text {
     .join(" and ")
 }
 
-expect extent([town.point("M1")]) == "1 pipe, from M1 down to the pumping station"
+expect extent([network.whole(town.point("M1"))]) == "1 pipe, from M1 down to the pumping station"
 
-expect extent([town.point("M13"), town.point("J7")])
+expect extent(["M13", "J7"].map(site => network.whole(town.point(site))))
   == "2 pipes, from the junction by 4 Orchard Road down to the junction by 2 Orchard Road"
+
+expect extent([(20, 29), (9, 12), (0, 5)].map(((from, to)) => Span { pipe: town.point("M12"), from, to }))
+  == "1 pipe, in 3 separate runs: from M12 down to 5 m below M12, from 9 m below M12 down to 12 m below M12, and from 20 m below M12 down to M4"
