@@ -1,5 +1,5 @@
 import test_tabs { css }
-import ./crew { draws, new_job, record, tick, verdict }
+import ./crew { draws, meet_nothing, new_job, orchard_after_a_miss, record, tick, verdict }
 
 with test_tabs
 
@@ -63,4 +63,43 @@ test "a further report doesn't hide those that were in conflict before it" {
   expect tab.texts(css(".clash b")) == ["M4", "M3"]
   expect verdict(tab).has("Also in conflict: School, Chip shop.")
   expect tab.count(css(".alarm")) == 4 and tab.count(css("[aria-label=School] .alarm")) == 1
+}
+
+test "jets that leave no metre are named in the conflict, and can be taken back" {
+  tab = orchard_after_a_miss()
+  meet_nothing(tab)
+  expect verdict(tab)[0] == "No single blockage explains this"
+  expect tab.texts(css(".clash p")) == [
+    "4 Pippin Close and 6 Orchard Road are backing up, so the blockage is downstream of both. But M3 runs freely through some of those pipes, and the 40 m jet from M3 and the 40 m jet from M12 went through the rest.",
+    "The hose may have taken another branch, or passed through a soft blockage.",
+  ]
+  expect tab.texts(css(".clash li > div")) == [
+    "4 Pippin Close backing up Without this one, the rest agree.",
+    "6 Orchard Road backing up Without this one, the rest agree.",
+    "M3 running freely Without this one, the rest agree.",
+    "M3 jet of 40 m met nothing Without this one, the rest agree.",
+    "M12 jet of 40 m met nothing Without this one, the rest agree.",
+  ]
+  expect draws(tab, "disputed", ["M3", "J1", "M2", "M1"])
+
+  tab.click("Take back the 40 m jet from M3")
+  expect verdict(tab)
+    == ["40 m of pipe could hold the blockage", "That's 2 pipes, from 3 m below M4 down to M3."]
+}
+
+test "a jet can clash with a backup alone, and a clash of ticks doesn't hide it" {
+  tab = new_job()
+  record(tab, "M1", "Backing up")
+  tab.press("escape")
+  meet_nothing(tab)
+  expect tab.texts(css(".clash p")) == [
+    "M1 is backing up, so the blockage is downstream of it. But the 40 m jet from M1 went through all of those pipes.",
+    why_a_jet_misses,
+  ]
+
+  record(tab, "M2", "Running freely")
+  expect tab.texts(css(".clash p")) == [
+    "M1 is backing up, so the blockage is downstream of it. But M2 runs freely through all of those pipes.",
+  ]
+  expect verdict(tab)[1..3] == ["Also in conflict: the 40 m jet from M1.", why_a_jet_misses]
 }

@@ -55,7 +55,7 @@ pub proof fn the_verdict_has_just_the_suspects(network: Sewer, reports: [Report]
   }
 }
 
-// A pipe is disputed if a clash's backups point to it, and its other report clears it.
+// A pipe is disputed if a clash's backups point to it, and its other tick clears it.
 pub type PipeState = unknown | suspect | backed_up | clear | disputed
 
 pub fn pipe_state(network: Sewer, reports: [Report], found: Verdict, pipe: Size) -> PipeState {
@@ -79,6 +79,8 @@ fn is_below(network: Sewer, reports: [Report], flow: Flow, pipe: Size) -> Bool {
   reports.any(report => report.flow() == flow and network.drains_through(report.point, pipe))
 }
 
-fn is_shared(network: Sewer, reports: [Report], pipe: Size) -> Bool {
-  reports.all(report => network.drains_through(report.point, pipe))
+fn is_shared(network: Sewer, clash: [Report], pipe: Size) -> Bool {
+  clash.all(report => report.flow() != :backing_up or network.drains_through(report.point, pipe))
+    and is_below(network, clash, :backing_up, pipe)
+    and is_below(network, clash, :running_freely, pipe)
 }

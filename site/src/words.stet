@@ -73,21 +73,23 @@ pub fn objections(cover: Cover, filters: Filters) -> Text {
 
 // logbook.stet proves that a clash of ticks has one point that runs freely, and one or two backups.
 pub fn why_they_clash(clash: [Report]) -> Text {
-  backups = names(clash, :backing_up)
-  cause = if clash.count(report => report.flow() == :backing_up) == 1 {
-    "{backups} is backing up, so the blockage is downstream of it."
-  } else {
-    "{backups} are backing up, so the blockage is downstream of both."
+  (backups, free, jets) = (names(clash, :backing_up), names(clash, :running_freely), names(clash, none))
+  cause = match clash.count(report => report.flow() == :backing_up) {
+    0 => return "Between them, these reports rule out every metre of the sewer."
+    1 => "{backups} is backing up, so the blockage is downstream of it."
+    else => "{backups} are backing up, so the blockage is downstream of both."
   }
 
-  "{cause} But {names(clash, :running_freely)} runs freely through all of those pipes."
+  if jets.is_empty() { return "{cause} But {free} runs freely through all of those pipes." }
+  if free.is_empty() { return "{cause} But {jets} went through all of those pipes." }
+  "{cause} But {free} runs freely through some of those pipes, and {jets} went through the rest."
 }
 
-fn names(reports: [Report], seen: Flow) -> Text {
-  reports
-    .filter(report => report.flow() == seen)
-    .map(report => town.name(report.point))
-    .join(" and ")
+// Those with no flow are the jets.
+fn names(reports: [Report], seen: Flow?) -> Text {
+  found = reports.filter(report => report.flow() == seen).map(name)
+  if found.size < 2 { return found.join("") }
+  "{found[..found.size - 1].join(", ")} and {found[found.size - 1]}"
 }
 
 expect extent([network.whole(town.point("M1"))]) == "1 pipe, from M1 down to the pumping station"
