@@ -53,7 +53,7 @@ main {
 
 /* In one column, the answer comes straight after the map, and the side view goes last. */
 @media (max-width: 61.99rem) {
-  .page { padding: 0 0.75rem 8rem; }
+  .page { padding: 0 0.75rem 12rem; }
   main { grid-template-columns: minmax(0, 1fr); gap: 0; }
   .drawings { display: contents; }
   .drawings > :global(*) { margin-inline: -0.75rem; }

@@ -1,5 +1,6 @@
 .cover-card {
   display: flex;
+  flex-wrap: wrap;
   align-items: center;
   gap: 0.5rem 0.9rem;
   min-height: 4rem;
@@ -13,8 +14,14 @@ h2 { margin: 0; font-size: 1.4rem; }
 .about .reach { color: var(--chalk); }
 .flows { display: flex; gap: 0.5rem; }
 
+.jet { display: flex; flex-wrap: wrap; order: 2; align-items: center; gap: 0.25rem 0.5rem; width: 100%; }
+.jet label { color: var(--faint); font-size: 0.85rem; }
+.jet .input { width: 5rem; padding-inline-end: 0.6rem; }
+.jet input { min-width: 0; text-align: end; }
+
 @media (max-width: 40rem) {
-  .cover-card { flex-wrap: wrap; padding-bottom: 0.75rem; }
-  .flows, .cover-card > :global(.drill-buttons) { order: 1; width: 100%; padding-inline-end: 0.5rem; }
-  .flows button { flex: 1; }
+  .cover-card { padding-bottom: 0.75rem; }
+  .flows, .jet, .cover-card > :global(.drill-buttons) { order: 1; width: 100%; padding-inline-end: 0.5rem; }
+  .flows button, .jet button { flex: 1; }
+  .jet small { width: 100%; }
 }

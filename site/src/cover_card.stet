@@ -2,6 +2,7 @@
 import icons { Icon }
 import ./answer
 import ./blockage { Flow }
+import ./jets
 import ./job
 import ./practice
 import ./practice_parts { DrillButtons }
@@ -25,6 +26,7 @@ pub view CoverCard(cover: Cover) {
         <FlowButton point={cover.point} flow={:running_freely}/>
         <FlowButton point={cover.point} flow={:backing_up}/>
       </div>
+      <JetFields cover={cover.point} key={cover.point}/>
     }
     <button class="ghost icon" aria-label="Close {name}" on.click={job.choose(none)}>
       <Icon name={icons.x}/>
@@ -48,4 +50,58 @@ view FlowButton(point: Size, flow: Flow) {
   >
     if flow == :backing_up { "Backing up" } else { "Running freely" }
   </button>
+}
+
+view JetFields(cover: Size) {
+  // The field follows the hose until it's typed in. It keeps its text after a jet, so that a second
+  // Enter finds nothing more to rule out.
+  var draft: Text? = none
+  var was_refused = false
+  live typed = @draft else "{job.hose}"
+  live length = jets.read_length(@typed, job.hose)
+  live refusal: Text? = match (answer.hose_laid?.away(), @length) {
+    (some(_), none) => "Give a length from 1 to {job.hose} m, which is all of the hose."
+    (some(away), some(metres)) if metres <= away =>
+      "A {metres} m jet reaches no suspect metre. The nearest is {away} m away."
+    else => none
+  }
+
+  fn record() {
+    @was_refused = @refusal is not none
+    if not @was_refused and @length is some(metres) {
+      job.record_jet(answer.suspects, cover, metres)
+    }
+  }
+
+  // With no suspect in reach, the card has already said so.
+  is_out_of_reach = answer.hose_laid is none
+
+  <div class="jet">
+    <label for="paid-out">"Paid out"</label>
+    <div class="input">
+      <input
+        id="paid-out"
+        inputmode="numeric"
+        autocomplete="off"
+        disabled={is_out_of_reach}
+        aria-invalid={@was_refused and @refusal is not none}
+        value={@typed}
+        on.input={@draft = value}
+        on.keydown.enter={record()}
+      />
+      "m"
+    </div>
+    <button
+      class="flow-button"
+      data-flow="jetted"
+      aria-label="Met nothing from {town.name(cover)}"
+      disabled={is_out_of_reach}
+      on.click={if event.click_count < 2 { record() }}
+    >
+      "Met nothing"
+    </button>
+    if @was_refused and @refusal is some(reason) {
+      <small class="danger" role="alert">{reason}</small>
+    }
+  </div>
 }

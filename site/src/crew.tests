@@ -41,7 +41,14 @@ pub fn step(tab: BrowserTab) -> List<Text> {
 // The pause keeps two presses from being a double click.
 pub fn meet_nothing(tab: BrowserTab) {
   wait(1s)
-  tab.click("Met nothing")
+  tab.click(css(".next-step button", text: "Met nothing"))
+}
+
+pub fn jet(tab: BrowserTab, cover: Str, paid_out: Str) {
+  wait(1s)
+  choose(tab, cover)
+  tab.type("Paid out", paid_out)
+  tab.click("Met nothing from {cover}")
 }
 
 // The 40 m above M3 are ruled out, which leaves 70 m.

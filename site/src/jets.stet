@@ -28,6 +28,19 @@ pub fn missed(network: Sewer, suspects: [Span], cover: Size, length: Hose) -> Re
   Report { point: cover, finding: :met_nothing(Jet { length, ruled_out }) }
 }
 
+// Reads the metres that were paid out. A fraction rounds down, so a jet is never overstated.
+pub fn read_length(typed: Str, hose: Hose) -> Hose? {
+  claim if result is some(length) { 1 <= length <= hose }
+
+  (whole, fraction) = typed.trim().cut('.')
+  length = try whole.to_int()
+  if 1 <= length <= hose and (fraction else "").bytes.all(it => it.is_digit()) {
+    length
+  } else {
+    none
+  }
+}
+
 // The harm would be for a jet that really missed the blockage to rule it out.
 pub proof fn a_true_miss_fits_the_blockage(
   network: Sewer,

@@ -24,3 +24,13 @@ test "a jet that reaches no suspect is no report" {
   pipe_three = suspects(fork(), [backup(3), free(2)])
   expect missed(fork(), pipe_three, 4, 25) is none and missed(fork(), pipe_three, 3, 0) is none
 }
+
+test "a length is rounded down, and has to be from 1 to the hose's" {
+  for (typed, length) in [("1", 1), (" 40 ", 40), ("10.5", 10), ("40.99", 40), ("7.", 7)] {
+    expect read_length(typed, 40) == length
+  }
+
+  for typed in ["", "0", "0.9", ".5", "41", "-3", "1e1", "1.5e1", "1,000", "ten", "9".repeat(30)] {
+    expect read_length(typed, 40) is none
+  }
+}

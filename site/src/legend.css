@@ -2,7 +2,7 @@
   display: grid;
   align-content: center;
   gap: 0.2rem;
-  min-height: 4rem;
+  min-height: 6rem;
   padding: 0.4rem 1rem;
   font-size: 0.82rem;
   text-align: center;

@@ -3,7 +3,7 @@
   display: grid;
   gap: 0.55rem;
   align-content: space-between;
-  min-height: 10.9rem;
+  min-height: 12.7rem;
   padding: 0.8rem 0.9rem 0.9rem;
   border: 1px solid color-mix(in srgb, var(--hose) 40%, transparent);
   border-radius: 0.75rem;
