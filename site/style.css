@@ -7,7 +7,7 @@
   --suspect: #ffb627;
   --backup: #ff6b81;
   --free: #45c4f5;
-  --jetted: #d9c7ff;
+  --jetted: #dd8cff;
   --hose: #c8f560;
   --pipe: #66778c;
   --night: #0c1219;

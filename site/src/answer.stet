@@ -4,13 +4,15 @@ import ./blockage { Report }
 import ./conflict
 import ./findings
 import ./job
-import ./sewer
+import ./sewer { Span }
 import ./shortlist { Filters }
 import ./town { network }
 
 pub live verdict = findings.verdict(network, job.reports)
 pub live suspects = @verdict.suspects()
 pub live suspect_metres = sewer.total_length(@suspects)
+
+pub live jetted = blockage.jetted(job.reports)
 
 pub live pipe_states =
   town.points.map(pipe => findings.pipe_state(network, job.reports, @verdict, pipe))
@@ -33,6 +35,12 @@ pub live hose_laid = if job.chosen is some(cover) {
   @within_reach.first_where(it => it.cover == cover)
 } else {
   @next_step?.candidate()
+}
+
+// The parts of a pipe that are in its state. The rest of a suspect pipe has been jetted.
+pub fn parts_in_state(pipe: Size) -> List<Span> {
+  if @pipe_states[pipe] != :suspect { return [network.whole(pipe)] }
+  @suspects.filter(span => span.pipe == pipe)
 }
 
 pub fn is_shortlisted(point: Size) -> Bool {

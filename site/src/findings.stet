@@ -55,8 +55,9 @@ pub proof fn the_verdict_has_just_the_suspects(network: Sewer, reports: [Report]
   }
 }
 
-// A pipe is disputed if a clash's backups point to it, and its other tick clears it.
-pub type PipeState = unknown | suspect | backed_up | clear | disputed
+// A pipe is disputed if a clash's backups point to it, and its other tick clears it. It's
+// jetted if the ticks leave it, and jets have ruled out all of it.
+pub type PipeState = unknown | suspect | jetted | backed_up | clear | disputed
 
 pub fn pipe_state(network: Sewer, reports: [Report], found: Verdict, pipe: Size) -> PipeState {
   claim (result == :suspect) == found.suspects().any(span => span.pipe == pipe)
@@ -70,6 +71,7 @@ pub fn pipe_state(network: Sewer, reports: [Report], found: Verdict, pipe: Size)
     :narrowed(suspects) if suspects.any(span => span.pipe == pipe) => :suspect
     :in_conflict(clashes) if clashes.any(clash => is_shared(network, clash, pipe)) => :disputed
     _ if is_below(network, reports, :running_freely, pipe) => :clear
+    :narrowed(_) | :in_conflict(_) if reports.all(report => report.allows(network, pipe)) => :jetted
     _ if is_below(network, reports, :backing_up, pipe) => :backed_up
     else => :unknown
   }

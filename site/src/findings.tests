@@ -1,4 +1,4 @@
-import ./samples { backup, fork, free, grown, reports_on }
+import ./samples { backup, fork, free, grown, reports_on, then_missed }
 
 fn states(reports: [Report]) -> List<PipeState> {
   List.filled_by(7, index => pipe_state(fork(), reports, verdict(fork(), reports), index + 1))
@@ -12,6 +12,10 @@ test "there's nothing to look for until something backs up" {
 test "pipes are backed up above the suspects, and clear below them" {
   expect states([backup(5), backup(6), free(1)])
     == [:clear, :suspect, :suspect, :unknown, :backed_up, :backed_up, :unknown]
+}
+
+test "a pipe is suspect until all of it has been jetted" {
+  expect states(then_missed([backup(3), free(1)], 2, 20))[..3] == [:clear, :suspect, :jetted]
 }
 
 test "in a conflict, the pipes that both sides speak for are disputed" {

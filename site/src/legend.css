@@ -24,6 +24,7 @@ li { display: flex; align-items: center; gap: 0.45rem; margin: 0; }
 
 .line { width: 1.3rem; height: 4px; border-radius: 4px; }
 .suspect { height: 8px; background: var(--suspect); }
+.jetted { height: 8px; border-radius: 0; background: var(--jetted); }
 .backup { background: var(--backup); }
 .free { background: var(--free); }
 .hose { height: 3px; background: var(--hose); }

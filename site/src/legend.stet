@@ -14,6 +14,7 @@ pub view Legend() {
     </p>
     <ul aria-label="Key to the map">
       <li><i class="line suspect"></i>"Suspect"</li>
+      <li><i class="line jetted"></i>"Jetted, met nothing"</li>
       <li><i class="line backup"></i>"Backed up"</li>
       <li><i class="line free"></i>"Running freely"</li>
       <li><i class="line hose"></i>"Hose"</li>

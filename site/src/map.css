@@ -18,6 +18,11 @@ svg {
 .pipe[data-state="backed_up"] { --width: 4px; color: var(--backup); }
 .pipe[data-state="clear"], .pipe[data-state="disputed"] { --width: 5px; color: var(--free); }
 
+/* Jetted metres have a sleeve, under the pipe's own color. A round end would overlap it by 2 m. */
+.jetted { stroke: var(--jetted); stroke-width: 12; }
+.has-jets .pipe[data-state="suspect"] { stroke-linecap: butt; }
+.pipe[data-state="jetted"] { color: transparent; }
+
 .bore { stroke: currentColor; stroke-width: var(--width); }
 .arrow { fill: currentColor; }
 .glow { stroke: currentColor; stroke-width: 14; filter: blur(7px); opacity: 0; transition: opacity 0.3s; }

@@ -6,15 +6,16 @@ import ./practice
 import ./practice_parts { Burst }
 import ./reach { Stretch }
 import ./scenery { Scenery }
-import ./sewer
+import ./sewer { Span }
 import ./signs { CoverSign, PropertySign, StationSign }
-import ./survey { sites }
+import ./survey { Spot, sites }
 import ./town { network }
 
 pub view Map() {
   <Zoomable label="Map of the sewer" most={4.0} class="map">
-    <svg viewBox="0 0 1000 660" role="group" aria-label="Nether Soaking">
+    <svg viewBox="0 0 1000 660" role="group" aria-label="Nether Soaking" class.has-jets={not answer.jetted.is_empty()}>
       <Scenery/>
+      if not answer.jetted.is_empty() { <path class="jetted" d={outline(answer.jetted.map(ends))}/> }
       // Each pipe is drawn over those that drain into it.
       for pipe in town.points[1..].reversed() key pipe { <Pipe pipe={pipe}/> }
       if answer.hose_laid is some(listed) { <LaidHose stretches={listed.stretches}/> }
@@ -27,9 +28,19 @@ pub view Map() {
   </Zoomable>
 }
 
+fn outline(lines: [List<Spot>]) -> Text {
+  lines
+    .map(line => "M{line.map(spot => "{spot.x.to_fixed(1)} {spot.y.to_fixed(1)}").join("L")}")
+    .join("")
+}
+
+fn ends(span: Span) -> List<Spot> {
+  [span.from, span.to].map(metres => town.spot_along(span.pipe, F64(metres)))
+}
+
 view Pipe(pipe: Size) {
   (from, to) = (sites[pipe].at, sites[network.lower_end(pipe)].at)
-  line = "M{from.x} {from.y}L{to.x} {to.y}"
+  line = outline(answer.parts_in_state(pipe).map(ends))
   middle = from.toward(to, 0.5)
 
   <g
@@ -53,13 +64,11 @@ view Pipe(pipe: Size) {
 
 view LaidHose(stretches: [Stretch]) {
   lines = stretches.map(town.hose_line)
-  outline = lines
-    .map(line => "M{line.map(spot => "{spot.x.to_fixed(1)} {spot.y.to_fixed(1)}").join("L")}")
-    .join("")
+  hose = outline(lines)
 
   <g class="laid-hose">
-    <path class="casing" d={outline}/>
-    <path class="core" d={outline}/>
+    <path class="casing" d={hose}/>
+    <path class="core" d={hose}/>
     for i, stretch in stretches key i {
       // A nozzle shows where the hose runs out.
       if stretch.run() == job.hose and lines[i].last() is some(tip) {

@@ -1,7 +1,7 @@
 // Recording a jet that met nothing, and what follows from it.
 import test_tabs { BrowserTab, css, open_tab }
 import ./crew {
-  listed, log, meet_nothing, new_job, orchard_after_a_miss, orchard_road_job, record, step,
+  draws, listed, log, meet_nothing, new_job, orchard_after_a_miss, orchard_road_job, record, step,
   suspect_length, tick, verdict,
 }
 
@@ -31,6 +31,16 @@ test "a miss rules out what the hose went through, and the card moves on" {
   expect suspect_length(tab) == "70 m"
   tab.reload()
   expect suspect_length(tab) == "70 m"
+}
+
+// The pipe below M4 is 21 m long, from (508, 364) to (572, 369), so 3 m is a seventh of the way.
+test "the map draws the jetted metres apart from the suspect ones, and has a key to them" {
+  tab = orchard_after_a_miss()
+  expect draws(tab, "suspect", ["M13", "J6", "M12", "M4"]) and draws(tab, "jetted", ["J2"])
+  expect tab.attribute(css(".pipe[data-from=M4] .bore"), "d") == "M508.0 364.0L517.1 364.7"
+  expect tab.attribute(css(".map .jetted"), "d")
+    == "M572.0 369.0L636.0 378.0M517.1 364.7L572.0 369.0"
+  expect tab.texts(css(".legend li:has(.jetted)")) == ["Jetted, met nothing"]
 }
 
 test "what a jet ruled out doesn't change with the hose" {

@@ -15,16 +15,10 @@ pub fn position(way: [Stop], point: Size) -> Int? {
   way.first_where(stop => stop.point == point)?.metres
 }
 
-// Where the part that a hose reaches begins and ends, or none if it isn't along this way.
-pub fn reached(way: [Stop], stretches: [Stretch]) -> (Int, Int)? {
-  var ends = List<Int>()
-  for stretch in stretches {
-    entry = try position(way, try stretch.approach.points.last())
-    ends.extend([
-      entry,
-      if stretch.enters_at_top() { entry + stretch.metres } else { entry - stretch.metres },
-    ])
-  }
-
-  (try ends.min(), try ends.max())
+// Where each run that a hose reaches begins and ends, if it's along this way.
+pub fn reached(network: Sewer, way: [Stop], stretches: [Stretch]) -> List<(Int, Int)> {
+  network.runs(stretches.map(stretch => stretch.reached())).filter_map(run => {
+    (top, bottom) = (run[run.size - 1], run[0])
+    some(((try position(way, top.pipe)) + top.from, (try position(way, bottom.pipe)) + bottom.to))
+  })
 }

@@ -7,7 +7,7 @@ test "the stops are at their distances from the start" {
 
 test "a hose from a side branch spreads both ways from where the branch joins" {
   way = stops(fork(), 5)
-  expect reached(way, reach.stretches(fork(), 4, whole([2, 3, 5]), 47)) == some((6, 50))
-  expect reached(way, reach.stretches(fork(), 4, whole([2]), 47)) == some((28, 50))
-  expect reached(way, []) is none
+  expect reached(fork(), way, reach.stretches(fork(), 4, whole([2, 3, 5]), 47)) == [(6, 50)]
+  expect reached(fork(), way, reach.stretches(fork(), 4, whole([2]), 47)) == [(28, 50)]
+  expect reached(fork(), way, []) == []
 }

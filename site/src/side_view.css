@@ -14,6 +14,11 @@ text { fill: var(--faint); font-size: 12px; text-anchor: middle; }
 .run[data-state="suspect"] { stroke: var(--suspect); stroke-width: 9; }
 .run[data-state="backed_up"] { stroke: var(--backup); }
 .run[data-state="clear"] { stroke: var(--free); }
+.run[data-state="jetted"] { stroke: none; }
+
+/* A round end would overlap the jetted metres. */
+.jetted { stroke: var(--jetted); stroke-width: 11; }
+.has-jets .run { stroke-linecap: butt; }
 
 .wall { fill: var(--night); stroke: #4b5868; }
 .flood { fill: var(--backup); opacity: 0.65; }

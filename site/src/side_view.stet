@@ -1,6 +1,8 @@
 // A cut through the ground, from a backup down to the pumping station. Every suspect is along it.
 import ./answer
 import ./profile { Stop }
+import ./sewer { Span }
+import ./shortlist { Candidate }
 import ./survey { sites }
 import ./town { network }
 
@@ -18,10 +20,23 @@ fn floor_of(point: Size) -> F64 {
   (ground_level + F64(sites[point].depth_cm) * units_per_cm).round()
 }
 
+// A jet may have been made on another branch, which isn't drawn.
+fn outline(way: [Stop], spans: [Span]) -> Text {
+  spans
+    .filter_map(it => "M{try corner(way, it.pipe, it.from)}L{try corner(way, it.pipe, it.to)}")
+    .join("")
+}
+
+fn corner(way: [Stop], pipe: Size, metres: Int) -> Text? {
+  (top, bottom) = (floor_of(pipe), floor_of(network.lower_end(pipe)))
+  floor = top + (bottom - top) * F64(metres) / F64(network.length(pipe))
+  "{x_at(way, (try profile.position(way, pipe)) + metres)} {floor.round()}"
+}
+
 pub view SideView(start: Size) {
   way = profile.stops(network, start)
 
-  <figure class="side-view">
+  <figure class="side-view" class.has-jets={not answer.jetted.is_empty()}>
     <svg
       viewBox="0 0 1000 158"
       role="img"
@@ -29,25 +44,18 @@ pub view SideView(start: Size) {
     >
       <rect class="earth" y={ground_level} width="1000" height="120"/>
       <path class="surface" d="M0 {ground_level}H1000"/>
-      if answer.hose_laid is some(listed)
-          and profile.reached(way, listed.stretches) is some((from, to)) {
-        <Reached
-          left={x_at(way, from)}
-          right={x_at(way, to)}
-          label="{to - from} m in reach of {town.name(listed.cover.point)}"
-        />
-      }
+      if answer.hose_laid is some(listed) { <Reached way={way} listed={listed}/> }
       for stop in way key stop.point {
         if sites[stop.point].kind != :junction {
           <Shaft point={stop.point} x={x_at(way, stop.metres)}/>
         }
       }
-      for i in 1..way.size {
-        (top, bottom) = (way[i - 1], way[i])
+      if not answer.jetted.is_empty() { <path class="jetted" d={outline(way, answer.jetted)}/> }
+      for stop in way[..way.size - 1] key stop.point {
         <path
           class="run"
-          data-state={answer.pipe_states[top.point].name}
-          d="M{x_at(way, top.metres)} {floor_of(top.point)}L{x_at(way, bottom.metres)} {floor_of(bottom.point)}"
+          data-state={answer.pipe_states[stop.point].name}
+          d={outline(way, answer.parts_in_state(stop.point))}
         />
       }
       <text class="caption" x="14" y="147">"From the side: {way[way.size - 1].metres} m"</text>
@@ -83,10 +91,19 @@ view Shaft(point: Size, x: F64) {
   </g>
 }
 
-view Reached(left: F64, right: F64, label: Str) {
+view Reached(way: [Stop], listed: Candidate) {
+  runs = profile.reached(network, way, listed.stretches)
+  lowest = runs.first() else return
+  middle = (x_at(way, runs[runs.size - 1].0) + x_at(way, lowest.1)) / 2.0
+
   <g class="reached">
-    <rect x={left} y={ground_level} width={right - left} height="87"/>
-    <path d="M{left} 126V131H{right}V126"/>
-    <text x={((left + right) / 2.0).clamp(240.0, 860.0)} y="147">{label}</text>
+    for i, run in runs key i {
+      (left, right) = (x_at(way, run.0), x_at(way, run.1))
+      <rect x={left} y={ground_level} width={right - left} height="87"/>
+      <path d="M{left} 126V131H{right}V126"/>
+    }
+    <text x={middle.clamp(240.0, 860.0)} y="147">
+      "{listed.metres} m in reach of {town.name(listed.cover.point)}"
+    </text>
   </g>
 }

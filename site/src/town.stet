@@ -54,6 +54,11 @@ pub fn bearing(pipe: Size) -> F64 {
   (to.y - from.y).atan2(to.x - from.x).to_degrees()
 }
 
+// The spot that's this far below the top of a pipe.
+pub fn spot_along(pipe: Size, metres: F64) -> Spot {
+  sites[pipe].at.toward(sites[network.lower_end(pipe)].at, metres / F64(network.length(pipe)))
+}
+
 // The corners of a hose on the map, from its cover to its tip.
 pub fn hose_line(stretch: Stretch) -> List<Spot> {
   pipe = stretch.span.pipe
@@ -64,10 +69,7 @@ pub fn hose_line(stretch: Stretch) -> List<Spot> {
 }
 
 // The middle of one metre of a pipe, counting from 1 at its top.
-pub fn spot_in(pipe: Size, metre: Int) -> Spot {
-  share = (F64(metre) - 0.5) / F64(network.length(pipe))
-  sites[pipe].at.toward(sites[network.lower_end(pipe)].at, share)
-}
+pub fn spot_in(pipe: Size, metre: Int) -> Spot { spot_along(pipe, F64(metre) - 0.5) }
 
 // Any cover can be looked under, but a property can only be said to be backing up.
 pub fn can_be_seen(point: Size, flow: Flow) -> Bool {

@@ -45,8 +45,7 @@ test "any job gets the model's answers, with no panic" (
   if reports.first_where(it => it.flow() == :backing_up) is some(backup) {
     way = profile.stops(network, backup.point)
     for it in listed {
-      (from, to) = profile.reached(way, it.stretches) else panic("a suspect is off the way")
-      expect to - from == it.metres
+      expect profile.reached(network, way, it.stretches).sum(((from, to)) => to - from) == it.metres
     }
   }
 }
