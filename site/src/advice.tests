@@ -1,4 +1,5 @@
 import ./drill { Drill }
+import ./model
 import ./reach { Hose }
 import ./samples { backup, covers, fork, free, then_missed }
 import ./sewer { Place }
@@ -102,4 +103,33 @@ fn follow_advice(edit practice: Drill) {
     :jet(it) | :jet_part(it, none) => practice.jet(it.cover.point, 40)
     :jet_part(first, some(second)) => for it in [first, second] { practice.jet(it.cover.point, 40) }
   }
+}
+
+test "a crew that records each miss gets to any blockage that an allowed cover reaches" (
+  choices: (u8, u8, u8),
+  length: u8,
+  filters: Filters,
+  has_filters: Bool,
+) {
+  set_time_limit(120s)
+  (network, hose) = (town.network, Int(length % 64))
+  limits = if has_filters { filters } else { Filters {} }
+  caller = town.properties[choices.0 % town.properties.size]
+  pipe = model.way_out(caller)[choices.1 % model.way_out(caller).size]
+  metre = 1 + choices.2 % network.length(pipe)
+
+  var practice = Drill(network, Place { pipe, metre }, [caller])
+  while not practice.is_cleared {
+    before = practice.reports.size
+    suspects = blockage.suspects(network, practice.reports)
+    listed = shortlist.shortlist(network, town.covers, suspects, hose, limits)
+    step = advise(network, practice.reports, suspects, listed) else break
+    cover = step.candidate().cover.point
+    if step is :look(_, _) { practice.lift(cover) } else { practice.jet(cover, hose) }
+    expect practice.is_cleared or practice.reports.size > before
+  }
+
+  allowed = town.covers.filter(cover => shortlist.objections(cover, limits).is_empty())
+  expect practice.is_cleared
+    == allowed.any(it => model.hose_needed(it.point, [pipe])[metre - 1] <= hose)
 }

@@ -1,7 +1,9 @@
 // A practice call-out. A blockage is hidden, and the crew finds it by lifting covers.
 import ./blockage { Report, explains }
+import ./findings
+import ./jets
 import ./reach { Hose, hose_needed }
-import ./sewer { Place, Sewer }
+import ./sewer { Place, Sewer, Span, is_in }
 
 pub type Drill {
   network: Sewer,
@@ -53,9 +55,21 @@ pub fn Drill.jet(edit self, cover: Size, hose: Hose) {
   claim @lifted
     == old @lifted + if old @is_cleared or old @lifted.has(cover) { [] } else { [cover] }
 
+  // A miss records itself, so nothing that it reached is left suspect.
+  claim every place: Place {
+    if not @is_cleared and hose_needed(@network, cover, place.pipe, place.metre) <= hose {
+      not is_in(findings.verdict(@network, @reports).suspects(), place)
+    }
+  }
+
+  if @is_cleared { return }
   @lift(cover)
-  stretch = reach.stretch_into(@network, cover, @network.whole(@hidden.pipe), hose) else return
-  from_bottom = @network.length(@hidden.pipe) + 1 - @hidden.metre
-  needed = if stretch.enters_at_top() { @hidden.metre } else { from_bottom }
-  if stretch.metres >= needed { @is_cleared = true }
+  blocked = Span { pipe: @hidden.pipe, from: @hidden.metre - 1, to: @hidden.metre }
+  if reach.stretch_into(@network, cover, blocked, hose) is not none {
+    @is_cleared = true
+    return
+  }
+
+  suspects = findings.verdict(@network, @reports).suspects()
+  if jets.missed(@network, suspects, cover, hose) is some(report) { @reports.push(report) }
 }

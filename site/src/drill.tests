@@ -1,4 +1,4 @@
-import ./samples { backup, fork, free }
+import ./samples { backup, fork, free, then_missed }
 
 fn in_pipe_two() -> Drill { Drill(fork(), Place { pipe: 2, metre: 10 }, [5]) }
 
@@ -27,4 +27,12 @@ test "nothing more is lifted once it's cleared" {
   drill.jet(2, 40)
   drill.jet(4, 1)
   expect drill.lifted == [2] and drill.found() == Place { pipe: 2, metre: 10 }
+}
+
+// Cover 2 is backing up, so by the time it's jetted, the pipes above it aren't suspect.
+test "a miss is recorded after what the lift shows, unless it rules nothing out" {
+  var drill = in_pipe_two()
+  for hose in [9, 9, 5] { drill.jet(2, hose) }
+  expect drill.reports == then_missed([backup(5), backup(2)], 2, 9)
+  expect blockage.jetted(drill.reports) == [Span { pipe: 2, from: 0, to: 9 }]
 }

@@ -12,6 +12,10 @@ pub view Help() {
       "It starts at the bottom of the shaft, so leave out the hose that it takes to get down there."
     </p>
     <p>
+      "A jet that met nothing rules out the suspect metres within its length. So only record it "
+      "once you've jetted each way that the suspects lie."
+    </p>
+    <p>
       "In the shortlist, “Reaches” is how much suspect pipe the hose gets into, counting both ways, "
       "and “Away” is how far it has to go before it gets to any."
     </p>

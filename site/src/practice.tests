@@ -1,5 +1,5 @@
 import test_tabs { BrowserTab, css, open_tab, role }
-import ./crew { choose, orchard_road_job, record, tick }
+import ./crew { choose, log, orchard_after_a_miss, orchard_road_job, record, suspect_length, tick }
 import ./model { Job }
 import ./screen
 import ./words
@@ -173,14 +173,13 @@ test "when a drill needs two jets, the card has a button for each" {
   expect tab.texts(css(".next-step button")) == ["Jet from M4", "Jet from M12"]
 }
 
-// Presses the card's first button for a look, or else each one that jets, until it's cleared.
+// Presses the card's first button for a look, or else its first that jets, until it's cleared.
 fn follow_the_card(tab: BrowserTab) {
   for _ in 0..6 {
-    buttons = tab.texts(css(".next-step button"))
     is_a_look = tab.texts(css(".next-step h2")).any(it => it.ends_with("and look"))
-    for text in if is_a_look { buttons[..1] } else { buttons.filter(it => it.starts_with("Jet")) } {
-      if tab.count(css(".cleared")) == 0 { tab.click(css(".next-step button", text: text)) }
-    }
+    text = tab.texts(css(".next-step button")).first_where(it => is_a_look or it.starts_with("Jet"))
+      else return
+    tab.click(css(".next-step button", text: text))
   }
 }
 
@@ -194,4 +193,46 @@ test "the card's own buttons are enough to finish a drill" {
     expect tab.count(css(".cleared")) == 1
     tab.click("Take another call")
   }
+}
+
+fn metres_left(tab: BrowserTab) -> Int {
+  suspect_length(tab).cut(' ').0.to_int() else panic("nothing is suspect")
+}
+
+// Presses the button for the card's first cover. Returns whether that was a jet that missed.
+fn take_one_step(tab: BrowserTab) -> Bool {
+  cover = model.name(screen.advised(tab) else panic("nothing is advised"))
+  if tab.has_text(css(".next-step h2"), "and look") {
+    tab.click("Look under {cover}")
+    return false
+  }
+
+  before = metres_left(tab)
+  tab.click("Jet from {cover}")
+  if tab.count(css(".cleared")) == 1 { return false }
+  expect log(tab).last() == "{cover} jet of 20 m met nothing {metres_left(tab)} m left"
+  expect metres_left(tab) < before and tab.count(css(".listed[data-name={cover}]")) == 0
+  expect tab.is_disabled("Remove the 20 m jet from {cover}") and not tab.is_visible("Met nothing")
+  true
+}
+
+test "a drill's misses record themselves, and leave the job's jets alone" {
+  set_time_limit(120s)
+  tab = orchard_after_a_miss()
+  logged = log(tab)
+  var misses = 0
+  for _ in 0..6 {
+    tab.click("Practice")
+    tab.type("Hose length", "20")
+    expect tab.count(css(".map .jetted")) == 0
+    while screen.advised(tab) is not none {
+      if take_one_step(tab) { misses += 1 }
+    }
+
+    expect tab.count(css(".cleared")) == 1 or tab.is_visible("Shortlist (0)")
+    tab.click("Back to the job")
+    expect log(tab) == logged and suspect_length(tab) == "70 m"
+  }
+
+  expect misses > 0
 }
