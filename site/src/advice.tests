@@ -131,5 +131,5 @@ test "a crew that records each miss gets to any blockage that an allowed cover r
 
   allowed = town.covers.filter(cover => shortlist.objections(cover, limits).is_empty())
   expect practice.is_cleared
-    == allowed.any(it => model.hose_needed(it.point, [pipe])[metre - 1] <= hose)
+    == allowed.any(it => model.hose_needed(it.point, model.metres_of(pipe))[metre - 1] <= hose)
 }

@@ -2,7 +2,16 @@
 // shares no code with the rules, so that one slip can't change both.
 import ./survey { sites }
 
-pub data Seen { point: Size, is_backing_up: Bool }
+// `number` counts from 1 at the top of the pipe.
+pub data Metre { pipe: Size, number: Int }
+
+// A tick, or else a jet of this length that met nothing.
+pub data Seen {
+  point: Size,
+  is_backing_up: Bool = false,
+  jet: Int? = none,
+  ruled_out: List<Metre> = [],
+}
 
 // What the crew has told the page. `busiest` is 0 for no traffic, 1 for quiet roads and 2 for any.
 pub data Job {
@@ -32,7 +41,23 @@ const lengths: List<Int> = points.map(point => {
   ((from.x - to.x).hypot(from.y - to.y) / 3.0).round().to_int_clamped(0, 9999)
 })
 
-pub fn metres_in(run: [Size]) -> Int { run.sum(pipe => lengths[pipe]) }
+pub fn metres_of(pipe: Size) -> List<Metre> {
+  List.filled_by(lengths[pipe], i => Metre { pipe, number: i + 1 })
+}
+
+// A run ends at each metre that doesn't lead into another of these.
+pub fn count_runs(metres: [Metre]) -> Int {
+  metres.count(it => {
+    is_last = it.number == lengths[it.pipe]
+    not metres.has(
+      if is_last {
+        Metre { pipe: next[it.pipe], number: 1 }
+      } else {
+        Metre { ..it, number: it.number + 1 }
+      }
+    )
+  })
+}
 
 // The pipes that a point's water goes through.
 pub fn way_out(point: Size) -> List<Size> {
@@ -48,43 +73,72 @@ pub fn way_out(point: Size) -> List<Size> {
 // The way between two points is the pipes that take the water of just one of them.
 fn distance(a: Size, b: Size) -> Int {
   (from_a, from_b) = (way_out(a), way_out(b))
-  metres_in(from_a.filter(it => not from_b.has(it)) + from_b.filter(it => not from_a.has(it)))
+  way = from_a.filter(it => not from_b.has(it)) + from_b.filter(it => not from_a.has(it))
+  way.sum(pipe => lengths[pipe])
 }
 
-// The hose that it takes to get through each metre of these pipes, each from its top.
-pub fn hose_needed(cover: Size, run: [Size]) -> List<Int> {
-  run.flat_map(pipe => {
-    (top, bottom) = (distance(cover, pipe), distance(cover, next[pipe]))
-    List.filled_by(lengths[pipe], i => min(top + i + 1, bottom + lengths[pipe] - i))
+const distances: List<List<Int>> = points.map(a => points.map(b => distance(a, b)))
+
+// The hose that it takes to get through each of these metres.
+pub fn hose_needed(cover: Size, metres: [Metre]) -> List<Int> {
+  metres.map(it => {
+    (top, bottom) = (distances[cover][it.pipe], distances[cover][next[it.pipe]])
+    min(top + it.number, bottom + lengths[it.pipe] + 1 - it.number)
   })
 }
 
-// The pipes whose blockage would cause all of this.
-pub fn explanations(seen: [Seen]) -> List<Size> {
-  ways = seen.map(it => (way_out(it.point), it.is_backing_up))
-  pipes.filter(pipe => ways.all(((way, is_backing_up)) => way.has(pipe) == is_backing_up))
+// The metres whose blockage would cause all of this.
+pub fn explanations(seen: [Seen]) -> List<Metre> {
+  ways = seen.filter(it => it.jet is none).map(it => (way_out(it.point), it.is_backing_up))
+  pipes
+    .filter(pipe => ways.all(((way, is_backing_up)) => way.has(pipe) == is_backing_up))
+    .flat_map(metres_of)
+    .filter(metre => not seen.any(it => it.ruled_out.has(metre)))
 }
 
 pub fn Job.has_backup(self) -> Bool { @seen.any(it => it.is_backing_up) }
 
-pub fn Job.suspects(self) -> List<Size> {
+pub fn Job.suspects(self) -> List<Metre> {
   if @has_backup() { explanations(@seen) } else { [] }
 }
 
 pub fn Job.is_in_conflict(self) -> Bool { @has_backup() and @suspects().is_empty() }
 
-// A report is in conflict if it spoils others that agree. In the village, two others are enough.
+// A report is in conflict if it spoils others that agree. In the village, two ticks are enough to
+// spoil another, and three to spoil a jet, along with any of the jets.
 pub fn Job.in_conflict(self) -> List<Seen> {
-  pairs = @seen.flat_map(one => @seen.map(other => explanations([one, other])))
+  if not explanations(@seen).is_empty() { return [] }
+  var groups: List<(Int, List<Metre>)> = [(0, explanations([]))]
+  for it in @seen {
+    alone = Set.of(explanations([copy it]))
+    larger = groups.map(
+      ((ticks, agreed)) => (
+        if it.jet is none { ticks + 1 } else { ticks },
+        agreed.filter(metre => alone.has(metre)),
+      )
+    )
+
+    groups.extend(larger.filter(((ticks, agreed)) => ticks <= 3 and not agreed.is_empty()))
+  }
+
   @seen.filter(it => {
-    alone = explanations([it])
-    pairs.any(agreed => not agreed.is_empty() and not agreed.any(pipe => alone.has(pipe)))
+    alone = Set.of(explanations([copy it]))
+    groups.any(((_, agreed)) => not agreed.any(metre => alone.has(metre)))
   })
 }
 
-pub fn Job.at(self, point: Size) -> Seen? { @seen.first_where(it => it.point == point) }
+pub fn Job.at(self, point: Size) -> Seen? {
+  @seen.first_where(it => it.point == point and it.jet is none)
+}
 
-pub fn Job.take_back(edit self, point: Size) { @seen.retain(it => it.point != point) }
+pub fn Job.take_back(edit self, point: Size) {
+  @seen.retain(it => it.point != point or it.jet is not none)
+}
+
+pub fn Job.miss(edit self, cover: Size, length: Int) {
+  ruled_out = @suspects().filter(metre => hose_needed(cover, [metre])[0] <= length)
+  if not ruled_out.is_empty() { @seen.push(Seen { point: cover, jet: length, ruled_out }) }
+}
 
 // Pressing the same button again takes the report back.
 pub fn Job.press(edit self, seen: Seen) {
@@ -122,7 +176,9 @@ pub fn Job.reach_it_together(self, first: Size, second: Size) -> Bool {
 }
 
 // The covers among these that aren't up yet.
-pub fn Job.lifts(self, used: [Size]) -> Int { covers.count(it => used.has(it) and @at(it) is none) }
+pub fn Job.lifts(self, used: [Size]) -> Int {
+  covers.count(it => used.has(it) and not @seen.any(seen => seen.point == it))
+}
 
 // The fewest lifts with which one or two listed covers reach every suspect metre.
 pub fn Job.fewest_lifts(self) -> Int? {
@@ -137,7 +193,7 @@ pub fn Job.fewest_lifts(self) -> Int? {
 }
 
 // The suspect metres that would be left by one more report.
-pub fn Job.left_by(self, seen: Seen) -> Int { metres_in(explanations(@seen + [seen])) }
+pub fn Job.left_by(self, seen: Seen) -> Int { explanations(@seen + [seen]).size }
 
 pub fn Job.left_at_worst(self, point: Size) -> Int {
   max(@left_by(Seen { point, is_backing_up: true }), @left_by(Seen { point, is_backing_up: false }))
@@ -153,7 +209,7 @@ test "the model gives the answers that are known for the first visit" {
     ],
   }
 
-  expect metres_in(job.suspects()) == 110 and job.shortlist().size == 8
+  expect job.suspects().size == 110 and job.shortlist().size == 8
   expect ["M4", "M17", "M5"].map(cover => job.reach(named(cover))) == [80, 16, 0]
   expect job.hose_for_all(named("M5")) == 110 and job.left_at_worst(named("M4")) == 67
 }

@@ -159,7 +159,7 @@ test "a drill's jet first clears it with just the hose that the blockage is away
   said = tab.texts(css(".cleared p"))[0]
   pipe = model.pipes.first_where(it => said.ends_with(" m below {words.place(it)}."))
     else panic("no such pipe")
-  needed = model.hose_needed(cover, [pipe])
+  needed = model.hose_needed(cover, model.metres_of(pipe))
   metre = needed.find(hose) else panic("that hose doesn't end in this pipe")
   expect said.contains(", {metre + 1} m below ")
 }

@@ -1,7 +1,7 @@
 // Reads the page back, and expects each list, figure and sentence to be true of the plain model.
 import test_tabs { BrowserTab, css }
 import ./crew { draws }
-import ./model { Job, Seen, explanations, hose_needed, metres_in, name, named }
+import ./model { Job, Seen, explanations, hose_needed, name, named }
 import ./survey { sites }
 
 pub fn expect_to_show(tab: BrowserTab, job: Job) {
@@ -51,12 +51,18 @@ fn expect_verdict(tab: BrowserTab, job: Job) {
   } else if suspects.is_empty() {
     "No single blockage explains this"
   } else {
-    "{metres_in(suspects)} m of pipe could hold the blockage"
+    "{suspects.size} m of pipe could hold the blockage"
   }
 
-  expect ticked(tab).sorted_by(it => it.point) == job.seen.sorted_by(it => it.point)
+  expect ticked(tab).sorted_by(it => it.point) == job.seen.filter(it => it.jet is none).sorted_by(it => it.point)
   expect tab.texts(css(".verdict h2")) == [heading]
-  expect draws(tab, "suspect", suspects.map(pipe => sites[pipe].name[..]))
+  pipes = model.pipes.filter(pipe => suspects.any(it => it.pipe == pipe))
+  expect draws(tab, "suspect", pipes.map(pipe => sites[pipe].name[..]))
+  if suspects.is_empty() { return }
+
+  runs = model.count_runs(suspects)
+  extent = if runs == 1 { "from " } else { "in {runs} separate runs: " }
+  expect crew.verdict(tab)[1].starts_with("That's {pipes.size.with_noun("pipe", "pipes")}, {extent}")
 }
 
 fn expect_shortlist(tab: BrowserTab, job: Job) {
@@ -68,7 +74,7 @@ fn expect_shortlist(tab: BrowserTab, job: Job) {
   reaches = rows.map(cover => job.reach(cover))
   expect reaches == reaches.sorted().reversed()
   expect tab.texts(css(".shortlist .reaches"))
-    == reaches.map(it => if it == metres_in(suspects) { "All {it} m" } else { "{it} m" })
+    == reaches.map(it => if it == suspects.size { "All {it} m" } else { "{it} m" })
 
   // The nearest suspect metre begins a metre before the hose is through it.
   away = rows.map(cover => (hose_needed(cover, suspects).min() else panic("no suspects")) - 1)
@@ -106,32 +112,35 @@ fn expect_next_step(tab: BrowserTab, job: Job) {
   expect listed.has(cover) and covers_on_map(tab, ".advised") == [cover]
   expect_hose_laid(tab, job, cover)
   [heading, reason] = tab.texts(css(".next-step :is(h2, .reason)")) else panic("a card has both")
-  if heading == "Lift {name(cover)} and look" {
+  is_up = job.lifts([cover]) == 0
+  look = if is_up { "Look under {name(cover)}, which is already up" } else { "Lift {name(cover)} and look" }
+  expect tab.texts(css(".next-step button")).has("Met nothing") == (heading != look and tab.count(css(".tally")) == 0)
+  if heading == look {
     expect_look(tab, job, cover)
     return
   }
 
   expect heading
-    == if job.at(cover) is none {
+    == if not is_up {
       "Lift {name(cover)} and jet"
     } else {
       "Jet from {name(cover)}, which is already up"
     }
 
-  if job.reach(cover) == metres_in(suspects) {
+  if job.reach(cover) == suspects.size {
     expect reason == "{job.hose_for_all(cover)} m of hose reaches every suspect pipe from here."
     expect job.lifts([cover]) == job.fewest_lifts()
     return
   }
 
-  part = "The hose reaches {job.reach(cover)} of the {metres_in(suspects)} m from here."
+  part = "The hose reaches {job.reach(cover)} of the {suspects.size} m from here."
   if covers_in(reason) is [second] {
     expect reason == "{part} If that doesn't clear it, {name(second)} reaches the rest."
     expect listed.has(second) and job.reach_it_together(cover, second)
     expect job.lifts([cover, second]) == job.fewest_lifts()
   } else {
     expect reason == "{part} Looking under another listed cover wouldn't narrow it down."
-    expect listed.all(other => job.left_at_worst(other) == metres_in(suspects))
+    expect listed.all(other => job.left_at_worst(other) == suspects.size)
     expect listed.all(
       other => (-job.reach(cover), job.lifts([cover])) <= (-job.reach(other), job.lifts([other]))
     )
@@ -144,8 +153,8 @@ fn expect_next_step(tab: BrowserTab, job: Job) {
 fn expect_look(tab: BrowserTab, job: Job, cover: Size) {
   expect (job.fewest_lifts() else 2) == 2
   for other in job.shortlist() {
-    expect job.reach(other) < metres_in(job.suspects())
-    expect job.left_at_worst(cover) <= job.left_at_worst(other)
+    expect job.reach(other) < job.suspects().size
+    expect (job.left_at_worst(cover), job.lifts([cover])) <= (job.left_at_worst(other), job.lifts([other]))
   }
 
   // In a drill the page does the looking, so there are no buttons for it.
@@ -182,7 +191,7 @@ pub fn expect_card(tab: BrowserTab, job: Job, cover: Size) {
   if suspects.is_empty() {
     expect said.is_empty()
   } else if hose_needed(cover, suspects).filter(it => it <= job.hose).max() is some(paid_out) {
-    reached = "Reaches {job.reach(cover)} of {metres_in(suspects)} m, with {paid_out} m of hose."
+    reached = "Reaches {job.reach(cover)} of {suspects.size} m, with {paid_out} m of hose."
     expect said == [if job.allows(cover) { reached } else { "{reached} Your filters rule it out." }]
   } else {
     expect said == ["A {job.hose} m hose reaches no suspect pipe from here."]
@@ -196,8 +205,8 @@ fn without(seen: [Seen], left_out: Seen) -> List<Seen> { seen.filter(it => it !=
 // A conflict can be split into clashes in several ways, so this checks the ones that are shown.
 fn expect_clashes(tab: BrowserTab, job: Job) {
   clashes = List.filled_by(tab.count(css(".clash")), i => {
-    tab.texts(css(".clash:nth-of-type({i + 1}) b"))
-      .map(site => job.at(named(site)) else panic("nobody reported this"))
+    tab.texts(css(".clash:nth-of-type({i + 1}) li"))
+      .map(row => job.seen.first_where(it => row.starts_with(row_for(it))) else panic("nobody reported this"))
   })
 
   expect clashes.is_empty() == not job.is_in_conflict()
@@ -207,15 +216,19 @@ fn expect_clashes(tab: BrowserTab, job: Job) {
   var marked = job.seen.filter(it => not rest.has(it))
   for i, clash in clashes {
     expect not agree(clash) and clash.all(member => agree(without(clash, member)))
-    others = rest.filter(it => clash.any(member => not agree(without(clash, member) + [it])))
+    others = rest.filter(it => clash.any(member => is_like(member, it) and not agree(without(clash, member) + [copy it])))
     marked.extend(others.filter(it => not marked.has(it)))
     said = tab.texts(css(".clash:nth-of-type({i + 1}) > p"))
-    if others.is_empty() {
-      expect said == [sentence_for(clash)]
-    } else {
-      names = others.map(it => name(it.point)).join(", ")
-      expect said == [sentence_for(clash), "In conflict in the same way: {names}."]
+    var expected: List<Text> = [sentence_for(clash)]
+    if clash.any(it => it.jet is not none) {
+      expected.push("The hose may have taken another branch, or passed through a soft blockage.")
     }
+
+    if not others.is_empty() {
+      expected.push("In conflict in the same way: {others.map(title).join(", ")}.")
+    }
+
+    expect said == expected
 
     expect tab.texts(css(".clash:nth-of-type({i + 1}) li:has(small) b"))
       == clash.filter(it => agree(without(job.seen, it))).map(it => name(it.point))
@@ -223,19 +236,42 @@ fn expect_clashes(tab: BrowserTab, job: Job) {
 
   // Whichever clashes those are, the page has to name and ring every report that's in conflict.
   in_conflict = job.in_conflict()
-  expect marked.all(it => in_conflict.has(it)) and tab.count(css(".alarm")) == in_conflict.size
-  also = in_conflict.filter(it => not marked.has(it)).map(it => name(it.point))
+  expect marked.all(it => in_conflict.has(it))
+  expect tab.count(css(".alarm")) == Set.of(in_conflict.map(it => it.point)).size
+  also = in_conflict.filter(it => not marked.has(it)).map(title)
   expect tab.texts(css(".also"))
     == if also.is_empty() { [] } else { ["Also in conflict: {also.join(", ")}."] }
 }
 
+fn is_like(one: Seen, other: Seen) -> Bool {
+  one.is_backing_up == other.is_backing_up and (one.jet is none) == (other.jet is none)
+}
+
+pub fn title(seen: Seen) -> Text {
+  if seen.jet is some(length) { "the {length} m jet from {name(seen.point)}" } else { name(seen.point) }
+}
+
+pub fn row_for(seen: Seen) -> Text {
+  if seen.jet is some(length) { return "{name(seen.point)} jet of {length} m met nothing" }
+  "{name(seen.point)} {if seen.is_backing_up { "backing up" } else { "running freely" }}"
+}
+
 fn sentence_for(clash: [Seen]) -> Text {
-  [free] = clash.filter(it => not it.is_backing_up) else panic("a clash has one free point")
   cause = match clash.filter(it => it.is_backing_up).map(it => name(it.point)) {
     [one] => "{one} is backing up, so the blockage is downstream of it."
     [one, other] => "{one} and {other} are backing up, so the blockage is downstream of both."
     else => panic("a clash has one or two backups")
   }
 
-  "{cause} But {name(free.point)} runs freely through all of those pipes."
+  var jets = clash.filter(it => it.jet is not none).map(title)
+  last = jets.pop()
+  all_jets = last.map(it => if jets.is_empty() { it } else { "{jets.join(", ")} and {it}" })
+  free = clash.filter(it => not it.is_backing_up and it.jet is none).map(title)
+  match (free.size, all_jets) {
+    (1, none) => "{cause} But {free[0]} runs freely through all of those pipes."
+    (1, some(named_jets)) =>
+      "{cause} But {free[0]} runs freely through some of those pipes, and {named_jets} went through the rest."
+    (0, some(named_jets)) => "{cause} But {named_jets} went through all of those pipes."
+    else => panic("a clash has one free point, or else jets")
+  }
 }

@@ -8,7 +8,13 @@ import ./screen
 with test_tabs
 
 // Reports made at random would nearly always conflict, so most tell the truth about `blocked`.
-type Session { tab: BrowserTab, dice: random.Rng, blocked: Size, job: Job = Job {} }
+type Session {
+  tab: BrowserTab,
+  dice: random.Rng,
+  blocked: Size,
+  job: Job = Job {},
+  has_jets: Bool = false,
+}
 
 fn begin(seed: Int) -> Session {
   var session = Session { tab: new_job(), dice: random.new(seed), blocked: 1 }
@@ -41,7 +47,7 @@ fn Session.press(edit self, seen: Seen) {
   }
 }
 
-// This answers the green card's question, or takes back a report that's in conflict.
+// This answers the green card, or takes back a report that's in conflict.
 fn Session.do_as_asked(edit self) {
   if @tab.count(css(".outcomes")) > 0 {
     seen = @truth(screen.advised(@tab) else panic("the card names no cover"))
@@ -51,12 +57,33 @@ fn Session.do_as_asked(edit self) {
       )
     )
     @job.press(seen)
-  } else if @dice.choice(@tab.texts(css(".clash b"))) is some(site) {
-    @tab.click("Take back {site}")
-    @job.take_back(model.named(site))
+  } else if @has_jets and screen.advised(@tab) is some(cover) and not @has_jet(cover, @job.hose) {
+    crew.meet_nothing(@tab)
+    @job.miss(cover, @job.hose)
+  } else if @dice.choice(@tab.texts(css(".clash li"))) is some(row) {
+    turn =
+      @job.seen.find_where(it => row.starts_with(screen.row_for(it))) else panic("no such report")
+    wait(1s)
+    @tab.click("Take back {screen.title(@job.seen.remove(turn))}")
   } else {
     @change_the_kit()
   }
+}
+
+// Two jets of one length from one cover read the same, so the screen couldn't tell them apart.
+// village.tests has those.
+fn Session.has_jet(self, cover: Size, length: Int) -> Bool {
+  @job.seen.any(it => it.point == cover and it.jet == length)
+}
+
+fn Session.jet_from_a_card(edit self) {
+  cover = @dice.choice(model.covers.filter(it => @job.reach(it) > 0)) else return
+  length = 1 + @dice.below(@job.hose)
+  if @has_jet(cover, length) { return }
+  crew.jet(@tab, name(cover), "{length}")
+  @job.miss(cover, length)
+  screen.expect_card(@tab, @job, cover)
+  @tab.click("Close {name(cover)}")
 }
 
 fn Session.take_a_call(edit self) {
@@ -94,7 +121,7 @@ fn Session.change_the_kit(edit self) {
 }
 
 fn Session.step(edit self) {
-  match @dice.below(20) {
+  match @dice.below(if @has_jets { 26 } else { 20 }) {
     0 => @take_a_call()
     1 => @tab.reload()
     2 => @press(Seen { point: @one_of(model.properties), is_backing_up: true })
@@ -102,7 +129,8 @@ fn Session.step(edit self) {
     4..=5 => @press(@truth(@one_of(model.properties.filter(it => way_out(it).has(@blocked)))))
     6..=9 => @press(@truth(@one_of(model.covers)))
     10..=15 => @do_as_asked()
-    else => @change_the_kit()
+    16..=19 => @change_the_kit()
+    else => @jet_from_a_card()
   }
 }
 
@@ -110,6 +138,16 @@ fn Session.step(edit self) {
 test "the page agrees with a plain model after every step" {
   set_time_limit(120s)
   var session = begin(each(0..8))
+  for _ in 0..20 {
+    session.step()
+    screen.expect_to_show(session.tab, session.job)
+  }
+}
+
+test "the page agrees with the model when jets miss too" {
+  set_time_limit(120s)
+  var session = begin(each(8..14))
+  session.has_jets = true
   for _ in 0..20 {
     session.step()
     screen.expect_to_show(session.tab, session.job)

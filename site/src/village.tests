@@ -1,11 +1,14 @@
 // Runs the rules on the village with generated jobs, without a page.
+import random
 import ./advice
 import ./blockage { Flow, Report }
 import ./conflict
 import ./findings
-import ./model { Job, Seen }
+import ./logbook { Logbook }
+import ./model { Job, Metre, Seen }
 import ./profile
 import ./reach { Hose }
+import ./sewer { Span }
 import ./shortlist { Filters }
 import ./town { network }
 import ./ticks
@@ -34,9 +37,24 @@ test "any job gets the model's answers, with no panic" (
     allows_private: filters.allows_private,
   }
 
+  expect_to_match(reports, job, filters)
+}
+
+fn metres_of(spans: [Span]) -> List<Metre> {
+  spans
+    .sorted_by(span => (span.pipe, span.from))
+    .flat_map(span => List.filled_by(span.length(), i => Metre {
+      pipe: span.pipe,
+      number: span.from + i + 1,
+    }))
+}
+
+fn expect_to_match(reports: [Report], job: Job, filters: Filters) {
   suspects = findings.verdict(network, reports).suspects()
-  listed = shortlist.shortlist(network, town.covers, suspects, hose, filters)
-  expect suspects == job.suspects().map(pipe => network.whole(pipe))
+  listed = shortlist.shortlist(network, town.covers, suspects, job.hose, filters)
+  expect metres_of(suspects) == job.suspects()
+  expect network.runs(suspects).size == model.count_runs(job.suspects())
+  expect listed.all(it => it.metres == job.reach(it.cover.point))
   expect listed.map(it => it.cover.point).sorted() == job.shortlist()
   expect (advice.advise(network, reports, suspects, listed) is none) == listed.is_empty()
   expect conflict.all_in_conflict(network, reports).map(it => it.point)
@@ -47,5 +65,37 @@ test "any job gets the model's answers, with no panic" (
     for it in listed {
       expect profile.reached(network, way, it.stretches).sum(((from, to)) => to - from) == it.metres
     }
+  }
+}
+
+// The ticks mostly tell the truth about one pipe, so that there are suspects to jet.
+test "a job with jets gets the model's answers after every change" (seed: u16) {
+  set_time_limit(120s)
+  var dice = random.new(seed), book = Logbook { ticks: Map() }, job = Job {}
+  caller = model.properties[dice.below(model.properties.size)]
+  blocked = model.way_out(caller)[dice.below(model.way_out(caller).size)]
+  for _ in 0..9 {
+    in_reach = job.shortlist()
+    match dice.below(10) {
+      0 if not job.seen.is_empty() => {
+        turn = dice.below(job.seen.size)
+        book.take_back(book.reports()[turn])
+        _ = job.seen.remove(turn)
+      }
+      1..=6 if not in_reach.is_empty() => {
+        (cover, length) = (in_reach[dice.below(in_reach.size)], min(1 + dice.below(60), 40))
+        _ = book.record_jet(findings.verdict(network, book.reports()).suspects(), cover, length)
+        job.miss(cover, length)
+      }
+      else => {
+        point = if job.has_backup() { model.covers[dice.below(model.covers.size)] } else { caller }
+        is_backing_up = model.way_out(point).has(blocked) or dice.below(8) == 0
+        book.set_tick(point, if is_backing_up { :backing_up } else { :running_freely })
+        job.take_back(point)
+        job.press(Seen { point, is_backing_up })
+      }
+    }
+
+    expect_to_match(book.reports(), job, Filters {})
   }
 }
