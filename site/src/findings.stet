@@ -35,6 +35,19 @@ pub fn Verdict.suspects(self) -> List<Span> {
   if self is :narrowed(suspects) { suspects } else { [] }
 }
 
+// The verdict's length, without the search for its clashes. This is none until something backs up.
+pub fn metres_left(network: Sewer, reports: [Report]) -> Int? {
+  require network.size() > 1
+  claim match verdict(network, reports) {
+    :no_backups => result is none
+    :narrowed(suspects) => result is some(metres) and metres > 0 and metres == sewer.metres_in(suspects)
+    :in_conflict(_) => result == 0
+  }
+
+  if not reports.any(report => report.flow() == :backing_up) { return none }
+  sewer.total_length(blockage.suspects(network, reports))
+}
+
 // The page takes its suspects from the verdict, so this says the brief's rule of that.
 pub proof fn the_verdict_has_just_the_suspects(network: Sewer, reports: [Report]) {
   require network.size() > 1

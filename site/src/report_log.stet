@@ -4,34 +4,32 @@ import ./blockage { Report }
 import ./findings
 import ./job
 import ./practice
-import ./sewer
 import ./town { network }
 import ./words
 
 pub view ReportLog() {
-  live verdicts =
-    List.filled_by(job.reports.size, i => findings.verdict(network, job.reports[..i + 1]))
-  live most = @verdicts.map(verdict => sewer.total_length(verdict.suspects())).max() else 0
+  live lengths =
+    List.filled_by(job.reports.size, i => findings.metres_left(network, job.reports[..i + 1]))
+  live most = @lengths.filter_map(left => left).max() else 0
 
   if job.reports.is_empty() { <p class="nothing">"Nothing has been ticked yet."</p> }
   <ol class="log" tabindex="-1">
     for i, report in job.reports key report {
-      <Entry report={report} verdict={@verdicts[i]} most={@most}/>
+      <Entry report={report} left={@lengths[i]} most={@most}/>
     }
   </ol>
 }
 
-view Entry(report: Report, verdict: findings.Verdict, most: Int) {
+view Entry(report: Report, left: Int?, most: Int) {
   name = town.name(report.point)
-  metres = sewer.total_length(verdict.suspects())
 
   <li data-flow={report.flow()?.name else "jetted"}>
     <span class="seen"><b>{name}</b>" {words.finding(report)}"</span>
     <span class="left">
-      match verdict {
-        :no_backups => "No backup yet"
-        :in_conflict(_) => <span class="danger">"Conflict"</span>
-        :narrowed(_) => {
+      match left {
+        none => "No backup yet"
+        some(0) => <span class="danger">"Conflict"</span>
+        some(metres) => {
           "{metres} m left"
           <i style.width="{metres * 100 / max(most, 1)}%"></i>
         }
