@@ -40,7 +40,8 @@ pub fn metres_left(network: Sewer, reports: [Report]) -> Int? {
   require network.size() > 1
   claim match verdict(network, reports) {
     :no_backups => result is none
-    :narrowed(suspects) => result is some(metres) and metres > 0 and metres == sewer.metres_in(suspects)
+    :narrowed(suspects) =>
+      result is some(metres) and metres > 0 and metres == sewer.metres_in(suspects)
     :in_conflict(_) => result == 0
   }
 

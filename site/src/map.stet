@@ -13,9 +13,16 @@ import ./town { network }
 
 pub view Map() {
   <Zoomable label="Map of the sewer" most={4.0} class="map">
-    <svg viewBox="0 0 1000 660" role="group" aria-label="Nether Soaking" class.has-jets={not answer.jetted.is_empty()}>
+    <svg
+      viewBox="0 0 1000 660"
+      role="group"
+      aria-label="Nether Soaking"
+      class.has-jets={not answer.jetted.is_empty()}
+    >
       <Scenery/>
-      if not answer.jetted.is_empty() { <path class="jetted" d={outline(answer.jetted.map(ends))}/> }
+      if not answer.jetted.is_empty() {
+        <path class="jetted" d={outline(answer.jetted.map(ends))}/>
+      }
       // Each pipe is drawn over those that drain into it.
       for pipe in town.points[1..].reversed() key pipe { <Pipe pipe={pipe}/> }
       if answer.hose_laid is some(listed) { <LaidHose stretches={listed.stretches}/> }

@@ -54,7 +54,8 @@ fn expect_verdict(tab: BrowserTab, job: Job) {
     "{suspects.size} m of pipe could hold the blockage"
   }
 
-  expect ticked(tab).sorted_by(it => it.point) == job.seen.filter(it => it.jet is none).sorted_by(it => it.point)
+  expect ticked(tab).sorted_by(it => it.point)
+    == job.seen.filter(it => it.jet is none).sorted_by(it => it.point)
   expect tab.texts(css(".verdict h2")) == [heading]
   pipes = model.pipes.filter(pipe => suspects.any(it => it.pipe == pipe))
   expect draws(tab, "suspect", pipes.map(pipe => sites[pipe].name[..]))
@@ -62,7 +63,8 @@ fn expect_verdict(tab: BrowserTab, job: Job) {
 
   runs = model.count_runs(suspects)
   extent = if runs == 1 { "from " } else { "in {runs} separate runs: " }
-  expect crew.verdict(tab)[1].starts_with("That's {pipes.size.with_noun("pipe", "pipes")}, {extent}")
+  expect crew.verdict(tab)[1]
+    .starts_with("That's {pipes.size.with_noun("pipe", "pipes")}, {extent}")
 }
 
 fn expect_shortlist(tab: BrowserTab, job: Job) {
@@ -113,8 +115,14 @@ fn expect_next_step(tab: BrowserTab, job: Job) {
   expect_hose_laid(tab, job, cover)
   [heading, reason] = tab.texts(css(".next-step :is(h2, .reason)")) else panic("a card has both")
   is_up = job.lifts([cover]) == 0
-  look = if is_up { "Look under {name(cover)}, which is already up" } else { "Lift {name(cover)} and look" }
-  expect tab.texts(css(".next-step button")).has("Met nothing") == (heading != look and tab.count(css(".tally")) == 0)
+  look = if is_up {
+    "Look under {name(cover)}, which is already up"
+  } else {
+    "Lift {name(cover)} and look"
+  }
+
+  expect tab.texts(css(".next-step button")).has("Met nothing")
+    == (heading != look and tab.count(css(".tally")) == 0)
   if heading == look {
     expect_look(tab, job, cover)
     return
@@ -154,7 +162,8 @@ fn expect_look(tab: BrowserTab, job: Job, cover: Size) {
   expect (job.fewest_lifts() else 2) == 2
   for other in job.shortlist() {
     expect job.reach(other) < job.suspects().size
-    expect (job.left_at_worst(cover), job.lifts([cover])) <= (job.left_at_worst(other), job.lifts([other]))
+    expect (job.left_at_worst(cover), job.lifts([cover]))
+      <= (job.left_at_worst(other), job.lifts([other]))
   }
 
   // In a drill the page does the looking, so there are no buttons for it.
@@ -205,8 +214,10 @@ fn without(seen: [Seen], left_out: Seen) -> List<Seen> { seen.filter(it => it !=
 // A conflict can be split into clashes in several ways, so this checks the ones that are shown.
 fn expect_clashes(tab: BrowserTab, job: Job) {
   clashes = List.filled_by(tab.count(css(".clash")), i => {
-    tab.texts(css(".clash:nth-of-type({i + 1}) li"))
-      .map(row => job.seen.first_where(it => row.starts_with(row_for(it))) else panic("nobody reported this"))
+    tab.texts(css(".clash:nth-of-type({i + 1}) li")).map(
+      row => job.seen.first_where(it => row.starts_with(row_for(it)))
+        else panic("nobody reported this")
+    )
   })
 
   expect clashes.is_empty() == not job.is_in_conflict()
@@ -216,7 +227,11 @@ fn expect_clashes(tab: BrowserTab, job: Job) {
   var marked = job.seen.filter(it => not rest.has(it))
   for i, clash in clashes {
     expect not agree(clash) and clash.all(member => agree(without(clash, member)))
-    others = rest.filter(it => clash.any(member => is_like(member, it) and not agree(without(clash, member) + [copy it])))
+    others = rest.filter(
+      it => clash.any(
+        member => is_like(member, it) and not agree(without(clash, member) + [copy it])
+      )
+    )
     marked.extend(others.filter(it => not marked.has(it)))
     said = tab.texts(css(".clash:nth-of-type({i + 1}) > p"))
     var expected: List<Text> = [sentence_for(clash)]
@@ -248,7 +263,11 @@ fn is_like(one: Seen, other: Seen) -> Bool {
 }
 
 pub fn title(seen: Seen) -> Text {
-  if seen.jet is some(length) { "the {length} m jet from {name(seen.point)}" } else { name(seen.point) }
+  if seen.jet is some(length) {
+    "the {length} m jet from {name(seen.point)}"
+  } else {
+    name(seen.point)
+  }
 }
 
 pub fn row_for(seen: Seen) -> Text {
@@ -269,8 +288,7 @@ fn sentence_for(clash: [Seen]) -> Text {
   free = clash.filter(it => not it.is_backing_up and it.jet is none).map(title)
   match (free.size, all_jets) {
     (1, none) => "{cause} But {free[0]} runs freely through all of those pipes."
-    (1, some(named_jets)) =>
-      "{cause} But {free[0]} runs freely through some of those pipes, and {named_jets} went through the rest."
+    (1, some(named_jets)) => "{cause} But {free[0]} runs freely through some of those pipes, and {named_jets} went through the rest."
     (0, some(named_jets)) => "{cause} But {named_jets} went through all of those pipes."
     else => panic("a clash has one free point, or else jets")
   }

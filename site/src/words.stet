@@ -73,14 +73,18 @@ pub fn objections(cover: Cover, filters: Filters) -> Text {
 
 // logbook.stet proves that a clash of ticks has one point that runs freely, and one or two backups.
 pub fn why_they_clash(clash: [Report]) -> Text {
-  (backups, free, jets) = (names(clash, :backing_up), names(clash, :running_freely), names(clash, none))
+  (backups, free, jets) =
+    (names(clash, :backing_up), names(clash, :running_freely), names(clash, none))
   cause = match clash.count(report => report.flow() == :backing_up) {
     0 => return "Between them, these reports rule out every metre of the sewer."
     1 => "{backups} is backing up, so the blockage is downstream of it."
     else => "{backups} are backing up, so the blockage is downstream of both."
   }
 
-  if jets.is_empty() { return "{cause} But {free} runs freely through all of those pipes." }
+  if jets.is_empty() {
+    return "{cause} But {free} runs freely through all of those pipes."
+  }
+
   if free.is_empty() { return "{cause} But {jets} went through all of those pipes." }
   "{cause} But {free} runs freely through some of those pipes, and {jets} went through the rest."
 }
@@ -97,5 +101,9 @@ expect extent([network.whole(town.point("M1"))]) == "1 pipe, from M1 down to the
 expect extent(["M13", "J7"].map(site => network.whole(town.point(site))))
   == "2 pipes, from the junction by 4 Orchard Road down to the junction by 2 Orchard Road"
 
-expect extent([(20, 29), (9, 12), (0, 5)].map(((from, to)) => Span { pipe: town.point("M12"), from, to }))
+expect extent([(20, 29), (9, 12), (0, 5)].map(((from, to)) => Span {
+  pipe: town.point("M12"),
+  from,
+  to,
+}))
   == "1 pipe, in 3 separate runs: from M12 down to 5 m below M12, from 9 m below M12 down to 12 m below M12, and from 20 m below M12 down to M4"
