@@ -236,6 +236,8 @@ pub proof fn a_look_leaves_what_is_promised(
     more.has(report) == (reports.has(report) or report == blockage.tick(point, flow))
   }
 
+  require blockage.jetted(more) == blockage.jetted(reports)
+
   spec seen = blockage.tick(point, flow)
   spec before = blockage.suspects(network, reports)
   spec after = blockage.suspects(network, more)

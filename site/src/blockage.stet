@@ -84,6 +84,11 @@ pub fn jetted(reports: [Report]) -> List<Span> {
     is_in(result, place) == reports.any(report => report.has_jetted(place))
   }
 
+  claim every span: Span {
+    result.has(span)
+      == reports.any(report => report.finding is :met_nothing(jet) and jet.ruled_out.has(span))
+  }
+
   var found = List<Span>()
   for report in reports {
     if report.finding is :met_nothing(jet) { found.extend(jet.ruled_out) }
@@ -97,9 +102,31 @@ pub fn suspects(network: Sewer, reports: [Report]) -> List<Span> {
   claim every place: Place { is_in(result, place) == explains(network, place, reports) }
   claim result.all(span => network.has_span(span)) and sewer.are_in_order(result)
 
-  ruled_out = jetted(reports)
+  claim every span: Span {
+    result.has(span)
+      == (explains_ticks(network, span.pipe, reports)
+        and network.rest_of(span.pipe, jetted(reports)).has(span))
+  }
+
+  (pipes, ruled_out) = (suspect_pipes(network, reports), jetted(reports))
   var found = List<Span>()
-  for pipe in suspect_pipes(network, reports) { found.extend(network.rest_of(pipe, ruled_out)) }
+  for done, pipe in pipes {
+    invariant every span: Span {
+      found.has(span)
+        == (pipes[..done].has(span.pipe) and network.rest_of(span.pipe, ruled_out).has(span))
+    }
+
+    invariant every place: Place {
+      is_in(found, place)
+        == (pipes[..done].has(place.pipe)
+          and network.has_place(place)
+          and not is_in(ruled_out, place))
+    }
+
+    invariant sewer.are_in_order(found)
+
+    found.extend(network.rest_of(pipe, ruled_out))
+  }
 
   found
 }
@@ -117,7 +144,15 @@ pub proof fn a_metre_is_suspect_until_it_is_jetted(
 
 pub proof fn ticks_alone_leave_whole_pipes(network: Sewer, reports: [Report]) {
   require not reports.any(report => report.is_jet())
-  claim every span in suspects(network, reports) { span == network.whole(span.pipe) }
+  claim every span in suspects(network, reports) {
+    span == network.whole(span.pipe) and explains_ticks(network, span.pipe, reports)
+  }
+
+  claim every pipe: Size {
+    if explains_ticks(network, pipe, reports) {
+      suspects(network, reports).has(network.whole(pipe))
+    }
+  }
 }
 
 pub proof fn suspects_are_below_every_backup(network: Sewer, reports: [Report]) {
@@ -161,7 +196,16 @@ pub proof fn a_new_tick_filters_the_suspects(
     more.has(report) == (reports.has(report) or report == tick(point, flow))
   }
 
+  require jetted(more) == jetted(reports)
   claim suspects(network, more) == left_by(network, suspects(network, reports), point, flow)
+
+  prove every pipe: Size {
+    explains_ticks(network, pipe, more)
+      == (explains_ticks(network, pipe, reports)
+        and is_downstream(network, pipe, point) == (flow == :backing_up))
+  } by {
+    prove more.has(tick(point, flow))
+  }
 
   same_members_sorted(
     suspects(network, more),

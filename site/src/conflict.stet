@@ -46,7 +46,10 @@ fn without(reports: [Report], left_out: Report) -> List<Report> {
 pub fn agree(network: Sewer, reports: [Report]) -> Bool {
   claim result == can_agree(network, reports)
 
-  not suspects(network, reports).is_empty()
+  found = suspects(network, reports)
+  prove every span in found { explains(network, span.lowest(), reports) }
+
+  not found.is_empty()
 }
 
 // Leaves out each report that the conflict doesn't need. It tries the oldest first, so the clash
@@ -110,7 +113,10 @@ pub fn clashes(network: Sewer, reports: [Report]) -> List<List<Report>> {
     }
 
     // A clash is never empty, so fewer reports are left each time.
-    prove rest.any(report => clash.has(report)) by { prove rest.has(clash[0]) }
+    prove rest.any(report => clash.has(report)) by {
+      prove not explains(network, Place { pipe: 1, metre: 1 }, clash)
+      prove rest.has(clash[0])
+    }
 
     rest.retain(report => not clash.has(report))
     found.push(clash)
@@ -203,17 +209,85 @@ pub fn all_in_conflict(network: Sewer, reports: [Report]) -> List<Report> {
     result.has(report) == (reports.has(report) and spoils_others(network, reports, report))
   }
 
-  groups = places_to_try(network, reports)
-    .map(place => suspects(network, caused_by(network, place, reports)))
+  places = places_to_try(network, reports)
+  prove every place: Place {
+    if network.has_place(place) {
+      any tried in places { causes_as_many(network, reports, tried, place) }
+    }
+  } by {
+    a_tried_place_causes_as_many(network, reports, place)
+  }
+
+  groups = places.map(place => suspects(network, caused_by(network, place, reports)))
+  prove every report in reports {
+    every i in 0..places.size {
+      groups[i].all(span => rules_out(network, report, span))
+        == spoils(network, caused_by(network, places[i], reports), report)
+    }
+  }
+
+  prove every report in reports {
+    every place: Place {
+      every tried in places {
+        if causes_as_many(network, reports, tried, place)
+            and spoils(network, caused_by(network, place, reports), report) {
+          spoils(network, caused_by(network, tried, reports), report)
+        }
+      }
+    }
+  }
+
+  prove every report in reports {
+    spoils_others(network, reports, report) == any i in 0..places.size {
+      spoils(network, caused_by(network, places[i], reports), report)
+    }
+  }
+
   reports.filter(report => groups.any(spans => spans.all(span => rules_out(network, report, span))))
 }
 
 // The top of each pipe, and the metre below each jetted span. A blockage anywhere else causes no
 // more of the reports than one in the metre above it.
 fn places_to_try(network: Sewer, reports: [Report]) -> List<Place> {
+  claim every place: Place {
+    result.has(place)
+      == (network.has_place(place)
+        and (place.metre == 1
+          or blockage.jetted(reports)
+            .any(span => span.pipe == place.pipe and span.to + 1 == place.metre)))
+  }
+
   tops = List.filled_by(network.size(), pipe => Place { pipe, metre: 1 })
   below_jets = blockage.jetted(reports).map(span => Place { pipe: span.pipe, metre: span.to + 1 })
   (tops + below_jets).filter(place => network.has_place(place))
+}
+
+spec fn causes_as_many(network: Sewer, reports: [Report], place: Place, other: Place) -> Bool {
+  every report in reports {
+    fits(network, place, report) or not fits(network, other, report)
+  }
+}
+
+proof fn a_tried_place_causes_as_many(network: Sewer, reports: [Report], place: Place) {
+  require network.has_place(place)
+  decreases place.metre
+  claim any tried in places_to_try(network, reports) {
+    causes_as_many(network, reports, tried, place)
+  }
+
+  if not places_to_try(network, reports).has(place) {
+    above = Place { ..place, metre: place.metre - 1 }
+    prove every report in reports {
+      if report.finding is :met_nothing(jet) {
+        every span in jet.ruled_out {
+          blockage.jetted(reports).has(span) and (span.has(place) or not span.has(above))
+        }
+      }
+    }
+
+    prove causes_as_many(network, reports, above, place)
+    a_tried_place_causes_as_many(network, reports, above)
+  }
 }
 
 fn rules_out(network: Sewer, report: Report, span: Span) -> Bool {
@@ -261,6 +335,8 @@ proof fn a_clash_has_the_usual_shape(network: Sewer, reports: [Report], clash: [
   if free.size > 1 {
     one_of_two_is_spare(network, clash, backups[0], free[0], free[1])
   }
+
+  prove every pipe: Size { not explains(network, Place { pipe, metre: 1 }, clash) }
 }
 
 // A backup puts the blockage along one line of pipes. Two like reports cut that line from the same
@@ -273,7 +349,7 @@ proof fn one_of_two_is_spare(
   b: Report,
 ) {
   require clash.has(backup) and clash.has(a) and clash.has(b) and backup.flow() == :backing_up
-  require a.flow() == b.flow() and a != b and a != backup and b != backup
+  require not a.is_jet() and a.flow() == b.flow() and a != b and a != backup and b != backup
   claim not is_clash(network, clash)
 
   prove every p: Size {

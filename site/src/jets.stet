@@ -12,7 +12,12 @@ pub fn missed(network: Sewer, suspects: [Span], cover: Size, length: Hose) -> Re
   }
 
   claim if result is some(report) {
-    report.point == cover and report.finding is :met_nothing(jet) and jet.length == length
+    report.point == cover
+      and report.finding is :met_nothing(jet)
+      and jet.length == length
+      and not jet.ruled_out.is_empty()
+      and length > 0
+      and jet.ruled_out.all(span => network.has_span(span))
   }
 
   claim if result is some(report) {

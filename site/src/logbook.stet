@@ -71,6 +71,11 @@ pub fn Logbook.record_jet(edit self, shown: [Span], cover: Size, length: Hose) -
   require town.cover_at(cover) is not none
   claim identical(@ticks, old @ticks)
   claim if not result { @jets == old @jets }
+  claim result == any place: Place {
+    is_in(shown, place)
+      and is_in((old self).suspects(), place)
+      and hose_needed(network, cover, place.pipe, place.metre) <= length
+  }
 
   // What's read back is the old jets, and then one that rules out just the right metres.
   claim if result {
@@ -88,6 +93,8 @@ pub fn Logbook.record_jet(edit self, shown: [Span], cover: Size, length: Hose) -
 
   report = jets.missed(network, sewer.overlap(shown, @suspects()), cover, length) else return false
   :met_nothing(jet) = report.finding else panic("a miss is a jet")
+  proof town.names_lead_back()
+
   @jets.push(SavedJet {
     cover: town.name(cover),
     length,
@@ -99,6 +106,8 @@ pub fn Logbook.record_jet(edit self, shown: [Span], cover: Size, length: Hose) -
     ticks_before: ticks.reports(@ticks).size,
   })
 
+  prove @jets[@jets.size - 1].ruled_out.filter_map(saved => saved.span()) == jet.ruled_out
+  prove @jets[@jets.size - 1].report() == report
   true
 }
 

@@ -1,6 +1,6 @@
 // How far a hose gets into a pipe, when it's fed in at a cover.
 import ./route { Route, distance, is_route, route_length }
-import ./sewer { Sewer, Span }
+import ./sewer { Place, Sewer, Span, is_in }
 
 pub const longest_hose = 999
 
@@ -168,5 +168,20 @@ pub proof fn reaches_all_by_far_ends(network: Sewer, cover: Size, spans: [Span],
     ) == to_nearer_end(network, cover, span) + span.length()
   } by {
     route.far_end_is_a_length_further(network, cover, span.pipe)
+  }
+}
+
+// A hose gets into a span just when it gets through the metre at one of its ends.
+pub proof fn in_reach_by_the_metre(network: Sewer, cover: Size, spans: [Span], hose: Hose) {
+  require spans.all(span => network.has_span(span))
+  claim spans.any(span => in_reach(network, cover, span, hose) > 0) == any place: Place {
+    is_in(spans, place) and hose_needed(network, cover, place.pipe, place.metre) <= hose
+  }
+
+  if spans.first_where(span => in_reach(network, cover, span, hose) > 0) is some(span) {
+    (top, bottom) = (Place { pipe: span.pipe, metre: span.from + 1 }, span.lowest())
+    prove is_in(spans, top) and is_in(spans, bottom)
+    prove hose_needed(network, cover, top.pipe, top.metre) <= hose
+      or hose_needed(network, cover, bottom.pipe, bottom.metre) <= hose
   }
 }

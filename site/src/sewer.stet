@@ -44,6 +44,8 @@ pub fn Span.length(self) -> Int { @to - @from }
 
 pub fn Span.has(self, place: Place) -> Bool { place.pipe == @pipe and @from < place.metre <= @to }
 
+pub fn Span.lowest(self) -> Place { Place { pipe: @pipe, metre: @to } }
+
 pub fn Sewer.has_span(self, span: Span) -> Bool {
   @has_pipe(span.pipe) and span.to <= @length(span.pipe)
 }
@@ -72,12 +74,30 @@ pub fn Sewer.rest_of(self, pipe: Size, taken: [Span]) -> List<Span> {
   }
 
   claim result.all(span => span.pipe == pipe and @has_span(span)) and are_in_order(result)
+  claim if taken.is_empty() { result == [@whole(pipe)] }
 
   here = taken.filter(span => span.pipe == pipe)
   if here.is_empty() { return [@whole(pipe)] }
 
   var found = List<Span>(), to = @length(pipe)
   for metre in reverse 0..=@length(pipe) {
+    // The metres below `to` are done, and none of those from here down to it is taken.
+    invariant metre <= to <= @length(pipe) and (metre >= 0 or to == -1)
+    invariant every place: Place {
+      is_in(found, place)
+        == (place.pipe == pipe
+          and @has_place(place)
+          and place.metre > to
+          and not is_in(here, place))
+    }
+
+    invariant every place: Place {
+      if place.pipe == pipe and metre < place.metre <= to { not is_in(here, place) }
+    }
+
+    invariant found.all(span => span.pipe == pipe and @has_span(span) and span.from > to)
+      and are_in_order(found)
+
     if metre == 0 or is_in(here, Place { pipe, metre }) {
       if metre < to { found.push(Span { pipe, from: metre, to }) }
       to = metre - 1

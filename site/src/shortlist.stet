@@ -200,6 +200,18 @@ pub proof fn a_new_report_adds_no_cover(
   spec before = shortlist(network, covers, blockage.suspects(network, reports), hose, filters)
   spec after = shortlist(network, covers, blockage.suspects(network, more), hose, filters)
   claim every listed in after { before.any(earlier => earlier.cover == listed.cover) }
+
+  prove every listed in after {
+    belongs(network, listed.cover, blockage.suspects(network, reports), hose, filters)
+  } by {
+    reach.in_reach_by_the_metre(network, listed.cover.point, blockage.suspects(network, more), hose)
+    reach.in_reach_by_the_metre(
+      network,
+      listed.cover.point,
+      blockage.suspects(network, reports),
+      hose,
+    )
+  }
 }
 
 // "Away" is the distance along the pipes to the nearest suspect, even one that's out of reach.

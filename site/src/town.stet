@@ -109,3 +109,10 @@ pub proof fn reports_of_one_kind_agree(reports: [Report]) {
     reports.filter(report => report.flow() == :running_freely),
   )
 }
+
+// So a site that's saved by its name is the same site when it's read back.
+pub proof fn names_lead_back() {
+  claim every point in 0..sites.size { find(name(point)) == point }
+
+  prove sites.all_distinct(site => site.name)
+}
