@@ -123,6 +123,7 @@ pub fn suspects(network: Sewer, reports: [Report]) -> List<Span> {
           and not is_in(ruled_out, place))
     }
 
+    // The pipes come in order, and so do the spans of each.
     invariant sewer.are_in_order(found)
 
     found.extend(network.rest_of(pipe, ruled_out))

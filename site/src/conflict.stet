@@ -115,7 +115,6 @@ pub fn clashes(network: Sewer, reports: [Report]) -> List<List<Report>> {
     // A clash is never empty, so fewer reports are left each time.
     prove rest.any(report => clash.has(report)) by {
       prove not explains(network, Place { pipe: 1, metre: 1 }, clash)
-      prove rest.has(clash[0])
     }
 
     rest.retain(report => not clash.has(report))
@@ -285,7 +284,6 @@ proof fn a_tried_place_causes_as_many(network: Sewer, reports: [Report], place: 
       }
     }
 
-    prove causes_as_many(network, reports, above, place)
     a_tried_place_causes_as_many(network, reports, above)
   }
 }

@@ -64,9 +64,6 @@ pub proof fn the_verdict_has_just_the_suspects(network: Sewer, reports: [Report]
   if not conflict.has_a_jet(reports)
       and reports.first_where(report => report.flow() == :backing_up) is some(backup) {
     blockage.ticks_alone_leave_whole_pipes(network, reports)
-    prove every later in 0..run.size {
-      every earlier in 0..later { run[earlier].pipe < run[later].pipe }
-    }
 
     prove every i in 1..run.size { network.lower_end(run[i].pipe) == run[i - 1].pipe } by {
       blockage.suspects_have_no_gap(network, reports, backup, run[i - 1].pipe, run[i].pipe)

@@ -107,7 +107,6 @@ pub fn Logbook.record_jet(edit self, shown: [Span], cover: Size, length: Hose) -
   })
 
   prove @jets[@jets.size - 1].ruled_out.filter_map(saved => saved.span()) == jet.ruled_out
-  prove @jets[@jets.size - 1].report() == report
   true
 }
 

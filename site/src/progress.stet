@@ -26,8 +26,6 @@ pub proof fn the_advice_lasts_while_the_blockage_is_in_reach(
   spec suspects = verdict(network, reports).suspects()
   spec listed = shortlist.shortlist(network, covers, suspects, hose, filters)
   claim advise(network, reports, suspects, listed) is not none
-
-  reach.in_reach_by_the_metre(network, near.point, suspects, hose)
 }
 
 pub proof fn an_advised_jet_that_misses_rules_out_a_metre(
