@@ -28,7 +28,8 @@ The job is saved in the browser, and Ctrl+Z undoes a tick or a jet. **Practice**
 - A cover is in reach if the hose gets at least a metre into a suspect pipe. The shortlist says how much it reaches.
 - Nothing is suspect until something is backing up, and nothing is while the reports conflict.
 - A jet that met nothing rules out the metres that were suspect at that moment and lay within its length of the cover, and no others. The crew is taken to have jetted each way that the suspects lay. Those metres then stay ruled out, whatever happens to the hose, the filters or the other reports.
-- A pipe is counted while any of it is suspect. Every length counts only the metres that are left.
+- In a tab that has missed another's save, a jet rules out only the metres that it showed as suspect and that still are.
+- A pipe is counted while any of it is suspect. Every length counts only the metres that are left. A cover's sign hides the nearest 4 m or so on the map, but the side view and the verdict show them.
 - A cover that has a report is taken to be up already, even one that the crew only saw overflow. So is a jetted cover, which wins a tie for a look, since a jet doesn't say whether it's running freely.
 - The advice looks one step ahead, and can take a lift more than it had to. With a 40 m hose, a call from 4 Weir Walk can take four where three would do.
 - New job and Examples replace the reports without asking. Undo brings them back, but not after a reload, or after another tab has saved anything, even a hose length.
@@ -40,37 +41,43 @@ These are proved of the rules, for any branching sewer, in the calls that return
 
 | Rule | Where |
 |-|-|
-| Every suspect pipe is downstream of all the reported backups, and of no point that runs freely. Once something is backing up, every such pipe is a suspect, so true reports never clear the blocked one. The suspects are one unbroken run. | blockage.stet, findings.stet |
+| Every suspect pipe is downstream of all the reported backups, and of no point that runs freely. Once something is backing up, a metre of such a pipe is suspect just when no jet has ruled it out, so true reports never clear the blocked one. No metre is counted twice. With no jets, the suspects are whole pipes in one unbroken run. | blockage.stet, findings.stet |
+| A jet rules out just the suspects that are within its length of its cover, and is no report if there are none. One that really missed the blockage never rules it out. A length that's accepted is from 1 to the hose's. | jets.stet |
+| While something is backing up, the reports are true and an allowed cover is within the hose's length of the blockage, there's advice. An advised jet that misses can be recorded, and rules out a metre or more. | progress.stet |
 | Reach is measured along an unbroken route of pipes, no other route is shorter, and the hose that's paid out never exceeds the length given. A metre of pipe counts as reached just when it's within that length. | route.stet, reach.stet |
 | The shortlist has exactly the covers that are in reach and pass the filters, those that reach the most first. Each has the metres that it reaches, and "Away" is the distance along the pipes to its nearest suspect. | shortlist.stet |
 | After the first backup, a further report never adds a suspect, or a cover to the shortlist. Changing a report or taking one back may. | blockage.stet, shortlist.stet |
 | Once something is backing up, the verdict is a conflict just when no single blockage explains the reports. Each clash that's named can't be explained, and can be with any one of its reports left out. No report is in two clashes, and those in none agree. | findings.stet, conflict.stet |
 | Every report that's part of any clash is among those in conflict, even where clashes overlap. Each of those can't be explained along with some others that agree. | conflict.stet |
 | The reports "in conflict in the same way" are just those in no clash that could replace a report of their own kind in this one, and still leave it unexplained. | conflict.stet |
-| The cover that's advised is on the shortlist. A look is only advised when no listed cover reaches everything, and no other listed look is sure to leave fewer metres. Whatever it finds, it rules out a pipe and leaves a pipe, and "leaves 67 m" is the length of the suspects once that report is added. | advice.stet |
+| The cover that's advised is on the shortlist. A look is only advised when no listed cover reaches everything, and no other listed look is sure to leave fewer metres. A cover that's up wins a tie. Whatever it finds, it rules out some suspects and leaves some, and "leaves 67 m" is the length of the suspects once that report is added. | advice.stet |
 | If one or two listed covers reach everything with one lift or none, the advice is to jet, and not to look. No listed cover or pair that reaches everything takes fewer lifts than the jets that are advised. If only a part can be reached, no listed cover reaches more, or as much with fewer lifts. | advice.stet |
-| A cover that's said to reach every suspect pipe does, with the length that's named, which is no more than the crew's hose. If a second cover "reaches the rest", it's another cover of the shortlist, and each suspect metre is within the hose's length of one of the two. The card only settles for a part if no listed cover or pair reaches it all, and no listed look is sure to narrow it down. | advice.stet |
+| A cover that's said to reach every suspect pipe reaches every suspect metre, with the length that's named, which is no more than the crew's hose. If a second cover "reaches the rest", it's another cover of the shortlist, and each suspect metre is within the hose's length of one of the two. The card only settles for a part if no listed cover or pair reaches it all, and no listed look is sure to narrow it down. | advice.stet |
 | "A 43 m hose would reach it all from M4" names a cover that passes the filters, and a hose that reaches every suspect metre from it. No shorter hose does from any such cover. If there are suspects and none is named, then no hose up to 999 m would do. | shortlist.stet |
-| A drill's reports never rule out its hidden blockage. A jet clears it just when it's within the hose's length, a look never does, and a cover counts as one lift however often it's used. | drill.stet |
+| A drill's reports never rule out its hidden blockage. A jet clears it just when it's within the hose's length, a look never does, and a cover counts as one lift however often it's used. After a miss, nothing that the jet reached is suspect. | drill.stet |
 
-These two are proved of the village alone, for any ticks, even ones that were saved by hand.
+These three are proved of the village alone, for any ticks and jets, even ones that were saved by hand.
 
 | Rule | Where |
 |-|-|
-| The reports are the ticks, one for each site, less any that the page couldn't have made. Setting a tick changes no other. | ticks.stet |
-| Every clash has one or two backups, and one point that runs freely through all the pipes below them, as its sentence says. That needs one pipe to take all the water, so a survey with a second way into the station fails the proof. | ticks.stet, town.stet, conflict.stet |
+| The reports are the ticks, one for each site, less any that the page couldn't have made, and the saved jets that can be read. Setting a tick changes no other tick, and no jet. Taking back a jet removes no other report. | ticks.stet, logbook.stet |
+| A jet is saved just when it reaches a metre that was shown as suspect and still is. It reads back as ruling out just those metres, and leaves the other reports as they were. | logbook.stet |
+| Every clash of ticks alone has one or two backups, and one point that runs freely through all the pipes below them, as its sentence says. That needs one pipe to take all the water, so a survey with a second way into the station fails the proof. | logbook.stet, town.stet, conflict.stet |
 
 ## What's only tested
 
-- That the page gives the rules the job's own reports, hose and filters, and shows what they return. Eight random sessions of 20 steps work its controls, and after each step the verdict, the suspects, the shortlist, the cards and the clashes are compared with a plain model that shares only the survey with the rules. The seeds are fixed. See sessions.tests, screen.tests and model.tests.
-- That the rules don't panic in the village, on generated ticks, hoses and filters. See village.tests.
+- That the page gives the rules the job's own reports, hose and filters, and shows what they return. Fourteen random sessions of 20 steps, six of them with jets, work its controls, and after each step the verdict, the suspects, the shortlist, the cards and the clashes are compared with a plain model that shares only the survey with the rules. The seeds are fixed. See sessions.tests, screen.tests and model.tests.
+- That the rules don't panic in the village, on generated ticks, jets, hoses and filters, and that the separate runs are counted rightly. See village.tests.
 - That the hose in use is never more than the number in its field, however that's edited. If the field has no length that can be used, the page warns, and keeps the last one. See kit.tests.
-- That Undo and Redo bring back just the ticks that there were, in their order, and never save over another tab's. See job.tests.
+- That Undo and Redo bring back just the reports that there were, in their order, and never save over another tab's. See job.tests.
+- That a jet's length is read as it's typed and rounded down, that a double click records one jet, and that jobs saved before there were jets still open. See jets.tests, cover_card.tests and misses.tests.
+- The sentence about a clash that has a jet, and which hand-saved jets can be read.
 - The rest of what the page draws and says, and saving. The page tests read the figures, lists and drawings back, and compare them with answers worked out by hand.
-- That a drill leaves the job's ticks and its undo history alone, and that it uses the crew's hose and filters. Two tested claims in job.stet fail any page test in which a drill's control gets to the ticks. They aren't checked in the built page.
+- That a drill leaves the job's reports and its undo history alone, and that it uses the crew's hose and filters. A tested claim in job.stet fails any page test in which a drill's control gets to the job's reports. It isn't checked in the built page.
 - The village's own survey, the order of the reports, and the order of covers that reach the same amount.
 - Which cover or pair is picked to jet from when several take as few lifts, and that the hint about a longer hose names a cover that's up if it ties.
 - That a crew with a 40 m hose and no filters, following the advice, clears a blockage at either end of any pipe below any one caller with four lifts at most.
+- That a crew that follows the advice and records each miss ends up clearing the blockage just when an allowed cover reaches it, on generated drills. Each step of that is proved above, but not the whole.
 
 ## The code
 

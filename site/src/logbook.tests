@@ -1,5 +1,6 @@
 import ./examples { Example }
 import ./town { point }
+import ./words
 
 fn orchard() -> Logbook { Logbook { ticks: Example.orchard_road.ticks() } }
 
@@ -73,4 +74,18 @@ test "a saved jet that doesn't fit the village is left out, and so is a repeat" 
 
   book = Logbook { ..orchard(), jets: [good, bad] }
   expect book.entries()[3..] == ["jet M4"] and book.metres() == 89
+}
+
+test "jets that have been through the whole village clash by themselves" {
+  var book = Logbook { ticks: Map() }
+  for property in town.properties {
+    book.set_tick(property, :backing_up)
+    book.jet("M1", 999)
+    book.set_tick(property, none)
+  }
+
+  [clash] = conflict.clashes(network, book.reports()) else panic("there should be one clash")
+  expect clash.size == 48
+  expect words.why_they_clash(clash)
+    == "Between them, these reports rule out every metre of the sewer."
 }

@@ -121,6 +121,17 @@ test "a double click on the green card records one jet" {
   expect log(tab).size == 4 and suspect_length(tab) == "70 m"
 }
 
+test "holding Enter on the green card records one jet" {
+  tab = orchard_road_job()
+  tab.focus("Met nothing")
+  tab.key_down("enter")
+  tab.key_repeat("enter")
+  tab.key_up("enter")
+  expect suspect_length(tab) == "70 m"
+  tab.press("ctrl+z")
+  expect suspect_length(tab) == "110 m"
+}
+
 test "two tabs add jets and ticks to the same job, and Undo can't erase the other's" {
   set_time_limit(120s)
   first = orchard_road_job()
