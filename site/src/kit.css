@@ -9,6 +9,7 @@
 label { color: var(--faint); font-size: 0.8rem; }
 
 .hose {
+  position: relative;
   display: grid;
   grid-template-columns: auto minmax(0, 1fr) 5rem;
   align-items: center;
@@ -17,7 +18,18 @@ label { color: var(--faint); font-size: 0.8rem; }
 
 .hose .input input { min-width: 0; text-align: end; }
 .hose .input { padding-inline-end: 0.6rem; }
-.hose small { grid-column: 1 / -1; }
+
+/* The warning takes no room, so that nothing moves from under a click when it goes. */
+.hose small {
+  position: absolute;
+  inset: auto 0 100%;
+  margin-bottom: 0.15rem;
+  padding-inline: 0.4rem;
+  border: 1px solid;
+  border-radius: 0.3rem;
+  background: var(--night);
+  pointer-events: none;
+}
 
 .filters {
   display: grid;

@@ -67,3 +67,12 @@ test "however the field is edited, the hose in use is its whole metres, and neve
     }
   }
 }
+
+// The warning goes when the field loses the focus, which is between a press and its release.
+test "a click on a filter isn't lost when the hose's warning goes" {
+  tab = orchard_road_job()
+  tab.type("Hose length", "é😀 <b>")
+  expect tab.count(css(".hose small")) == 1
+  tab.click("Allow private land")
+  expect not tab.is_checked("Allow private land")
+}
