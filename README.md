@@ -8,6 +8,10 @@ A page for a drain crew that wants to lift as few covers as it can. It narrows t
 
 It's written in Stet and has no server. Stet's pages are experimental, and this one has only been tried in Chromium.
 
+## Question for the owner
+
+**Should a report put a filtered-out cover on the shortlist?** A crew may tick or jet a cover that the filters already rule out. That cover is then up, but SPEC.md says that the shortlist tightens with each new observation, so it's held back, as described below. The alternative is to list it at once, and let a report lengthen the shortlist.
+
 ## Using it
 
 1. Press **New job**, and tick the properties that are backing up, on the map or on the **Tick sheet**.
@@ -17,6 +21,10 @@ It's written in Stet and has no server. Stet's pages are experimental, and this 
 5. If a jet misses, press **Met nothing**. On the green card, that records a jet from its first cover, with the whole hose. Any cover's own card can record one too, whatever the filters, with the metres paid out: from 1 to the hose's length, and a fraction is rounded down. A jet that would reach no suspect metre can't be recorded.
 
 A jet is a report, as a tick is. It's listed in its turn under **Reports**, can be taken back alone, and can be in conflict. New job and Examples clear the jets.
+
+**A cover that's up stays on the shortlist,** whatever the filters say, for as long as its hose reaches a suspect metre. It's up if it has a tick or a jet, and once its last report is taken back, the filters apply to it again. It has its usual place in the order and its ring on the map, and the green card and the hint about a longer hose can name it. Where the filters would have dropped it, its row says "already up", and its own card says why it stays. The page never says to lift a cover that the filters rule out.
+
+There's one exception, since a further report never adds a cover to the shortlist. If something is backing up already, and a cover's first report would put it on the list against the filters, it's **held back**: the filters go on applying to it. Once they've allowed it, it stays like any other. No cover is held back in an example, or in a job that was saved before this rule. Undo and Redo bring a cover back as it was, but never hold back one that's staying. All of this lasts through a reload, and Practice does the same with the drill's own covers.
 
 The job is saved in the browser, and Ctrl+Z undoes a tick or a jet. **Practice** hides a blockage for you to find. There a jet that misses records itself, after the report that lifting its cover gives, and can't be taken back. Practice leaves the job's reports alone, along with what Undo and Redo will do. The hose and the filters are the crew's, so a change to them during a drill is still there back at the job.
 
