@@ -267,11 +267,12 @@ pub proof fn jets_reach_what_is_promised(
   suspects: [Span],
   hose: Hose,
   filters: Filters,
+  staying: [Cover],
 ) {
   require covers.all(cover => cover.point < network.size())
     and suspects.all(span => network.has_span(span))
 
-  spec listed = shortlist.shortlist(network, covers, suspects, hose, filters)
+  spec listed = shortlist.shortlist(network, covers, suspects, hose, filters, staying)
   spec advised = advise(network, reports, suspects, listed)
 
   // "38 m of hose reaches every suspect pipe from here."

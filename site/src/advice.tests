@@ -8,7 +8,7 @@ import ./town
 
 fn advised(reports: [Report], hose: Hose, filters: Filters = Filters {}) -> Text {
   suspects = blockage.suspects(fork(), reports)
-  listed = shortlist.shortlist(fork(), covers, suspects, hose, filters)
+  listed = shortlist.shortlist(fork(), covers, suspects, hose, filters, [])
   match advise(fork(), reports, suspects, listed) {
     some(:jet(it)) => "jet {it.cover.point}"
     some(:look(it, left)) =>
@@ -97,7 +97,7 @@ test "a crew that follows the advice with a 40 m hose clears any blockage in fou
 
 fn follow_advice(edit practice: Drill) {
   suspects = blockage.suspects(town.network, practice.reports)
-  listed = shortlist.shortlist(town.network, town.covers, suspects, 40, Filters {})
+  listed = shortlist.shortlist(town.network, town.covers, suspects, 40, Filters {}, [])
   match advise(town.network, practice.reports, suspects, listed) else panic("nothing is in reach") {
     :look(it, _) => practice.lift(it.cover.point)
     :jet(it) | :jet_part(it, none) => practice.jet(it.cover.point, 40)
@@ -122,7 +122,7 @@ test "a crew that records each miss gets to any blockage that an allowed cover r
   while not practice.is_cleared {
     before = practice.reports.size
     suspects = blockage.suspects(network, practice.reports)
-    listed = shortlist.shortlist(network, town.covers, suspects, hose, limits)
+    listed = shortlist.shortlist(network, town.covers, suspects, hose, limits, [])
     step = advise(network, practice.reports, suspects, listed) else break
     cover = step.candidate().cover.point
     if step is :look(_, _) { practice.lift(cover) } else { practice.jet(cover, hose) }

@@ -17,10 +17,11 @@ pub live jetted = blockage.jetted(job.reports)
 pub live pipe_states =
   town.points.map(pipe => findings.pipe_state(network, job.reports, @verdict, pipe))
 
-pub live shortlisted = shortlist.shortlist(network, town.covers, @suspects, job.hose, job.filters)
+pub live shortlisted =
+  shortlist.shortlist(network, town.covers, @suspects, job.hose, job.filters, [])
 
 // These would be on the shortlist if there were no filters.
-live within_reach = shortlist.shortlist(network, town.covers, @suspects, job.hose, Filters {})
+live within_reach = shortlist.shortlist(network, town.covers, @suspects, job.hose, Filters {}, [])
 
 pub live filtered_out =
   @within_reach.filter(it => not is_shortlisted(it.cover.point)).map(it => it.cover)
@@ -28,7 +29,7 @@ pub live filtered_out =
 pub live next_step = advice.advise(network, job.reports, @suspects, @shortlisted)
 
 pub live with_enough_hose =
-  shortlist.with_least_hose(network, town.covers, job.reports, @suspects, job.filters)
+  shortlist.with_least_hose(network, town.covers, job.reports, @suspects, job.filters, [])
 
 // The drawings lay the hose from the chosen cover, or else from the one that's advised.
 pub live hose_laid = if job.chosen is some(cover) {

@@ -1,4 +1,5 @@
-// The covers that the crew is willing to lift, and from which the hose gets into a suspect pipe.
+// The covers that the crew is willing to lift or has up already, and from which the hose gets into
+// a suspect pipe.
 import ./blockage { Report }
 import ./reach {
   Hose, Stretch, are_all_in_reach, can_be_laid, in_reach, longest_hose, reaches_all, to_nearer_end,
@@ -32,6 +33,11 @@ pub spec fn is_allowed(cover: Cover, filters: Filters) -> Bool {
   cover.depth_cm <= (filters.deepest_cm else cover.depth_cm)
     and Int(cover.traffic) <= Int(filters.busiest)
     and (filters.allows_private or not cover.is_private)
+}
+
+// The filters don't apply to the covers that are `staying`.
+pub spec fn can_be_used(cover: Cover, filters: Filters, staying: [Cover]) -> Bool {
+  is_allowed(cover, filters) or staying.has(cover)
 }
 
 pub fn objections(cover: Cover, filters: Filters) -> List<Objection> {
@@ -70,8 +76,9 @@ pub spec fn belongs(
   suspects: [Span],
   hose: Hose,
   filters: Filters,
+  staying: [Cover],
 ) -> Bool {
-  is_allowed(cover, filters)
+  can_be_used(cover, filters, staying)
     and any span in suspects { in_reach(network, cover.point, span, hose) > 0 }
 }
 
@@ -89,16 +96,17 @@ pub fn shortlist(
   suspects: [Span],
   hose: Hose,
   filters: Filters,
+  staying: [Cover],
 ) -> List<Candidate> {
   require covers.all(cover => cover.point < network.size())
     and suspects.all(span => network.has_span(span))
   claim terminates
   claim every listed in result {
-    covers.has(listed.cover) and belongs(network, listed.cover, suspects, hose, filters)
+    covers.has(listed.cover) and belongs(network, listed.cover, suspects, hose, filters, staying)
   }
 
   claim every cover in covers {
-    if belongs(network, cover, suspects, hose, filters) {
+    if belongs(network, cover, suspects, hose, filters, staying) {
       result.any(listed => listed.cover == cover)
     }
   }
@@ -116,13 +124,14 @@ pub fn shortlist(
   claim every listed in result { is_measured(network, suspects, hose, listed) }
 
   // No cover is listed twice.
-  claim result.size == covers.count(cover => belongs(network, cover, suspects, hose, filters))
+  claim result.size
+    == covers.count(cover => belongs(network, cover, suspects, hose, filters, staying))
   claim every i in 1..result.size { result[i - 1].metres >= result[i].metres }
 
   var found = List<Candidate>()
   for cover in covers {
     stretches = reach.stretches(network, cover.point, suspects, hose)
-    if not stretches.is_empty() and objections(cover, filters).is_empty() {
+    if not stretches.is_empty() and (objections(cover, filters).is_empty() or staying.has(cover)) {
       found.push(Candidate { cover, stretches, metres: stretches.sum(stretch => stretch.metres) })
     }
   }
@@ -131,7 +140,7 @@ pub fn shortlist(
   found
 }
 
-// Of the covers that pass the filters, the one that needs the least hose to reach every suspect.
+// Of the covers that can be used, the one that needs the least hose to reach every suspect.
 // That length is its `longest_run`. A cover that's up wins a tie.
 pub fn with_least_hose(
   network: Sewer,
@@ -139,12 +148,13 @@ pub fn with_least_hose(
   reports: [Report],
   suspects: [Span],
   filters: Filters,
+  staying: [Cover],
 ) -> Candidate? {
   require covers.all(cover => cover.point < network.size())
     and suspects.all(span => network.has_span(span))
   claim if result is some(best) {
     covers.has(best.cover)
-      and is_allowed(best.cover, filters)
+      and can_be_used(best.cover, filters, staying)
       and best.longest_run() <= longest_hose
       and reaches_all(network, best.cover.point, suspects, best.longest_run())
   }
@@ -152,11 +162,12 @@ pub fn with_least_hose(
   // No shorter hose would do from any of them. If there's no answer, no hose at all would.
   spec too_short = if result is some(best) { best.longest_run() - 1 } else { longest_hose }
   claim suspects.is_empty() or every cover in covers {
-    not (is_allowed(cover, filters) and reaches_all(network, cover.point, suspects, too_short))
+    not (can_be_used(cover, filters, staying)
+      and reaches_all(network, cover.point, suspects, too_short))
   }
 
   total = total_length(suspects)
-  listed = shortlist(network, covers, suspects, longest_hose, filters)
+  listed = shortlist(network, covers, suspects, longest_hose, filters, staying)
   prove every it in listed {
     (it.metres == total) == reaches_all(network, it.cover.point, suspects, longest_hose)
       and if it.metres == total {
@@ -170,9 +181,9 @@ pub fn with_least_hose(
 
   prove every cover in covers {
     if not suspects.is_empty()
-        and is_allowed(cover, filters)
+        and can_be_used(cover, filters, staying)
         and reaches_all(network, cover.point, suspects, longest_hose) {
-      belongs(network, cover, suspects, longest_hose, filters)
+      belongs(network, cover, suspects, longest_hose, filters, staying)
     }
   }
 
@@ -193,16 +204,18 @@ pub proof fn a_new_report_adds_no_cover(
   more: [Report],
   hose: Hose,
   filters: Filters,
+  staying: [Cover],
 ) {
   require covers.all(cover => cover.point < network.size())
   require every report in reports { more.has(report) }
 
-  spec before = shortlist(network, covers, blockage.suspects(network, reports), hose, filters)
-  spec after = shortlist(network, covers, blockage.suspects(network, more), hose, filters)
+  spec before =
+    shortlist(network, covers, blockage.suspects(network, reports), hose, filters, staying)
+  spec after = shortlist(network, covers, blockage.suspects(network, more), hose, filters, staying)
   claim every listed in after { before.any(earlier => earlier.cover == listed.cover) }
 
   prove every listed in after {
-    belongs(network, listed.cover, blockage.suspects(network, reports), hose, filters)
+    belongs(network, listed.cover, blockage.suspects(network, reports), hose, filters, staying)
   } by {
     reach.in_reach_by_the_metre(network, listed.cover.point, blockage.suspects(network, more), hose)
     reach.in_reach_by_the_metre(

@@ -51,7 +51,7 @@ fn metres_of(spans: [Span]) -> List<Metre> {
 
 fn expect_to_match(reports: [Report], job: Job, filters: Filters) {
   suspects = findings.verdict(network, reports).suspects()
-  listed = shortlist.shortlist(network, town.covers, suspects, job.hose, filters)
+  listed = shortlist.shortlist(network, town.covers, suspects, job.hose, filters, [])
   expect metres_of(suspects) == job.suspects()
   expect network.runs(suspects).size == model.count_runs(job.suspects())
   expect listed.all(it => it.metres == job.reach(it.cover.point))
