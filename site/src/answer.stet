@@ -6,6 +6,7 @@ import ./findings
 import ./job
 import ./sewer { Span }
 import ./shortlist { Filters }
+import ./staying
 import ./town { network }
 
 pub live verdict = findings.verdict(network, job.reports)
@@ -17,8 +18,10 @@ pub live jetted = blockage.jetted(job.reports)
 pub live pipe_states =
   town.points.map(pipe => findings.pipe_state(network, job.reports, @verdict, pipe))
 
+live staying_covers = staying.among(town.covers, job.reports, job.held_back)
+
 pub live shortlisted =
-  shortlist.shortlist(network, town.covers, @suspects, job.hose, job.filters, [])
+  shortlist.shortlist(network, town.covers, @suspects, job.hose, job.filters, @staying_covers)
 
 // These would be on the shortlist if there were no filters.
 live within_reach = shortlist.shortlist(network, town.covers, @suspects, job.hose, Filters {}, [])
@@ -28,8 +31,9 @@ pub live filtered_out =
 
 pub live next_step = advice.advise(network, job.reports, @suspects, @shortlisted)
 
-pub live with_enough_hose =
-  shortlist.with_least_hose(network, town.covers, job.reports, @suspects, job.filters, [])
+pub live with_enough_hose = shortlist.with_least_hose(
+  network, town.covers, job.reports, @suspects, job.filters, @staying_covers,
+)
 
 // The drawings lay the hose from the chosen cover, or else from the one that's advised.
 pub live hose_laid = if job.chosen is some(cover) {

@@ -18,11 +18,14 @@ data Saved {
   jets: List<SavedJet> = [],
   hose: Hose = 40,
   filters: Filters = Filters {},
+  held_back: List<Text> = [],
 }
 
 Saved is Json
 
-fn Saved.logbook(self) -> Logbook { Logbook { ticks: @ticks, jets: @jets } }
+fn Saved.logbook(self) -> Logbook {
+  Logbook { ticks: @ticks, jets: @jets, held_back: @held_back }
+}
 
 var history = undo.History<Logbook>.new()
 
@@ -37,7 +40,7 @@ pub live can_undo = @history.can_undo() and not practice.is_on
 pub live can_redo = @history.can_redo() and not practice.is_on
 
 pub live example =
-  Example.all.first_where(it => Logbook { ticks: it.ticks() } == @store.value.logbook())
+  Example.all.first_where(it => it.ticks() == @store.value.ticks and @store.value.jets.is_empty())
 
 // The cover whose card is open.
 pub var chosen: Cover? = none
@@ -45,16 +48,24 @@ pub var chosen: Cover? = none
 pub live hose = @store.value.hose
 pub live filters = @store.value.filters
 pub live reports = practice.reports else @store.value.logbook().reports()
+pub live held_back = @store.value.logbook().held_covers()
 pub live first_backup = @reports.first_where(it => it.flow() == :backing_up)?.point
 
 pub fn set_hose(metres: Hose) { @store.change(saved => saved.hose = metres) }
 
-pub fn set_deepest(limit_cm: Int?) { @store.change(saved => saved.filters.deepest_cm = limit_cm) }
+pub fn set_deepest(limit_cm: Int?) { change_filters(it => it.deepest_cm = limit_cm) }
 
-pub fn set_busiest(traffic: Traffic) { @store.change(saved => saved.filters.busiest = traffic) }
+pub fn set_busiest(traffic: Traffic) { change_filters(it => it.busiest = traffic) }
 
-pub fn set_allows_private(allows: Bool) {
-  @store.change(saved => saved.filters.allows_private = allows)
+pub fn set_allows_private(allows: Bool) { change_filters(it => it.allows_private = allows) }
+
+fn change_filters(make_change: pure fn(edit Filters)) {
+  @store.change(saved => {
+    var book = saved.logbook()
+    book.note_filters(saved.filters)
+    saved.held_back = book.held_back
+    make_change(edit saved.filters)
+  })
 }
 
 pub fn flow_at(point: Size) -> Flow? {
@@ -62,12 +73,12 @@ pub fn flow_at(point: Size) -> Flow? {
 }
 
 pub fn report(point: Size, flow: Flow?) {
-  record_step(change_logbook(book => book.set_tick(point, flow)))
+  record_step(change_reports(book => book.set_tick(point, flow)))
 }
 
 // `shown` is the suspects that are on the screen.
 pub fn record_jet(shown: List<Span>, cover: Size, length: Hose) {
-  before = change_logbook(book => _ = book.record_jet(shown, cover, length))
+  before = change_reports(book => _ = book.record_jet(shown, cover, length))
   record_step(before)
   if before.jets == @store.value.jets {
     toasts.show(
@@ -78,13 +89,13 @@ pub fn record_jet(shown: List<Span>, cover: Size, length: Hose) {
 }
 
 pub fn take_back(unwanted: Report) {
-  record_step(change_logbook(book => book.take_back(unwanted)))
+  record_step(change_reports(book => book.take_back(unwanted)))
 }
 
 // The hose and the filters stay as they are, since it's the same crew.
 pub fn start_over(first: Ticks) {
   @chosen = none
-  record_step(change_logbook(book => book = Logbook { ticks: copy first }))
+  record_step(replace_logbook(Logbook { ticks: first }))
 }
 
 // The log shows the ticks in order, which `==` on a Map ignores.
@@ -97,26 +108,38 @@ fn record_step(before: Logbook) {
 pub fn undo_report() {
   @store.read_again()
   var shown = @store.value.logbook()
-  if @can_undo and @history.undo(edit shown) { _ = change_logbook(book => book = copy shown) }
+  if @can_undo and @history.undo(edit shown) { _ = replace_logbook(shown) }
 }
 
 pub fn redo_report() {
   @store.read_again()
   var shown = @store.value.logbook()
-  if @can_redo and @history.redo(edit shown) { _ = change_logbook(book => book = copy shown) }
+  if @can_redo and @history.redo(edit shown) { _ = replace_logbook(shown) }
+}
+
+fn change_reports(make_change: pure fn(edit Logbook)) -> Logbook {
+  change_logbook((book, saved) => {
+    make_change(edit book)
+    book.note_reports_since(saved.logbook(), saved.hose, saved.filters)
+  })
+}
+
+fn replace_logbook(other: Logbook) -> Logbook {
+  change_logbook((book, _) => book.replace_with(copy other))
 }
 
 // Ticks and jets only change here, so a drill's controls must never get to it. Returns them as they
 // were.
-fn change_logbook(make_change: pure fn(edit Logbook)) -> Logbook {
+fn change_logbook(make_change: pure fn(edit Logbook, Saved)) -> Logbook {
   tested claim not practice.is_on
 
   @store.change(saved => {
     var book = saved.logbook()
-    make_change(edit book)
+    make_change(edit book, saved)
     Logbook {
       ticks: replace(edit saved.ticks, book.ticks),
       jets: replace(edit saved.jets, book.jets),
+      held_back: replace(edit saved.held_back, book.held_back),
     }
   })
 }

@@ -104,7 +104,7 @@ fn Walk.save_from_another_tab(edit self) {
   @tab.store(
     :local,
     "job",
-    "\{\"ticks\":{ticked},\"jets\":[],\"hose\":{100 + @dice.below(900)},\"filters\":{limits}}",
+    "\{\"ticks\":{ticked},\"jets\":[],\"hose\":{100 + @dice.below(900)},\"filters\":{limits},\"held_back\":[]}",
     is_heard: is_heard,
   )
   @past.clear()

@@ -5,6 +5,8 @@ import ./findings
 import ./jets
 import ./reach { Hose, hose_needed }
 import ./sewer { Place, Span, is_in }
+import ./shortlist { Cover, Filters }
+import ./staying
 import ./ticks { Ticks }
 import ./town { network }
 
@@ -13,7 +15,8 @@ pub data SavedSpan { pipe: Text, from: Int, to: Int }
 // `ticks_before` keeps the jet's turn among the ticks.
 pub data SavedJet { cover: Text, length: Int, ruled_out: List<SavedSpan>, ticks_before: Size }
 
-pub data Logbook { ticks: Ticks, jets: List<SavedJet> = [] }
+// `held_back` names the covers that are up, but that the filters still apply to.
+pub data Logbook { ticks: Ticks, jets: List<SavedJet> = [], held_back: List<Text> = [] }
 
 // The ticks and the jets, in the order that they came.
 pub fn Logbook.reports(self) -> List<Report> {
@@ -122,6 +125,42 @@ pub fn Logbook.take_back(edit self, report: Report) {
   } else {
     @set_tick(report.point, none)
   }
+}
+
+pub fn Logbook.held_covers(self) -> List<Cover> {
+  town.covers.filter(cover => @held_back.has(town.name(cover.point)))
+}
+
+fn Logbook.hold_back(edit self, covers: [Cover]) {
+  @held_back = covers.map(cover => town.name(cover.point))
+}
+
+// This follows each change that the crew makes to its reports.
+pub fn Logbook.note_reports_since(edit self, before: Logbook, hose: Hose, filters: Filters) {
+  @hold_back(
+    staying.held_after_reports(
+      network,
+      town.covers,
+      hose,
+      filters,
+      before.held_covers(),
+      before.reports(),
+      @reports(),
+    )
+  )
+}
+
+// This comes before each change of the filters, with the ones that are about to go.
+pub fn Logbook.note_filters(edit self, filters: Filters) {
+  @hold_back(staying.held_after_filters(@held_covers(), filters))
+}
+
+// The filters may have allowed a cover since `other` was put aside, so one that's staying now isn't
+// held back again.
+pub fn Logbook.replace_with(edit self, take other: Logbook) {
+  staying_now = staying.among(town.covers, @reports(), @held_covers())
+  other.hold_back(other.held_covers().filter(cover => not staying_now.has(cover)))
+  self = other
 }
 
 // The page's sentence about a clash of ticks is true, whatever has been reported in the village.

@@ -14,12 +14,14 @@ pub data Seen {
 }
 
 // What the crew has told the page. `busiest` is 0 for no traffic, 1 for quiet roads and 2 for any.
+// `held_back` is the covers whose first report would have lengthened the shortlist.
 pub data Job {
   seen: List<Seen> = [],
   hose: Int = 40,
   deepest_cm: Int? = none,
   busiest: Int = 2,
   allows_private: Bool = true,
+  held_back: List<Size> = [],
 }
 
 const points: List<Size> = List.filled_by(sites.size, point => point)
@@ -137,14 +139,34 @@ pub fn Job.take_back(edit self, point: Size) {
 
 pub fn Job.miss(edit self, cover: Size, length: Int) {
   ruled_out = @suspects().filter(metre => hose_needed(cover, [metre])[0] <= length)
-  if not ruled_out.is_empty() { @seen.push(Seen { point: cover, jet: length, ruled_out }) }
+  if not ruled_out.is_empty() { @add(Seen { point: cover, jet: length, ruled_out }) }
+}
+
+// A tick replaces any other at its site.
+pub fn Job.add(edit self, seen: Seen) {
+  (before, point) = (copy self, seen.point)
+  if seen.jet is none { @take_back(point) }
+  @seen.push(seen)
+  if before.is_up(point) { return }
+
+  @held_back.retain(it => it != point)
+  if before.has_backup() and @is_listed(point) and not before.is_listed(point) {
+    @held_back.push(point)
+  }
 }
 
 // Pressing the same button again takes the report back.
 pub fn Job.press(edit self, seen: Seen) {
-  was_there = @seen.has(seen)
-  @take_back(seen.point)
-  if not was_there { @seen.push(seen) }
+  if @seen.has(seen) { @take_back(seen.point) } else { @add(seen) }
+}
+
+pub fn Job.is_up(self, cover: Size) -> Bool { @seen.any(it => it.point == cover) }
+
+// This follows each change of a filter.
+pub fn Job.note_filters(edit self) { @held_back = @held_back.filter(it => not @allows(it)) }
+
+pub fn Job.can_use(self, cover: Size) -> Bool {
+  @allows(cover) or (@is_up(cover) and not @held_back.has(cover))
 }
 
 pub fn Job.allows(self, cover: Size) -> Bool {
@@ -164,7 +186,11 @@ pub fn Job.reach(self, cover: Size) -> Int {
   hose_needed(cover, @suspects()).count(needed => needed <= @hose)
 }
 
-pub fn Job.shortlist(self) -> List<Size> { covers.filter(it => @allows(it) and @reach(it) > 0) }
+fn Job.is_listed(self, point: Size) -> Bool {
+  covers.has(point) and @can_use(point) and @reach(point) > 0
+}
+
+pub fn Job.shortlist(self) -> List<Size> { covers.filter(it => @is_listed(it)) }
 
 pub fn Job.hose_for_all(self, cover: Size) -> Int {
   hose_needed(cover, @suspects()).max() else panic("nothing is suspect")
@@ -176,9 +202,7 @@ pub fn Job.reach_it_together(self, first: Size, second: Size) -> Bool {
 }
 
 // The covers among these that aren't up yet.
-pub fn Job.lifts(self, used: [Size]) -> Int {
-  covers.count(it => used.has(it) and not @seen.any(seen => seen.point == it))
-}
+pub fn Job.lifts(self, used: [Size]) -> Int { covers.count(it => used.has(it) and not @is_up(it)) }
 
 // The fewest lifts with which one or two listed covers reach every suspect metre.
 pub fn Job.fewest_lifts(self) -> Int? {

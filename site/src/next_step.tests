@@ -31,9 +31,13 @@ test "a pipe that's longer than the hose takes two covers, or a longer hose" {
 }
 
 test "with nothing in reach, the page says what hose would do from an allowed cover" {
-  tab = orchard_road_job()
+  tab = new_job()
   tab.type("Traffic", "None")
   tab.click("Allow private land")
+
+  // These are the orchard's reports, but M3's comes after the filters have ruled it out.
+  tick(tab, ["4 Pippin Close", "6 Orchard Road"])
+  record(tab, "M3", "Running freely")
 
   // M5 is 43 m from M4, which is 67 m from M13.
   expect step(tab) == []

@@ -85,7 +85,7 @@ fn expect_shortlist(tab: BrowserTab, job: Job) {
 
   filtered_out = tab.texts(css(".filtered-out")).join(" ").words().list()
   expect model.covers.filter(cover => filtered_out.has(name(cover)))
-    == model.covers.filter(cover => job.reach(cover) > 0 and not job.allows(cover))
+    == model.covers.filter(cover => job.reach(cover) > 0 and not job.can_use(cover))
 }
 
 // The covers that are named in a sentence, in order.
@@ -115,6 +115,7 @@ fn expect_next_step(tab: BrowserTab, job: Job) {
   expect_hose_laid(tab, job, cover)
   [heading, reason] = tab.texts(css(".next-step :is(h2, .reason)")) else panic("a card has both")
   is_up = job.lifts([cover]) == 0
+  expect is_up or job.allows(cover)
   look = if is_up {
     "Look under {name(cover)}, which is already up"
   } else {
@@ -176,7 +177,7 @@ fn expect_look(tab: BrowserTab, job: Job, cover: Size) {
 
 fn expect_longer_hose(tab: BrowserTab, job: Job) {
   said = tab.texts(css(".longer-hose"))
-  allowed = model.covers.filter(cover => job.allows(cover))
+  allowed = model.covers.filter(cover => job.can_use(cover))
   if job.suspects().is_empty() or allowed.is_empty() {
     expect said.is_empty()
     return
@@ -201,7 +202,8 @@ pub fn expect_card(tab: BrowserTab, job: Job, cover: Size) {
     expect said.is_empty()
   } else if hose_needed(cover, suspects).filter(it => it <= job.hose).max() is some(paid_out) {
     reached = "Reaches {job.reach(cover)} of {suspects.size} m, with {paid_out} m of hose."
-    expect said == [if job.allows(cover) { reached } else { "{reached} Your filters rule it out." }]
+    expect said
+      == [if job.can_use(cover) { reached } else { "{reached} Your filters rule it out." }]
   } else {
     expect said == ["A {job.hose} m hose reaches no suspect pipe from here."]
   }

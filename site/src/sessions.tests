@@ -118,6 +118,8 @@ fn Session.change_the_kit(edit self) {
       @tab.type("Hose length", "{@job.hose}")
     }
   }
+
+  @job.note_filters()
 }
 
 fn Session.step(edit self) {

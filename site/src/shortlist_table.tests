@@ -28,19 +28,24 @@ test "the shortlist has each cover in reach, with figures that were worked out b
 test "each filter takes its covers off the list and the map, and says why" {
   tab = orchard_road_job()
   tab.type("Traffic", "Quiet or none")
-  expect listed(tab) == ["M12", "M13", "M17", "M26", "M15", "M14"]
+  expect listed(tab) == ["M12", "M13", "M3", "M17", "M26", "M15", "M14"]
   tab.click("Allow private land")
   tab.type("Deepest", "Up to 2.5 m")
-  expect listed(tab) == ["M13", "M15", "M14"]
-  expect tab.count(css(".cover.listed")) == 3 and tab.count(css(".listed[data-name=M15]")) == 1
+  expect listed(tab) == ["M13", "M3", "M15", "M14"]
+  expect tab.count(css(".cover.listed")) == 4 and tab.count(css(".listed[data-name=M15]")) == 1
   expect tab.texts(css(".filtered-out")) == [
-    "In reach but filtered out: M4 (3.4 m deep, main road), M12 (2.8 m deep), M3 (3.8 m deep, main road), M17 (private land), M26 (2.6 m deep)",
+    "In reach but filtered out: M4 (3.4 m deep, main road), M12 (2.8 m deep), M17 (private land), M26 (2.6 m deep)",
   ]
 
   tab.reload()
-  expect listed(tab) == ["M13", "M15", "M14"]
+  expect listed(tab) == ["M13", "M3", "M15", "M14"]
   tab.type("Traffic", "None")
+  expect listed(tab) == ["M3"]
+
+  // M3 stays only while it's up.
+  record(tab, "M3", "Running freely")
   expect tab.is_visible("No cover in reach passes the filters.")
+  tab.click("Undo")
   tab.type("Traffic", "Any")
   tab.type("Deepest", "Any")
   tab.click("Allow private land")

@@ -9,7 +9,8 @@ import ./model { Job, Metre, Seen }
 import ./profile
 import ./reach { Hose }
 import ./sewer { Span }
-import ./shortlist { Filters }
+import ./shortlist { Cover, Filters, Traffic }
+import ./staying
 import ./town { network }
 import ./ticks
 
@@ -37,7 +38,7 @@ test "any job gets the model's answers, with no panic" (
     allows_private: filters.allows_private,
   }
 
-  expect_to_match(reports, job, filters)
+  expect_to_match(reports, job, filters, [])
 }
 
 fn metres_of(spans: [Span]) -> List<Metre> {
@@ -49,9 +50,10 @@ fn metres_of(spans: [Span]) -> List<Metre> {
     }))
 }
 
-fn expect_to_match(reports: [Report], job: Job, filters: Filters) {
+fn expect_to_match(reports: [Report], job: Job, filters: Filters, held_back: [Cover]) {
   suspects = findings.verdict(network, reports).suspects()
-  listed = shortlist.shortlist(network, town.covers, suspects, job.hose, filters, [])
+  kept = staying.among(town.covers, reports, held_back)
+  listed = shortlist.shortlist(network, town.covers, suspects, job.hose, filters, kept)
   expect metres_of(suspects) == job.suspects()
   expect network.runs(suspects).size == model.count_runs(job.suspects())
   expect listed.all(it => it.metres == job.reach(it.cover.point))
@@ -96,6 +98,57 @@ test "a job with jets gets the model's answers after every change" (seed: u16) {
       }
     }
 
-    expect_to_match(book.reports(), job, Filters {})
+    expect_to_match(book.reports(), job, Filters {}, [])
+  }
+}
+
+// The crew goes to any cover in reach, whether or not the filters allow it.
+test "a job whose filters change between its reports gets the model's answers" (seed: u16) {
+  set_time_limit(120s)
+  var dice = random.new(seed), book = Logbook { ticks: Map() }, job = Job {}, filters = Filters {}
+  caller = model.properties[dice.below(model.properties.size)]
+  blocked = model.way_out(caller)[dice.below(model.way_out(caller).size)]
+  for _ in 0..12 {
+    before = copy book
+    cover = dice.choice(model.covers.filter(it => job.reach(it) > 0))
+      else model.covers[dice.below(model.covers.size)]
+    match dice.below(10) {
+      0..=2 => {
+        book.note_filters(filters)
+        listed_and_up = job.shortlist().filter(it => job.is_up(it))
+        job.busiest = dice.below(3)
+        job.deepest_cm = [none, some(300), some(150)][dice.below(3)]
+        job.allows_private = dice.below(2) == 0
+        job.note_filters()
+        expect listed_and_up.all(it => job.shortlist().has(it))
+        filters = Filters {
+          deepest_cm: job.deepest_cm,
+          busiest: Traffic.all[job.busiest],
+          allows_private: job.allows_private,
+        }
+
+        expect_to_match(book.reports(), job, filters, book.held_covers())
+        continue
+      }
+      3 if not job.seen.is_empty() => {
+        turn = dice.below(job.seen.size)
+        book.take_back(book.reports()[turn])
+        _ = job.seen.remove(turn)
+      }
+      4..=5 => {
+        length = min(1 + dice.below(50), 40)
+        _ = book.record_jet(findings.verdict(network, book.reports()).suspects(), cover, length)
+        job.miss(cover, length)
+      }
+      else => {
+        point = if job.has_backup() or dice.below(4) == 0 { cover } else { caller }
+        is_backing_up = model.way_out(point).has(blocked)
+        book.set_tick(point, if is_backing_up { :backing_up } else { :running_freely })
+        job.add(Seen { point, is_backing_up })
+      }
+    }
+
+    book.note_reports_since(before, job.hose, filters)
+    expect_to_match(book.reports(), job, filters, book.held_covers())
   }
 }
