@@ -1,7 +1,8 @@
 // A cover that's up stays on the shortlist when the filters tighten.
 import test_tabs { BrowserTab, css, open_tab }
 import ./crew {
-  jet, listed, meet_nothing, new_job, orchard_road_job, record, step, suspect_length, tick,
+  already_up, jet, listed, meet_nothing, new_job, orchard_road_job, record, step, suspect_length,
+  tick,
 }
 
 with test_tabs
@@ -33,6 +34,9 @@ test "a cover that's up keeps its place, its ring and the green card, through a 
   for _ in 0..2 {
     expect rows(tab) == "M12 78 m, M13 40 m, M3 40 m, M17 16 m, M26 7 m, M15 4 m, M14 3 m"
     expect filtered_out(tab) == ["M4"] and tab.count(css(".listed[data-name=M3]")) == 1
+    expect already_up(tab) == ["M3"]
+    expect tab.texts(css("tr:has([aria-label='Show M3'])"))
+      == ["M3 High Street Main road, running freely, already up 40 m On it 3.8 m"]
     expect step(tab)[..2] == [
       "Jet from M3, which is already up",
       "The hose reaches 40 of the 110 m from here. If that doesn't clear it, M12 reaches the rest.",
@@ -67,6 +71,7 @@ test "a jet alone keeps a cover listed" {
   jet(tab, "M12", "10")
   tab.type("Deepest", "Up to 2.5 m")
   expect suspect_length(tab) == "90 m" and filtered_out(tab) == ["M26", "M4"]
+  expect already_up(tab) == ["M12", "M3"]
   expect rows(tab) == "M12 58 m, M3 40 m, M13 28 m, M15 4 m, M14 3 m"
   expect step(tab)[..2] == [
     "Jet from M12, which is already up",
@@ -83,6 +88,13 @@ test "covers that are up on private land stay" {
   expect listed(tab).sorted() == ["M12", "M17", "M18"]
   expect tab.texts(css(".shortlist .reaches")) == ["All 29 m", "All 29 m", "8 m"]
   expect listed(tab)[2] == "M12" and step(tab)[0] == "Jet from M17, which is already up"
+  expect tab.texts(css(".cover-card .reach"))
+    == ["Reaches 29 of 29 m, with 29 m of hose. It's already up, so it stays on the shortlist."]
+
+  // Neither says so of a cover that the filters allow.
+  tab.click("Allow private land")
+  expect tab.texts(css(".cover-card .reach")) == ["Reaches 29 of 29 m, with 29 m of hose."]
+  expect already_up(tab) == []
 }
 
 test "the hint about a longer hose can name a cover that stays" {
@@ -131,6 +143,7 @@ test "a report doesn't add a cover that's filtered out, until the filters have a
   tab = quiet_orchard()
   record(tab, "M4", "Backing up")
   expect filtered_out(tab) == ["M4"]
+  expect tab.has_text(css(".cover-card .reach"), "Your filters rule it out.")
   for button in ["Undo", "Redo"] { tab.click(button) }
   expect filtered_out(tab) == ["M4"]
   tab.reload()

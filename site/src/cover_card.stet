@@ -38,6 +38,10 @@ fn reach_from(cover: Cover) -> Text {
   listed = answer.hose_laid else return "A {job.hose} m hose reaches no suspect pipe from here."
   reached =
     "Reaches {listed.metres} of {answer.suspect_metres} m, with {listed.longest_run()} m of hose."
+  if answer.is_listed_for_being_up(cover.point) {
+    return "{reached} It's already up, so it stays on the shortlist."
+  }
+
   if answer.is_shortlisted(cover.point) { reached } else { "{reached} Your filters rule it out." }
 }
 

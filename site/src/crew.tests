@@ -28,6 +28,13 @@ pub fn record(tab: BrowserTab, cover: Str, button: Str) {
 
 pub fn listed(tab: BrowserTab) -> List<Text> { tab.texts(css(".shortlist b")) }
 
+// The covers whose rows say so.
+pub fn already_up(tab: BrowserTab) -> List<Text> {
+  tab.texts(css(".shortlist tbody tr:has(b)"))
+    .filter(row => row.contains("already up"))
+    .map(row => Text(row.cut(' ').0))
+}
+
 // The first visit has backups at 4 Pippin Close and 6 Orchard Road, and M3 running freely. The
 // suspects are the 110 m from M13 to M3, in pipes of 19, 19, 29, 21 and 22 m.
 pub fn orchard_road_job() -> BrowserTab { open_tab("/") }

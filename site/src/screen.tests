@@ -73,6 +73,8 @@ fn expect_shortlist(tab: BrowserTab, job: Job) {
   expect rows.sorted() == job.shortlist() and covers_on_map(tab, ".listed") == job.shortlist()
   expect tab.is_visible("Shortlist ({rows.size})")
 
+  expect crew.already_up(tab) == rows.filter(cover => not job.allows(cover)).map(name)
+
   reaches = rows.map(cover => job.reach(cover))
   expect reaches == reaches.sorted().reversed()
   expect tab.texts(css(".shortlist .reaches"))
@@ -202,8 +204,13 @@ pub fn expect_card(tab: BrowserTab, job: Job, cover: Size) {
     expect said.is_empty()
   } else if hose_needed(cover, suspects).filter(it => it <= job.hose).max() is some(paid_out) {
     reached = "Reaches {job.reach(cover)} of {suspects.size} m, with {paid_out} m of hose."
-    expect said
-      == [if job.can_use(cover) { reached } else { "{reached} Your filters rule it out." }]
+    why = if job.can_use(cover) {
+      "It's already up, so it stays on the shortlist."
+    } else {
+      "Your filters rule it out."
+    }
+
+    expect said == [if job.allows(cover) { reached } else { "{reached} {why}" }]
   } else {
     expect said == ["A {job.hose} m hose reaches no suspect pipe from here."]
   }

@@ -8,6 +8,7 @@
 
 .hazards { color: var(--faint); font-size: 0.78rem; white-space: normal; }
 .hazards .private { color: #b9aef5; }
+.hazards .already-up { color: var(--hose); white-space: nowrap; }
 .hazards [data-flow] { color: var(--flow); }
 
 .gauge { width: 4.5rem; height: 5px; max-width: 100%; margin: 0.2rem 0 0 auto; border-radius: 3px; background: #ffb62745; }

@@ -88,6 +88,7 @@ view CoverCell(point: Size) {
     if job.flow_at(point) is some(flow) {
       ", " <span data-flow={flow.name}>{words.flow(flow)}</span>
     }
+    if answer.is_listed_for_being_up(point) { ", " <span class="already-up">"already up"</span> }
   </div>
 }
 
