@@ -48,7 +48,13 @@ pub var chosen: Cover? = none
 pub live hose = @store.value.hose
 pub live filters = @store.value.filters
 pub live reports = practice.reports else @store.value.logbook().reports()
-pub live held_back = @store.value.logbook().held_covers()
+
+pub live held_back = if practice.is_on {
+  practice.held_back
+} else {
+  @store.value.logbook().held_covers()
+}
+
 pub live first_backup = @reports.first_where(it => it.flow() == :backing_up)?.point
 
 pub fn set_hose(metres: Hose) { @store.change(saved => saved.hose = metres) }

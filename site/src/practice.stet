@@ -2,8 +2,11 @@
 import widgets/toasts
 import ./blockage { Report }
 import ./drill { Drill }
+import ./job
 import ./reach { Hose }
 import ./sewer { Place }
+import ./shortlist { Cover }
+import ./staying
 import ./town { network }
 
 const culprits: List<Text> = [
@@ -17,6 +20,9 @@ const culprits: List<Text> = [
 
 pub var current: Drill? = none
 pub var culprit = ""
+
+// The covers that were lifted in this drill, but that the filters still apply to.
+pub var held_back: List<Cover> = []
 
 pub live is_on = @current is not none
 pub live found = @current?.found()
@@ -40,18 +46,34 @@ pub fn start() {
   hidden = Place { pipe, metre: 1 + Random.below(network.length(pipe)) }
   @current = Drill(network, hidden, if first == second { [first] } else { [first, second] })
   @culprit = one_of(culprits)
+  @held_back = []
 }
 
 fn one_of<T: Copy>(choices: [T]) -> T { choices[Random.below(choices.size)] }
 
 pub fn stop() { @current = none }
 
-pub fn lift(cover: Size) {
-  if edit @current is some(playing) { playing.lift(cover) }
+// Another tab can change the filters too.
+task note_filters {
+  restart on job.filters
+
+  @held_back = staying.held_after_filters(@held_back, job.filters)
 }
 
+fn play(make_move: pure fn(edit Drill)) {
+  if edit @current is some(playing) {
+    before = copy playing.reports
+    make_move(edit playing)
+    @held_back = staying.held_after_reports(
+      network, town.covers, job.hose, job.filters, @held_back, before, playing.reports,
+    )
+  }
+}
+
+pub fn lift(cover: Size) { play(playing => playing.lift(cover)) }
+
 pub fn jet(cover: Size, hose: Hose) {
-  if edit @current is some(playing) { playing.jet(cover, hose) }
+  play(playing => playing.jet(cover, hose))
   if @found is none {
     toasts.show("The hose from {town.name(cover)} met nothing. It's still blocked.", kind: :warning)
   }
