@@ -132,6 +132,13 @@ pub fn Logbook.held_covers(self) -> List<Cover> {
 }
 
 fn Logbook.hold_back(edit self, covers: [Cover]) {
+  require covers.all(cover => cover.point < network.size())
+  claim identical(self, Logbook { ..old self, held_back: @held_back })
+  claim every cover in town.covers {
+    @held_covers().has(cover) == covers.any(it => it.point == cover.point)
+  }
+
+  proof town.names_lead_back()
   @held_back = covers.map(cover => town.name(cover.point))
 }
 

@@ -197,25 +197,31 @@ pub fn Cover.effort(self) -> (Bool, Bool, Int, Int) {
   (@traffic == :main_road, @is_private, Int(@traffic), @depth_cm)
 }
 
-pub proof fn a_new_report_adds_no_cover(
+// A new report can change which covers are staying. staying.stet proves that this adds none either.
+pub proof fn a_new_report_adds_only_staying_covers(
   network: Sewer,
   covers: [Cover],
   reports: [Report],
   more: [Report],
   hose: Hose,
   filters: Filters,
-  staying: [Cover],
+  stayed: [Cover],
+  stays: [Cover],
 ) {
   require covers.all(cover => cover.point < network.size())
   require every report in reports { more.has(report) }
 
   spec before =
-    shortlist(network, covers, blockage.suspects(network, reports), hose, filters, staying)
-  spec after = shortlist(network, covers, blockage.suspects(network, more), hose, filters, staying)
-  claim every listed in after { before.any(earlier => earlier.cover == listed.cover) }
+    shortlist(network, covers, blockage.suspects(network, reports), hose, filters, stayed)
+  spec after = shortlist(network, covers, blockage.suspects(network, more), hose, filters, stays)
+  claim every listed in after {
+    if can_be_used(listed.cover, filters, stayed) {
+      before.any(earlier => earlier.cover == listed.cover)
+    }
+  }
 
   prove every listed in after {
-    belongs(network, listed.cover, blockage.suspects(network, reports), hose, filters, staying)
+    belongs(network, listed.cover, blockage.suspects(network, reports), hose, filters, stays)
   } by {
     reach.in_reach_by_the_metre(network, listed.cover.point, blockage.suspects(network, more), hose)
     reach.in_reach_by_the_metre(
