@@ -45,34 +45,45 @@ The job is saved in the browser, and Ctrl+Z undoes a tick or a jet. **Practice**
 
 ## What's proved
 
-These are proved of the rules, for any branching sewer, in the calls that return. The verdict, the shortlist and the advice are proved never to loop forever, but not to be free of panics. No proof covers what the page passes to the rules, or what it draws. The files are in site/src.
+The proofs are about the rules, and have three limits.
+
+- They assume all that's under "What it takes for granted". In particular, "up" only means that a cover has a report.
+- They don't cover the page itself: what it passes to the rules, draws or saves. That includes remembering which covers are held back, so the rules about covers that are up are only as good as that record.
+- They say that an answer is right, but not that the rules never stop with an error. The verdict, the shortlist and the advice are proved never to loop forever.
+
+Below, a cover is **usable** if it passes the filters, or if it's up and isn't held back. The advice only chooses among listed covers, so it can ask for a lift that a held-back cover would have saved.
+
+These hold for any branching sewer. The files are in site/src.
 
 | Rule | Where |
 |-|-|
-| Every suspect pipe is downstream of all the reported backups, and of no point that runs freely. Once something is backing up, a metre of such a pipe is suspect just when no jet has ruled it out, so true reports never clear the blocked one. No metre is counted twice. With no jets, the suspects are whole pipes in one unbroken run. | blockage.stet, findings.stet |
-| A jet rules out just the suspects that are within its length of its cover, and is no report if there are none. One that really missed the blockage never rules it out. A length that's accepted is from 1 to the hose's. | jets.stet |
-| While something is backing up, the reports are true and a cover that's allowed or staying is within the hose's length of the blockage, there's advice. An advised jet that misses can be recorded, and rules out a metre or more. | progress.stet |
-| Reach is measured along an unbroken route of pipes, no other route is shorter, and the hose that's paid out never exceeds the length given. A metre of pipe counts as reached just when it's within that length. | route.stet, reach.stet |
-| The shortlist has exactly the covers that are in reach, and that pass the filters or are staying, those that reach the most first. Each has the metres that it reaches, and "Away" is the distance along the pipes to its nearest suspect. | shortlist.stet |
-| After the first backup, a further report never adds a suspect, or a cover to the shortlist. Changing a report or taking one back may. | blockage.stet, staying.stet |
-| The covers that are staying are just those that have a report and aren't held back. A report holds a cover back just when it's the cover's first, something was backing up already, the filters rule the cover out and it's left in reach. | staying.stet |
-| Changing a filter never takes a cover that's up off the shortlist. Each cover that's listed, advised or named in the hint passes the filters or is up. With no filters, the same covers are listed whichever are staying. | staying.stet |
-| Once something is backing up, the verdict is a conflict just when no single blockage explains the reports. Each clash that's named can't be explained, and can be with any one of its reports left out. No report is in two clashes, and those in none agree. | findings.stet, conflict.stet |
-| Every report that's part of any clash is among those in conflict, even where clashes overlap. Each of those can't be explained along with some others that agree. | conflict.stet |
-| The reports "in conflict in the same way" are just those in no clash that could replace a report of their own kind in this one, and still leave it unexplained. | conflict.stet |
-| The cover that's advised is on the shortlist. A look is only advised when no listed cover reaches everything, and no other listed look is sure to leave fewer metres. A cover that's up wins a tie. Whatever it finds, it rules out some suspects and leaves some, and "leaves 67 m" is the length of the suspects once that report is added. | advice.stet |
-| If one or two listed covers reach everything with one lift or none, the advice is to jet, and not to look. No listed cover or pair that reaches everything takes fewer lifts than the jets that are advised. If only a part can be reached, no listed cover reaches more, or as much with fewer lifts. | advice.stet |
-| A cover that's said to reach every suspect pipe reaches every suspect metre, with the length that's named, which is no more than the crew's hose. If a second cover "reaches the rest", it's another cover of the shortlist, and each suspect metre is within the hose's length of one of the two. The card only settles for a part if no listed cover or pair reaches it all, and no listed look is sure to narrow it down. | advice.stet |
-| "A 43 m hose would reach it all from M4" names a cover that passes the filters or is staying, and a hose that reaches every suspect metre from it. No shorter hose does from any such cover. If there are suspects and none is named, then no hose up to 999 m would do. | shortlist.stet |
-| A drill's reports never rule out its hidden blockage. A jet clears it just when it's within the hose's length, a look never does, and a cover counts as one lift however often it's used. After a miss, nothing that the jet reached is suspect. | drill.stet |
+| Every suspect pipe is downstream of all the reported backups, and of no point that runs freely. Once something is backing up, each metre of such a pipe is suspect unless a jet has ruled it out. So true reports never clear the blocked metre. | blockage.stet, findings.stet |
+| No suspect metre is counted twice. With no jets, the suspects are whole pipes in one unbroken run. | blockage.stet, findings.stet |
+| A jet rules out exactly the suspect metres within its length of its cover. If there are none, it isn't a report. A jet that stops short of the blockage never rules it out. A typed length is only accepted if it's from 1 m to the hose's length. | jets.stet |
+| Reach is measured by the shortest way along the pipes, and the hose that's paid out never exceeds the length given. A metre of pipe counts as reached exactly when it's within that length. | route.stet, reach.stet |
+| The shortlist is exactly the usable covers that are in reach, and those that reach the most come first. "Reaches" is the suspect metres that a cover reaches, and "Away" is the distance along the pipes to the nearest. | shortlist.stet |
+| After the first backup, a further report never adds a suspect, or a cover to the shortlist. Changing a report, taking one back, Undo and Redo may. | blockage.stet, staying.stet |
+| Of a cover's reports, only the first can hold it back. It does so exactly when something was backing up already, the filters rule the cover out, and it's still in reach after the report. | staying.stet |
+| Changing a filter never takes a cover that's up off the shortlist. Every cover that's listed, advised or named in the hint about a longer hose passes the filters or is up. With no filters, being up or held back makes no difference to which covers are listed. | staying.stet |
+| Once something is backing up, the verdict is a conflict exactly when no single blockage explains the reports. Each clash that's shown is a group of reports that can't all be true, but could be with any one left out. No report is in two of these clashes, and the reports outside them agree. | findings.stet, conflict.stet |
+| Every report that's part of any possible clash is named as in conflict, even if that clash isn't shown. A report is only named if it contradicts some others that agree among themselves. | conflict.stet |
+| The reports "in conflict in the same way" are exactly those outside the shown clashes that could replace one of their own kind in this clash, and leave it a conflict. | conflict.stet |
+| The advised cover is on the shortlist. A look is only advised when no listed cover reaches every suspect metre. No other listed cover would leave fewer metres at worst, and one that's up wins a tie. | advice.stet |
+| Whatever an advised look finds, it rules out some suspects and leaves some. "Leaves 67 m" is the length that's suspect once that report is added. | advice.stet |
+| If one or two listed covers reach everything with at most one lift, the advice is to jet, and not to look. No listed cover or pair that reaches everything takes fewer lifts than the advised jets. Three or more covers together aren't considered. | advice.stet |
+| A cover that's said to reach every suspect pipe reaches every suspect metre with the length that's named, and that's no more than the crew's hose. If a second cover "reaches the rest", it's listed too, and the two reach every suspect metre between them. | advice.stet |
+| The card only advises a partial jet with no second cover when no listed cover or pair reaches it all, and no look under a listed cover is sure to narrow it down. It then picks the listed cover that reaches the most, and one that's up wins a tie. | advice.stet |
+| "A 43 m hose would reach it all from M4" names a usable cover, and a hose that reaches every suspect metre from it. No shorter hose would from any usable cover. If there are suspects, such a cover is found whenever a hose of up to 999 m would do. | shortlist.stet |
+| There's always advice while something is backing up, the reports are true and the blockage is within the hose's length of a usable cover. An advised jet that misses can be recorded, and rules out at least a metre. | progress.stet |
+| A drill's reports never rule out its hidden blockage. A jet clears it exactly when it's within the hose's length, and a look never does. A cover counts as one lift however often it's used. After a miss, nothing that the jet reached is suspect. | drill.stet |
 
-These three are proved of the village alone, for any ticks and jets, even ones that were saved by hand.
+These hold for this village, with any ticks and jets, even ones that were saved by hand.
 
 | Rule | Where |
 |-|-|
-| The reports are the ticks, one for each site, less any that the page couldn't have made, and the saved jets that can be read. Setting a tick changes no other tick, and no jet. Taking back a jet removes no other report. | ticks.stet, logbook.stet |
-| A jet is saved just when it reaches a metre that was shown as suspect and still is. It reads back as ruling out just those metres, and leaves the other reports as they were. | logbook.stet |
-| Every clash of ticks alone has one or two backups, and one point that runs freely through all the pipes below them, as its sentence says. That needs one pipe to take all the water, so a survey with a second way into the station fails the proof. | logbook.stet, town.stet, conflict.stet |
+| The reports are the ticks and the jets, less any tick that the page couldn't have made and any jet that can't be read. A site has one tick at most. Setting a tick changes no other tick, and no jet. Taking back a jet removes no other report. | ticks.stet, logbook.stet |
+| A jet is added to the reports exactly when it reaches a metre that was shown as suspect and still is. It rules out just those metres, and leaves the other reports as they were. | logbook.stet |
+| A clash with no jet in it is always as its sentence says: one or two backups, and one point that runs freely through all the pipes below them. This needs one pipe to take all the water, so a survey with a second way into the station would fail the proof. | logbook.stet, town.stet, conflict.stet |
 
 ## What's only tested
 
@@ -81,7 +92,7 @@ These three are proved of the village alone, for any ticks and jets, even ones t
 - That the hose in use is never more than the number in its field, however that's edited. If the field has no length that can be used, the page warns, and keeps the last one. See kit.tests.
 - That Undo and Redo bring back just the reports that there were, in their order, and never save over another tab's. See job.tests.
 - That a jet's length is read as it's typed and rounded down, that a double click records one jet, and that jobs saved before there were jets still open. See jets.tests, cover_card.tests and misses.tests.
-- That the page keeps track of the covers that are held back, as reports and filters change, and through Undo, Redo, reloads, other tabs and drills, that it says "already up" of the right covers, and that covers stay in a job that was saved before this rule. See already_up.tests, practice.tests and village.tests.
+- That the page keeps track of the covers that are held back, as reports and filters change, and through Undo, Redo, reloads, other tabs and drills, that it says "already up" of the right covers, and that covers stay in a job that was saved before this rule. See already_up.tests, practice.tests and village.tests. REVIEWS.md has a case that these miss, where Undo wrongly holds a cover back.
 - The sentence about a clash that has a jet, and which hand-saved jets can be read.
 - The rest of what the page draws and says, and saving. The page tests read the figures, lists and drawings back, and compare them with answers worked out by hand.
 - That a drill leaves the job's reports and its undo history alone, and that it uses the crew's hose and filters. A tested claim in job.stet fails any page test in which a drill's control gets to the job's reports. It isn't checked in the built page.
