@@ -35,3 +35,42 @@ All of it was on the built page, in Chromium.
 - Double clicks and taps where a button appears under the pointer, at phone and desktop sizes, a held Enter, and a drag that starts on a property. None recorded a stray report.
 - Odd text in the hose field, and full storage, which both warn. Two tabs on one job. Every property backing up with every cover running freely, which took under 30 ms a tick.
 - Not counted as a bug: after Enter records a jet in "Paid out", Ctrl+Z doesn't undo the jet while that field keeps the focus.
+
+## 2027-01-09, second review, at 5825fb2
+
+Two more bugs were found, and the one above is still there. "The orchard" is as above.
+
+### Bug 1: scrolling on a phone changes the hose's length
+
+**Input.** Open the orchard on a 412 × 915 touch screen, where the hose's slider lies at the foot of the first screen. Put a finger on the middle of its track, or within 15 px of it, and swipe straight up to scroll to the shortlist.
+
+**The right answer.** The page scrolls, and the hose stays at 40 m. SPEC.md says that reach "never exceeds the entered hose length", and the crew entered no other.
+
+**What it did.** The page scrolled, and the hose became 75 m. Only the page's figures show it: there's no warning, Undo is disabled, and it lasts through a reload. The green card went from "Jet from M3, which is already up" to "Lift M12 and jet", with "72 m of hose reaches every suspect pipe from here", which the crew's hose can't do. "Met nothing" then recorded a 75 m jet, which ruled out all 110 m, where a 40 m jet from M12 leaves 32 m. The page said "No single blockage explains this", and still did with the hose put back to 40 m. On a 390 × 800 screen, downward swipes from other spots on the track gave hoses of 8 m and 142 m. This was Chromium's touch emulation, and not a real phone.
+
+### Bug 2: Ctrl+Z after a typed jet changes the hose, and leaves the jet
+
+**Input.** In the orchard, select the hose's length and type 20. Pick M12, type 10 over "Paid out", and press Enter, which leaves 90 m. Press Ctrl+Z three times.
+
+**The right answer.** The jet is undone, since README.md says "Ctrl+Z undoes a tick or a jet", or at least the hose stays at 20 m. The first review let it pass that the jet isn't undone from this field, but a crew that sees the jet stay will press again.
+
+**What it did.** The first press put "Paid out" back to 20. The second moved the focus to the hose's field and made the hose 2 m, and the third made it 40 m, which was saved. The jet stayed. The green card then said "The hose reaches 58 of the 90 m from here", where the crew's 20 m hose reaches 20.
+
+### For the owner to decide
+
+README.md gives both of these rules. Each was tried, and could hurt a crew.
+
+1. **The green card's "Met nothing" ignores "Paid out".** In the orchard, pick M3, type 10 in "Paid out", and press the green card's "Met nothing", which looks the same as the one on M3's own card. It records 40 m from M3, so 30 m that weren't jetted are ruled out while the field still says 10.
+2. **Taking back a short jet reopens pipe that a longer one went through.** In the orchard, record jets of 10 m and then 40 m from M12, and take back the first as a mistake. The 20 m nearest M12 are suspect again, though the 40 m jet is still listed. After a miss from M3, the card says to jet them a second time.
+
+### What was tried
+
+All of it was on the built page, in Chromium. Only the above turned up, apart from the last line.
+
+- The drawings and the sentences, against a separate model, in 150 random jobs of 1,535 steps with ticks and part-length jets. That took in the suspect metres on the map and in the side view, the drawn hose's length, the side view's brackets, and the ends of each run in the verdict. In the 170 steps that had a conflict, it took in each clash, the names in its sentence and "Without this one, the rest agree".
+- README.md's gap about three or more covers together. No job was found in which the card asks for a lift though the covers that are up reach it all.
+- Nine screens from 320 × 568 to 1366 × 650, a tap on every property at three phone widths, a pinch, and swipes that begin on a property, a button or the switch.
+- Leaving the page and coming Back, with and without the browser's page cache, and after another tab had changed the job. A saved job that's cut short or out of range.
+- Sorting the shortlist each way by each column. Double clicks on "Back to the job", "Tick sheet" and "Done". A held Enter on a look, a take-back and a drill's button.
+- 347 jets from one cover, each a metre longer than the last, until they conflicted. The slowest took 0.13 s.
+- Not counted as bugs: at 320 px wide, a tap on the middle of the Boatyard misses it, though the Tick sheet has it too. In a light high-contrast theme, the key loses its lines' colors, and the listed covers' names in the side view can hardly be read.
