@@ -1,5 +1,5 @@
 // What the page tests do and read, in the crew's terms.
-import test_tabs { BrowserTab, css, open_tab, wait }
+import test_tabs { BrowserTab, css, open_blank_tab, open_tab, wait }
 
 pub fn new_job() -> BrowserTab {
   tab = open_tab("/")
@@ -38,6 +38,14 @@ pub fn already_up(tab: BrowserTab) -> List<Text> {
 // The first visit has backups at 4 Pippin Close and 6 Orchard Road, and M3 running freely. The
 // suspects are the 110 m from M13 to M3, in pipes of 19, 19, 29, 21 and 22 m.
 pub fn orchard_road_job() -> BrowserTab { open_tab("/") }
+
+pub fn orchard_on_a_phone() -> BrowserTab {
+  tab = open_blank_tab()
+  tab.add_touch_screen()
+  tab.resize(412, 915)
+  tab.visit("/")
+  tab
+}
 
 pub fn suspect_length(tab: BrowserTab) -> Text { tab.texts(css(".verdict strong")).join("") }
 
