@@ -1,5 +1,6 @@
 // The hose's slider lies where a finger lands to scroll a phone's page.
-import test_tabs { BrowserTab }
+import random
+import test_tabs { BrowserTab, css }
 import ./crew { orchard_on_a_phone, orchard_road_job, step }
 
 with test_tabs
@@ -58,4 +59,37 @@ test "a tap, the mouse and the keys set the hose" {
   tab.point_at(slider, track.width, track.height / 2.0)
   expect hose(tab) == ["150", "150"]
   tab.pointer_up()
+}
+
+fn between(edit dice: random.Rng, low: Int, high: Int) -> F64 { F64(low + dice.below(high - low)) }
+
+// A finger often wanders before it sets off, and then goes at any angle.
+test "whichever way a finger goes, it scrolls the page or sets the hose, and never both" {
+  set_time_limit(120s)
+  tab = orchard_on_a_phone()
+  var dice = random.new(each(0..2)), scrolls = 0, slides = 0
+  for _ in 0..16 {
+    tab.type("Hose length", "{dice.below(200)}")
+    tab.scroll_by(slider, 0.0, tab.bounding_box(slider).y - 700.0)
+    (before, saved) = (hose(tab), tab.stored(:local, "job"))
+    top = tab.bounding_box(css("main")).y
+
+    (x, y) = touch(tab, between(edit dice, 2, 98) / 100.0)
+    tab.finger_move(slider, x + between(edit dice, -9, 10), y + between(edit dice, -4, 5))
+    tab.finger_move(slider, x + between(edit dice, -90, 90), y + between(edit dice, -120, 120))
+    has_scrolled = tab.bounding_box(css("main")).y != top
+
+    // Even a change that was put back would have cleared another tab's Undo.
+    if has_scrolled { expect tab.stored(:local, "job") == saved }
+    tab.finger_up()
+    if has_scrolled {
+      expect hose(tab) == before and tab.stored(:local, "job") == saved
+      scrolls += 1
+    } else {
+      expect tab.value("Hose length") == tab.value(slider)
+      if hose(tab) != before { slides += 1 }
+    }
+  }
+
+  expect scrolls >= 4 and slides >= 4
 }
