@@ -16,7 +16,7 @@ It's written in Stet and has no server. Stet's pages are experimental, and this 
 
 1. Press **New job**, and tick the properties that are backing up, on the map or on the **Tick sheet**.
 2. Pick a cover to say whether it's running freely or backing up, and to see where its hose gets to.
-3. Give the hose's length, and filter the shortlist by depth, traffic and private land.
+3. Give the hose's length, and filter the shortlist by depth, traffic and private land. A finger sets the slider by a tap or a sideways drag. A swipe that scrolls the page leaves the hose alone.
 4. Follow the green card, which says where to look next or where to jet from.
 5. If a jet misses, press **Met nothing**. On the green card, that records a jet from its first cover, with the whole hose. Any cover's own card can record one too, whatever the filters, with the metres paid out: from 1 to the hose's length, and a fraction is rounded down. A jet that would reach no suspect metre can't be recorded.
 

@@ -1,4 +1,5 @@
 // The crew's hose, and the filters for which covers it will lift.
+import ./hose_slider { HoseSlider }
 import ./job
 import ./reach { Hose, longest_hose }
 import ./shortlist { Filters, Traffic }
@@ -52,14 +53,7 @@ view HoseField() {
 
   <div class="hose">
     <label for="hose">"Hose length"</label>
-    <input
-      type="range"
-      aria-label="Slide the hose length"
-      min="0"
-      max="150"
-      value={job.hose}
-      on.input={slide(value)}
-    />
+    <HoseSlider hose={job.hose} on.slide={slide(value)}/>
     <div class="input">
       <input
         id="hose"
