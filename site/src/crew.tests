@@ -59,10 +59,14 @@ pub fn meet_nothing(tab: BrowserTab) {
   tab.click(css(".next-step button", text: "Met nothing"))
 }
 
-pub fn jet(tab: BrowserTab, cover: Str, paid_out: Str) {
+pub fn pay_out(tab: BrowserTab, cover: Str, paid_out: Str) {
   wait(1s)
   choose(tab, cover)
   tab.type("Paid out", paid_out)
+}
+
+pub fn jet(tab: BrowserTab, cover: Str, paid_out: Str) {
+  pay_out(tab, cover, paid_out)
   tab.click("Met nothing from {cover}")
 }
 

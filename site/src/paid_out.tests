@@ -1,0 +1,49 @@
+// Both "Met nothing" buttons go by "Paid out", while it's for their cover.
+import test_tabs { BrowserTab, css }
+import ./crew { choose, log, meet_nothing, orchard_road_job, pay_out, suspect_length }
+
+with test_tabs
+
+// The reasons on the green card, and those on the cover's own.
+fn refusals(tab: BrowserTab) -> (List<Text>, List<Text>) {
+  (tab.texts(css(".next-step [role=alert]")), tab.texts(css(".cover-card [role=alert]")))
+}
+
+test "the green card records what was paid out from its cover" {
+  tab = orchard_road_job()
+  pay_out(tab, "M3", "10")
+  meet_nothing(tab)
+  expect log(tab)[3..] == ["M3 jet of 10 m met nothing 100 m left"]
+  expect tab.texts(css(".cover-card .reach")) == ["Reaches 30 of 100 m, with 40 m of hose."]
+  expect refusals(tab) == ([], [])
+
+  meet_nothing(tab)
+  expect log(tab).size == 4
+  expect refusals(tab) == (["A 10 m jet reaches no suspect metre. The nearest is 10 m away."], [])
+}
+
+test "the green card refuses too long a jet, and ignores another cover's length" {
+  tab = orchard_road_job()
+  pay_out(tab, "M3", "41")
+  meet_nothing(tab)
+  expect log(tab).size == 3
+  expect refusals(tab) == (["Give a length from 1 to 40 m, which is all of the hose."], [])
+
+  pay_out(tab, "M12", "10")
+  expect refusals(tab) == ([], [])
+  meet_nothing(tab)
+  expect log(tab)[3..] == ["M3 jet of 40 m met nothing 70 m left"]
+}
+
+test "a length is forgotten once its card has been closed" {
+  tab = orchard_road_job()
+  pay_out(tab, "M3", "10")
+  tab.click("Close M3")
+  if each(false, true) {
+    choose(tab, "M3")
+    expect tab.value("Paid out") == "40"
+  }
+
+  meet_nothing(tab)
+  expect suspect_length(tab) == "70 m"
+}
