@@ -44,7 +44,7 @@ fn covers_on_map(tab: BrowserTab, selector: Str) -> List<Size> {
   tab.texts(css(".cover{selector}")).map(sign => named("M{sign}"))
 }
 
-fn expect_verdict(tab: BrowserTab, job: Job) {
+pub fn expect_verdict(tab: BrowserTab, job: Job) {
   suspects = job.suspects()
   heading = if not job.has_backup() {
     "Who is backing up?"

@@ -156,6 +156,54 @@ test "the page agrees with the model when jets miss too" {
   }
 }
 
+// Opens no card, the advised cover's or another's, and may type any length in it.
+fn Session.open_a_card(edit self, advised: Size) -> Size? {
+  cover = match @dice.below(5) {
+    0 => {
+      @tab.press("escape")
+      return none
+    }
+    1 => @one_of(@job.shortlist())
+    else => advised
+  }
+
+  wait(1s)
+  crew.choose(@tab, name(cover))
+  if @dice.below(4) > 0 { @tab.type("Paid out", "{@dice.below(@job.hose + 10)}") }
+  cover
+}
+
+// Presses either card's "Met nothing". The length that counts is read from the screen.
+fn Session.jet_by_either_button(edit self, advised: Size) {
+  opened = @open_a_card(advised)
+  (card, cover) = match opened {
+    some(own) if @dice.below(3) == 0 => (".cover-card", own)
+    else => (".next-step", advised)
+  }
+
+  length = if opened == cover { @tab.value("Paid out").to_int() else 0 } else { @job.hose }
+  reports = @job.seen.size
+  if length <= @job.hose { @job.miss(cover, length) }
+  wait(1s)
+  @tab.click(css("{card} button", text: "Met nothing"))
+  expect @tab.is_visible("Reports ({@job.seen.size})")
+  expect @tab.count(css("{card} [role=alert]")) == if @job.seen.size == reports { 1 } else { 0 }
+  if opened == cover { expect @tab.count(css("[role=alert].danger")) <= 1 }
+  screen.expect_verdict(@tab, @job)
+}
+
+test "whichever button records a jet, it has the length that's shown for its cover" {
+  set_time_limit(120s)
+  var session = begin(each(14..17))
+  for _ in 0..24 {
+    match screen.advised(session.tab) {
+      none => session.take_a_call()
+      some(_) if session.tab.count(css(".outcomes")) > 0 => session.do_as_asked()
+      some(advised) => session.jet_by_either_button(advised)
+    }
+  }
+}
+
 fn Session.report(edit self, backing_up: [Str], running_freely: [Str]) {
   for site in backing_up {
     @press(Seen { point: model.named(site), is_backing_up: true })
