@@ -18,7 +18,7 @@ It's written in Stet and has no server. Stet's pages are experimental, and this 
 2. Pick a cover to say whether it's running freely or backing up, and to see where its hose gets to.
 3. Give the hose's length, and filter the shortlist by depth, traffic and private land. A finger sets the slider by a tap or a sideways drag. A swipe that scrolls the page leaves the hose alone.
 4. Follow the green card, which says where to look next or where to jet from.
-5. If a jet misses, press **Met nothing**. On the green card, that records a jet from its first cover, with the whole hose. Any cover's own card can record one too, whatever the filters, with the metres paid out: from 1 to the hose's length, and a fraction is rounded down. A jet that would reach no suspect metre can't be recorded.
+5. If a jet misses, press **Met nothing**. Any cover's own card can record one, whatever the filters, with the metres in **Paid out**: from 1 to the hose's length, and a fraction is rounded down. The green card records a jet from its first cover. It goes by "Paid out" too while that cover's card is open, and otherwise records the whole hose. A jet that would reach no suspect metre can't be recorded, and a refusal is explained by the button that was pressed.
 
 A jet is a report, as a tick is. It's listed in its turn under **Reports**, can be taken back alone, and can be in conflict. New job and Examples clear the jets.
 

@@ -12,11 +12,15 @@ import ./legend { Legend }
 import ./lists { Lists }
 import ./map
 import ./next_step { NextStep }
+import ./paid_out
 import ./practice
 import ./practice_parts { Cleared }
 import ./side_view { SideView }
 import ./toolbar { Toolbar }
 import ./verdict { Verdict }
+
+// No button can record a jet and pass over "Paid out".
+claim never uses job.record_jet except [paid_out.record_jet]
 
 view Page() {
   var listener = shortcuts.Listener()

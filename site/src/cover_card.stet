@@ -2,8 +2,8 @@
 import icons { Icon }
 import ./answer
 import ./blockage { Flow }
-import ./jets
 import ./job
+import ./paid_out { Refusal }
 import ./practice
 import ./practice_parts { DrillButtons }
 import ./shortlist { Cover }
@@ -57,26 +57,6 @@ view FlowButton(point: Size, flow: Flow) {
 }
 
 view JetFields(cover: Size) {
-  // The field follows the hose until it's typed in. It keeps its text after a jet, so that a second
-  // Enter finds nothing more to rule out.
-  var draft: Text? = none
-  var was_refused = false
-  live typed = @draft else "{job.hose}"
-  live length = jets.read_length(@typed, job.hose)
-  live refusal: Text? = match (answer.hose_laid?.away(), @length) {
-    (some(_), none) => "Give a length from 1 to {job.hose} m, which is all of the hose."
-    (some(away), some(metres)) if metres <= away =>
-      "A {metres} m jet reaches no suspect metre. The nearest is {away} m away."
-    else => none
-  }
-
-  fn record() {
-    @was_refused = @refusal is not none
-    if not @was_refused and @length is some(metres) {
-      job.record_jet(answer.suspects, cover, metres)
-    }
-  }
-
   // With no suspect in reach, the card has already said so.
   is_out_of_reach = answer.hose_laid is none
 
@@ -88,10 +68,10 @@ view JetFields(cover: Size) {
         inputmode="numeric"
         autocomplete="off"
         disabled={is_out_of_reach}
-        aria-invalid={@was_refused and @refusal is not none}
-        value={@typed}
-        on.input={@draft = value}
-        on.keydown.enter={record()}
+        aria-invalid={paid_out.is_refused}
+        value={paid_out.shown}
+        on.input={paid_out.take_typed(value)}
+        on.keydown.enter={paid_out.record_jet(cover, :cover)}
       />
       "m"
     </div>
@@ -100,12 +80,10 @@ view JetFields(cover: Size) {
       data-flow="jetted"
       aria-label="Met nothing from {town.name(cover)}"
       disabled={is_out_of_reach}
-      on.click={if event.click_count < 2 { record() }}
+      on.click={if event.click_count < 2 { paid_out.record_jet(cover, :cover) }}
     >
       "Met nothing"
     </button>
-    if @was_refused and @refusal is some(reason) {
-      <small class="danger" role="alert">{reason}</small>
-    }
+    <Refusal cover={cover} card={:cover}/>
   </div>
 }

@@ -1,0 +1,58 @@
+// The length in "Paid out", on the open cover's card. Every jet from that cover goes by it, on
+// whichever card it's recorded.
+import ./answer
+import ./jets
+import ./job
+import ./reach { Hose }
+
+// The cards that have a "Met nothing".
+pub type Card = next_step | cover
+
+// The field follows the hose until it's typed in. It keeps its text after a jet, so that a second
+// Enter finds nothing more to rule out.
+var draft: Text? = none
+var refused_on: Card? = none
+
+task start_afresh {
+  restart on job.chosen
+
+  @draft = none
+  @refused_on = none
+}
+
+pub live shown = @draft else "{job.hose}"
+live length = jets.read_length(@shown, job.hose)
+
+live refusal: Text? = match (answer.hose_laid?.away(), @length) {
+  (some(_), none) => "Give a length from 1 to {job.hose} m, which is all of the hose."
+  (some(away), some(metres)) if metres <= away =>
+    "A {metres} m jet reaches no suspect metre. The nearest is {away} m away."
+  else => none
+}
+
+pub live is_refused = @refused_on is not none and @refusal is not none
+
+pub fn take_typed(typed: Str) { @draft = typed }
+
+fn is_open(cover: Size) -> Bool { job.chosen?.point == cover }
+
+// A cover whose card isn't open is jetted with the whole hose.
+fn length_from(cover: Size) -> Hose? {
+  if is_open(cover) { @length } else { job.hose }
+}
+
+pub fn record_jet(cover: Size, pressed: Card) {
+  if is_open(cover) {
+    @refused_on = if @refusal is none { none } else { pressed }
+    if @is_refused { return }
+  }
+
+  if length_from(cover) is some(metres) { job.record_jet(answer.suspects, cover, metres) }
+}
+
+// The reason goes by the button that was pressed.
+pub view Refusal(cover: Size, card: Card) {
+  if is_open(cover) and @refused_on == card and @refusal is some(reason) {
+    <small class="danger" role="alert">{reason}</small>
+  }
+}
