@@ -1,4 +1,5 @@
 // The browser has an Undo of its own for typing, with one history for all of the page's fields.
+import random
 import test_tabs { BrowserTab, css }
 import ./crew { orchard_road_job, pay_out, suspect_length }
 
@@ -59,4 +60,70 @@ test "the keys still undo typing in the hose's own field" {
   expect tab.value("Hose length") == "40"
   for _ in 0..2 { tab.press("ctrl+shift+z") }
   expect tab.value("Hose length") == "20"
+}
+
+// What the keys should do. Only jets are added here, so it's enough to count them.
+type Typist {
+  tab: BrowserTab,
+  dice: random.Rng,
+  jets: Int = 0,
+  undone: Int = 0,
+  has_recorded: Bool = false,
+}
+
+fn Typist.reports(self) -> Text { figures(@tab)[1] }
+
+fn Typist.one_of(edit self, choices: [Str]) -> Text { choices[@dice.below(choices.size)] }
+
+// Each of these lengths is short enough to leave more in reach, though it may have been jetted.
+fn Typist.type_a_jet(edit self) {
+  pay_out(@tab, @one_of(["M12", "M3"]), "{1 + @dice.below(15)}")
+  @has_recorded = false
+  before = @reports()
+  match @dice.below(4) {
+    0 => return
+    1 => @tab.click(css(".cover-card [data-flow=jetted]"))
+    else => @tab.press("enter")
+  }
+
+  if @reports() == before { return }
+  @jets += 1
+  @undone = 0
+  @has_recorded = true
+}
+
+fn Typist.press(edit self, field: Str, keys: Str) {
+  (hose, paid_out) = (@tab.value("Hose length"), @tab.value("Paid out"))
+  is_typing = field == "Hose length" or (field == "Paid out" and not @has_recorded)
+  @tab.press_in(field, keys)
+  steps = match keys {
+    "ctrl+z" if not is_typing => -min(@jets, 1)
+    "ctrl+shift+z" if not is_typing => min(@undone, 1)
+    else => 0
+  }
+
+  @jets += steps
+  @undone -= steps
+  expect @reports() == "Reports ({3 + @jets})" and @tab.is_focused(field)
+  if field != "Hose length" { expect @tab.value("Hose length") == hose }
+  if field != "Paid out" or not is_typing { expect @tab.value("Paid out") == paid_out }
+}
+
+test "wherever the cursor is, the keys change its own field or the reports, and nothing else" {
+  set_time_limit(120s)
+  var typist = Typist { tab: orchard_with_a_typed_hose(), dice: random.new(each(0..2)) }
+  typist.tab.set_frame_rate(2)
+  for _ in 0..10 {
+    typist.tab.type("Hose length", "{20 + typist.dice.below(30)}")
+    typist.type_a_jet()
+    if typist.dice.below(3) == 0 {
+      typist.tab.type("Hose length", "{20 + typist.dice.below(30)}")
+    }
+
+    field =
+      typist.one_of(["Paid out", "Paid out", "Paid out", "Hose length", "Traffic", "Boatyard"])
+    for _ in 0..5 {
+      typist.press(field, typist.one_of(["ctrl+z", "ctrl+z", "ctrl+z", "ctrl+shift+z", "ctrl+y"]))
+    }
+  }
 }
