@@ -26,7 +26,9 @@ A jet is a report, as a tick is. It's listed in its turn under **Reports**, can 
 
 There's one exception, since a further report never adds a cover to the shortlist. If something is backing up already, and a cover's first report would put it on the list against the filters, it's **held back**: the filters go on applying to it. Once they've allowed it, it stays like any other. No cover is held back in an example, or in a job that was saved before this rule. Undo and Redo bring a cover back as it was, but never hold back one that's staying. All of this lasts through a reload, and Practice does the same with the drill's own covers.
 
-The job is saved in the browser, and Ctrl+Z undoes a tick or a jet. **Practice** hides a blockage for you to find. There a jet that misses records itself, after the report that lifting its cover gives, and can't be taken back. Practice leaves the job's reports alone, along with what Undo and Redo will do. The hose and the filters are the crew's, so a change to them during a drill is still there back at the job.
+The job is saved in the browser. Ctrl+Z undoes a tick or a jet, and Ctrl+Shift+Z redoes it. In a text field they work on that field's typing, and never on another's. But once "Paid out" has recorded a jet, they work on the reports there too, until it's typed in again.
+
+**Practice** hides a blockage for you to find. There a jet that misses records itself, after the report that lifting its cover gives, and can't be taken back. Practice leaves the job's reports alone, along with what Undo and Redo will do. The hose and the filters are the crew's, so a change to them during a drill is still there back at the job.
 
 ## What it takes for granted
 

@@ -30,6 +30,7 @@ view Page() {
     on.keydown={
       if @listener.press(event, keys.on_the_page) is some(shortcut) { keys.run(shortcut) }
     }
+    on.beforeinput={keys.keep_undo_in_its_field(event)}
   >
     <Toolbar/>
     <main>

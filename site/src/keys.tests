@@ -54,10 +54,13 @@ test "once the crew types there again, the keys undo only that field's typing" {
   expect figures(tab) == ["90 m", "Reports (4)", "20"] and tab.is_focused("Paid out")
 }
 
-test "the keys still undo typing in the hose's own field" {
+test "the hose's typing can be undone and redone, but only from its own field" {
   tab = orchard_with_a_typed_hose()
   for _ in 0..2 { tab.press("ctrl+z") }
   expect tab.value("Hose length") == "40"
+  tab.press_in("Traffic", "ctrl+y")
+  expect tab.value("Hose length") == "40"
+  tab.focus("Hose length")
   for _ in 0..2 { tab.press("ctrl+shift+z") }
   expect tab.value("Hose length") == "20"
 }

@@ -13,6 +13,9 @@ pub type Card = next_step | cover
 var draft: Text? = none
 var refused_on: Card? = none
 
+// The field has recorded a jet since it was last typed in.
+pub var has_recorded = false
+
 task start_afresh {
   restart on job.chosen
 
@@ -32,7 +35,10 @@ live refusal: Text? = match (answer.hose_laid?.away(), @length) {
 
 pub live is_refused = @refused_on is not none and @refusal is not none
 
-pub fn take_typed(typed: Str) { @draft = typed }
+pub fn take_typed(typed: Str) {
+  @draft = typed
+  @has_recorded = false
+}
 
 fn is_open(cover: Size) -> Bool { job.chosen?.point == cover }
 
@@ -45,6 +51,7 @@ pub fn record_jet(cover: Size, pressed: Card) {
   if is_open(cover) {
     @refused_on = if @refusal is none { none } else { pressed }
     if @is_refused { return }
+    @has_recorded = true
   }
 
   if length_from(cover) is some(metres) { job.record_jet(answer.suspects, cover, metres) }

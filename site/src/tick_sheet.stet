@@ -18,7 +18,7 @@ pub view TickSheet(on.close) {
     class="tick-sheet"
     on.close={on.close()}
     on.keydown={
-      if @listener.press(event, keys.in_a_dialog) is some(shortcut) { keys.run(shortcut) }
+      if @listener.press(event, keys.undo_and_redo) is some(shortcut) { keys.run(shortcut) }
     }
   >
     <header>
