@@ -70,6 +70,11 @@ pub fn jet(tab: BrowserTab, cover: Str, paid_out: Str) {
   tab.click("Met nothing from {cover}")
 }
 
+// `card` is ".next-step" or ".cover-card".
+pub fn says_each_way(tab: BrowserTab, card: Str) -> Bool {
+  tab.has_text(css(card), "The suspects lie both ways. Jet each way first.")
+}
+
 // The 40 m above M3 are ruled out, which leaves 70 m.
 pub fn orchard_after_a_miss() -> BrowserTab {
   tab = orchard_road_job()
