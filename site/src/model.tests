@@ -73,11 +73,12 @@ pub fn way_out(point: Size) -> List<Size> {
 }
 
 // The way between two points is the pipes that take the water of just one of them.
-fn distance(a: Size, b: Size) -> Int {
+fn way_between(a: Size, b: Size) -> List<Size> {
   (from_a, from_b) = (way_out(a), way_out(b))
-  way = from_a.filter(it => not from_b.has(it)) + from_b.filter(it => not from_a.has(it))
-  way.sum(pipe => lengths[pipe])
+  from_a.filter(it => not from_b.has(it)) + from_b.filter(it => not from_a.has(it))
 }
+
+fn distance(a: Size, b: Size) -> Int { way_between(a, b).sum(pipe => lengths[pipe]) }
 
 const distances: List<List<Int>> = points.map(a => points.map(b => distance(a, b)))
 
@@ -137,8 +138,18 @@ pub fn Job.take_back(edit self, point: Size) {
   @seen.retain(it => it.point != point or it.jet is not none)
 }
 
+fn Job.within(self, cover: Size, length: Int) -> List<Metre> {
+  @suspects().filter(metre => hose_needed(cover, [metre])[0] <= length)
+}
+
+// One pass of the hose heads from its cover toward some one point.
+pub fn Job.takes_two_passes(self, cover: Size, length: Int) -> Bool {
+  ruled_out = @within(cover, length)
+  not points.map(it => way_between(cover, it)).any(way => ruled_out.all(it => way.has(it.pipe)))
+}
+
 pub fn Job.miss(edit self, cover: Size, length: Int) {
-  ruled_out = @suspects().filter(metre => hose_needed(cover, [metre])[0] <= length)
+  ruled_out = @within(cover, length)
   if not ruled_out.is_empty() { @add(Seen { point: cover, jet: length, ruled_out }) }
 }
 

@@ -9,6 +9,7 @@ pub fn expect_to_show(tab: BrowserTab, job: Job) {
   expect_verdict(tab, job)
   expect_shortlist(tab, job)
   expect_next_step(tab, job)
+  expect_each_way(tab, job)
   expect_clashes(tab, job)
 }
 
@@ -191,6 +192,22 @@ fn expect_longer_hose(tab: BrowserTab, job: Job) {
   expect best.any(cover => said == ["A {least} m hose would reach it all from {name(cover)}."])
 }
 
+// The length that "Met nothing" would record from this cover. It's 0 if there's none.
+pub fn jet_length(tab: BrowserTab, job: Job, cover: Size) -> Int {
+  if tab.texts(css(".cover-card h2")) != [name(cover)] { return job.hose }
+  typed = tab.value("Paid out").to_int() else 0
+  if typed <= job.hose { typed } else { 0 }
+}
+
+pub fn expect_each_way(tab: BrowserTab, job: Job) {
+  for card in [".next-step", ".cover-card"] {
+    cover = covers_in(tab.texts(css("{card} h2")).join(" ")).first() else continue
+    has_button = tab.texts(css("{card} button")).has("Met nothing")
+    expect crew.says_each_way(tab, card)
+      == (has_button and job.takes_two_passes(cover, jet_length(tab, job, cover)))
+  }
+}
+
 fn expect_hose_laid(tab: BrowserTab, job: Job, cover: Size) {
   said = if job.reach(cover) > 0 { ["{job.reach(cover)} m in reach of {name(cover)}"] } else { [] }
   expect tab.texts(css(".reached text")) == said
@@ -199,6 +216,7 @@ fn expect_hose_laid(tab: BrowserTab, job: Job, cover: Size) {
 pub fn expect_card(tab: BrowserTab, job: Job, cover: Size) {
   suspects = job.suspects()
   said = tab.texts(css(".cover-card .reach"))
+  expect_each_way(tab, job)
   expect_hose_laid(tab, job, cover)
   if suspects.is_empty() {
     expect said.is_empty()

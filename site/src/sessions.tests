@@ -181,9 +181,9 @@ fn Session.jet_by_either_button(edit self, advised: Size) {
     else => (".next-step", advised)
   }
 
-  length = if opened == cover { @tab.value("Paid out").to_int() else 0 } else { @job.hose }
+  screen.expect_each_way(@tab, @job)
   reports = @job.seen.size
-  if length <= @job.hose { @job.miss(cover, length) }
+  @job.miss(cover, screen.jet_length(@tab, @job, cover))
   wait(1s)
   @tab.click(css("{card} button", text: "Met nothing"))
   expect @tab.is_visible("Reports ({@job.seen.size})")
