@@ -20,6 +20,8 @@ It's written in Stet and has no server. Stet's pages are experimental, and this 
 4. Follow the green card, which says where to look next or where to jet from.
 5. If a jet misses, press **Met nothing**. Any cover's own card can record one, whatever the filters, with the metres in **Paid out**: from 1 to the hose's length, and a fraction is rounded down. The green card records a jet from its first cover. It goes by "Paid out" too while that cover's card is open, and otherwise records the whole hose. A jet that would reach no suspect metre can't be recorded, and a refusal is explained by the button that was pressed.
 
+If one pass of the hose couldn't go through all that a "Met nothing" would rule out, its card says "The suspects lie both ways. Jet each way first." The ways may part at the cover or further along. Practice doesn't say it.
+
 A jet is a report, as a tick is. It's listed in its turn under **Reports**, can be taken back alone, and can be in conflict. New job and Examples clear the jets.
 
 **A cover that's up stays on the shortlist,** whatever the filters say, for as long as its hose reaches a suspect metre. It's up if it has a tick or a jet, and once its last report is taken back, the filters apply to it again. It has its usual place in the order and its ring on the map, and the green card and the hint about a longer hose can name it. Where the filters would have dropped it, its row says "already up", and its own card says why it stays. The page never says to lift a cover that the filters rule out.

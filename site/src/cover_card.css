@@ -18,10 +18,12 @@ h2 { margin: 0; font-size: 1.4rem; }
 .jet label { color: var(--faint); font-size: 0.85rem; }
 .jet .input { width: 5rem; padding-inline-end: 0.6rem; }
 .jet input { min-width: 0; text-align: end; }
+.jet :global(.each-way) { flex: 1; order: 1; }
 
 @media (max-width: 40rem) {
   .cover-card { padding-bottom: 0.75rem; }
   .flows, .jet, .cover-card > :global(.drill-buttons) { order: 1; width: 100%; padding-inline-end: 0.5rem; }
   .flows button, .jet button { flex: 1; }
   .jet :global(small) { width: 100%; }
+  .jet :global(.each-way) { flex-basis: 100%; order: 0; }
 }

@@ -3,6 +3,7 @@ import icons { Icon }
 import widgets/shortcuts
 import ./answer
 import ./blockage { Flow }
+import ./each_way { EachWay }
 import ./job
 import ./keys
 import ./paid_out { Refusal }
@@ -71,6 +72,7 @@ view JetFields(cover: Size) {
   is_out_of_reach = answer.hose_laid is none
 
   <div class="jet">
+    <EachWay cover={cover}/>
     <label for="paid-out">"Paid out"</label>
     <div class="input">
       <input

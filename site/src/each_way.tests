@@ -1,5 +1,5 @@
 // "Met nothing" rules out the suspects in every direction, so the crew is told when there are two.
-import test_tabs
+import test_tabs { css }
 import ./crew {
   choose, jet, meet_nothing, orchard_after_a_miss, orchard_road_job, pay_out, says_each_way, step,
 }
@@ -46,4 +46,29 @@ test "a drill never says it" {
     choose(tab, cover)
     expect not says_each_way(tab, "main")
   }
+}
+
+test "the sentence is above or beside its button, on any screen" {
+  tab = orchard_after_a_miss()
+  choose(tab, "M12")
+  for width in [320, 412, 700, 1000, 1280] {
+    tab.resize(width, 800)
+    for card in [".next-step", ".cover-card"] {
+      said = tab.bounding_box(css("{card} .each-way"))
+      button = tab.bounding_box(css("{card} [data-flow=jetted]"))
+      expect button.y - 40.0 < said.y < button.y + button.height and not said.overlaps(button)
+      expect not tab.overflows_horizontally(css(card))
+    }
+  }
+}
+
+// This is the green card at its fullest, with a second cover and a longer hose.
+test "the sentence doesn't move the slider as it comes and goes" {
+  tab = orchard_road_job()
+  jet(tab, "M12", "10")
+  tab.type("Deepest", "Up to 2.5 m")
+  expect step(tab).size == 3 and not says_each_way(tab, ".next-step")
+  top = tab.bounding_box("Slide the hose length").y
+  tab.click("Close M12")
+  expect says_each_way(tab, ".next-step") and tab.bounding_box("Slide the hose length").y == top
 }

@@ -32,6 +32,11 @@ header p, .longer-hose { color: var(--faint); font-size: 0.85rem; }
   font-weight: 800;
 }
 
+/* The sentence about each way goes beside the button, where it adds no height. */
+.jet { display: flex; align-items: center; gap: 0.6rem; }
+.jet button { flex: 1 0 auto; }
+.jet :global(.each-way) { flex: 0 1 12rem; }
+
 .outcomes { display: grid; grid-template-columns: 1fr 1fr; gap: 0.5rem; }
 .outcomes button { flex-direction: column; gap: 0; height: auto; padding-block: 0.4rem; }
 .outcomes small { color: var(--faint); font-weight: 400; }

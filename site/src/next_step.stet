@@ -2,6 +2,7 @@
 import ./advice { Advice, Outcomes }
 import ./answer
 import ./blockage { Flow }
+import ./each_way { EachWay }
 import ./job
 import ./paid_out { Refusal }
 import ./practice
@@ -54,16 +55,19 @@ view MetNothing(cover: Size) {
   // On a phone, the cover's card may hide what's below the button.
   <Refusal cover={cover} card={:next_step}/>
 
-  // The next jet's button takes the same place, so a double click or a held key would record it
-  // too.
-  <button
-    class="flow-button"
-    data-flow="jetted"
-    on.click={if event.click_count < 2 { paid_out.record_jet(cover, :next_step) }}
-    on.keydown.enter={if event.repeat { event.prevent_default() }}
-  >
-    "Met nothing"
-  </button>
+  <div class="jet">
+    <EachWay cover={cover}/>
+    // The next jet's button takes the same place, so a double click or a held key would record it
+    // too.
+    <button
+      class="flow-button"
+      data-flow="jetted"
+      on.click={if event.click_count < 2 { paid_out.record_jet(cover, :next_step) }}
+      on.keydown.enter={if event.repeat { event.prevent_default() }}
+    >
+      "Met nothing"
+    </button>
+  </div>
 }
 
 view Look(point: Size, left: Outcomes) {

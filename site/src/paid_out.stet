@@ -43,7 +43,7 @@ pub fn take_typed(typed: Str) {
 fn is_open(cover: Size) -> Bool { job.chosen?.point == cover }
 
 // A cover whose card isn't open is jetted with the whole hose.
-fn length_from(cover: Size) -> Hose? {
+pub fn length_from(cover: Size) -> Hose? {
   if is_open(cover) { @length } else { job.hose }
 }
 

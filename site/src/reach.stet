@@ -155,6 +155,17 @@ pub fn stretches(network: Sewer, cover: Size, spans: [Span], hose: Hose) -> List
   found
 }
 
+// Whether one pass of the hose gets through all of these stretches from one cover. They then lie on
+// its way to the furthest.
+pub fn is_one_pass(network: Sewer, found: [Stretch]) -> Bool {
+  furthest = found.max_by(stretch => stretch.run()) else return true
+  passed = furthest.approach.points
+  found.all(stretch => {
+    pipe = stretch.span.pipe
+    pipe == furthest.span.pipe or (passed.has(pipe) and passed.has(network.lower_end(pipe)))
+  })
+}
+
 // A hose has to get through the last metre of each span, which is at its far end.
 pub proof fn reaches_all_by_far_ends(network: Sewer, cover: Size, spans: [Span], hose: Int) {
   require cover < network.size() and spans.all(span => network.has_span(span))

@@ -58,6 +58,11 @@ fn expect_to_match(reports: [Report], job: Job, filters: Filters, held_back: [Co
   expect network.runs(suspects).size == model.count_runs(job.suspects())
   expect listed.all(it => it.metres == job.reach(it.cover.point))
   expect listed.map(it => it.cover.point).sorted() == job.shortlist()
+  for it in listed {
+    expect reach.is_one_pass(network, it.stretches)
+      != job.takes_two_passes(it.cover.point, job.hose)
+  }
+
   expect (advice.advise(network, reports, suspects, listed) is none) == listed.is_empty()
   expect conflict.all_in_conflict(network, reports).map(it => it.point)
     == job.in_conflict().map(it => it.point)
