@@ -186,3 +186,44 @@ test "two tabs agree on what stays, even if one missed the other's filter" {
   first.type("Traffic", "None")
   expect listed(first).has("M12")
 }
+
+test "Undo and Redo don't hold back a cover that the filters allowed while it was up" {
+  (away, back) = each(("New job", "Undo"), ("Undo", "Redo"))
+  tab = quiet_orchard()
+  record(tab, "M4", "Backing up")
+  tab.type("Traffic", "Any")
+  tab.click(away)
+  tab.type("Traffic", "Quiet or none")
+  tab.click(back)
+  expect rows(tab) == "M4 40 m, M3 40 m, M12 11 m, M26 7 m" and filtered_out(tab) == []
+  expect already_up(tab) == ["M4", "M3"] and step(tab)[0] == "Jet from M4, which is already up"
+  meet_nothing(tab)
+  expect suspect_length(tab) == "3 m" and step(tab)[0] == "Jet from M3, which is already up"
+}
+
+test "Undo still holds back a cover that the filters never allowed while it was up" {
+  tab = quiet_orchard()
+  record(tab, "M4", "Backing up")
+  tab.click("New job")
+  if each(false, true) {
+    for traffic in ["Any", "Quiet or none"] { tab.type("Traffic", traffic) }
+  }
+
+  tab.click("Undo")
+  expect listed(tab) == ["M3", "M12", "M26"] and filtered_out(tab) == ["M4"]
+  expect step(tab)[0] == "Jet from M3, which is already up"
+}
+
+test "a saved job that lists an allowed cover as held back doesn't hold it back after Undo" {
+  tab = new_job()
+  tab.store(
+    :local,
+    "job",
+    `{"ticks":{"4 Pippin Close":"backing_up","M4":"backing_up"},"held_back":["M4"]}`,
+  )
+  tab.reload()
+  tab.click("New job")
+  tab.type("Traffic", "Quiet or none")
+  tab.click("Undo")
+  expect already_up(tab) == ["M4"]
+}
