@@ -9,7 +9,7 @@ import ./logbook { Logbook, SavedJet }
 import ./practice
 import ./reach { Hose }
 import ./sewer { Span }
-import ./shortlist { Cover, Filters, Traffic }
+import ./shortlist { Cover, Filters, Traffic, is_allowed }
 import ./ticks { Ticks }
 import ./town
 
@@ -23,7 +23,15 @@ data Saved {
 
 Saved is Json
 
+// The page and Undo both take the logbook from here, so neither has a cover held back that the
+// filters allow.
 fn Saved.logbook(self) -> Logbook {
+  claim identical(result.ticks, @ticks) and result.jets == @jets
+  claim every cover in town.covers {
+    result.held_covers().has(cover)
+      == (@held_back.has(town.name(cover.point)) and not is_allowed(cover, @filters))
+  }
+
   Logbook { ticks: @ticks, jets: @jets, held_back: @held_back }
 }
 
