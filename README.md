@@ -8,10 +8,6 @@ A page for a drain crew that wants to lift as few covers as it can. It narrows t
 
 It's written in Stet and has no server. Stet's pages are experimental, and this one has only been tried in Chromium.
 
-## Question for the owner
-
-**Should a report put a filtered-out cover on the shortlist?** A crew may tick or jet a cover that the filters already rule out. That cover is then up, but SPEC.md says that the shortlist tightens with each new observation, so it's held back, as described below. The alternative is to list it at once, and let a report lengthen the shortlist.
-
 ## Using it
 
 1. Press **New job**, and tick the properties that are backing up, on the map or on the **Tick sheet**.
@@ -26,7 +22,7 @@ A jet is a report, as a tick is. It's listed in its turn under **Reports**, can 
 
 **A cover that's up stays on the shortlist,** whatever the filters say, for as long as its hose reaches a suspect metre. It's up if it has a tick or a jet, and once its last report is taken back, the filters apply to it again. It has its usual place in the order and its ring on the map, and the green card and the hint about a longer hose can name it. Where the filters would have dropped it, its row says "already up", and its own card says why it stays. The page never says to lift a cover that the filters rule out.
 
-There's one exception, since a further report never adds a cover to the shortlist. If something is backing up already, and a cover's first report would put it on the list against the filters, it's **held back**: the filters go on applying to it. Once they've allowed it, it stays like any other. No cover is held back in an example, or in a job that was saved before this rule. Undo and Redo bring a cover back as it was, but never hold back one that's staying. All of this lasts through a reload, and Practice does the same with the drill's own covers.
+There's one exception, since a further report never adds a cover to the shortlist. If something is backing up already, and a cover's first report would put it on the list against the filters, it's **held back**: the filters go on applying to it. Once they've allowed it, it stays like any other. No cover is held back in an example, or in a job that was saved before this rule. Undo and Redo bring a cover back as it was, but never hold back one that's staying, or one that the filters allowed while a report that they restore had it up. All of this lasts through a reload, and Practice does the same with the drill's own covers.
 
 The job is saved in the browser. Ctrl+Z undoes a tick or a jet, and Ctrl+Shift+Z redoes it. In a text field they work on that field's typing, and never on another's. But once "Paid out" has recorded a jet, they work on the reports there too, until it's typed in again.
 
@@ -96,7 +92,7 @@ These hold for this village, with any ticks and jets, even ones that were saved 
 - That the hose in use is never more than the number in its field, however that's edited. If the field has no length that can be used, the page warns, and keeps the last one. See kit.tests.
 - That Undo and Redo bring back just the reports that there were, in their order, and never save over another tab's. See job.tests.
 - That a jet's length is read as it's typed and rounded down, that a double click records one jet, and that jobs saved before there were jets still open. See jets.tests, cover_card.tests and misses.tests.
-- That the page keeps track of the covers that are held back, as reports and filters change, and through Undo, Redo, reloads, other tabs and drills, that it says "already up" of the right covers, and that covers stay in a job that was saved before this rule. See already_up.tests, practice.tests and village.tests. REVIEWS.md has a case that these miss, where Undo wrongly holds a cover back.
+- That the page keeps track of the covers that are held back, as reports and filters change, and through Undo, Redo, reloads, other tabs and drills, that it says "already up" of the right covers, and that covers stay in a job that was saved before this rule. See already_up.tests, held_back.tests, practice.tests and village.tests.
 - The sentence about a clash that has a jet, and which hand-saved jets can be read.
 - The rest of what the page draws and says, and saving. The page tests read the figures, lists and drawings back, and compare them with answers worked out by hand.
 - That a drill leaves the job's reports and its undo history alone, and that it uses the crew's hose and filters. A tested claim in job.stet fails any page test in which a drill's control gets to the job's reports. It isn't checked in the built page.

@@ -32,7 +32,9 @@ fn Saved.logbook(self) -> Logbook {
       == (@held_back.has(town.name(cover.point)) and not is_allowed(cover, @filters))
   }
 
-  Logbook { ticks: @ticks, jets: @jets, held_back: @held_back }
+  var book = Logbook { ticks: @ticks, jets: @jets, held_back: @held_back }
+  book.note_filters(@filters)
+  book
 }
 
 var history = undo.History<Logbook>.new()
@@ -75,9 +77,8 @@ pub fn set_allows_private(allows: Bool) { change_filters(it => it.allows_private
 
 fn change_filters(make_change: pure fn(edit Filters)) {
   @store.change(saved => {
-    var book = saved.logbook()
-    book.note_filters(saved.filters)
-    saved.held_back = book.held_back
+    // A cover that the old filters allowed stays, whatever the new ones say.
+    saved.held_back = saved.logbook().held_back
     make_change(edit saved.filters)
   })
 }
@@ -148,13 +149,13 @@ fn change_logbook(make_change: pure fn(edit Logbook, Saved)) -> Logbook {
   tested claim not practice.is_on
 
   @store.change(saved => {
-    var book = saved.logbook()
+    before = saved.logbook()
+    var book = copy before
     make_change(edit book, saved)
-    Logbook {
-      ticks: replace(edit saved.ticks, book.ticks),
-      jets: replace(edit saved.jets, book.jets),
-      held_back: replace(edit saved.held_back, book.held_back),
-    }
+    saved.ticks = book.ticks
+    saved.jets = book.jets
+    saved.held_back = book.held_back
+    before
   })
 }
 

@@ -5,7 +5,7 @@ import ./findings
 import ./jets
 import ./reach { Hose, hose_needed }
 import ./sewer { Place, Span, is_in }
-import ./shortlist { Cover, Filters }
+import ./shortlist { Cover, Filters, is_allowed }
 import ./staying
 import ./ticks { Ticks }
 import ./town { network }
@@ -157,9 +157,22 @@ pub fn Logbook.note_reports_since(edit self, before: Logbook, hose: Hose, filter
   )
 }
 
-// This comes before each change of the filters, with the ones that are about to go.
+// A cover that these filters allow is no longer held back.
 pub fn Logbook.note_filters(edit self, filters: Filters) {
-  @hold_back(staying.held_after_filters(@held_covers(), filters))
+  claim identical(self, Logbook { ..old self, held_back: @held_back })
+  claim every cover in town.covers {
+    @held_covers().has(cover)
+      == ((old self).held_covers().has(cover) and not is_allowed(cover, filters))
+  }
+
+  prove every cover in town.covers { town.cover_at(cover.point) == cover }
+  still_held = staying.held_after_filters(@held_covers(), filters)
+  prove every it in still_held { town.covers.has(it) }
+  prove every cover in town.covers {
+    still_held.any(it => it.point == cover.point) == still_held.has(cover)
+  }
+
+  @hold_back(still_held)
 }
 
 // The filters may have allowed a cover since `other` was put aside, so one that's staying now isn't
