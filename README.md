@@ -14,7 +14,7 @@ It's written in Stet and has no server. Stet's pages are experimental, and this 
 2. Pick a cover to say whether it's running freely or backing up, and to see where its hose gets to.
 3. Give the hose's length, and filter the shortlist by depth, traffic and private land. A finger sets the slider by a tap or a sideways drag. A swipe that scrolls the page leaves the hose alone.
 4. Follow the green card, which says where to look next or where to jet from.
-5. If a jet misses, press **Met nothing**. Any cover's own card can record one, whatever the filters, with the metres in **Paid out**: from 1 to the hose's length, and a fraction is rounded down. The green card records a jet from its first cover. It goes by "Paid out" too while that cover's card is open, and otherwise records the whole hose. A jet that would reach no suspect metre can't be recorded, and a refusal is explained by the button that was pressed.
+5. If a jet misses, press **Met nothing**. Any cover's own card can record one, whatever the filters, with the metres in **Paid out**: from 1 to the hose's length, and a fraction is rounded down. The green card records a jet from its first cover. It goes by "Paid out" too while that cover's card is open, and otherwise records the whole hose. Closing a card forgets its length. A jet that would reach no suspect metre can't be recorded, and a refusal is explained by the button that was pressed.
 
 If one pass of the hose couldn't go through all that a "Met nothing" would rule out, its card says "The suspects lie both ways. Jet each way first." The ways may part at the cover or further along. Practice doesn't say it.
 
@@ -24,7 +24,7 @@ A jet is a report, as a tick is. It's listed in its turn under **Reports**, can 
 
 There's one exception, since a further report never adds a cover to the shortlist. If something is backing up already, and a cover's first report would put it on the list against the filters, it's **held back**: the filters go on applying to it. Once they've allowed it, it stays like any other. No cover is held back in an example, or in a job that was saved before this rule. Undo and Redo bring a cover back as it was, but never hold back one that's staying, or one that the filters allowed while a report that they restore had it up. All of this lasts through a reload, and Practice does the same with the drill's own covers.
 
-The job is saved in the browser. Ctrl+Z undoes a tick or a jet, and Ctrl+Shift+Z redoes it. In a text field they work on that field's typing, and never on another's. But once "Paid out" has recorded a jet, they work on the reports there too, until it's typed in again.
+The job is saved in the browser. Ctrl+Z undoes a tick or a jet, and Ctrl+Shift+Z redoes it. In a text field they work on that field's typing, and stop at any that was done in the other field. But once "Paid out" has recorded a jet, they work on the reports there too, until it's typed in again.
 
 **Practice** hides a blockage for you to find. There a jet that misses records itself, after the report that lifting its cover gives, and can't be taken back. Practice leaves the job's reports alone, along with what Undo and Redo will do. The hose and the filters are the crew's, so a change to them during a drill is still there back at the job.
 
@@ -48,7 +48,7 @@ The job is saved in the browser. Ctrl+Z undoes a tick or a jet, and Ctrl+Shift+Z
 The proofs are about the rules, and have three limits.
 
 - They assume all that's under "What it takes for granted". In particular, "up" only means that a cover has a report.
-- They don't cover the page itself: what it passes to the rules, draws or saves. That includes remembering which covers are held back, so the rules about covers that are up are only as good as that record.
+- They don't cover the page itself: what it passes to the rules, draws or saves. That includes saving which covers are held back, so the rules about covers that are up are only as good as that record.
 - They say that an answer is right, but not that the rules never stop with an error. The verdict, the shortlist and the advice are proved never to loop forever.
 
 Below, a cover is **usable** if it passes the filters, or if it's up and isn't held back. The advice only chooses among listed covers, so it can ask for a lift that a held-back cover would have saved.
@@ -83,6 +83,7 @@ These hold for this village, with any ticks and jets, even ones that were saved 
 |-|-|
 | The reports are the ticks and the jets, less any tick that the page couldn't have made and any jet that can't be read. A site has one tick at most. Setting a tick changes no other tick, and no jet. Taking back a jet removes no other report. | ticks.stet, logbook.stet |
 | A jet is added to the reports exactly when it reaches a metre that was shown as suspect and still is. It rules out just those metres, and leaves the other reports as they were. | logbook.stet |
+| A job holds back exactly the covers that its save names as held back and that its filters rule out. Keeping that list of names through Undo and Redo is only tested. | job.stet, logbook.stet |
 | A clash with no jet in it is always as its sentence says: one or two backups, and one point that runs freely through all the pipes below them. This needs one pipe to take all the water, so a survey with a second way into the station would fail the proof. | logbook.stet, town.stet, conflict.stet |
 
 ## What's only tested
@@ -90,6 +91,10 @@ These hold for this village, with any ticks and jets, even ones that were saved 
 - That the page gives the rules the job's own reports, hose and filters, and shows what they return. Fourteen random sessions of 20 steps, six of them with jets, work its controls, and after each step the verdict, the suspects, the shortlist, the cards and the clashes are compared with a plain model that shares only the survey with the rules. The seeds are fixed. See sessions.tests, screen.tests and model.tests.
 - That the rules don't panic in the village, on generated ticks, jets, hoses and filters, and that the separate runs are counted rightly. See village.tests.
 - That the hose in use is never more than the number in its field, however that's edited. If the field has no length that can be used, the page warns, and keeps the last one. See kit.tests.
+- That a swipe that scrolls the page leaves the hose alone, from anywhere on the slider and at any angle. That's in Chromium's touch emulation, and hasn't been tried on a real phone. See hose_slider.tests.
+- That Ctrl+Z and Ctrl+Shift+Z change only the reports or the field that has the cursor. See keys.tests.
+- That both "Met nothing" buttons record and refuse by "Paid out". The compiler checks that every jet in a job goes through one function in paid_out.stet, and three more random sessions test what that does. See paid_out.tests and sessions.tests.
+- That a card says to jet each way just when one pass wouldn't do, which is compared with the plain model. See each_way.tests, sessions.tests and village.tests.
 - That Undo and Redo bring back just the reports that there were, in their order, and never save over another tab's. See job.tests.
 - That a jet's length is read as it's typed and rounded down, that a double click records one jet, and that jobs saved before there were jets still open. See jets.tests, cover_card.tests and misses.tests.
 - That the page keeps track of the covers that are held back, as reports and filters change, and through Undo, Redo, reloads, other tabs and drills, that it says "already up" of the right covers, and that covers stay in a job that was saved before this rule. See already_up.tests, held_back.tests, practice.tests and village.tests.
@@ -103,6 +108,6 @@ These hold for this village, with any ticks and jets, even ones that were saved 
 
 ## The code
 
-The rules are the files above, with sewer.stet and profile.stet, and have no vars or views. survey.stet and town.stet are the village. job.stet and practice.stet hold the state, answer.stet derives the rest, and the views start from app.stet.
+The rules are the files in the tables above, apart from job.stet, along with sewer.stet and profile.stet. They have no vars or views. survey.stet and town.stet are the village. job.stet, practice.stet and paid_out.stet hold the state, answer.stet derives the rest, and the views start from app.stet.
 
-The page uses Stet's look, zoomable, data_table, undo, icons, dialog, menus, tabs, toasts, tooltips and shortcuts. It leaves three parts that might have fitted. A combobox would hide the addresses, which all fit on one sheet of buttons that needs no typing. A tree_view can't show lengths or where things are, as the map does. Panes aren't needed, since the map zooms.
+The page uses Stet's look, zoomable, data_table, undo, icons, dialog, menus, tabs, toasts, tooltips and shortcuts. It leaves four parts that might have fitted. A range_slider has two thumbs, and the hose needs one. A combobox would hide the addresses, which all fit on one sheet of buttons that needs no typing. A tree_view can't show lengths or where things are, as the map does. Panes aren't needed, since the map zooms.

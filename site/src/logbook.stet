@@ -165,6 +165,7 @@ pub fn Logbook.note_filters(edit self, filters: Filters) {
       == ((old self).held_covers().has(cover) and not is_allowed(cover, filters))
   }
 
+  // A cover is saved by its name, and no two covers share a site.
   prove every cover in town.covers { town.cover_at(cover.point) == cover }
   still_held = staying.held_after_filters(@held_covers(), filters)
   prove every it in still_held { town.covers.has(it) }
