@@ -1,11 +1,14 @@
 // The hose's slider lies where a finger lands to scroll a phone's page.
 import random
 import test_tabs { BrowserTab, css }
-import ./crew { orchard_on_a_phone, orchard_road_job, step }
+import ./crew { log, meet_nothing, orchard_on_a_phone, orchard_road_job, step, suspect_length }
 
 with test_tabs
 
 const slider = "Slide the hose length"
+
+// This is a part of the page above the slider, where a finger presses nothing.
+const above = css(".next-step h2")
 
 // This is how far along the track the knob is at 40 m.
 const knob = 0.29
@@ -16,6 +19,11 @@ fn touch(tab: BrowserTab, share: F64) -> (F64, F64) {
   (x, y) = (track.width * share, track.height / 2.0)
   tab.finger_down(slider, x, y)
   (x, y)
+}
+
+fn tap(tab: BrowserTab, share: F64) {
+  _ = touch(tab, share)
+  tab.finger_up()
 }
 
 // The hose, by its field and by its slider.
@@ -35,9 +43,49 @@ test "a swipe up from the slider scrolls the page, and leaves the hose alone" {
   }
 }
 
-test "a finger that drags the knob sideways sets the hose as it goes" {
+// A test's page stops as the flick ends, but the slider hears the same events as when it coasts.
+test "a finger that stops a scroll on the slider leaves the hose alone" {
+  set_time_limit(120s)
   tab = orchard_on_a_phone()
-  (_, y) = touch(tab, knob)
+  for share in [0.5, 0.03, 0.97] {
+    top = tab.bounding_box(slider).y
+    tab.finger_down(above, 20.0, 10.0)
+    tab.finger_move(above, 20.0, -90.0)
+    tab.finger_up()
+    expect tab.bounding_box(slider).y < top
+    tap(tab, share)
+    expect hose(tab) == ["40", "40"] and step(tab)[0] == "Jet from M3, which is already up"
+  }
+
+  tab.reload()
+  meet_nothing(tab)
+  expect suspect_length(tab) == "70 m"
+  expect log(tab)[3..] == ["M3 jet of 40 m met nothing 70 m left"]
+}
+
+test "a tap leaves the hose and the knob alone" {
+  tab = orchard_on_a_phone()
+  for share in [0.5, 0.03, 0.97] {
+    tap(tab, share)
+    expect hose(tab) == ["40", "40"]
+  }
+
+  tab.reload()
+  expect hose(tab) == ["40", "40"]
+}
+
+test "a tap leaves alone a hose that's longer than the slider goes" {
+  tab = orchard_on_a_phone()
+  tab.type("Hose length", "200")
+  tap(tab, 0.5)
+  expect hose(tab) == ["200", "150"]
+  tab.reload()
+  expect hose(tab) == ["200", "150"]
+}
+
+test "a finger that drags sideways, from the knob or the track, sets the hose as it goes" {
+  tab = orchard_on_a_phone()
+  (_, y) = touch(tab, each(knob, 0.8))
   tab.finger_move(slider, tab.bounding_box(slider).width / 2.0, y)
   expect hose(tab) == ["75", "75"] and step(tab)[0] == "Lift M12 and jet"
   tab.finger_up()
@@ -45,12 +93,12 @@ test "a finger that drags the knob sideways sets the hose as it goes" {
   expect hose(tab) == ["75", "75"]
 }
 
-test "a tap, the mouse and the keys set the hose" {
+test "the mouse and the keys set the hose, even after a tap" {
   tab = orchard_road_job()
-  _ = touch(tab, 0.5)
-  tab.finger_up()
+  if each(false, true) { tap(tab, 0.9) }
+  tab.click(slider)
   expect hose(tab) == ["75", "75"]
-  tab.press_in(slider, "right")
+  tab.press("right")
   expect hose(tab) == ["76", "76"]
 
   track = tab.bounding_box(slider)
