@@ -1,6 +1,6 @@
 // The hose's slider lies where a finger lands to scroll a phone's page.
 import random
-import test_tabs { BrowserTab, css }
+import test_tabs { BrowserTab, css, wait }
 import ./crew { log, meet_nothing, orchard_on_a_phone, orchard_road_job, step, suspect_length }
 
 with test_tabs
@@ -111,18 +111,27 @@ test "the mouse and the keys set the hose, even after a tap" {
 
 fn between(edit dice: random.Rng, low: Int, high: Int) -> F64 { F64(low + dice.below(high - low)) }
 
+// Types any hose, and leaves the page room to scroll either way.
+fn start_afresh(tab: BrowserTab, edit dice: random.Rng) {
+  tab.type("Hose length", "{dice.below(200)}")
+  tab.scroll_by(slider, 0.0, tab.bounding_box(slider).y - 700.0)
+}
+
+fn touch_anywhere(tab: BrowserTab, edit dice: random.Rng) -> (F64, F64) {
+  touch(tab, between(edit dice, 2, 98) / 100.0)
+}
+
 // A finger often wanders before it sets off, and then goes at any angle.
 test "whichever way a finger goes, it scrolls the page or sets the hose, and never both" {
   set_time_limit(120s)
   tab = orchard_on_a_phone()
   var dice = random.new(each(0..2)), scrolls = 0, slides = 0
   for _ in 0..16 {
-    tab.type("Hose length", "{dice.below(200)}")
-    tab.scroll_by(slider, 0.0, tab.bounding_box(slider).y - 700.0)
+    start_afresh(tab, edit dice)
     (before, saved) = (hose(tab), tab.stored(:local, "job"))
     top = tab.bounding_box(css("main")).y
 
-    (x, y) = touch(tab, between(edit dice, 2, 98) / 100.0)
+    (x, y) = touch_anywhere(tab, edit dice)
     tab.finger_move(slider, x + between(edit dice, -9, 10), y + between(edit dice, -4, 5))
     tab.finger_move(slider, x + between(edit dice, -90, 90), y + between(edit dice, -120, 120))
     has_scrolled = tab.bounding_box(css("main")).y != top
@@ -140,4 +149,50 @@ test "whichever way a finger goes, it scrolls the page or sets the hose, and nev
   }
 
   expect scrolls >= 4 and slides >= 4
+}
+
+fn shown_and_saved(tab: BrowserTab) -> (List<Text>, Text?) {
+  (hose(tab), tab.stored(:local, "job"))
+}
+
+// A slider that a touch had left deaf would also leave the hose alone.
+fn expect_slider_to_work(tab: BrowserTab, edit dice: random.Rng) {
+  match dice.below(3) {
+    0 => tab.click(slider)
+    1 => tab.type(slider, "75")
+    else => {
+      (_, y) = touch(tab, [0.1, 0.9][dice.below(2)])
+      tab.finger_move(slider, tab.bounding_box(slider).width / 2.0, y)
+      tab.finger_up()
+    }
+  }
+
+  expect hose(tab) == ["75", "75"]
+}
+
+test "a finger that doesn't go sideways never changes the hose, even for a moment" {
+  set_time_limit(120s)
+  tab = orchard_on_a_phone()
+  var dice = random.new(each(0..2))
+  for _ in 0..10 {
+    start_afresh(tab, edit dice)
+    before = shown_and_saved(tab)
+    (x, y) = touch_anywhere(tab, edit dice)
+    for _ in 0..dice.below(4) {
+      match dice.below(3) {
+        0 => wait(1s)
+        1 => tab.finger_move(slider, x + between(edit dice, -9, 10), y + between(edit dice, -9, 10))
+        else => {
+          down = between(edit dice, -120, 120)
+          tab.finger_move(slider, x + down * between(edit dice, -50, 50) / 100.0, y + down)
+        }
+      }
+
+      expect shown_and_saved(tab) == before
+    }
+
+    if dice.below(4) == 0 { tab.cancel_touch() } else { tab.finger_up() }
+    expect shown_and_saved(tab) == before
+    expect_slider_to_work(tab, edit dice)
+  }
 }
