@@ -12,7 +12,7 @@ It's written in Stet and has no server. Stet's pages are experimental, and this 
 
 1. Press **New job**, and tick the properties that are backing up, on the map or on the **Tick sheet**.
 2. Pick a cover to say whether it's running freely or backing up, and to see where its hose gets to.
-3. Give the hose's length, and filter the shortlist by depth, traffic and private land. A finger sets the slider by a tap or a sideways drag. A swipe that scrolls the page leaves the hose alone.
+3. Give the hose's length, and filter the shortlist by depth, traffic and private land. A finger sets the slider only by dragging it sideways. A tap does nothing, and a swipe that scrolls the page leaves the hose alone.
 4. Follow the green card, which says where to look next or where to jet from.
 5. If a jet misses, press **Met nothing**. Any cover's own card can record one, whatever the filters, with the metres in **Paid out**: from 1 to the hose's length, and a fraction is rounded down. The green card records a jet from its first cover. It goes by "Paid out" too while that cover's card is open, and otherwise records the whole hose. Closing a card forgets its length. A jet that would reach no suspect metre can't be recorded, and a refusal is explained by the button that was pressed.
 

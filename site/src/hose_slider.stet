@@ -1,46 +1,48 @@
-// The hose's slider. The browser moves its knob as soon as a finger lands, before anyone knows if
-// the finger is there to scroll. So that length waits until the finger goes sideways, or is lifted
-// from a page that hasn't scrolled.
+// The hose's slider. The browser moves its knob for any finger that lands on it, but only a
+// sideways drag may set the hose. Otherwise the knob is put back before it's drawn.
+import browser
 import ./reach { Hose }
 
 // A browser has chosen whether to scroll before a finger has gone this many pixels.
 const slack = 16.0
 
+// The finger on the slider. Once it has scrolled the page, it's ignored until it's lifted.
+type Finger = away | landed(x: F64, y: F64) | dragging | ignored
+
 pub view HoseSlider(hose: Hose, on.slide: Hose) {
-  var may_scroll = false
-  var landed = (0.0, 0.0)
-  var waiting: Hose? = none
-  live shown: Hose = @waiting else hose
+  var finger = Finger.away
 
-  fn accept_touch() {
-    if @waiting is some(metres) { on.slide(metres) }
-    forget_touch()
+  fn land(fingers: [Touch]) {
+    if fingers is [first, ..] { @finger = :landed(first.client_x, first.client_y) }
   }
 
-  fn forget_touch() {
-    @may_scroll = false
-    @waiting = none
+  fn follow(fingers: [Touch]) {
+    if @finger is :landed(x, y) and fingers is [first, ..] {
+      (across, down) = (first.client_x - x, first.client_y - y)
+      if across.abs() > max(slack, down.abs()) { @finger = :dragging }
+    }
   }
 
-  fn follow(pointer: PointerEvent) {
-    (across, down) = (pointer.client_x - @landed.0, pointer.client_y - @landed.1)
-    if across.abs() > max(slack, down.abs()) { accept_touch() }
+  fn ignore() {
+    if @finger is not :away { @finger = :ignored }
   }
 
-  // Once the page scrolls, there are no more pointer events, but the touch goes on to its end.
+  // When the page begins to scroll, the pointer is canceled, but the touch goes on to its end.
+  fn listen(slider: HTMLElement) {
+    slider.on_touchstart(touch => land(touch.target_touches), passive: true)
+    slider.on_touchmove(touch => follow(touch.target_touches), passive: true)
+    slider.on_pointercancel(_ => ignore())
+    slider.on_touchend(_ => @finger = :away)
+    slider.on_touchcancel(_ => @finger = :away)
+  }
+
   <input
     type="range"
     aria-label="Slide the hose length"
     min="0"
     max="150"
-    value={@shown}
-    on.input={if @may_scroll { @waiting = value } else { on.slide(value) }}
-    on.touchstart={@may_scroll = true}
-    on.pointerdown={@landed = (event.client_x, event.client_y)}
-    on.pointermove={follow(event)}
-    on.pointerup={accept_touch()}
-    on.pointercancel={@waiting = none}
-    on.touchend={forget_touch()}
-    on.touchcancel={forget_touch()}
+    value={hose}
+    on.mount={listen(element)}
+    on.input={if @finger is :away | :dragging { on.slide(value) }}
   />
 }

@@ -126,7 +126,7 @@ test "whichever way a finger goes, it scrolls the page or sets the hose, and nev
   set_time_limit(120s)
   tab = orchard_on_a_phone()
   var dice = random.new(each(0..2)), scrolls = 0, slides = 0
-  for _ in 0..16 {
+  for _ in 0..24 {
     start_afresh(tab, edit dice)
     (before, saved) = (hose(tab), tab.stored(:local, "job"))
     top = tab.bounding_box(css("main")).y
