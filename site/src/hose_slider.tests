@@ -93,6 +93,16 @@ test "a finger that drags sideways, from the knob or the track, sets the hose as
   expect hose(tab) == ["75", "75"]
 }
 
+test "a drag sets the hose after a swipe from the slider was interrupted" {
+  tab = orchard_on_a_phone()
+  (x, y) = touch(tab, 0.5)
+  tab.finger_move(slider, x, y - 60.0)
+  tab.cancel_touch()
+  _ = touch(tab, knob)
+  tab.finger_move(slider, x, y)
+  expect hose(tab) == ["75", "75"]
+}
+
 test "the mouse and the keys set the hose, even after a tap" {
   tab = orchard_road_job()
   if each(false, true) { tap(tab, 0.9) }
