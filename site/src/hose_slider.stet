@@ -11,6 +11,7 @@ type Finger = away | landed(x: F64, y: F64) | dragging | ignored
 
 pub view HoseSlider(hose: Hose, on.slide: Hose) {
   var finger = Finger.away
+  var interruptions = 0
 
   fn land(fingers: [Touch]) {
     if fingers is [first, ..] { @finger = :landed(first.client_x, first.client_y) }
@@ -27,16 +28,24 @@ pub view HoseSlider(hose: Hose, on.slide: Hose) {
     if @finger is not :away { @finger = :ignored }
   }
 
+  // After an interrupted swipe, Chromium's slider would take the next drag for more of it. So it's
+  // replaced by a new one.
+  fn interrupt() {
+    @finger = :away
+    @interruptions += 1
+  }
+
   // When the page begins to scroll, the pointer is canceled, but the touch goes on to its end.
   fn listen(slider: HTMLElement) {
     slider.on_touchstart(touch => land(touch.target_touches), passive: true)
     slider.on_touchmove(touch => follow(touch.target_touches), passive: true)
     slider.on_pointercancel(_ => ignore())
     slider.on_touchend(_ => @finger = :away)
-    slider.on_touchcancel(_ => @finger = :away)
+    slider.on_touchcancel(_ => interrupt())
   }
 
   <input
+    key={@interruptions}
     type="range"
     aria-label="Slide the hose length"
     min="0"
