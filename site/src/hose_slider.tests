@@ -93,6 +93,30 @@ test "a finger that drags sideways, from the knob or the track, sets the hose as
   expect hose(tab) == ["75", "75"]
 }
 
+test "a pinch leaves the hose alone, whichever finger lands first, and a drag then sets it" {
+  set_time_limit(120s)
+  tab = orchard_on_a_phone()
+  track = tab.bounding_box(slider)
+  (x, y) = (track.width / 2.0, track.height / 2.0)
+  order = each([1, 2], [2, 1])
+  for finger in order {
+    if finger == 1 { _ = touch(tab, 0.5) } else { tab.finger_down(above, 60.0, 10.0, finger: 2) }
+  }
+
+  tab.finger_move(above, 0.0, 10.0, finger: 2)
+  tab.finger_move(slider, x + 100.0, y)
+  for finger in order {
+    expect hose(tab) == ["40", "40"]
+    tab.finger_up(finger: finger)
+  }
+
+  expect hose(tab) == ["40", "40"]
+  _ = touch(tab, knob)
+  tab.finger_move(slider, x, y)
+  tab.finger_up()
+  expect hose(tab) == ["75", "75"]
+}
+
 test "a drag sets the hose after a swipe from the slider was interrupted" {
   tab = orchard_on_a_phone()
   (x, y) = touch(tab, 0.5)
