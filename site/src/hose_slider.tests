@@ -230,3 +230,44 @@ test "a finger that doesn't go sideways never changes the hose, even for a momen
     expect_slider_to_work(tab, edit dice)
   }
 }
+
+// Finger 1 is on the slider, and may have been dragging it before the others came. They lift in any
+// order, and those that are left go on moving.
+test "fingers that have shared the screen never change the hose" {
+  set_time_limit(120s)
+  tab = orchard_on_a_phone()
+  track = tab.bounding_box(slider)
+  var dice = random.new(each(0..2))
+  for _ in 0..8 {
+    start_afresh(tab, edit dice)
+    var fingers = List.filled_by(2 + dice.below(2), i => i + 1)
+    dice.shuffle(edit fingers)
+    var before = shown_and_saved(tab)
+    for turn, finger in fingers {
+      target = if finger == 1 or dice.below(3) == 0 { slider } else { above }
+      (x, y) = (track.width * between(edit dice, 2, 98) / 100.0, track.height / 2.0)
+      tab.finger_down(target, x, y, finger: finger)
+      if turn == 0 and finger == 1 and dice.below(2) == 0 {
+        tab.finger_move(slider, x + 30.0, y)
+        before = shown_and_saved(tab)
+      }
+
+      expect shown_and_saved(tab) == before
+    }
+
+    dice.shuffle(edit fingers)
+    for turn, lifted in fingers {
+      for finger in fingers[turn..] {
+        if dice.below(3) == 0 { continue }
+        (x, y) = (between(edit dice, -40, 220), between(edit dice, -20, 40))
+        tab.finger_move(slider, x, y, finger: finger)
+        expect shown_and_saved(tab) == before
+      }
+
+      tab.finger_up(finger: lifted)
+      expect shown_and_saved(tab) == before
+    }
+
+    expect_slider_to_work(tab, edit dice)
+  }
+}
