@@ -12,9 +12,11 @@ It's written in Stet and has no server. Stet's pages are experimental, and this 
 
 1. Press **New job**, and tick the properties that are backing up, on the map or on the **Tick sheet**.
 2. Pick a cover to say whether it's running freely or backing up, and to see where its hose gets to.
-3. Give the hose's length, and filter the shortlist by depth, traffic and private land. A finger sets the slider only by dragging it sideways. A tap does nothing, and a swipe that scrolls the page leaves the hose alone.
+3. Give the hose's length, and filter the shortlist by depth, traffic and private land.
 4. Follow the green card, which says where to look next or where to jet from.
 5. If a jet misses, press **Met nothing**. Any cover's own card can record one, whatever the filters, with the metres in **Paid out**: from 1 to the hose's length, and a fraction is rounded down. The green card records a jet from its first cover. It goes by "Paid out" too while that cover's card is open, and otherwise records the whole hose. Closing a card forgets its length. A jet that would reach no suspect metre can't be recorded, and a refusal is explained by the button that was pressed.
+
+**On a touch screen, the slider sets the hose only when a single finger drags it sideways.** The drag can start anywhere on the track, and sets the hose as it goes, once it has gone more than 16 pixels. A tap does nothing, whether the page is moving or at rest, and nor does a swipe that scrolls the page or a pinch. A second finger, anywhere on the screen, ends a drag at the length that it had got to. The finger on the slider then has to be lifted before it can drag again.
 
 If one pass of the hose couldn't go through all that a "Met nothing" would rule out, its card says "The suspects lie both ways. Jet each way first." The ways may part at the cover or further along. Practice doesn't say it.
 
@@ -91,7 +93,7 @@ These hold for this village, with any ticks and jets, even ones that were saved 
 - That the page gives the rules the job's own reports, hose and filters, and shows what they return. Fourteen random sessions of 20 steps, six of them with jets, work its controls, and after each step the verdict, the suspects, the shortlist, the cards and the clashes are compared with a plain model that shares only the survey with the rules. The seeds are fixed. See sessions.tests, screen.tests and model.tests.
 - That the rules don't panic in the village, on generated ticks, jets, hoses and filters, and that the separate runs are counted rightly. See village.tests.
 - That the hose in use is never more than the number in its field, however that's edited. If the field has no length that can be used, the page warns, and keeps the last one. See kit.tests.
-- That a swipe that scrolls the page leaves the hose alone, from anywhere on the slider and at any angle. That's in Chromium's touch emulation, and hasn't been tried on a real phone. See hose_slider.tests.
+- That only one finger's sideways drag sets the hose by touch. Taps, swipes at any angle and touches with two or three fingers are drawn at random, with fixed seeds. That's in Chromium's touch emulation, and hasn't been tried on a real phone. A test's page doesn't coast, so stopping one that does was only tried by hand, in the same emulation. See hose_slider.tests.
 - That Ctrl+Z and Ctrl+Shift+Z change only the reports or the field that has the cursor. See keys.tests.
 - That both "Met nothing" buttons record and refuse by "Paid out". The compiler checks that every jet in a job goes through one function in paid_out.stet, and three more random sessions test what that does. See paid_out.tests and sessions.tests.
 - That a card says to jet each way just when one pass wouldn't do, which is compared with the plain model. See each_way.tests, sessions.tests and village.tests.

@@ -191,12 +191,19 @@ fn shown_and_saved(tab: BrowserTab) -> (List<Text>, Text?) {
 
 // A slider that a touch had left deaf would also leave the hose alone.
 fn expect_slider_to_work(tab: BrowserTab, edit dice: random.Rng) {
+  track = tab.bounding_box(slider)
   match dice.below(3) {
-    0 => tab.click(slider)
+    // The mouse drags, since a click that lands on the knob doesn't move it.
+    0 => {
+      tab.point_at(slider, track.width * 0.1, track.height / 2.0)
+      tab.pointer_down()
+      tab.point_at(slider, track.width / 2.0, track.height / 2.0)
+      tab.pointer_up()
+    }
     1 => tab.type(slider, "75")
     else => {
       (_, y) = touch(tab, [0.1, 0.9][dice.below(2)])
-      tab.finger_move(slider, tab.bounding_box(slider).width / 2.0, y)
+      tab.finger_move(slider, track.width / 2.0, y)
       tab.finger_up()
     }
   }
