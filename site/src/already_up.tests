@@ -227,3 +227,35 @@ test "a saved job that lists an allowed cover as held back doesn't hold it back 
   tab.click("Undo")
   expect already_up(tab) == ["M4"]
 }
+
+test "a cover is held back until all the filters allow it at once" {
+  tab = quiet_orchard()
+  tab.type("Deepest", "Up to 2.5 m")
+  record(tab, "M4", "Backing up")
+  expect suspect_length(tab) == "43 m" and listed(tab) == ["M3"]
+
+  for traffic in ["Any", "Quiet or none"] { tab.type("Traffic", traffic) }
+  tab.type("Deepest", "Any")
+  expect filtered_out(tab) == ["M4"] and not listed(tab).has("M4")
+
+  for traffic in ["Any", "Quiet or none"] { tab.type("Traffic", traffic) }
+  tab.type("Deepest", "Up to 2.5 m")
+  tab.reload()
+  expect listed(tab) == ["M4", "M3"] and already_up(tab) == ["M4", "M3"]
+  expect step(tab)[0] == "Jet from M4, which is already up"
+}
+
+test "a jet holds its cover back, and so does an Undo that brings the jet back" {
+  tab = quiet_orchard()
+  jet(tab, "M4", "5")
+  expect suspect_length(tab) == "100 m" and not listed(tab).has("M4")
+  expect tab.texts(css(".cover-card .reach"))
+    == ["Reaches 70 of 100 m, with 40 m of hose. Your filters rule it out."]
+
+  tab.click("Reports (4)")
+  tab.click("Remove the 5 m jet from M4")
+  for traffic in ["Any", "Quiet or none"] { tab.type("Traffic", traffic) }
+  tab.click("Undo")
+  tab.click(css("[role=tab]:first-child"))
+  expect suspect_length(tab) == "100 m" and filtered_out(tab) == ["M4"]
+}

@@ -93,6 +93,19 @@ test "a finger that drags sideways, from the knob or the track, sets the hose as
   expect hose(tab) == ["75", "75"]
 }
 
+test "a nudge leaves the hose alone, but a drag away and back sets it" {
+  tab = orchard_on_a_phone()
+  (x, y) = touch(tab, 0.5)
+  tab.finger_move(slider, x + 12.0, y)
+  tab.finger_up()
+  expect hose(tab) == ["40", "40"]
+
+  _ = touch(tab, 0.5)
+  for across in [40.0, 0.0] { tab.finger_move(slider, x + across, y) }
+  tab.finger_up()
+  expect hose(tab) == ["75", "75"]
+}
+
 test "a pinch leaves the hose alone, whichever finger lands first, and a drag then sets it" {
   set_time_limit(120s)
   tab = orchard_on_a_phone()

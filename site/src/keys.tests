@@ -1,7 +1,7 @@
 // The browser has an Undo of its own for typing, with one history for all of the page's fields.
 import random
 import test_tabs { BrowserTab, css }
-import ./crew { orchard_road_job, pay_out, suspect_length }
+import ./crew { choose, orchard_road_job, pay_out, suspect_length }
 
 with test_tabs
 
@@ -41,6 +41,21 @@ test "a typed jet of the whole hose can be undone too" {
   expect suspect_length(tab) == "70 m" and tab.is_disabled("Paid out")
   for _ in 0..3 { tab.press("ctrl+z") }
   expect figures(tab) == ["110 m", "Reports (3)", "20"]
+}
+
+test "after a typed jet, the keys work on the reports in another cover's Paid out too" {
+  tab = orchard_road_job()
+  pay_out(tab, "M12", "10")
+  tab.press("enter")
+  expect suspect_length(tab) == "90 m"
+  choose(tab, "M4")
+  tab.click("Paid out")
+  expect tab.value("Paid out") == "40"
+  for (keys, left) in [("ctrl+z", "110 m"), ("ctrl+shift+z", "90 m")] {
+    tab.press(keys)
+    expect suspect_length(tab) == left
+    expect tab.value("Hose length") == "40" and tab.value("Paid out") == "40"
+  }
 }
 
 test "once the crew types there again, the keys undo only that field's typing" {

@@ -47,3 +47,18 @@ test "a length is forgotten once its card has been closed" {
   meet_nothing(tab)
   expect suspect_length(tab) == "70 m"
 }
+
+test "a length that's too long for the hose is kept, and counts once the hose is long enough" {
+  tab = orchard_road_job()
+  pay_out(tab, "M12", "30")
+  tab.type("Hose length", "20")
+  tab.click("Met nothing from M12")
+  expect log(tab).size == 3
+  expect refusals(tab) == ([], ["Give a length from 1 to 20 m, which is all of the hose."])
+
+  tab.type("Hose length", "30")
+  expect refusals(tab) == ([], []) and tab.value("Paid out") == "30"
+  tab.click("Met nothing from M12")
+  expect log(tab)[3..] == ["M12 jet of 30 m met nothing 50 m left"]
+  expect suspect_length(tab) == "50 m"
+}

@@ -1,5 +1,5 @@
 import test_tabs { css }
-import ./crew { choose, draws, new_job }
+import ./crew { choose, draws, new_job, orchard_after_a_miss }
 
 with test_tabs
 
@@ -39,4 +39,15 @@ test "the keys undo and redo on the sheet, and Escape closes only the sheet" {
   expect tab.count(css(".tick-sheet")) == 1
   tab.press("escape")
   expect tab.count(css(".tick-sheet")) == 0 and tab.count(css(".cover-card")) == 1
+}
+
+test "the keys undo and redo a jet on the sheet, and its count follows" {
+  tab = orchard_after_a_miss()
+  tab.click("Tick sheet")
+  status = css(".tick-sheet header p")
+  expect tab.texts(status) == ["70 m suspect, 6 covers listed"]
+  tab.press("ctrl+z")
+  expect tab.texts(status) == ["110 m suspect, 8 covers listed"]
+  tab.press("ctrl+shift+z")
+  expect tab.texts(status) == ["70 m suspect, 6 covers listed"]
 }
