@@ -54,10 +54,7 @@ pub fn is_shortlisted(point: Size) -> Bool {
 
 // The filters would have dropped this cover, if it weren't up.
 pub fn is_listed_for_being_up(point: Size) -> Bool {
-  @shortlisted.any(
-    listed => listed.cover.point == point
-      and not shortlist.objections(listed.cover, job.filters).is_empty()
-  )
+  @shortlisted.any(listed => listed.cover.point == point and not listed.cover.passes(job.filters))
 }
 
 live clashes: List<List<Report>> = if @verdict is :in_conflict(found) { found } else { [] }

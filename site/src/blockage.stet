@@ -31,6 +31,10 @@ pub fn Report.allows(self, network: Sewer, pipe: Size) -> Bool {
   @is_jet() or @flow() == flow_at(network, @point, pipe)
 }
 
+pub fn has_a_backup(reports: [Report]) -> Bool {
+  reports.any(report => report.flow() == :backing_up)
+}
+
 // The report would be true if the blockage were here.
 pub spec fn fits(network: Sewer, place: Place, report: Report) -> Bool {
   match report.finding {

@@ -1,5 +1,5 @@
 // What the reports say about a sewer, as a whole and pipe by pipe.
-import ./blockage { Flow, Report, explains }
+import ./blockage { Flow, Report, explains, has_a_backup }
 import ./conflict
 import ./sewer { Sewer, Span, is_downstream }
 
@@ -22,7 +22,7 @@ pub fn verdict(network: Sewer, reports: [Report]) -> Verdict {
       and clashes == conflict.clashes(network, reports)
   }
 
-  if not reports.any(report => report.flow() == :backing_up) { return :no_backups }
+  if not has_a_backup(reports) { return :no_backups }
   suspects = blockage.suspects(network, reports)
   if suspects.is_empty() {
     :in_conflict(conflict.clashes(network, reports))
@@ -45,7 +45,7 @@ pub fn metres_left(network: Sewer, reports: [Report]) -> Int? {
     :in_conflict(_) => result == 0
   }
 
-  if not reports.any(report => report.flow() == :backing_up) { return none }
+  if not has_a_backup(reports) { return none }
   sewer.total_length(blockage.suspects(network, reports))
 }
 

@@ -50,6 +50,12 @@ pub fn objections(cover: Cover, filters: Filters) -> List<Objection> {
   found
 }
 
+pub fn Cover.passes(self, filters: Filters) -> Bool {
+  claim result == is_allowed(self, filters)
+
+  objections(self, filters).is_empty()
+}
+
 // A cover, with the suspect pipe that the hose gets into from it, and how much that is in all.
 pub data Candidate { cover: Cover, stretches: List<Stretch>, metres: Int }
 
@@ -131,7 +137,7 @@ pub fn shortlist(
   var found = List<Candidate>()
   for cover in covers {
     stretches = reach.stretches(network, cover.point, suspects, hose)
-    if not stretches.is_empty() and (objections(cover, filters).is_empty() or staying.has(cover)) {
+    if not stretches.is_empty() and (cover.passes(filters) or staying.has(cover)) {
       found.push(Candidate { cover, stretches, metres: stretches.sum(stretch => stretch.metres) })
     }
   }

@@ -2,10 +2,10 @@
 // any that are held back. A further report never adds a cover to the shortlist, so a cover is held
 // back if its first report would have put it there against the filters.
 import ./advice { advise }
-import ./blockage { Report }
+import ./blockage { Report, has_a_backup }
 import ./reach { Hose }
 import ./sewer { Sewer, Span }
-import ./shortlist { Cover, Filters, belongs, is_allowed, objections }
+import ./shortlist { Cover, Filters, belongs, is_allowed }
 
 pub fn among(covers: [Cover], reports: [Report], held_back: [Cover]) -> List<Cover> {
   claim every cover: Cover {
@@ -44,15 +44,11 @@ pub fn held_after_reports(
 
   still_held = held_back.filter(cover => cover.is_up(before) and cover.is_up(after))
   unwanted = covers.filter(
-    cover => not objections(cover, filters).is_empty()
-      and cover.is_up(after)
-      and not cover.is_up(before)
+    cover => not cover.passes(filters) and cover.is_up(after) and not cover.is_up(before)
   )
 
   // There's no shortlist to add to until something is backing up.
-  if unwanted.is_empty() or not before.any(report => report.flow() == :backing_up) {
-    return still_held
-  }
+  if unwanted.is_empty() or not has_a_backup(before) { return still_held }
 
   suspects = blockage.suspects(network, after)
   in_reach = shortlist.shortlist(network, unwanted, suspects, hose, Filters {}, [])
@@ -65,7 +61,7 @@ pub fn held_after_filters(held_back: [Cover], filters: Filters) -> List<Cover> {
     result.has(cover) == (held_back.has(cover) and not is_allowed(cover, filters))
   }
 
-  held_back.filter(cover => not objections(cover, filters).is_empty())
+  held_back.filter(cover => not cover.passes(filters))
 }
 
 // The shortlist tightens with each new report, even one from a cover that's filtered out.

@@ -73,8 +73,9 @@ pub fn objections(cover: Cover, filters: Filters) -> Text {
 
 // logbook.stet proves that a clash of ticks has one point that runs freely, and one or two backups.
 pub fn why_they_clash(clash: [Report]) -> Text {
-  (backups, free, jets) =
-    (names(clash, :backing_up), names(clash, :running_freely), names(clash, none))
+  backups = names(clash.filter(report => report.flow() == :backing_up))
+  free = names(clash.filter(report => report.flow() == :running_freely))
+  jets = names(clash.filter(report => report.is_jet()))
   cause = match clash.count(report => report.flow() == :backing_up) {
     0 => return "Between them, these reports rule out every metre of the sewer."
     1 => "{backups} is backing up, so the blockage is downstream of it."
@@ -89,9 +90,8 @@ pub fn why_they_clash(clash: [Report]) -> Text {
   "{cause} But {free} runs freely through some of those pipes, and {jets} went through the rest."
 }
 
-// Those with no flow are the jets.
-fn names(reports: [Report], seen: Flow?) -> Text {
-  found = reports.filter(report => report.flow() == seen).map(name)
+fn names(reports: [Report]) -> Text {
+  found = reports.map(name)
   if found.size < 2 { return found.join("") }
   "{found[..found.size - 1].join(", ")} and {found[found.size - 1]}"
 }
