@@ -214,6 +214,18 @@ test "Undo still holds back a cover that the filters never allowed while it was 
   expect step(tab)[0] == "Jet from M3, which is already up"
 }
 
+test "a cover is still held back in a save that has its held-back covers last" {
+  tab = new_job()
+  tab.store(
+    :local,
+    "job",
+    `{"ticks":{"4 Pippin Close":"backing_up","6 Orchard Road":"backing_up","M3":"running_freely"},"jets":[{"cover":"M4","length":5,"ruled_out":[{"pipe":"M4","from":0,"to":5},{"pipe":"M12","from":24,"to":29}],"ticks_before":3}],"hose":40,"filters":{"busiest":"quiet_road","allows_private":true},"held_back":["M4"]}`,
+  )
+  tab.reload()
+  expect suspect_length(tab) == "100 m" and filtered_out(tab) == ["M4"]
+  expect already_up(tab) == ["M3"]
+}
+
 test "a saved job that lists an allowed cover as held back doesn't hold it back after Undo" {
   tab = new_job()
   tab.store(

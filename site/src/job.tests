@@ -9,7 +9,7 @@ type Walk { tab: BrowserTab, dice: random.Rng, past: List<Text> = [], future: Li
 fn Walk.whole_job(self) -> Text { @tab.stored(:local, "job") else panic("nothing is saved") }
 
 // The text of the ticks and the jets, in their order.
-fn Walk.saved(self) -> Text { @whole_job().cut_text(`"hose"`).0 }
+fn Walk.saved(self) -> Text { @whole_job().cut_text(`"held_back"`).0 }
 
 fn Walk.one_of(edit self, choices: [Str]) -> Text { choices[@dice.below(choices.size)] }
 
@@ -104,7 +104,7 @@ fn Walk.save_from_another_tab(edit self) {
   @tab.store(
     :local,
     "job",
-    "\{\"ticks\":{ticked},\"jets\":[],\"hose\":{100 + @dice.below(900)},\"filters\":{limits},\"held_back\":[]}",
+    "\{\"ticks\":{ticked},\"jets\":[],\"held_back\":[],\"hose\":{100 + @dice.below(900)},\"filters\":{limits}}",
     is_heard: is_heard,
   )
   @past.clear()

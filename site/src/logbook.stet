@@ -1,4 +1,7 @@
-// The job's ticks and jets, as they're saved. Like a tick, a jet goes by the names of its sites.
+// The part of a job that Undo goes back through: its ticks, its jets, and which covers are held
+// back. They're saved by the names of their sites, and this file turns them into the reports and
+// covers that the rules take. staying.stet says when a cover is held back or released.
+import json { Json }
 import ./blockage { Flow, Jet, Report }
 import ./conflict
 import ./findings
@@ -15,8 +18,10 @@ pub data SavedSpan { pipe: Text, from: Int, to: Int }
 // `ticks_before` keeps the jet's turn among the ticks.
 pub data SavedJet { cover: Text, length: Int, ruled_out: List<SavedSpan>, ticks_before: Size }
 
-// `held_back` names the covers that are up, but that the filters still apply to.
-pub data Logbook { ticks: Ticks, jets: List<SavedJet> = [], held_back: List<Text> = [] }
+// `held_names` is how the held-back covers are saved. `held_back()` gives the covers themselves.
+pub data Logbook { ticks: Ticks, jets: List<SavedJet> = [], held_names: List<Text> = [] }
+
+pub Logbook is Json { held_names as "held_back" }
 
 // The ticks and the jets, in the order that they came.
 pub fn Logbook.reports(self) -> List<Report> {
@@ -127,60 +132,60 @@ pub fn Logbook.take_back(edit self, report: Report) {
   }
 }
 
-pub fn Logbook.held_covers(self) -> List<Cover> {
-  town.covers.filter(cover => @held_back.has(town.name(cover.point)))
+pub fn Logbook.held_back(self) -> List<Cover> {
+  town.covers.filter(cover => @held_names.has(town.name(cover.point)))
 }
 
-fn Logbook.hold_back(edit self, covers: [Cover]) {
+fn Logbook.set_held_back(edit self, covers: [Cover]) {
   require covers.all(cover => cover.point < network.size())
-  claim identical(self, Logbook { ..old self, held_back: @held_back })
+  claim identical(self, Logbook { ..old self, held_names: @held_names })
   claim every cover in town.covers {
-    @held_covers().has(cover) == covers.any(it => it.point == cover.point)
+    @held_back().has(cover) == covers.any(it => it.point == cover.point)
   }
 
   proof town.names_lead_back()
-  @held_back = covers.map(cover => town.name(cover.point))
+  @held_names = covers.map(cover => town.name(cover.point))
 }
 
-// This follows each change that the crew makes to its reports.
-pub fn Logbook.note_reports_since(edit self, before: Logbook, hose: Hose, filters: Filters) {
-  @hold_back(
+// This follows each change that the crew makes to its reports. A cover's first report may hold it
+// back, and it's released when its last one goes.
+pub fn Logbook.update_held_back(edit self, before: Logbook, hose: Hose, filters: Filters) {
+  @set_held_back(
     staying.held_after_reports(
       network,
       town.covers,
       hose,
       filters,
-      before.held_covers(),
+      before.held_back(),
       before.reports(),
       @reports(),
     )
   )
 }
 
-// A cover that these filters allow is no longer held back.
-pub fn Logbook.note_filters(edit self, filters: Filters) {
-  claim identical(self, Logbook { ..old self, held_back: @held_back })
+pub fn Logbook.release_allowed_covers(edit self, filters: Filters) {
+  claim identical(self, Logbook { ..old self, held_names: @held_names })
   claim every cover in town.covers {
-    @held_covers().has(cover)
-      == ((old self).held_covers().has(cover) and not is_allowed(cover, filters))
+    @held_back().has(cover)
+      == ((old self).held_back().has(cover) and not is_allowed(cover, filters))
   }
 
   // A cover is saved by its name, and no two covers share a site.
   prove every cover in town.covers { town.cover_at(cover.point) == cover }
-  still_held = staying.held_after_filters(@held_covers(), filters)
+  still_held = staying.held_after_filters(@held_back(), filters)
   prove every it in still_held { town.covers.has(it) }
   prove every cover in town.covers {
     still_held.any(it => it.point == cover.point) == still_held.has(cover)
   }
 
-  @hold_back(still_held)
+  @set_held_back(still_held)
 }
 
-// The filters may have allowed a cover since `other` was put aside, so one that's staying now isn't
-// held back again.
-pub fn Logbook.replace_with(edit self, take other: Logbook) {
-  staying_now = staying.among(town.covers, @reports(), @held_covers())
-  other.hold_back(other.held_covers().filter(cover => not staying_now.has(cover)))
+// For Undo and Redo. The filters may have allowed a cover since `other` was put aside, so one
+// that's staying now isn't held back again.
+pub fn Logbook.restore(edit self, take other: Logbook) {
+  staying_now = staying.among(town.covers, @reports(), @held_back())
+  other.set_held_back(other.held_back().filter(cover => not staying_now.has(cover)))
   self = other
 }
 

@@ -1,4 +1,5 @@
-// The drill that's being played, if any. It isn't saved, and it leaves the job's ticks alone.
+// The drill that's being played, if any: how it's set, its looks and jets, and the covers that it
+// holds back. It uses the job's hose and filters, but leaves the logbook alone, and isn't saved.
 import widgets/toasts
 import ./blockage { Report }
 import ./drill { Drill }
@@ -53,13 +54,14 @@ fn one_of<T: Copy>(choices: [T]) -> T { choices[Random.below(choices.size)] }
 
 pub fn stop() { @current = none }
 
-// Another tab can change the filters too.
-task note_filters {
+// This watches the filters, since another tab can change them too.
+task release_allowed_covers {
   restart on job.filters
 
   @held_back = staying.held_after_filters(@held_back, job.filters)
 }
 
+// A move's reports can hold a cover back, as the job's can.
 fn play(make_move: pure fn(edit Drill)) {
   if edit @current is some(playing) {
     before = copy playing.reports

@@ -119,7 +119,7 @@ test "a job whose filters change between its reports gets the model's answers" (
       else model.covers[dice.below(model.covers.size)]
     match dice.below(10) {
       0..=2 => {
-        book.note_filters(filters)
+        book.release_allowed_covers(filters)
         listed_and_up = job.shortlist().filter(it => job.is_up(it))
         job.busiest = dice.below(3)
         job.deepest_cm = [none, some(300), some(150)][dice.below(3)]
@@ -132,7 +132,7 @@ test "a job whose filters change between its reports gets the model's answers" (
           allows_private: job.allows_private,
         }
 
-        expect_to_match(book.reports(), job, filters, book.held_covers())
+        expect_to_match(book.reports(), job, filters, book.held_back())
         continue
       }
       3 if not job.seen.is_empty() => {
@@ -153,7 +153,7 @@ test "a job whose filters change between its reports gets the model's answers" (
       }
     }
 
-    book.note_reports_since(before, job.hose, filters)
-    expect_to_match(book.reports(), job, filters, book.held_covers())
+    book.update_held_back(before, job.hose, filters)
+    expect_to_match(book.reports(), job, filters, book.held_back())
   }
 }
