@@ -2,6 +2,7 @@
 import ./answer
 import ./blockage { Report }
 import ./conflict { has_a_jet }
+import ./guarded_button { GuardedButton }
 import ./job
 import ./town
 import ./words
@@ -43,12 +44,12 @@ view Disputed(report: Report) {
       " {words.finding(report)}"
       if answer.settles_it(report) { <small>"Without this one, the rest agree."</small> }
     </div>
-    <button
+    <GuardedButton
       class="small"
       aria-label="Take back {words.name(report)}"
-      on.click={if event.click_count < 2 { job.take_back(report) }}
+      on.press={job.take_back(report)}
     >
       "Take back"
-    </button>
+    </GuardedButton>
   </li>
 }

@@ -4,6 +4,7 @@ import widgets/shortcuts
 import ./answer
 import ./blockage { Flow }
 import ./each_way { EachWay }
+import ./guarded_button { GuardedButton }
 import ./job
 import ./keys
 import ./paid_out { Refusal }
@@ -88,15 +89,15 @@ view JetFields(cover: Size) {
       />
       "m"
     </div>
-    <button
+    <GuardedButton
       class="flow-button"
       data-flow="jetted"
       aria-label="Met nothing from {town.name(cover)}"
       disabled={is_out_of_reach}
-      on.click={if event.click_count < 2 { paid_out.record_jet(cover, :cover) }}
+      on.press={paid_out.record_jet(cover, :cover)}
     >
       "Met nothing"
-    </button>
+    </GuardedButton>
     <Refusal cover={cover} card={:cover}/>
   </div>
 }

@@ -3,6 +3,7 @@ import ./advice { Advice, Outcomes }
 import ./answer
 import ./blockage { Flow }
 import ./each_way { EachWay }
+import ./guarded_button { GuardedButton }
 import ./job
 import ./paid_out { Refusal }
 import ./practice
@@ -57,16 +58,15 @@ view MetNothing(cover: Size) {
 
   <div class="jet">
     <EachWay cover={cover}/>
-    // The next jet's button takes the same place, so a double click or a held key would record it
-    // too.
-    <button
+    // The next jet's button takes the same place, so a held key would record it too.
+    <GuardedButton
       class="flow-button"
       data-flow="jetted"
-      on.click={if event.click_count < 2 { paid_out.record_jet(cover, :next_step) }}
+      on.press={paid_out.record_jet(cover, :next_step)}
       on.keydown.enter={if event.repeat { event.prevent_default() }}
     >
       "Met nothing"
-    </button>
+    </GuardedButton>
   </div>
 }
 
@@ -81,16 +81,15 @@ view Look(point: Size, left: Outcomes) {
 }
 
 view Outcome(point: Size, flow: Flow, left: Outcomes) {
-  // The next cover's buttons take the same place, so a double click would answer for that one too.
-  <button
+  <GuardedButton
     class="flow-button"
     data-flow={flow.name}
     aria-label="{town.name(point)} is {words.flow(flow)}"
-    on.click={if event.click_count < 2 { job.report(point, flow) }}
+    on.press={job.report(point, flow)}
   >
     "It's {words.flow(flow)}"
     <small>"leaves {left.after(flow)} m"</small>
-  </button>
+  </GuardedButton>
 }
 
 view JetPart(first: Candidate, then: Candidate?) {

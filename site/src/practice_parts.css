@@ -1,5 +1,5 @@
 .drill-buttons { display: flex; gap: 0.5rem; }
-.drill-buttons button { flex: auto; border: 1px solid #4b5a6d; }
+.drill-buttons :global(button) { flex: auto; border: 1px solid #4b5a6d; }
 
 .cleared {
   padding: 1.1rem;

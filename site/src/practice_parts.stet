@@ -1,5 +1,6 @@
 // What the page shows only during a drill.
 import icons { Icon }
+import ./guarded_button { GuardedButton }
 import ./job
 import ./practice
 import ./sewer { Place }
@@ -12,17 +13,14 @@ pub view DrillButtons(cover: Size) {
 
   if practice.found is none {
     <div class="drill-buttons">
-      <button
-        disabled={job.flow_at(cover) is not none}
-        on.click={if event.click_count < 2 { practice.lift(cover) }}
-      >
+      <GuardedButton disabled={job.flow_at(cover) is not none} on.press={practice.lift(cover)}>
         <Icon name={icons.flashlight}/>
         if job.flow_at(cover) is some(seen) {
           "{name} is {words.flow(seen)}"
         } else {
           "Look under {name}"
         }
-      </button>
+      </GuardedButton>
       <JetButton cover={cover}/>
     </div>
   }
@@ -34,9 +32,9 @@ pub view TwoJets(first: Size, second: Size) {
 }
 
 view JetButton(cover: Size) {
-  <button on.click={if event.click_count < 2 { practice.jet(cover, job.hose) }}>
+  <GuardedButton on.press={practice.jet(cover, job.hose)}>
     <Icon name={icons.droplets}/>"Jet from {town.name(cover)}"
-  </button>
+  </GuardedButton>
 }
 
 pub view Cleared(found: Place, lifted: [Size]) {

@@ -2,6 +2,7 @@
 import icons { Icon }
 import ./blockage { Report }
 import ./findings
+import ./guarded_button { GuardedButton }
 import ./job
 import ./practice
 import ./town { network }
@@ -35,13 +36,13 @@ view Entry(report: Report, left: Int?, most: Int) {
         }
       }
     </span>
-    <button
+    <GuardedButton
       class="ghost icon small"
       aria-label="Remove {words.name(report)}"
       disabled={practice.is_on}
-      on.click={if event.click_count < 2 { job.take_back(report) }}
+      on.press={job.take_back(report)}
     >
       <Icon name={icons.x}/>
-    </button>
+    </GuardedButton>
   </li>
 }
