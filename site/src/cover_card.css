@@ -23,7 +23,7 @@ h2 { margin: 0; font-size: 1.4rem; }
 @media (max-width: 40rem) {
   .cover-card { padding-bottom: 0.75rem; }
   .flows, .jet, .cover-card > :global(.drill-buttons) { order: 1; width: 100%; padding-inline-end: 0.5rem; }
-  .flows button, .jet button { flex: 1; }
+  .flows button, .jet :global(button) { flex: 1; }
   .jet :global(small) { width: 100%; }
   .jet :global(.each-way) { flex-basis: 100%; order: 0; }
 }

@@ -4,10 +4,9 @@ import widgets/shortcuts
 import ./answer
 import ./blockage { Flow }
 import ./each_way { EachWay }
-import ./guarded_button { GuardedButton }
 import ./job
 import ./keys
-import ./paid_out { Refusal }
+import ./paid_out { MetNothing, Refusal }
 import ./practice
 import ./practice_parts { DrillButtons }
 import ./shortlist { Cover }
@@ -69,7 +68,7 @@ view JetFields(cover: Size) {
     if @listener.press(outside, keys.undo_and_redo) is some(shortcut) { keys.run(shortcut) }
   }
 
-  // With no suspect in reach, the card has already said so.
+  // Unlike the advised cover, this one may reach no suspect. Its card has then already said so.
   is_out_of_reach = answer.hose_laid is none
 
   <div class="jet">
@@ -89,15 +88,13 @@ view JetFields(cover: Size) {
       />
       "m"
     </div>
-    <GuardedButton
-      class="flow-button"
-      data-flow="jetted"
+    // The label tells it from the green card's, which can be on the screen too.
+    <MetNothing
+      cover={cover}
+      card={:cover}
       aria-label="Met nothing from {town.name(cover)}"
       disabled={is_out_of_reach}
-      on.press={paid_out.record_jet(cover, :cover)}
-    >
-      "Met nothing"
-    </GuardedButton>
+    />
     <Refusal cover={cover} card={:cover}/>
   </div>
 }

@@ -34,7 +34,7 @@ header p, .longer-hose { color: var(--faint); font-size: 0.85rem; }
 
 /* The sentence about each way goes beside the button, where it adds no height. */
 .jet { display: flex; align-items: center; gap: 0.6rem; }
-.jet button { flex: 1 0 auto; }
+.jet :global(button) { flex: 1 0 auto; }
 .jet :global(.each-way) { flex: 0 1 12rem; }
 
 .outcomes { display: grid; grid-template-columns: 1fr 1fr; gap: 0.5rem; }

@@ -5,7 +5,7 @@ import ./blockage { Flow }
 import ./each_way { EachWay }
 import ./guarded_button { GuardedButton }
 import ./job
-import ./paid_out { Refusal }
+import ./paid_out { MetNothing, Refusal }
 import ./practice
 import ./practice_parts { DrillButtons, TwoJets }
 import ./shortlist { Candidate }
@@ -47,26 +47,23 @@ pub view NextStep(step: Advice) {
         <DrillButtons cover={listed.cover.point}/>
       }
     } else if step is not :look(_, _) {
-      <MetNothing cover={listed.cover.point}/>
+      <AdvisedJet cover={listed.cover.point}/>
     }
   </section>
 }
 
-view MetNothing(cover: Size) {
-  // On a phone, the cover's card may hide what's below the button.
+view AdvisedJet(cover: Size) {
+  // The refusal comes first, since on a phone the cover's card may hide what's below the button.
   <Refusal cover={cover} card={:next_step}/>
 
   <div class="jet">
     <EachWay cover={cover}/>
-    // The next jet's button takes the same place, so a held key would record it too.
-    <GuardedButton
-      class="flow-button"
-      data-flow="jetted"
-      on.press={paid_out.record_jet(cover, :next_step)}
+    // Only this card moves on to another cover, whose jet a held Enter would record too.
+    <MetNothing
+      cover={cover}
+      card={:next_step}
       on.keydown.enter={if event.repeat { event.prevent_default() }}
-    >
-      "Met nothing"
-    </GuardedButton>
+    />
   </div>
 }
 

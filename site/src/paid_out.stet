@@ -1,11 +1,12 @@
 // The length in "Paid out", on the open cover's card. Every jet from that cover goes by it, on
-// whichever card it's recorded.
+// whichever card it's recorded, so the "Met nothing" button and its refusals are here too.
 import ./answer
+import ./guarded_button { GuardedButton }
 import ./jets
 import ./job
 import ./reach { Hose }
 
-// The cards that have a "Met nothing".
+// The cards that have a "Met nothing": the green one, and the open cover's own.
 pub type Card = next_step | cover
 
 // The field follows the hose until it's typed in. It keeps its text after a jet, so that a second
@@ -55,6 +56,13 @@ pub fn record_jet(cover: Size, pressed: Card) {
   }
 
   if length_from(cover) is some(metres) { job.record_jet(answer.suspects, cover, metres) }
+}
+
+// It's the same on both cards, apart from what each adds to it and gives its reason for.
+pub view MetNothing(cover: Size, card: Card, ...button) {
+  <GuardedButton ... class="flow-button" data-flow="jetted" on.press={record_jet(cover, card)}>
+    "Met nothing"
+  </GuardedButton>
 }
 
 // The reason goes by the button that was pressed.
