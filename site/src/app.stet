@@ -1,5 +1,4 @@
 // Which Cover to Lift: an access point finder for a drain crew.
-import widgets/shortcuts
 import widgets/toasts
 import widgets/tooltips
 import ./answer
@@ -23,13 +22,9 @@ import ./verdict { Verdict }
 claim never uses job.record_jet except [paid_out.record_jet]
 
 view Page() {
-  var listener = shortcuts.Listener()
-
   <div
     class="page dark"
-    on.keydown={
-      if @listener.press(event, keys.on_the_page) is some(shortcut) { keys.run(shortcut) }
-    }
+    on.keydown={keys.press_on_the_page(event)}
     on.beforeinput={keys.keep_undo_in_its_field(event)}
   >
     <Toolbar/>

@@ -1,6 +1,5 @@
 // The card for the cover that's chosen, where the crew records what it found underneath.
 import icons { Icon }
-import widgets/shortcuts
 import ./answer
 import ./blockage { Flow }
 import ./each_way { EachWay }
@@ -60,14 +59,6 @@ view FlowButton(point: Size, flow: Flow) {
 }
 
 view JetFields(cover: Size) {
-  var listener = shortcuts.Listener()
-
-  // The page leaves these keys to a text field, but this one's typing is over once it's a jet.
-  fn undo_or_redo(key: KeyEvent) {
-    outside = KeyEvent { ..key, in_text_field: false }
-    if @listener.press(outside, keys.undo_and_redo) is some(shortcut) { keys.run(shortcut) }
-  }
-
   // Unlike the advised cover, this one may reach no suspect. Its card has then already said so.
   is_out_of_reach = answer.hose_laid is none
 
@@ -83,7 +74,7 @@ view JetFields(cover: Size) {
         aria-invalid={paid_out.is_refused}
         value={paid_out.shown}
         on.input={paid_out.take_typed(value)}
-        on.keydown={if paid_out.has_recorded { undo_or_redo(event) }}
+        on.keydown={if paid_out.has_recorded { keys.press_in_a_finished_field(event) }}
         on.keydown.enter={paid_out.record_jet(cover, :cover)}
       />
       "m"

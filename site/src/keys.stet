@@ -1,20 +1,32 @@
-// The keyboard's shortcuts. A key never leaves a dialog, so each dialog has to listen for itself.
+// The keyboard's shortcuts, with a handler for each of the places that they're heard in.
 import browser
 import widgets/shortcuts { Command }
 import ./job
 
-pub type Shortcut = undo | redo | close_card
+type Shortcut = undo | redo | close_card
 
-// A dialog keeps Escape, to close by, and so only has these.
-pub const undo_and_redo: List<Command<Shortcut>> = [
+const undo_and_redo: List<Command<Shortcut>> = [
   Command { id: :undo, label: "Undo", keys: "mod+z" },
   Command { id: :redo, label: "Redo", keys: "mod+shift+z" },
 ]
 
-pub const on_the_page: List<Command<Shortcut>> = undo_and_redo
+const all_shortcuts: List<Command<Shortcut>> = undo_and_redo
   + [Command { id: Shortcut.close_card, label: "Close the cover's card", keys: "escape" }]
 
-pub fn run(shortcut: Shortcut) {
+var listener = shortcuts.Listener()
+
+pub fn press_on_the_page(key: KeyEvent) { press(key, all_shortcuts) }
+
+// A key never leaves a dialog, so each has to listen for itself. It keeps Escape, to close by.
+pub fn press_in_a_dialog(key: KeyEvent) { press(key, undo_and_redo) }
+
+// The page leaves Undo and Redo to a text field. This is for one whose typing is over.
+pub fn press_in_a_finished_field(key: KeyEvent) {
+  press(KeyEvent { ..key, in_text_field: false }, undo_and_redo)
+}
+
+fn press(key: KeyEvent, commands: [Command<Shortcut>]) {
+  shortcut = @listener.press(key, commands) else return
   match shortcut {
     :undo => job.undo_report()
     :redo => job.redo_report()

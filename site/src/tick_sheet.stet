@@ -1,6 +1,5 @@
 // Every property and cover by name, for ticking without the map.
 import widgets/dialog
-import widgets/shortcuts
 import ./answer
 import ./blockage { Flow }
 import ./job
@@ -10,16 +9,12 @@ import ./town
 import ./words
 
 pub view TickSheet(on.close) {
-  var listener = shortcuts.Listener()
-
   <dialog.Sheet
     side={:right}
     aria-label="Tick sheet"
     class="tick-sheet"
     on.close={on.close()}
-    on.keydown={
-      if @listener.press(event, keys.undo_and_redo) is some(shortcut) { keys.run(shortcut) }
-    }
+    on.keydown={keys.press_in_a_dialog(event)}
   >
     <header>
       <p role="status">
