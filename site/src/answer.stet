@@ -35,12 +35,11 @@ pub live with_enough_hose = shortlist.with_least_hose(
   network, town.covers, job.reports, @suspects, job.filters, @staying_covers,
 )
 
+// What the hose reaches from the cover whose card is open, whatever the filters say.
+pub live chosen_reach = @within_reach.first_where(it => job.chosen == it.cover)
+
 // The drawings lay the hose from the chosen cover, or else from the one that's advised.
-pub live hose_laid = if job.chosen is some(cover) {
-  @within_reach.first_where(it => it.cover == cover)
-} else {
-  @next_step?.candidate()
-}
+pub live hose_laid = if job.chosen is none { @next_step?.candidate() } else { @chosen_reach }
 
 // The parts of a pipe that are in its state. The rest of a suspect pipe has been jetted.
 pub fn parts_in_state(pipe: Size) -> List<Span> {

@@ -37,7 +37,7 @@ pub view CoverCard(cover: Cover) {
 }
 
 fn reach_from(cover: Cover) -> Text {
-  listed = answer.hose_laid else return "A {job.hose} m hose reaches no suspect pipe from here."
+  listed = answer.chosen_reach else return "A {job.hose} m hose reaches no suspect pipe from here."
   reached =
     "Reaches {listed.metres} of {answer.suspect_metres} m, with {listed.longest_run()} m of hose."
   if answer.is_listed_for_being_up(cover.point) {
@@ -60,7 +60,7 @@ view FlowButton(point: Size, flow: Flow) {
 
 view JetFields(cover: Size) {
   // Unlike the advised cover, this one may reach no suspect. Its card has then already said so.
-  is_out_of_reach = answer.hose_laid is none
+  is_out_of_reach = answer.chosen_reach is none
 
   <div class="jet">
     <EachWay cover={cover}/>

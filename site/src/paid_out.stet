@@ -14,10 +14,12 @@ pub type Card = next_step | cover
 var draft: Text? = none
 var refused_on: Card? = none
 
-// The field has recorded a jet since it was last typed in.
+// The field has recorded a jet since it was last typed in, so Ctrl+Z there goes to the reports.
 pub var has_recorded = false
 
-task start_afresh {
+// This leaves `has_recorded` alone. Opening another card isn't typing, so Ctrl+Z in its "Paid out"
+// still undoes the jet.
+task forget_the_length {
   restart on job.chosen
 
   @draft = none
@@ -27,7 +29,9 @@ task start_afresh {
 pub live shown = @draft else "{job.hose}"
 live length = jets.read_length(@shown, job.hose)
 
-live refusal: Text? = match (answer.hose_laid?.away(), @length) {
+// Why a jet from the open card's cover would be refused. If no suspect is in the hose's reach,
+// there's no button to press.
+live refusal: Text? = match (answer.chosen_reach?.away(), @length) {
   (some(_), none) => "Give a length from 1 to {job.hose} m, which is all of the hose."
   (some(away), some(metres)) if metres <= away =>
     "A {metres} m jet reaches no suspect metre. The nearest is {away} m away."
