@@ -1,5 +1,5 @@
 import test_tabs { css, open_blank_tab, open_tab, wait }
-import ./crew { draws, new_job, record, tick, verdict }
+import ./crew { draws, new_job, open_card, record, suspect_length, tick, verdict }
 
 with test_tabs
 
@@ -67,7 +67,7 @@ test "what's under a cover cuts the suspects from one end or the other" {
   tab.click("Running freely")
   expect draws(tab, "suspect", ["Taproom", "M21", "M20", "M19"])
   tab.click("Close M20")
-  expect tab.count(css(".cover-card")) == 0
+  expect open_card(tab) is none
 }
 
 test "dragging the zoomed map from a house doesn't tick it" {
@@ -89,7 +89,7 @@ test "a phone can work the page by touch, and nothing spills off its screen" {
   expect not tab.overflows_horizontally(css("html"))
   expect not tab.overflows_horizontally(css(".cover-card"))
   tab.tap("Running freely")
-  expect tab.texts(css(".verdict strong")) == ["67 m"]
+  expect suspect_length(tab) == "67 m"
   tab.tap("Tick sheet")
   expect not tab.overflows_horizontally(css(".tick-sheet"))
 }

@@ -1,30 +1,31 @@
 // "Met nothing" rules out the suspects in every direction, so the crew is told when there are two.
 import test_tabs { css }
 import ./crew {
-  choose, jet, meet_nothing, orchard_after_a_miss, orchard_road_job, pay_out, says_each_way, step,
+  Card, choose, jet, meet_nothing, orchard_after_a_miss, orchard_road_job, pay_out, says_each_way,
+  step,
 }
 
 with test_tabs
 
 test "a card says to jet each way if the ways part, at its cover or further along" {
   tab = orchard_road_job()
-  expect not says_each_way(tab, ".next-step")
+  expect not says_each_way(tab, :green)
   for (cover, do_they_part) in [("M13", false), ("M12", true), ("M17", true), ("M25", false)] {
     choose(tab, cover)
-    expect says_each_way(tab, ".cover-card") == do_they_part
-    expect not says_each_way(tab, ".next-step")
+    expect says_each_way(tab, :own) == do_they_part
+    expect not says_each_way(tab, :green)
   }
 
   meet_nothing(tab)
-  expect step(tab)[0] == "Lift M12 and jet" and says_each_way(tab, ".next-step")
+  expect step(tab)[0] == "Lift M12 and jet" and says_each_way(tab, :green)
 }
 
 test "both cards go by the length in Paid out" {
   tab = orchard_after_a_miss()
   for (typed, do_they_part) in [("1", true), ("41", false), ("0", false), ("40", true)] {
     pay_out(tab, "M12", typed)
-    expect says_each_way(tab, ".cover-card") == do_they_part
-    expect says_each_way(tab, ".next-step") == do_they_part
+    expect says_each_way(tab, :own) == do_they_part
+    expect says_each_way(tab, :green) == do_they_part
   }
 }
 
@@ -32,10 +33,10 @@ test "both cards go by the length in Paid out" {
 test "a way doesn't count once its suspects have been ruled out" {
   tab = orchard_after_a_miss()
   choose(tab, "M4")
-  expect says_each_way(tab, ".cover-card")
+  expect says_each_way(tab, :own)
   jet(tab, "M4", "5")
   pay_out(tab, "M4", "40")
-  expect not says_each_way(tab, ".cover-card") and says_each_way(tab, ".next-step")
+  expect not says_each_way(tab, :own) and says_each_way(tab, :green)
 }
 
 test "a drill never says it" {
@@ -44,7 +45,7 @@ test "a drill never says it" {
   tab.type("Hose length", "999")
   for cover in ["M2", "M4", "M12"] {
     choose(tab, cover)
-    expect not says_each_way(tab, "main")
+    expect not tab.has_text(css("main"), "Jet each way")
   }
 }
 
@@ -53,11 +54,11 @@ test "the sentence is above or beside its button, on any screen" {
   choose(tab, "M12")
   for width in [320, 412, 700, 1000, 1280] {
     tab.resize(width, 800)
-    for card in [".next-step", ".cover-card"] {
-      said = tab.bounding_box(css("{card} .each-way"))
-      button = tab.bounding_box(css("{card} [data-flow=jetted]"))
+    for card in Card.all {
+      said = tab.bounding_box(css("{card.selector} .each-way"))
+      button = tab.bounding_box(css("{card.selector} [data-flow=jetted]"))
       expect button.y - 40.0 < said.y < button.y + button.height and not said.overlaps(button)
-      expect not tab.overflows_horizontally(css(card))
+      expect not tab.overflows_horizontally(css(card.selector))
     }
   }
 }
@@ -67,8 +68,8 @@ test "the sentence doesn't move the slider as it comes and goes" {
   tab = orchard_road_job()
   jet(tab, "M12", "10")
   tab.type("Deepest", "Up to 2.5 m")
-  expect step(tab).size == 3 and not says_each_way(tab, ".next-step")
+  expect step(tab).size == 3 and not says_each_way(tab, :green)
   top = tab.bounding_box("Slide the hose length").y
   tab.click("Close M12")
-  expect says_each_way(tab, ".next-step") and tab.bounding_box("Slide the hose length").y == top
+  expect says_each_way(tab, :green) and tab.bounding_box("Slide the hose length").y == top
 }

@@ -1,7 +1,9 @@
 // The hose's slider lies where a finger lands to scroll a phone's page.
 import random
 import test_tabs { BrowserTab, css, wait }
-import ./crew { log, meet_nothing, orchard_on_a_phone, orchard_road_job, step, suspect_length }
+import ./crew {
+  log, meet_nothing, orchard_on_a_phone, orchard_road_job, saved_job, step, suspect_length,
+}
 
 with test_tabs
 
@@ -175,7 +177,7 @@ test "whichever way a finger goes, it scrolls the page or sets the hose, and nev
   var dice = random.new(each(0..2)), scrolls = 0, slides = 0
   for _ in 0..24 {
     start_afresh(tab, edit dice)
-    (before, saved) = (hose(tab), tab.stored(:local, "job"))
+    (before, saved) = (hose(tab), saved_job(tab))
     top = tab.bounding_box(css("main")).y
 
     (x, y) = touch_anywhere(tab, edit dice)
@@ -184,10 +186,10 @@ test "whichever way a finger goes, it scrolls the page or sets the hose, and nev
     has_scrolled = tab.bounding_box(css("main")).y != top
 
     // Even a change that was put back would have cleared another tab's Undo.
-    if has_scrolled { expect tab.stored(:local, "job") == saved }
+    if has_scrolled { expect saved_job(tab) == saved }
     tab.finger_up()
     if has_scrolled {
-      expect hose(tab) == before and tab.stored(:local, "job") == saved
+      expect hose(tab) == before and saved_job(tab) == saved
       scrolls += 1
     } else {
       expect tab.value("Hose length") == tab.value(slider)
@@ -198,9 +200,7 @@ test "whichever way a finger goes, it scrolls the page or sets the hose, and nev
   expect scrolls >= 4 and slides >= 4
 }
 
-fn shown_and_saved(tab: BrowserTab) -> (List<Text>, Text?) {
-  (hose(tab), tab.stored(:local, "job"))
-}
+fn shown_and_saved(tab: BrowserTab) -> (List<Text>, Text?) { (hose(tab), saved_job(tab)) }
 
 // A slider that a touch had left deaf would also leave the hose alone.
 fn expect_slider_to_work(tab: BrowserTab, edit dice: random.Rng) {

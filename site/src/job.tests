@@ -1,12 +1,13 @@
 // Works the job at random, and expects Undo and Redo to bring back just what was saved before.
 import random
 import test_tabs { BrowserTab, css, open_tab, wait }
+import ./crew { saved_job }
 
 with test_tabs
 
 type Walk { tab: BrowserTab, dice: random.Rng, past: List<Text> = [], future: List<Text> = [] }
 
-fn Walk.whole_job(self) -> Text { @tab.stored(:local, "job") else panic("nothing is saved") }
+fn Walk.whole_job(self) -> Text { saved_job(@tab) else panic("nothing is saved") }
 
 // The text of the ticks and the jets, in their order.
 fn Walk.saved(self) -> Text { @whole_job().cut_text(`"held_back"`).0 }

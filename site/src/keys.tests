@@ -1,7 +1,7 @@
 // The browser has an Undo of its own for typing, with one history for all of the page's fields.
 import random
 import test_tabs { BrowserTab, css }
-import ./crew { choose, orchard_road_job, pay_out, suspect_length }
+import ./crew { choose, orchard_road_job, pay_out, report_count, suspect_length }
 
 with test_tabs
 
@@ -13,24 +13,24 @@ fn orchard_with_a_typed_hose() -> BrowserTab {
   tab
 }
 
-fn figures(tab: BrowserTab) -> List<Text> {
-  [suspect_length(tab), tab.texts(css("[role=tab]:last-child")).join(""), tab.value("Hose length")]
+fn suspects_reports_and_hose(tab: BrowserTab) -> (Text, Int?, Text) {
+  (suspect_length(tab), report_count(tab), tab.value("Hose length"))
 }
 
 test "after a typed jet, the keys undo and redo reports, and leave the hose alone" {
   tab = orchard_with_a_typed_hose()
   pay_out(tab, "M12", "10")
   tab.press("enter")
-  expect figures(tab) == ["90 m", "Reports (4)", "20"]
+  expect suspects_reports_and_hose(tab) == ("90 m", 4, "20")
   for _ in 0..3 {
     tab.press("ctrl+z")
-    expect figures(tab) == ["110 m", "Reports (3)", "20"] and tab.value("Paid out") == "10"
+    expect suspects_reports_and_hose(tab) == ("110 m", 3, "20") and tab.value("Paid out") == "10"
   }
 
   tab.press("ctrl+shift+z")
-  expect figures(tab) == ["90 m", "Reports (4)", "20"]
+  expect suspects_reports_and_hose(tab) == ("90 m", 4, "20")
   tab.reload()
-  expect figures(tab) == ["90 m", "Reports (4)", "20"]
+  expect suspects_reports_and_hose(tab) == ("90 m", 4, "20")
 }
 
 // That leaves nothing in reach, so the field is disabled while it has the cursor.
@@ -40,7 +40,7 @@ test "a typed jet of the whole hose can be undone too" {
   tab.press("enter")
   expect suspect_length(tab) == "70 m" and tab.is_disabled("Paid out")
   for _ in 0..3 { tab.press("ctrl+z") }
-  expect figures(tab) == ["110 m", "Reports (3)", "20"]
+  expect suspects_reports_and_hose(tab) == ("110 m", 3, "20")
 }
 
 test "after a typed jet, the keys work on the reports in another cover's Paid out too" {
@@ -66,7 +66,7 @@ test "once the crew types there again, the keys undo only that field's typing" {
   tab.press("ctrl+z")
   expect tab.value("Paid out") != "7"
   for _ in 0..6 { tab.press("ctrl+z") }
-  expect figures(tab) == ["90 m", "Reports (4)", "20"] and tab.is_focused("Paid out")
+  expect suspects_reports_and_hose(tab) == ("90 m", 4, "20") and tab.is_focused("Paid out")
 }
 
 test "the hose's typing can be undone and redone, but only from its own field" {
@@ -89,22 +89,20 @@ type Typist {
   has_recorded: Bool = false,
 }
 
-fn Typist.reports(self) -> Text { figures(@tab)[1] }
-
 fn Typist.one_of(edit self, choices: [Str]) -> Text { choices[@dice.below(choices.size)] }
 
 // Each of these lengths is short enough to leave more in reach, though it may have been jetted.
 fn Typist.type_a_jet(edit self) {
   pay_out(@tab, @one_of(["M12", "M3"]), "{1 + @dice.below(15)}")
   @has_recorded = false
-  before = @reports()
+  before = report_count(@tab)
   match @dice.below(4) {
     0 => return
     1 => @tab.click(css(".cover-card [data-flow=jetted]"))
     else => @tab.press("enter")
   }
 
-  if @reports() == before { return }
+  if report_count(@tab) == before { return }
   @jets += 1
   @undone = 0
   @has_recorded = true
@@ -122,7 +120,7 @@ fn Typist.press(edit self, field: Str, keys: Str) {
 
   @jets += steps
   @undone -= steps
-  expect @reports() == "Reports ({3 + @jets})" and @tab.is_focused(field)
+  expect report_count(@tab) == 3 + @jets and @tab.is_focused(field)
   if field != "Hose length" { expect @tab.value("Hose length") == hose }
   if field != "Paid out" or not is_typing { expect @tab.value("Paid out") == paid_out }
 }

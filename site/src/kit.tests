@@ -1,6 +1,6 @@
 import random
 import test_tabs { BrowserTab, css, open_tab }
-import ./crew { new_job, orchard_road_job }
+import ./crew { new_job, orchard_road_job, saved_job }
 
 with test_tabs
 
@@ -28,7 +28,7 @@ test "the field follows another tab's hose, even while it has the focus" {
 }
 
 fn hose_in_use(tab: BrowserTab) -> Int? {
-  saved = try tab.stored(:local, "job")
+  saved = try saved_job(tab)
   (try saved.cut_text(`"hose":`).1).cut(',').0.to_int()
 }
 

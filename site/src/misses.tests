@@ -1,18 +1,12 @@
 // Recording a jet that met nothing, and what follows from it.
-import test_tabs { BrowserTab, css, open_tab }
+import test_tabs { css }
 import ./crew {
-  draws, listed, log, meet_nothing, new_job, orchard_after_a_miss, orchard_road_job, record, step,
-  suspect_length, tick, verdict,
+  buttons, draws, listed, load_example, log, longer_hose, meet_nothing, new_job, open_saved_job,
+  orchard_after_a_miss, orchard_road_job, reaches, record, report_count, row, step, suspect_length,
+  tick, verdict,
 }
 
 with test_tabs
-
-fn reaches(tab: BrowserTab) -> List<Text> { tab.texts(css(".shortlist .reaches")) }
-
-// What the shortlist gives a cover under "Reaches" and "Away".
-fn figures(tab: BrowserTab, cover: Str) -> List<Text> {
-  tab.texts(css("tr:has([aria-label='Show {cover}']) > :is(:nth-child(2), :nth-child(3))"))
-}
 
 test "a miss rules out what the hose went through, and the card moves on" {
   tab = orchard_road_job()
@@ -20,8 +14,7 @@ test "a miss rules out what the hose went through, and the card moves on" {
   meet_nothing(tab)
   expect suspect_length(tab) == "70 m"
   expect verdict(tab)[1] == "That's 4 pipes, from M13 down to 3 m below M4."
-  expect listed(tab) == ["M12", "M4", "M13", "M17", "M15", "M14"]
-  expect reaches(tab) == ["All 70 m", "43 m", "40 m", "16 m", "4 m", "3 m"]
+  expect reaches(tab) == "M12 All 70 m, M4 43 m, M13 40 m, M17 16 m, M15 4 m, M14 3 m"
   expect step(tab) == ["Lift M12 and jet", "38 m of hose reaches every suspect pipe from here."]
   expect log(tab)[3..] == ["M3 jet of 40 m met nothing 70 m left"]
 
@@ -46,10 +39,11 @@ test "the map draws the jetted metres apart from the suspect ones, and has a key
 test "what a jet ruled out doesn't change with the hose" {
   tab = orchard_after_a_miss()
   tab.type("Hose length", "60")
-  expect suspect_length(tab) == "70 m" and figures(tab, "M3") == ["20 m", "40 m"]
+  expect suspect_length(tab) == "70 m"
+  expect row(tab, "M3") == "M3 High Street Main road, running freely 20 m 40 m 3.8 m"
   tab.type("Hose length", "20")
   expect suspect_length(tab) == "70 m"
-  expect listed(tab) == ["M12", "M4", "M13"] and reaches(tab) == ["40 m", "23 m", "20 m"]
+  expect reaches(tab) == "M12 40 m, M4 23 m, M13 20 m"
 }
 
 test "a jet outlasts its cover's tick, and leaves the cover up" {
@@ -60,8 +54,7 @@ test "a jet outlasts its cover's tick, and leaves the cover up" {
   expect verdict(tab)[1]
     == "That's 8 pipes, in 2 separate runs: from M13 down to 3 m below M4, and from M3 down to the pumping station."
   expect step(tab)[0] == "Look under M3, which is already up"
-  expect tab.texts(css(".next-step button"))
-    == ["It's running freely leaves 70 m", "It's backing up leaves 106 m"]
+  expect buttons(tab, :green) == ["It's running freely leaves 70 m", "It's backing up leaves 106 m"]
 
   tab.click("M3 is backing up")
   expect log(tab)[2..] == ["M3 jet of 40 m met nothing 176 m left", "M3 backing up 106 m left"]
@@ -84,7 +77,7 @@ test "misses use up the allowed covers, and then the page asks for a longer hose
   expect step(tab)[1].starts_with("The hose reaches 9 of the 34 m from here.")
   meet_nothing(tab)
   expect suspect_length(tab) == "25 m" and listed(tab) == [] and step(tab) == []
-  expect tab.texts(css(".longer-hose")) == ["A 65 m hose would reach it all from M26."]
+  expect longer_hose(tab) == ["A 65 m hose would reach it all from M26."]
 }
 
 test "New job and an example clear the jets, and Undo brings them back" {
@@ -94,21 +87,16 @@ test "New job and an example clear the jets, and Undo brings them back" {
   expect log(tab) == []
   tab.click("Undo")
   expect log(tab).size == 4 and suspect_length(tab) == "70 m"
-  tab.click("Examples")
-  tab.click("Two calls from the orchard")
+  load_example(tab, "Two calls from the orchard")
   expect log(tab).size == 3 and suspect_length(tab) == "110 m"
   tab.click("Undo")
   expect suspect_length(tab) == "70 m"
 }
 
 test "a job that was saved before there were jets still opens" {
-  tab = new_job()
-  tab.store(
-    :local,
-    "job",
-    `{"ticks":{"1 School Lane":"backing_up","M26":"backing_up","M19":"running_freely"},"hose":35,"filters":{"deepest_cm":300,"busiest":"quiet_road","allows_private":false}}`,
+  tab = open_saved_job(
+    `{"ticks":{"1 School Lane":"backing_up","M26":"backing_up","M19":"running_freely"},"hose":35,"filters":{"deepest_cm":300,"busiest":"quiet_road","allows_private":false}}`
   )
-  tab.reload()
   expect log(tab).size == 3 and suspect_length(tab) == "74 m"
   expect ["Hose length", "Deepest", "Traffic"].map(it => tab.value(it))
     == ["35", "300", "quiet_road"]
@@ -153,5 +141,5 @@ test "a tab that missed another's save adds its jet to the newest job" {
 
   tab.store(:local, "job", `{"ticks": {"Boatyard": "backing_up"}}`, is_heard: false)
   meet_nothing(tab)
-  expect tab.has_text(css(".toasts"), "That jet wasn't recorded") and tab.is_visible("Reports (1)")
+  expect tab.has_text(css(".toasts"), "That jet wasn't recorded") and report_count(tab) == 1
 }

@@ -1,5 +1,7 @@
-import test_tabs { BrowserTab, css }
-import ./crew { choose, new_job, orchard_road_job, record, step, tick }
+import test_tabs { css }
+import ./crew {
+  choose, new_job, orchard_road_job, reach_on_card, record, step, suspect_length, tick,
+}
 
 with test_tabs
 
@@ -12,7 +14,7 @@ test "a look narrows the suspects to the length that its button says" {
   expect tab.texts(css(".outcomes button"))
     == ["It's running freely leaves 67 m", "It's backing up leaves 43 m"]
   tab.click("M4 is running freely")
-  expect tab.texts(css(".verdict strong")) == ["67 m"]
+  expect suspect_length(tab) == "67 m"
   tab.type("Hose length", "40")
   expect step(tab) == ["Lift M12 and jet", "38 m of hose reaches every suspect pipe from here."]
 }
@@ -59,16 +61,16 @@ test "the hose is drawn along the pipes, and stops where it runs out" {
   expect tab.attribute(css(".laid-hose .core"), "d")
     == "M416.0 270.0L512.0 278.0L510.9 301.7M416.0 270.0L512.0 278.0L513.7 254.4"
   expect tab.count(css(".nozzle")) == 2
-  expect tab.texts(css(".cover-card .reach")) == ["Reaches 16 of 110 m, with 40 m of hose."]
+  expect reach_on_card(tab) == ["Reaches 16 of 110 m, with 40 m of hose."]
 
   // With hose to spare, it stops at the ends of the suspects. M3 is 32 + 29 + 43 m away.
   tab.type("Hose length", "120")
   expect tab.count(css(".nozzle")) == 0
-  expect tab.texts(css(".cover-card .reach")) == ["Reaches 110 of 110 m, with 104 m of hose."]
+  expect reach_on_card(tab) == ["Reaches 110 of 110 m, with 104 m of hose."]
 
   tab.type("Hose length", "40")
   tab.click("Allow private land")
-  expect tab.has_text(css(".cover-card .reach"), "Your filters rule it out.")
+  expect reach_on_card(tab)[0].ends_with("Your filters rule it out.")
   choose(tab, "M5")
   expect tab.count(css(".laid-hose")) == 0
   expect tab.is_visible("A 40 m hose reaches no suspect pipe from here.")

@@ -1,5 +1,8 @@
 import test_tabs { BrowserTab, css, open_tab, role }
-import ./crew { choose, log, orchard_after_a_miss, orchard_road_job, record, suspect_length, tick }
+import ./crew {
+  already_up, buttons, choose, listed, log, logged_sites, orchard_after_a_miss, orchard_road_job,
+  press_on, record, saved_job, show_reports, step, suspect_length, tally, tick,
+}
 import ./model { Job }
 import ./screen
 import ./survey { sites }
@@ -7,23 +10,34 @@ import ./words
 
 with test_tabs
 
+const card_buttons = ".next-step .drill-buttons button"
+
 fn practising() -> BrowserTab {
   tab = orchard_road_job()
   tab.click("Practice")
   tab
 }
 
-fn tally(tab: BrowserTab) -> List<Text> { tab.texts(css(".tally")) }
+fn is_cleared(tab: BrowserTab) -> Bool { tab.count(css(".cleared")) == 1 }
+
+fn says_to_look(tab: BrowserTab) -> Bool {
+  step(tab).first() is some(heading) and heading.ends_with("and look")
+}
+
+// The green card's first button is for a look, and its last is for a jet.
+fn look_from_the_card(tab: BrowserTab) { tab.click(css("{card_buttons}:first-child")) }
+
+fn jet_from_the_card(tab: BrowserTab) { tab.click(css("{card_buttons}:last-child")) }
 
 test "following the advice clears the blockage, and the next call starts afresh" {
   tab = practising()
   tab.type("Hose length", "60")
   for _ in 0..5 {
-    if not tab.has_text(css(".next-step h2"), "and look") { break }
-    tab.click(css(".next-step .drill-buttons button:first-child"))
+    if not says_to_look(tab) { break }
+    look_from_the_card(tab)
   }
 
-  tab.click(css(".next-step .drill-buttons button:last-child"))
+  jet_from_the_card(tab)
   lifted = tab.count(css(".cover[data-flow]")).with_noun("cover", "covers")
   expect tab.texts(css(".cleared h2")) == ["Cleared, with {lifted} lifted"]
   expect tab.count(css(".burst")) == 1 and tab.count(css(".pipe[data-state=backed_up]")) == 0
@@ -49,13 +63,12 @@ test "nothing that's done in practice changes the job's reports" {
   tick(tab, ["School"])
   expect tab.has_text(css(".toasts"), "Nobody answers the door")
   tab.press("ctrl+z")
-  choose(tab, "M12")
-  tab.click(css(".cover-card button", text: "Look under M12"))
-  tab.click(css("[role=tab]:last-child"))
+  record(tab, "M12", "Look under M12")
+  show_reports(tab)
   expect tab.is_disabled("Remove M12")
 
   tab.click("Back to the job")
-  expect tab.texts(css(".log b")) == ["4 Pippin Close", "6 Orchard Road", "M3", "M4"]
+  expect logged_sites(tab) == ["4 Pippin Close", "6 Orchard Road", "M3", "M4"]
 }
 
 test "Redo waits until practice is over" {
@@ -70,16 +83,12 @@ test "Redo waits until practice is over" {
   expect not tab.is_checked("4 Pippin Close")
 }
 
-fn jet_from_the_card(tab: BrowserTab) {
-  tab.click(css(".next-step .drill-buttons button:last-child"))
-}
-
 // Looks where the card says to, for as long as it does. Each screen has to be the model's.
 fn narrow_it_down(tab: BrowserTab, kit: Job) {
   for _ in model.covers {
     screen.expect_to_show(tab, Job { ..kit, seen: screen.ticked(tab) })
-    if not tab.has_text(css(".next-step h2"), "and look") { return }
-    tab.click(css(".next-step .drill-buttons button:first-child"))
+    if not says_to_look(tab) { return }
+    look_from_the_card(tab)
   }
 }
 
@@ -89,7 +98,7 @@ test "a whole drill leaves what's saved, and what Undo and Redo will do" {
   tab.type("Hose length", "60")
   tick(tab, ["5 Pippin Close", "School"])
   tab.click("Undo")
-  (saved, shown) = (tab.stored(:local, "job"), screen.ticked(tab))
+  (saved, shown) = (saved_job(tab), screen.ticked(tab))
   expect saved is not none and shown.size == 4
 
   tab.click("Practice")
@@ -105,7 +114,7 @@ test "a whole drill leaves what's saved, and what Undo and Redo will do" {
   jet_from_the_card(tab)
   tab.click("Take another call")
   jet_from_the_card(tab)
-  expect tab.stored(:local, "job") == saved
+  expect saved_job(tab) == saved
 
   tab.click("Back to the job")
   screen.expect_to_show(tab, Job { seen: shown, hose: 60 })
@@ -139,7 +148,7 @@ test "a reload ends a drill, and another tab's tick goes to the job and not to t
   expect screen.ticked(tab) == callers
 
   tab.reload()
-  expect tally(tab) == [] and tab.texts(css(".verdict strong")) == ["67 m"]
+  expect tally(tab) == [] and suspect_length(tab) == "67 m"
 }
 
 test "a drill's jet first clears it with just the hose that the blockage is away" {
@@ -150,10 +159,10 @@ test "a drill's jet first clears it with just the hose that the blockage is away
   choose(tab, model.name(cover))
 
   var hose = 0
-  while tab.count(css(".cleared")) == 0 and hose < 100 {
+  while not is_cleared(tab) and hose < 100 {
     hose += 1
     tab.type("Slide the hose length", "{hose}")
-    tab.click(css(".cover-card button", text: "Jet from {model.name(cover)}"))
+    press_on(tab, :own, "Jet from {model.name(cover)}")
   }
 
   // Once it's cleared, the page says which metre of which pipe it was in.
@@ -170,17 +179,16 @@ test "when a drill needs two jets, the card has a button for each" {
   tab = practising()
   tab.type("Hose length", "15")
   narrow_it_down(tab, Job { hose: 15 })
-  expect tab.has_text(css(".next-step .reason"), "M12 reaches the rest.")
-  expect tab.texts(css(".next-step button")) == ["Jet from M4", "Jet from M12"]
+  expect step(tab)[1].ends_with("M12 reaches the rest.")
+  expect buttons(tab, :green) == ["Jet from M4", "Jet from M12"]
 }
 
 // Presses the card's first button for a look, or else its first that jets, until it's cleared.
 fn follow_the_card(tab: BrowserTab) {
   for _ in 0..6 {
-    is_a_look = tab.texts(css(".next-step h2")).any(it => it.ends_with("and look"))
-    text = tab.texts(css(".next-step button")).first_where(it => is_a_look or it.starts_with("Jet"))
-      else return
-    tab.click(css(".next-step button", text: text))
+    is_a_look = says_to_look(tab)
+    text = buttons(tab, :green).first_where(it => is_a_look or it.starts_with("Jet")) else return
+    press_on(tab, :green, text)
   }
 }
 
@@ -191,7 +199,7 @@ test "the card's own buttons are enough to finish a drill" {
   for hose in [30, 35, 40, 45, 50, 60, 80, 30, 40] {
     tab.type("Hose length", "{hose}")
     follow_the_card(tab)
-    expect tab.count(css(".cleared")) == 1
+    expect is_cleared(tab)
     tab.click("Take another call")
   }
 }
@@ -203,14 +211,14 @@ fn metres_left(tab: BrowserTab) -> Int {
 // Presses the button for the card's first cover. Returns whether that was a jet that missed.
 fn take_one_step(tab: BrowserTab) -> Bool {
   cover = model.name(screen.advised(tab) else panic("nothing is advised"))
-  if tab.has_text(css(".next-step h2"), "and look") {
+  if says_to_look(tab) {
     tab.click("Look under {cover}")
     return false
   }
 
   before = metres_left(tab)
   tab.click("Jet from {cover}")
-  if tab.count(css(".cleared")) == 1 { return false }
+  if is_cleared(tab) { return false }
   expect log(tab).last() == "{cover} jet of 20 m met nothing {metres_left(tab)} m left"
   expect metres_left(tab) < before and tab.count(css(".listed[data-name={cover}]")) == 0
   expect tab.is_disabled("Remove the 20 m jet from {cover}") and not tab.is_visible("Met nothing")
@@ -230,7 +238,7 @@ test "a drill's misses record themselves, and leave the job's jets alone" {
       if take_one_step(tab) { misses += 1 }
     }
 
-    expect tab.count(css(".cleared")) == 1 or tab.is_visible("Shortlist (0)")
+    expect is_cleared(tab) or tab.is_visible("Shortlist (0)")
     tab.click("Back to the job")
     expect log(tab) == logged and suspect_length(tab) == "70 m"
   }
@@ -241,7 +249,7 @@ test "a drill's misses record themselves, and leave the job's jets alone" {
 fn is_on_a_road(cover: Size) -> Bool { sites[cover].street.traffic != :off_road }
 
 fn listed_on_roads(tab: BrowserTab) -> List<Size> {
-  crew.listed(tab).map(cover => model.named(cover)).filter(is_on_a_road)
+  listed(tab).map(cover => model.named(cover)).filter(is_on_a_road)
 }
 
 // A cover on a road and on the suspect pipe. Every caller's water goes under one.
@@ -252,8 +260,7 @@ fn on_the_suspects(tab: BrowserTab) -> Size {
 }
 
 fn look_under(tab: BrowserTab, cover: Size) {
-  choose(tab, model.name(cover))
-  tab.click(css(".cover-card button", text: "Look under {model.name(cover)}"))
+  record(tab, model.name(cover), "Look under {model.name(cover)}")
   tab.click("Close {model.name(cover)}")
 }
 
@@ -263,7 +270,7 @@ test "a cover that was lifted in a drill stays listed, and the job's covers don'
   cover = on_the_suspects(tab)
   look_under(tab, cover)
   tab.type("Traffic", "None")
-  expect listed_on_roads(tab) == [cover] and crew.already_up(tab) == [model.name(cover)]
+  expect listed_on_roads(tab) == [cover] and already_up(tab) == [model.name(cover)]
   screen.expect_to_show(tab, Job { seen: screen.ticked(tab), busiest: 0 })
 
   tab.click("Back to the job")

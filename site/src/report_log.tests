@@ -1,5 +1,5 @@
 import test_tabs { css }
-import ./crew { new_job, orchard_road_job, record, suspect_length, tick }
+import ./crew { logged_sites, new_job, orchard_road_job, record, suspect_length, tick }
 import ./town
 
 with test_tabs
@@ -26,7 +26,7 @@ test "a double click under Reports removes one report" {
   tab = orchard_road_job()
   tab.click("Reports (3)")
   tab.double_click("Remove 4 Pippin Close")
-  expect tab.texts(css(".log b")) == ["6 Orchard Road", "M3"] and suspect_length(tab) == "162 m"
+  expect logged_sites(tab) == ["6 Orchard Road", "M3"] and suspect_length(tab) == "162 m"
 }
 
 test "the log has words for when nothing is backing up" {

@@ -1,6 +1,9 @@
 // Reads the page back, and expects each list, figure and sentence to be true of the plain model.
 import test_tabs { BrowserTab, css }
-import ./crew { draws }
+import ./crew {
+  Card, already_up, buttons, draws, filtered_out, listed, longer_hose, open_card, reach_on_card,
+  reaches, says_each_way, tally, verdict,
+}
 import ./model { Job, Seen, explanations, hose_needed, name, named }
 import ./survey { sites }
 
@@ -64,31 +67,29 @@ pub fn expect_verdict(tab: BrowserTab, job: Job) {
 
   runs = model.count_runs(suspects)
   extent = if runs == 1 { "from " } else { "in {runs} separate runs: " }
-  expect crew.verdict(tab)[1]
-    .starts_with("That's {pipes.size.with_noun("pipe", "pipes")}, {extent}")
+  expect verdict(tab)[1].starts_with("That's {pipes.size.with_noun("pipe", "pipes")}, {extent}")
 }
 
 fn expect_shortlist(tab: BrowserTab, job: Job) {
   suspects = job.suspects()
-  rows = crew.listed(tab).map(cover => named(cover))
+  rows = listed(tab).map(cover => named(cover))
   expect rows.sorted() == job.shortlist() and covers_on_map(tab, ".listed") == job.shortlist()
   expect tab.is_visible("Shortlist ({rows.size})")
 
-  expect crew.already_up(tab) == rows.filter(cover => not job.allows(cover)).map(name)
+  expect already_up(tab) == rows.filter(cover => not job.allows(cover)).map(name)
 
-  reaches = rows.map(cover => job.reach(cover))
-  expect reaches == reaches.sorted().reversed()
-  expect tab.texts(css(".shortlist .reaches"))
-    == reaches.map(it => if it == suspects.size { "All {it} m" } else { "{it} m" })
+  metres = rows.map(cover => job.reach(cover))
+  expect metres == metres.sorted().reversed()
+  said = metres.map(it => if it == suspects.size { "All {it} m" } else { "{it} m" })
+  expect reaches(tab) == List.filled_by(rows.size, i => "{name(rows[i])} {said[i]}").join(", ")
 
   // The nearest suspect metre begins a metre before the hose is through it.
   away = rows.map(cover => (hose_needed(cover, suspects).min() else panic("no suspects")) - 1)
   expect tab.texts(css(".shortlist tr:has(b) > :nth-child(3)"))
     == away.map(it => if it == 0 { "On it" } else { "{it} m" })
 
-  filtered_out = tab.texts(css(".filtered-out")).join(" ").words().list()
-  expect model.covers.filter(cover => filtered_out.has(name(cover)))
-    == model.covers.filter(cover => job.reach(cover) > 0 and not job.can_use(cover))
+  unusable = model.covers.filter(cover => job.reach(cover) > 0 and not job.can_use(cover))
+  expect filtered_out(tab) == unusable.map(name).sorted()
 }
 
 // The covers that are named in a sentence, in order.
@@ -125,8 +126,7 @@ fn expect_next_step(tab: BrowserTab, job: Job) {
     "Lift {name(cover)} and look"
   }
 
-  expect tab.texts(css(".next-step button")).has("Met nothing")
-    == (heading != look and tab.count(css(".tally")) == 0)
+  expect buttons(tab, :green).has("Met nothing") == (heading != look and tally(tab).is_empty())
   if heading == look {
     expect_look(tab, job, cover)
     return
@@ -171,7 +171,7 @@ fn expect_look(tab: BrowserTab, job: Job, cover: Size) {
   }
 
   // In a drill the page does the looking, so there are no buttons for it.
-  if tab.count(css(".tally")) > 0 { return }
+  if not tally(tab).is_empty() { return }
   expect tab.texts(css(".outcomes button")) == [
     "It's running freely leaves {job.left_by(Seen { point: cover, is_backing_up: false })} m",
     "It's backing up leaves {job.left_by(Seen { point: cover, is_backing_up: true })} m",
@@ -179,7 +179,7 @@ fn expect_look(tab: BrowserTab, job: Job, cover: Size) {
 }
 
 fn expect_longer_hose(tab: BrowserTab, job: Job) {
-  said = tab.texts(css(".longer-hose"))
+  said = longer_hose(tab)
   allowed = model.covers.filter(cover => job.can_use(cover))
   if job.suspects().is_empty() or allowed.is_empty() {
     expect said.is_empty()
@@ -194,16 +194,16 @@ fn expect_longer_hose(tab: BrowserTab, job: Job) {
 
 // The length that "Met nothing" would record from this cover. It's 0 if there's none.
 pub fn jet_length(tab: BrowserTab, job: Job, cover: Size) -> Int {
-  if tab.texts(css(".cover-card h2")) != [name(cover)] { return job.hose }
+  if open_card(tab) != name(cover) { return job.hose }
   typed = tab.value("Paid out").to_int() else 0
   if typed <= job.hose { typed } else { 0 }
 }
 
 pub fn expect_each_way(tab: BrowserTab, job: Job) {
-  for card in [".next-step", ".cover-card"] {
-    cover = covers_in(tab.texts(css("{card} h2")).join(" ")).first() else continue
-    has_button = tab.texts(css("{card} button")).has("Met nothing")
-    expect crew.says_each_way(tab, card)
+  for card in Card.all {
+    cover = covers_in(tab.texts(css("{card.selector} h2")).join(" ")).first() else continue
+    has_button = buttons(tab, card).has("Met nothing")
+    expect says_each_way(tab, card)
       == (has_button and job.takes_two_passes(cover, jet_length(tab, job, cover)))
   }
 }
@@ -215,7 +215,7 @@ fn expect_hose_laid(tab: BrowserTab, job: Job, cover: Size) {
 
 pub fn expect_card(tab: BrowserTab, job: Job, cover: Size) {
   suspects = job.suspects()
-  said = tab.texts(css(".cover-card .reach"))
+  said = reach_on_card(tab)
   expect_each_way(tab, job)
   expect_hose_laid(tab, job, cover)
   if suspects.is_empty() {

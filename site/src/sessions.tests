@@ -1,7 +1,7 @@
 // Works the page at random by its own controls, and compares it with the model after each step.
 import random
 import test_tabs { BrowserTab, css, wait }
-import ./crew { new_job }
+import ./crew { Card, new_job, press_on, refusals, report_count }
 import ./model { Job, Seen, name, way_out }
 import ./screen
 
@@ -177,17 +177,17 @@ fn Session.open_a_card(edit self, advised: Size) -> Size? {
 fn Session.jet_by_either_button(edit self, advised: Size) {
   opened = @open_a_card(advised)
   (card, cover) = match opened {
-    some(own) if @dice.below(3) == 0 => (".cover-card", own)
-    else => (".next-step", advised)
+    some(own) if @dice.below(3) == 0 => (Card.own, own)
+    else => (Card.green, advised)
   }
 
   screen.expect_each_way(@tab, @job)
   reports = @job.seen.size
   @job.miss(cover, screen.jet_length(@tab, @job, cover))
   wait(1s)
-  @tab.click(css("{card} button", text: "Met nothing"))
-  expect @tab.is_visible("Reports ({@job.seen.size})")
-  expect @tab.count(css("{card} [role=alert]")) == if @job.seen.size == reports { 1 } else { 0 }
+  press_on(@tab, card, "Met nothing")
+  expect report_count(@tab) == @job.seen.size
+  expect refusals(@tab).count(it => it.0 == card) == if @job.seen.size == reports { 1 } else { 0 }
   if opened == cover { expect @tab.count(css("[role=alert].danger")) <= 1 }
   screen.expect_verdict(@tab, @job)
 }

@@ -1,5 +1,5 @@
 import test_tabs { css }
-import ./crew { listed, new_job, orchard_road_job, record, tick }
+import ./crew { listed, new_job, open_card, orchard_road_job, record, row, rows, tick }
 
 with test_tabs
 
@@ -7,7 +7,7 @@ with test_tabs
 // 43 m from M4, and M2 is 41 m from M3, so a 40 m hose stops short from those two.
 test "the shortlist has each cover in reach, with figures that were worked out by hand" {
   tab = orchard_road_job()
-  expect tab.texts(css(".shortlist tbody tr:has(b)")) == [
+  expect rows(tab) == [
     "M4 High Street Main road 80 m On it 3.4 m",
     "M12 Orchard Road Quiet road 78 m On it 2.8 m",
     "M13 Orchard Road Quiet road 40 m On it 2.3 m",
@@ -21,8 +21,7 @@ test "the shortlist has each cover in reach, with figures that were worked out b
   expect tab.attribute(css("tr:has([aria-label='Show M4']) .gauge div"), "style") == "width: 72%;"
 
   tab.type("Hose length", "100")
-  expect tab.texts(css(".shortlist tbody tr:has([aria-label='Show M4'])"))
-    == ["M4 High Street Main road All 110 m On it 3.4 m"]
+  expect row(tab, "M4") == "M4 High Street Main road All 110 m On it 3.4 m"
 }
 
 test "each filter takes its covers off the list and the map, and says why" {
@@ -90,7 +89,7 @@ test "the shortlist can be sorted, and a row opens its cover" {
   tab.click(css("th button", text: "Depth"))
   expect listed(tab) == ["M14", "M17", "M15", "M13", "M26", "M12", "M4", "M3"]
   tab.click("Show M17")
-  expect tab.texts(css(".cover-card h2")) == ["M17"]
+  expect open_card(tab) == "M17"
 }
 
 test "an empty shortlist says why" {

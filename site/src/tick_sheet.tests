@@ -1,5 +1,5 @@
 import test_tabs { css }
-import ./crew { choose, draws, new_job, orchard_after_a_miss }
+import ./crew { choose, draws, new_job, open_card, orchard_after_a_miss }
 
 with test_tabs
 
@@ -38,7 +38,7 @@ test "the keys undo and redo on the sheet, and Escape closes only the sheet" {
 
   expect tab.count(css(".tick-sheet")) == 1
   tab.press("escape")
-  expect tab.count(css(".tick-sheet")) == 0 and tab.count(css(".cover-card")) == 1
+  expect tab.count(css(".tick-sheet")) == 0 and open_card(tab) == "M4"
 }
 
 test "the keys undo and redo a jet on the sheet, and its count follows" {

@@ -1,13 +1,14 @@
-import test_tabs { BrowserTab, css, open_tab }
-import ./crew { choose, new_job, record, tick, verdict }
+import test_tabs { open_tab }
+import ./crew {
+  choose, load_example, logged_sites, new_job, open_card, open_saved_job, record, suspect_length,
+  tick, verdict,
+}
 
 with test_tabs
 
-fn suspect_length(tab: BrowserTab) -> List<Text> { tab.texts(css(".verdict strong")) }
-
 test "the first visit opens on an example, and says so until it's changed" {
   tab = open_tab("/")
-  expect tab.is_visible("Example: Two calls from the orchard") and suspect_length(tab) == ["110 m"]
+  expect tab.is_visible("Example: Two calls from the orchard") and suspect_length(tab) == "110 m"
   expect tab.is_disabled("Undo") and tab.is_disabled("Redo")
   tick(tab, ["School"])
   expect tab.is_visible("Nether Soaking, two in the morning")
@@ -19,22 +20,22 @@ test "a new job keeps the hose, and one Undo brings the old job back" {
   choose(tab, "M4")
   tab.click("New job")
   tab.click("New job")
-  expect verdict(tab)[0] == "Who is backing up?" and tab.count(css(".cover-card")) == 0
+  expect verdict(tab)[0] == "Who is backing up?" and open_card(tab) is none
   expect tab.value("Hose length") == "60"
   tab.click("Undo")
-  expect suspect_length(tab) == ["110 m"] and tab.is_disabled("Undo")
+  expect suspect_length(tab) == "110 m" and tab.is_disabled("Undo")
 }
 
 test "the keys undo and redo, and close the card" {
   tab = open_tab("/")
   record(tab, "M4", "Running freely")
   tab.press("ctrl+z")
-  expect suspect_length(tab) == ["110 m"]
+  expect suspect_length(tab) == "110 m"
   tab.press("ctrl+shift+z")
-  expect suspect_length(tab) == ["67 m"]
+  expect suspect_length(tab) == "67 m"
   choose(tab, "M4")
   tab.press("escape")
-  expect tab.count(css(".cover-card")) == 0
+  expect open_card(tab) is none
 }
 
 test "Undo can't erase another tab's tick" {
@@ -55,28 +56,24 @@ test "each example shows what its title says" {
     ("Weir Walk is flooding", "That's 4 pipes, from M24 down to M5."),
     ("Reports that don't add up", "No single blockage explains this"),
   ] {
-    tab.click("Examples")
-    tab.click(title)
+    load_example(tab, title)
     expect verdict(tab).has(expected)
   }
 }
 
 test "a saved job that can't be read gives way to the example" {
-  tab = new_job()
-  tab.store(:local, "job", `{"ticks": {"School": "backing_up"}, "hose": -4}`)
-  tab.reload()
-  expect suspect_length(tab) == ["110 m"] and tab.value("Hose length") == "40"
+  tab = open_saved_job(`{"ticks": {"School": "backing_up"}, "hose": -4}`)
+  expect suspect_length(tab) == "110 m" and tab.value("Hose length") == "40"
 }
 
 test "an example that only changes the reports' order is a step to undo" {
   tab = open_tab("/")
   tab.click("Reports (3)")
   for key in ["space", "enter"] { tab.press_in("4 Pippin Close", key) }
-  tab.click("Examples")
-  tab.click("Two calls from the orchard")
-  expect tab.texts(css(".log b")) == ["4 Pippin Close", "6 Orchard Road", "M3"]
+  load_example(tab, "Two calls from the orchard")
+  expect logged_sites(tab) == ["4 Pippin Close", "6 Orchard Road", "M3"]
   tab.click("Undo")
-  expect tab.texts(css(".log b")) == ["6 Orchard Road", "M3", "4 Pippin Close"]
+  expect logged_sites(tab) == ["6 Orchard Road", "M3", "4 Pippin Close"]
 }
 
 // A tab that's frozen, as a phone's are in the background, isn't told of another's saves.
