@@ -1,7 +1,5 @@
 import test_tabs
-import ./crew {
-  choose, jet, listed, log, orchard_road_job, refusals, report_count, row, suspect_length, verdict,
-}
+import ./crew { choose, jet, listed, log, orchard_road_job, refusals, report_count, row, suspect_length, verdict }
 
 with test_tabs
 

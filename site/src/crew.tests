@@ -42,6 +42,12 @@ pub fn new_job() -> BrowserTab {
   tab
 }
 
+pub fn practising() -> BrowserTab {
+  tab = orchard_road_job()
+  tab.click("Practice")
+  tab
+}
+
 pub fn open_saved_job(saved: Str) -> BrowserTab {
   tab = new_job()
   tab.store(:local, "job", saved)

@@ -1,10 +1,6 @@
 // Recording a jet that met nothing, and what follows from it.
 import test_tabs { css }
-import ./crew {
-  buttons, draws, listed, load_example, log, longer_hose, meet_nothing, new_job, open_saved_job,
-  orchard_after_a_miss, orchard_road_job, reaches, record, report_count, row, step, suspect_length,
-  tick, verdict,
-}
+import ./crew { buttons, draws, listed, load_example, log, longer_hose, meet_nothing, new_job, open_saved_job, orchard_after_a_miss, orchard_road_job, reaches, record, report_count, row, step, suspect_length, tick, verdict }
 
 with test_tabs
 

@@ -1,7 +1,5 @@
 import test_tabs { css }
-import ./crew {
-  choose, new_job, orchard_road_job, reach_on_card, record, step, suspect_length, tick,
-}
+import ./crew { choose, new_job, orchard_road_job, reach_on_card, record, step, suspect_length, tick }
 
 with test_tabs
 

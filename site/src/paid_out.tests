@@ -1,8 +1,6 @@
 // Both "Met nothing" buttons go by "Paid out", while it's for their cover.
 import test_tabs
-import ./crew {
-  choose, log, meet_nothing, orchard_road_job, pay_out, reach_on_card, refusals, suspect_length,
-}
+import ./crew { choose, log, meet_nothing, orchard_road_job, pay_out, reach_on_card, refusals, suspect_length }
 
 with test_tabs
 

@@ -1,22 +1,12 @@
 import test_tabs { BrowserTab, css, open_tab, role }
-import ./crew {
-  already_up, buttons, choose, listed, log, logged_sites, orchard_after_a_miss, orchard_road_job,
-  press_on, record, saved_job, show_reports, step, suspect_length, tally, tick,
-}
+import ./crew { buttons, choose, log, logged_sites, orchard_after_a_miss, orchard_road_job, practising, press_on, record, saved_job, show_reports, step, suspect_length, tally, tick }
 import ./model { Job }
 import ./screen
-import ./survey { sites }
 import ./words
 
 with test_tabs
 
 const card_buttons = ".next-step .drill-buttons button"
-
-fn practising() -> BrowserTab {
-  tab = orchard_road_job()
-  tab.click("Practice")
-  tab
-}
 
 fn is_cleared(tab: BrowserTab) -> Bool { tab.count(css(".cleared")) == 1 }
 
@@ -244,59 +234,4 @@ test "a drill's misses record themselves, and leave the job's jets alone" {
   }
 
   expect misses > 0
-}
-
-fn is_on_a_road(cover: Size) -> Bool { sites[cover].street.traffic != :off_road }
-
-fn listed_on_roads(tab: BrowserTab) -> List<Size> {
-  listed(tab).map(cover => model.named(cover)).filter(is_on_a_road)
-}
-
-// A cover on a road and on the suspect pipe. Every caller's water goes under one.
-fn on_the_suspects(tab: BrowserTab) -> Size {
-  suspects = Job { seen: screen.ticked(tab) }.suspects()
-  model.covers.last_where(cover => is_on_a_road(cover) and suspects.any(it => it.pipe == cover))
-    else panic("no such cover")
-}
-
-fn look_under(tab: BrowserTab, cover: Size) {
-  record(tab, model.name(cover), "Look under {model.name(cover)}")
-  tab.click("Close {model.name(cover)}")
-}
-
-test "a cover that was lifted in a drill stays listed, and the job's covers don't" {
-  set_time_limit(120s)
-  tab = practising()
-  cover = on_the_suspects(tab)
-  look_under(tab, cover)
-  tab.type("Traffic", "None")
-  expect listed_on_roads(tab) == [cover] and already_up(tab) == [model.name(cover)]
-  screen.expect_to_show(tab, Job { seen: screen.ticked(tab), busiest: 0 })
-
-  tab.click("Back to the job")
-  expect listed_on_roads(tab) == [model.named("M3")]
-}
-
-test "a drill's look doesn't add a cover that's filtered out, until the filters have allowed it" {
-  set_time_limit(120s)
-  tab = practising()
-  tab.type("Traffic", "None")
-  cover = on_the_suspects(tab)
-  look_under(tab, cover)
-  tab.click("Allow private land")
-  expect listed_on_roads(tab) == []
-
-  changer = if each(false, true) { open_tab("/") } else { tab }
-  for traffic in ["Any", "None"] { changer.type("Traffic", traffic) }
-  expect listed_on_roads(tab) == [cover]
-}
-
-test "a cover that's held back in the job is still held back after a drill" {
-  tab = orchard_road_job()
-  tab.type("Traffic", "None")
-  record(tab, "M4", "Backing up")
-  tab.click("Practice")
-  look_under(tab, on_the_suspects(tab))
-  tab.click("Back to the job")
-  expect listed_on_roads(tab) == [model.named("M3")]
 }

@@ -1,8 +1,5 @@
 import test_tabs { open_tab }
-import ./crew {
-  choose, load_example, logged_sites, new_job, open_card, open_saved_job, record, suspect_length,
-  tick, verdict,
-}
+import ./crew { choose, load_example, logged_sites, new_job, open_card, open_saved_job, record, suspect_length, tick, verdict }
 
 with test_tabs
 
