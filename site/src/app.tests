@@ -1,5 +1,9 @@
+// Ticking on the map, what it draws, and the page as a whole.
 import test_tabs { css, open_blank_tab, open_tab, wait }
-import ./crew { draws, new_job, open_card, record, suspect_length, tick, verdict }
+import ./crew {
+  choose, draws, new_job, open_card, orchard_road_job, reach_on_card, record, suspect_length, tick,
+  verdict,
+}
 
 with test_tabs
 
@@ -40,16 +44,6 @@ test "a second tick takes the first back, by the pointer or the keys" {
   expect not tab.is_checked("Boatyard")
 }
 
-test "ticks last through a reload, and two tabs add to the same job" {
-  set_time_limit(120s)
-  first = new_job()
-  second = open_tab("/")
-  tick(first, ["Taproom"])
-  tick(second, ["School"])
-  first.reload()
-  expect draws(first, "suspect", ["M2", "M1"]) and draws(second, "suspect", ["M2", "M1"])
-}
-
 test "what's under a cover cuts the suspects from one end or the other" {
   tab = new_job()
   tick(tab, ["Taproom"])
@@ -68,6 +62,29 @@ test "what's under a cover cuts the suspects from one end or the other" {
   expect draws(tab, "suspect", ["Taproom", "M21", "M20", "M19"])
   tab.click("Close M20")
   expect open_card(tab) is none
+}
+
+test "the hose is drawn along the pipes, and stops where it runs out" {
+  tab = orchard_road_job()
+  choose(tab, "M17")
+
+  // It goes 32 m to M12, and then 8 of the 29 m toward M4, or 8 of the 19 m up the road.
+  expect tab.attribute(css(".laid-hose .core"), "d")
+    == "M416.0 270.0L512.0 278.0L510.9 301.7M416.0 270.0L512.0 278.0L513.7 254.4"
+  expect tab.count(css(".nozzle")) == 2
+  expect reach_on_card(tab) == ["Reaches 16 of 110 m, with 40 m of hose."]
+
+  // With hose to spare, it stops at the ends of the suspects. M3 is 32 + 29 + 43 m away.
+  tab.type("Hose length", "120")
+  expect tab.count(css(".nozzle")) == 0
+  expect reach_on_card(tab) == ["Reaches 110 of 110 m, with 104 m of hose."]
+
+  tab.type("Hose length", "40")
+  tab.click("Allow private land")
+  expect reach_on_card(tab)[0].ends_with("Your filters rule it out.")
+  choose(tab, "M5")
+  expect tab.count(css(".laid-hose")) == 0
+  expect tab.is_visible("A 40 m hose reaches no suspect pipe from here.")
 }
 
 test "dragging the zoomed map from a house doesn't tick it" {

@@ -1,9 +1,89 @@
-// Works the job at random, and expects Undo and Redo to bring back just what was saved before.
+// Saving the job, sharing it between tabs, and Undo and Redo.
 import random
 import test_tabs { BrowserTab, css, open_tab, wait }
-import ./crew { saved_job }
+import ./crew {
+  draws, load_example, log, logged_sites, meet_nothing, new_job, open_saved_job,
+  orchard_after_a_miss, orchard_road_job, record, report_count, saved_job, suspect_length, tick,
+}
 
 with test_tabs
+
+test "ticks last through a reload, and two tabs add to the same job" {
+  set_time_limit(120s)
+  first = new_job()
+  second = open_tab("/")
+  tick(first, ["Taproom"])
+  tick(second, ["School"])
+  first.reload()
+  expect draws(first, "suspect", ["M2", "M1"]) and draws(second, "suspect", ["M2", "M1"])
+}
+
+test "a saved job that can't be read gives way to the example" {
+  tab = open_saved_job(`{"ticks": {"School": "backing_up"}, "hose": -4}`)
+  expect suspect_length(tab) == "110 m" and tab.value("Hose length") == "40"
+}
+
+test "a job that was saved before there were jets still opens" {
+  tab = open_saved_job(
+    `{"ticks":{"1 School Lane":"backing_up","M26":"backing_up","M19":"running_freely"},"hose":35,"filters":{"deepest_cm":300,"busiest":"quiet_road","allows_private":false}}`
+  )
+  expect log(tab).size == 3 and suspect_length(tab) == "74 m"
+  expect ["Hose length", "Deepest", "Traffic"].map(it => tab.value(it))
+    == ["35", "300", "quiet_road"]
+  expect not tab.is_checked("Allow private land")
+}
+
+test "two tabs add jets and ticks to the same job, and Undo can't erase the other's" {
+  set_time_limit(120s)
+  first = orchard_road_job()
+  tick(first, ["5 Pippin Close"])
+  second = orchard_after_a_miss()
+  expect suspect_length(first) == "70 m" and first.is_disabled("Undo")
+  record(first, "M12", "Backing up")
+  expect log(second)[4..] == ["M3 jet of 40 m met nothing 70 m left", "M12 backing up 32 m left"]
+}
+
+test "Undo can't erase another tab's tick" {
+  set_time_limit(120s)
+  first = new_job()
+  tick(first, ["School"])
+  tick(open_tab("/"), ["Brewery"])
+  expect first.is_checked("Brewery") and first.is_disabled("Undo")
+}
+
+// A tab that's frozen, as a phone's are in the background, isn't told of another's saves.
+test "a tab that missed another's work doesn't save over it" {
+  theirs = `{"ticks": {"School": "backing_up"}, "filters": {"deepest_cm": 150}}`
+  tab = open_tab("/")
+  tick(tab, ["Brewery"])
+  tab.store(:local, "job", theirs, is_heard: false)
+  tab.click(each("Undo", "Allow private land"))
+  expect tab.is_checked("School") and tab.value("Deepest") == "150"
+}
+
+// The other tab took back M3's tick. This crew wasn't shown the pipes below M3, so it didn't jet
+// them.
+test "a tab that missed another's save adds its jet to the newest job" {
+  tab = orchard_road_job()
+  tab.store(:local, "job", `{"ticks": {"M13": "backing_up"}, "hose": 99}`, is_heard: false)
+  meet_nothing(tab)
+  expect log(tab) == ["M13 backing up 216 m left", "M3 jet of 40 m met nothing 176 m left"]
+  expect tab.value("Hose length") == "99"
+
+  tab.store(:local, "job", `{"ticks": {"Boatyard": "backing_up"}}`, is_heard: false)
+  meet_nothing(tab)
+  expect tab.has_text(css(".toasts"), "That jet wasn't recorded") and report_count(tab) == 1
+}
+
+test "an example that only changes the reports' order is a step to undo" {
+  tab = open_tab("/")
+  tab.click("Reports (3)")
+  for key in ["space", "enter"] { tab.press_in("4 Pippin Close", key) }
+  load_example(tab, "Two calls from the orchard")
+  expect logged_sites(tab) == ["4 Pippin Close", "6 Orchard Road", "M3"]
+  tab.click("Undo")
+  expect logged_sites(tab) == ["6 Orchard Road", "M3", "4 Pippin Close"]
+}
 
 type Walk { tab: BrowserTab, dice: random.Rng, past: List<Text> = [], future: List<Text> = [] }
 

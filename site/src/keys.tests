@@ -1,11 +1,53 @@
-// The browser has an Undo of its own for typing, with one history for all of the page's fields.
+// Ctrl+Z, Ctrl+Shift+Z and Escape, on the page, on the tick sheet and in the text fields.
 import random
-import test_tabs { BrowserTab, css }
-import ./crew { choose, orchard_road_job, pay_out, report_count, suspect_length }
+import test_tabs { BrowserTab, css, open_tab }
+import ./crew {
+  choose, new_job, open_card, orchard_after_a_miss, orchard_road_job, pay_out, record, report_count,
+  suspect_length,
+}
 
 with test_tabs
 
-// Only Chromium has that Undo, and a test moves there once it measures something.
+test "the keys undo and redo, and close the card" {
+  tab = open_tab("/")
+  record(tab, "M4", "Running freely")
+  tab.press("ctrl+z")
+  expect suspect_length(tab) == "110 m"
+  tab.press("ctrl+shift+z")
+  expect suspect_length(tab) == "67 m"
+  choose(tab, "M4")
+  tab.press("escape")
+  expect open_card(tab) is none
+}
+
+test "the keys undo and redo on the sheet, and Escape closes only the sheet" {
+  tab = new_job()
+  choose(tab, "M4")
+  tab.click("Tick sheet")
+  tab.click("School backing up")
+  tab.press("ctrl+z")
+  expect tab.attribute("School backing up", "aria-pressed") == "false"
+  tab.press("ctrl+shift+z")
+  expect tab.attribute("School backing up", "aria-pressed") == "true"
+
+  expect tab.count(css(".tick-sheet")) == 1
+  tab.press("escape")
+  expect tab.count(css(".tick-sheet")) == 0 and open_card(tab) == "M4"
+}
+
+test "the keys undo and redo a jet on the sheet, and its count follows" {
+  tab = orchard_after_a_miss()
+  tab.click("Tick sheet")
+  status = css(".tick-sheet header p")
+  expect tab.texts(status) == ["70 m suspect, 6 covers listed"]
+  tab.press("ctrl+z")
+  expect tab.texts(status) == ["110 m suspect, 8 covers listed"]
+  tab.press("ctrl+shift+z")
+  expect tab.texts(status) == ["70 m suspect, 6 covers listed"]
+}
+
+// The browser has an Undo of its own for typing, with one history for all of the page's fields.
+// Only Chromium has that, and a test moves there once it measures something.
 fn orchard_with_a_typed_hose() -> BrowserTab {
   tab = orchard_road_job()
   _ = tab.bounding_box("Hose length")

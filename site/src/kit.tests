@@ -1,8 +1,24 @@
+// The hose's field. Its slider has hose_slider.tests.
 import random
 import test_tabs { BrowserTab, css, open_tab }
 import ./crew { new_job, orchard_road_job, saved_job }
 
 with test_tabs
+
+test "a hose length that can't be read is pointed out, with the length that's in use" {
+  tab = orchard_road_job()
+  expect tab.count(css(".hose small")) == 0
+
+  // Each key counts as it's typed, so "12.5" was 12 on the way.
+  for (typed, used) in [("", 40), ("-5", 40), ("long", 40), ("12.5", 12), ("1000", 100)] {
+    tab.type("Hose length", typed)
+    expect tab.texts(css(".hose small"))
+      == ["Give whole metres, up to 999. Until then it's taken as {used} m."]
+  }
+
+  tab.press("tab")
+  expect tab.value("Hose length") == "100" and tab.count(css(".hose small")) == 0
+}
 
 test "a length with a fraction is rounded down, even if it isn't typed from its start" {
   tab = orchard_road_job()

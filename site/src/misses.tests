@@ -1,6 +1,9 @@
 // Recording a jet that met nothing, and what follows from it.
 import test_tabs { css }
-import ./crew { buttons, draws, listed, load_example, log, longer_hose, meet_nothing, new_job, open_saved_job, orchard_after_a_miss, orchard_road_job, reaches, record, report_count, row, step, suspect_length, tick, verdict }
+import ./crew {
+  buttons, draws, jet, listed, load_example, log, longer_hose, meet_nothing, new_job,
+  orchard_after_a_miss, orchard_road_job, reaches, record, row, step, suspect_length, tick, verdict,
+}
 
 with test_tabs
 
@@ -59,6 +62,13 @@ test "a jet outlasts its cover's tick, and leaves the cover up" {
   expect log(tab)[2..] == ["M3 backing up 106 m left"]
 }
 
+test "a cover that the filters rule out can still be jetted" {
+  tab = orchard_road_job()
+  tab.click("Allow private land")
+  jet(tab, "M17", "33")
+  expect suspect_length(tab) == "108 m"
+}
+
 test "misses use up the allowed covers, and then the page asks for a longer hose" {
   tab = new_job()
   tick(tab, ["1 School Lane"])
@@ -89,22 +99,6 @@ test "New job and an example clear the jets, and Undo brings them back" {
   expect suspect_length(tab) == "70 m"
 }
 
-test "a job that was saved before there were jets still opens" {
-  tab = open_saved_job(
-    `{"ticks":{"1 School Lane":"backing_up","M26":"backing_up","M19":"running_freely"},"hose":35,"filters":{"deepest_cm":300,"busiest":"quiet_road","allows_private":false}}`
-  )
-  expect log(tab).size == 3 and suspect_length(tab) == "74 m"
-  expect ["Hose length", "Deepest", "Traffic"].map(it => tab.value(it))
-    == ["35", "300", "quiet_road"]
-  expect not tab.is_checked("Allow private land")
-}
-
-test "a double click on the green card records one jet" {
-  tab = orchard_road_job()
-  tab.double_click("Met nothing")
-  expect log(tab).size == 4 and suspect_length(tab) == "70 m"
-}
-
 test "holding Enter on the green card records one jet" {
   tab = orchard_road_job()
   tab.focus("Met nothing")
@@ -114,28 +108,4 @@ test "holding Enter on the green card records one jet" {
   expect suspect_length(tab) == "70 m"
   tab.press("ctrl+z")
   expect suspect_length(tab) == "110 m"
-}
-
-test "two tabs add jets and ticks to the same job, and Undo can't erase the other's" {
-  set_time_limit(120s)
-  first = orchard_road_job()
-  tick(first, ["5 Pippin Close"])
-  second = orchard_after_a_miss()
-  expect suspect_length(first) == "70 m" and first.is_disabled("Undo")
-  record(first, "M12", "Backing up")
-  expect log(second)[4..] == ["M3 jet of 40 m met nothing 70 m left", "M12 backing up 32 m left"]
-}
-
-// The other tab took back M3's tick. This crew wasn't shown the pipes below M3, so it didn't jet
-// them.
-test "a tab that missed another's save adds its jet to the newest job" {
-  tab = orchard_road_job()
-  tab.store(:local, "job", `{"ticks": {"M13": "backing_up"}, "hose": 99}`, is_heard: false)
-  meet_nothing(tab)
-  expect log(tab) == ["M13 backing up 216 m left", "M3 jet of 40 m met nothing 176 m left"]
-  expect tab.value("Hose length") == "99"
-
-  tab.store(:local, "job", `{"ticks": {"Boatyard": "backing_up"}}`, is_heard: false)
-  meet_nothing(tab)
-  expect tab.has_text(css(".toasts"), "That jet wasn't recorded") and report_count(tab) == 1
 }

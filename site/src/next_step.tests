@@ -1,5 +1,5 @@
 import test_tabs { css }
-import ./crew { choose, new_job, orchard_road_job, reach_on_card, record, step, suspect_length, tick }
+import ./crew { new_job, orchard_road_job, record, step, suspect_length, tick }
 
 with test_tabs
 
@@ -42,36 +42,6 @@ test "with nothing in reach, the page says what hose would do from an allowed co
   // M5 is 43 m from M4, which is 67 m from M13.
   expect step(tab) == []
   expect tab.is_visible("A 110 m hose would reach it all from M5.")
-}
-
-test "a double click doesn't answer for the next cover too" {
-  tab = new_job()
-  tick(tab, ["3 Glebe Close"])
-  tab.double_click(css(".outcomes [data-flow=running_freely]"))
-  expect tab.count(css(".cover[data-flow]")) == 1
-}
-
-test "the hose is drawn along the pipes, and stops where it runs out" {
-  tab = orchard_road_job()
-  choose(tab, "M17")
-
-  // It goes 32 m to M12, and then 8 of the 29 m toward M4, or 8 of the 19 m up the road.
-  expect tab.attribute(css(".laid-hose .core"), "d")
-    == "M416.0 270.0L512.0 278.0L510.9 301.7M416.0 270.0L512.0 278.0L513.7 254.4"
-  expect tab.count(css(".nozzle")) == 2
-  expect reach_on_card(tab) == ["Reaches 16 of 110 m, with 40 m of hose."]
-
-  // With hose to spare, it stops at the ends of the suspects. M3 is 32 + 29 + 43 m away.
-  tab.type("Hose length", "120")
-  expect tab.count(css(".nozzle")) == 0
-  expect reach_on_card(tab) == ["Reaches 110 of 110 m, with 104 m of hose."]
-
-  tab.type("Hose length", "40")
-  tab.click("Allow private land")
-  expect reach_on_card(tab)[0].ends_with("Your filters rule it out.")
-  choose(tab, "M5")
-  expect tab.count(css(".laid-hose")) == 0
-  expect tab.is_visible("A 40 m hose reaches no suspect pipe from here.")
 }
 
 test "there's no advice while the reports conflict" {

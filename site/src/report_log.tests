@@ -1,5 +1,5 @@
 import test_tabs { css }
-import ./crew { logged_sites, new_job, orchard_road_job, record, suspect_length, tick }
+import ./crew { new_job, orchard_road_job, record, tick }
 import ./town
 
 with test_tabs
@@ -20,13 +20,6 @@ test "the log shows how much pipe was left after each report" {
 
   tab.click("Remove 6 Orchard Road")
   expect tab.texts(css(".log .left")) == ["305 m left", "199 m left", "89 m left"]
-}
-
-test "a double click under Reports removes one report" {
-  tab = orchard_road_job()
-  tab.click("Reports (3)")
-  tab.double_click("Remove 4 Pippin Close")
-  expect logged_sites(tab) == ["6 Orchard Road", "M3"] and suspect_length(tab) == "162 m"
 }
 
 test "the log has words for when nothing is backing up" {

@@ -61,21 +61,6 @@ test "a cover is listed from the first metre that its hose gets into a suspect p
   expect tab.is_visible("A 0 m hose doesn't reach a suspect pipe from any cover.")
 }
 
-test "a hose length that can't be read is pointed out, with the length that's in use" {
-  tab = orchard_road_job()
-  expect tab.count(css(".hose small")) == 0
-
-  // Each key counts as it's typed, so "12.5" was 12 on the way.
-  for (typed, used) in [("", 40), ("-5", 40), ("long", 40), ("12.5", 12), ("1000", 100)] {
-    tab.type("Hose length", typed)
-    expect tab.texts(css(".hose small"))
-      == ["Give whole metres, up to 999. Until then it's taken as {used} m."]
-  }
-
-  tab.press("tab")
-  expect tab.value("Hose length") == "100" and tab.count(css(".hose small")) == 0
-}
-
 test "the shortlist tightens with each new report" {
   tab = orchard_road_job()
   record(tab, "M4", "Running freely")
