@@ -2,7 +2,11 @@
 // filters is held back. staying.tests has the rule itself, without a page.
 import random
 import test_tabs { BrowserTab, open_tab, wait }
-import ./crew { already_up, filtered_out, jet, listed, load_example, meet_nothing, new_job, open_saved_job, orchard_road_job, practising, quiet_orchard, reach_on_card, reaches, record, show_shortlist, step, suspect_length, tick }
+import ./crew {
+  already_up, filtered_out, jet, listed, load_example, meet_nothing, new_job, open_saved_job,
+  orchard_road_job, practising, quiet_orchard, reach_on_card, reaches, record, show_shortlist, step,
+  suspect_length, tick,
+}
 import ./model { Job, Seen, name, named }
 import ./road_covers { listed_on_roads, look_under, on_the_suspects }
 

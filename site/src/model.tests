@@ -234,16 +234,19 @@ pub fn Job.left_at_worst(self, point: Size) -> Int {
   max(@left_by(Seen { point, is_backing_up: true }), @left_by(Seen { point, is_backing_up: false }))
 }
 
-// These figures were worked out by hand for the tests of the shortlist and the next step.
-test "the model gives the answers that are known for the first visit" {
-  job = Job {
+pub fn first_visit() -> Job {
+  Job {
     seen: [
       Seen { point: named("4 Pippin Close"), is_backing_up: true },
       Seen { point: named("6 Orchard Road"), is_backing_up: true },
       Seen { point: named("M3"), is_backing_up: false },
     ],
   }
+}
 
+// These figures were worked out by hand for the tests of the shortlist and the next step.
+test "the model gives the answers that are known for the first visit" {
+  job = first_visit()
   expect job.suspects().size == 110 and job.shortlist().size == 8
   expect ["M4", "M17", "M5"].map(cover => job.reach(named(cover))) == [80, 16, 0]
   expect job.hose_for_all(named("M5")) == 110 and job.left_at_worst(named("M4")) == 67
