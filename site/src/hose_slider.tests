@@ -1,9 +1,7 @@
 // The hose's slider lies where a finger lands to scroll a phone's page.
 import random
 import test_tabs { BrowserTab, css, wait }
-import ./crew {
-  log, meet_nothing, orchard_on_a_phone, orchard_road_job, saved_job, step, suspect_length,
-}
+import ./crew { log, meet_nothing, orchard_on_a_phone, orchard_road_job, saved_job, step, suspect_length }
 
 with test_tabs
 

@@ -1,10 +1,7 @@
 // Saving the job, sharing it between tabs, and Undo and Redo.
 import random
 import test_tabs { BrowserTab, css, open_tab, wait }
-import ./crew {
-  draws, load_example, log, logged_sites, meet_nothing, new_job, open_saved_job,
-  orchard_after_a_miss, orchard_road_job, record, report_count, saved_job, suspect_length, tick,
-}
+import ./crew { draws, load_example, log, logged_sites, meet_nothing, new_job, open_saved_job, orchard_after_a_miss, orchard_road_job, record, report_count, saved_job, suspect_length, tick }
 
 with test_tabs
 

@@ -1,10 +1,11 @@
 // Ctrl+Z, Ctrl+Shift+Z and Escape, on the page, on the tick sheet and in the text fields.
-import random
 import test_tabs { BrowserTab, css, open_tab }
 import ./crew {
-  choose, new_job, open_card, orchard_after_a_miss, orchard_road_job, pay_out, record, report_count,
-  suspect_length,
+  choose, new_job, open_card, orchard_after_a_miss, orchard_road_job, pay_out, press_on, record,
+  report_count, suspect_length,
 }
+import ./model
+import ./session { Session }
 
 with test_tabs
 
@@ -48,10 +49,14 @@ test "the keys undo and redo a jet on the sheet, and its count follows" {
 
 // The browser has an Undo of its own for typing, with one history for all of the page's fields.
 // Only Chromium has that, and a test moves there once it measures something.
-fn orchard_with_a_typed_hose() -> BrowserTab {
-  tab = orchard_road_job()
+fn type_a_hose_in_chromium(tab: BrowserTab) {
   _ = tab.bounding_box("Hose length")
   tab.type("Hose length", "20")
+}
+
+fn orchard_with_a_typed_hose() -> BrowserTab {
+  tab = orchard_road_job()
+  type_a_hose_in_chromium(tab)
   tab
 }
 
@@ -122,66 +127,51 @@ test "the hose's typing can be undone and redone, but only from its own field" {
   expect tab.value("Hose length") == "20"
 }
 
-// What the keys should do. Only jets are added here, so it's enough to count them.
-type Typist {
-  tab: BrowserTab,
-  dice: random.Rng,
-  jets: Int = 0,
-  undone: Int = 0,
-  has_recorded: Bool = false,
-}
-
-fn Typist.one_of(edit self, choices: [Str]) -> Text { choices[@dice.below(choices.size)] }
-
-// Each of these lengths is short enough to leave more in reach, though it may have been jetted.
-fn Typist.type_a_jet(edit self) {
-  pay_out(@tab, @one_of(["M12", "M3"]), "{1 + @dice.below(15)}")
-  @has_recorded = false
-  before = report_count(@tab)
-  match @dice.below(4) {
-    0 => return
-    1 => @tab.click(css(".cover-card [data-flow=jetted]"))
-    else => @tab.press("enter")
+// Returns whether it was recorded. Each of these lengths is short enough to leave more in reach,
+// though it may have been jetted.
+fn type_a_jet(edit session: Session) -> Bool {
+  (cover, metres) = (session.one_of(["M12", "M3"]), 1 + session.dice.below(15))
+  pay_out(session.tab, cover, "{metres}")
+  match session.dice.below(4) {
+    0 => return false
+    1 => press_on(session.tab, :own, "Met nothing")
+    else => session.tab.press("enter")
   }
 
-  if report_count(@tab) == before { return }
-  @jets += 1
-  @undone = 0
-  @has_recorded = true
+  before = session.job.seen.size
+  session.change_model(job => job.miss(model.named(cover), metres))
+  session.job.seen.size > before
 }
 
-fn Typist.press(edit self, field: Str, keys: Str) {
-  (hose, paid_out) = (@tab.value("Hose length"), @tab.value("Paid out"))
-  is_typing = field == "Hose length" or (field == "Paid out" and not @has_recorded)
-  @tab.press_in(field, keys)
-  steps = match keys {
-    "ctrl+z" if not is_typing => -min(@jets, 1)
-    "ctrl+shift+z" if not is_typing => min(@undone, 1)
-    else => 0
+fn press_and_check(edit session: Session, field: Str, keys: Str, is_typing: Bool) {
+  tab = session.tab
+  (hose, paid_out) = (tab.value("Hose length"), tab.value("Paid out"))
+  match keys {
+    "ctrl+z" if not is_typing => session.undo(field)
+    "ctrl+shift+z" if not is_typing => session.redo(field)
+    else => tab.press_in(field, keys)
   }
 
-  @jets += steps
-  @undone -= steps
-  expect report_count(@tab) == 3 + @jets and @tab.is_focused(field)
-  if field != "Hose length" { expect @tab.value("Hose length") == hose }
-  if field != "Paid out" or not is_typing { expect @tab.value("Paid out") == paid_out }
+  expect report_count(tab) == session.job.seen.size and tab.is_focused(field)
+  if field != "Hose length" { expect tab.value("Hose length") == hose }
+  if field != "Paid out" or not is_typing { expect tab.value("Paid out") == paid_out }
 }
 
 test "wherever the cursor is, the keys change its own field or the reports, and nothing else" {
   set_time_limit(120s)
-  var typist = Typist { tab: orchard_with_a_typed_hose(), dice: random.new(each(0..2)) }
-  typist.tab.set_frame_rate(2)
+  var session = Session(each(0..2))
+  type_a_hose_in_chromium(session.tab)
   for _ in 0..10 {
-    typist.tab.type("Hose length", "{20 + typist.dice.below(30)}")
-    typist.type_a_jet()
-    if typist.dice.below(3) == 0 {
-      typist.tab.type("Hose length", "{20 + typist.dice.below(30)}")
-    }
+    session.type_hose(20 + session.dice.below(30))
+    is_recorded = type_a_jet(edit session)
+    if session.dice.below(3) == 0 { session.type_hose(20 + session.dice.below(30)) }
 
     field =
-      typist.one_of(["Paid out", "Paid out", "Paid out", "Hose length", "Traffic", "Boatyard"])
+      session.one_of(["Paid out", "Paid out", "Paid out", "Hose length", "Traffic", "Boatyard"])
+    is_typing = field == "Hose length" or (field == "Paid out" and not is_recorded)
     for _ in 0..5 {
-      typist.press(field, typist.one_of(["ctrl+z", "ctrl+z", "ctrl+z", "ctrl+shift+z", "ctrl+y"]))
+      keys = session.one_of(["ctrl+z", "ctrl+z", "ctrl+z", "ctrl+shift+z", "ctrl+y"])
+      press_and_check(edit session, field, keys, is_typing)
     }
   }
 }

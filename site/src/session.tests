@@ -4,22 +4,29 @@ import random
 import test_tabs { BrowserTab, wait }
 import ./crew
 import ./dice
+import ./history { History }
 import ./model { Job, Seen, name }
 import ./screen
 
-pub data Session { tab: BrowserTab, dice: random.Rng, job: Job }
+pub data Session { tab: BrowserTab, dice: random.Rng, job: Job, history: History }
 
 // It starts on the first visit.
 pub fn Session.new(seed: Int) -> Session {
   tab = crew.orchard_road_job()
   tab.set_frame_rate(2)
-  Session { tab, dice: random.new(seed), job: model.first_visit() }
+  job = model.first_visit()
+  Session { tab, dice: random.new(seed), job, history: History(job) }
 }
 
 pub fn Session.one_of<T: Copy>(edit self, choices: [T]) -> T { dice.one_of(edit @dice, choices) }
 
-// This is for the model's half of a move that's made by some button of the test's own choosing.
-pub fn Session.change_model(edit self, make_change: fn(edit Job)) { make_change(edit @job) }
+// Changes the model's reports, as one step for Undo. A test that presses a button for itself has to
+// call this too.
+pub fn Session.change_model(edit self, make_change: fn(edit Job)) {
+  before = copy @job
+  make_change(edit @job)
+  @history.record(before, @job)
+}
 
 // A cover is ticked on its own card, which is checked while it's open.
 pub fn Session.press(edit self, seen: Seen) {
@@ -71,6 +78,24 @@ pub fn Session.switch_private_land(edit self) {
   @note_filters()
 }
 
-fn Session.note_filters(edit self) { @job.note_filters() }
+fn Session.note_filters(edit self) {
+  @job.note_filters()
+  @history.note(@job)
+}
 
-pub fn Session.reload(edit self) { @tab.reload() }
+// `focused` is the control that the keys are pressed in.
+pub fn Session.undo(edit self, focused: Str) {
+  @tab.press_in(focused, "ctrl+z")
+  @history.undo(edit @job)
+}
+
+pub fn Session.redo(edit self, focused: Str) {
+  @tab.press_in(focused, "ctrl+shift+z")
+  @history.redo(edit @job)
+}
+
+// That leaves nothing to undo.
+pub fn Session.reload(edit self) {
+  @tab.reload()
+  @history = History(@job)
+}
