@@ -1,7 +1,11 @@
 // A cover that's up stays on the shortlist when the filters tighten. held_back.tests has the
 // exception.
 import test_tabs { css }
-import ./crew { already_up, filtered_out, jet, listed, longer_hose, meet_nothing, new_job, orchard_road_job, practising, quiet_orchard, reach_on_card, reaches, record, row, show_shortlist, step, suspect_length, tick }
+import ./crew {
+  already_up, filtered_out, jet, listed, longer_hose, meet_nothing, new_job, orchard_road_job,
+  practising, quiet_orchard, reach_on_card, reaches, record, row, show_shortlist, step,
+  suspect_length, tick,
+}
 import ./model { Job }
 import ./road_covers { listed_on_roads, look_under, on_the_suspects }
 import ./screen

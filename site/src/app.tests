@@ -1,6 +1,9 @@
 // Ticking on the map, what it draws, and the page as a whole.
 import test_tabs { css, open_blank_tab, open_tab, wait }
-import ./crew { choose, draws, new_job, open_card, orchard_road_job, reach_on_card, record, suspect_length, tick, verdict }
+import ./crew {
+  choose, draws, new_job, open_card, orchard_road_job, reach_on_card, record, suspect_length, tick,
+  verdict,
+}
 
 with test_tabs
 

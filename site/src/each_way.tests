@@ -1,6 +1,9 @@
 // "Met nothing" rules out the suspects in every direction, so the crew is told when there are two.
 import test_tabs { css }
-import ./crew { Card, choose, jet, meet_nothing, orchard_after_a_miss, orchard_road_job, pay_out, says_each_way, step }
+import ./crew {
+  Card, choose, jet, meet_nothing, orchard_after_a_miss, orchard_road_job, pay_out, says_each_way,
+  step,
+}
 
 with test_tabs
 

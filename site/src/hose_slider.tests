@@ -1,7 +1,10 @@
 // The hose's slider lies where a finger lands to scroll a phone's page.
 import random
 import test_tabs { BrowserTab, css, wait }
-import ./crew { log, meet_nothing, orchard_on_a_phone, orchard_road_job, saved_job, step, suspect_length }
+import ./crew {
+  log, meet_nothing, orchard_on_a_phone, orchard_road_job, saved_job, step, suspect_length,
+}
+import ./dice { one_of }
 
 with test_tabs
 
@@ -213,7 +216,7 @@ fn expect_slider_to_work(tab: BrowserTab, edit dice: random.Rng) {
     }
     1 => tab.type(slider, "75")
     else => {
-      (_, y) = touch(tab, [0.1, 0.9][dice.below(2)])
+      (_, y) = touch(tab, one_of(edit dice, [0.1, 0.9]))
       tab.finger_move(slider, track.width / 2.0, y)
       tab.finger_up()
     }

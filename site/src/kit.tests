@@ -2,6 +2,7 @@
 import random
 import test_tabs { BrowserTab, css, open_tab }
 import ./crew { new_job, orchard_road_job, saved_job }
+import ./dice { one_of }
 
 with test_tabs
 
@@ -56,15 +57,17 @@ fn edit_at_random(tab: BrowserTab, edit dice: random.Rng) {
     2 => tab.type("Hose length", "{metres}")
     3 => {
       tab.press_in("Hose length", "ctrl+a")
-      tab.paste(
-        "Hose length",
-        ["{metres}.9", ".{metres}", "{metres} m", " {metres}"][dice.below(4)],
-      )
+      tab.paste("Hose length", one_of(edit dice, [
+        "{metres}.9",
+        ".{metres}",
+        "{metres} m",
+        " {metres}",
+      ]))
     }
     else => {
       tab.press_in("Hose length", "end")
       for _ in 0..dice.below(3) { tab.press("left") }
-      tab.press([".", "backspace", "{metres % 10}"][dice.below(3)])
+      tab.press(one_of(edit dice, [".", "backspace", "{metres % 10}"]))
     }
   }
 }

@@ -1,6 +1,9 @@
 // Recording a jet that met nothing, and what follows from it.
 import test_tabs { css }
-import ./crew { buttons, draws, jet, listed, load_example, log, longer_hose, meet_nothing, new_job, orchard_after_a_miss, orchard_road_job, reaches, record, row, step, suspect_length, tick, verdict }
+import ./crew {
+  buttons, draws, jet, listed, load_example, log, longer_hose, meet_nothing, new_job,
+  orchard_after_a_miss, orchard_road_job, reaches, record, row, step, suspect_length, tick, verdict,
+}
 
 with test_tabs
 

@@ -1,7 +1,10 @@
 // "Paid out" is the length of a jet. Both "Met nothing" buttons go by it, while it's for their
 // cover.
 import test_tabs
-import ./crew { choose, jet, listed, log, meet_nothing, orchard_road_job, pay_out, reach_on_card, refusals, report_count, row, suspect_length, verdict }
+import ./crew {
+  choose, jet, listed, log, meet_nothing, orchard_road_job, pay_out, reach_on_card, refusals,
+  report_count, row, suspect_length, verdict,
+}
 
 with test_tabs
 

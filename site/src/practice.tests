@@ -1,5 +1,8 @@
 import test_tabs { BrowserTab, css, open_tab, role }
-import ./crew { buttons, choose, log, logged_sites, orchard_after_a_miss, orchard_road_job, practising, press_on, record, saved_job, show_reports, step, suspect_length, tally, tick }
+import ./crew {
+  buttons, choose, log, logged_sites, orchard_after_a_miss, orchard_road_job, practising, press_on,
+  record, saved_job, show_reports, step, suspect_length, tally, tick,
+}
 import ./model { Job }
 import ./screen
 import ./words

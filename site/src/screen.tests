@@ -1,6 +1,9 @@
 // Reads the page back, and expects each list, figure and sentence to be true of the plain model.
 import test_tabs { BrowserTab, css }
-import ./crew { Card, already_up, buttons, draws, filtered_out, listed, longer_hose, open_card, reach_on_card, reaches, says_each_way, tally, verdict }
+import ./crew {
+  Card, already_up, buttons, draws, filtered_out, listed, longer_hose, open_card, reach_on_card,
+  reaches, says_each_way, tally, verdict,
+}
 import ./model { Job, Seen, explanations, hose_needed, name, named }
 import ./survey { sites }
 
