@@ -129,7 +129,7 @@ test "a crew that records each miss gets to any blockage that an allowed cover r
     expect practice.is_cleared or practice.reports.size > before
   }
 
-  allowed = town.covers.filter(cover => shortlist.objections(cover, limits).is_empty())
+  allowed = town.covers.filter(cover => cover.passes(limits))
   expect practice.is_cleared
     == allowed.any(it => model.hose_needed(it.point, model.metres_of(pipe))[metre - 1] <= hose)
 }

@@ -1,11 +1,35 @@
 // Ticking on the map, what it draws, and the page as a whole.
 import test_tabs { css, open_blank_tab, open_tab, wait }
 import ./crew {
-  choose, draws, new_job, open_card, orchard_road_job, reach_on_card, record, suspect_length, tick,
-  verdict,
+  buttons, choose, draws, listed, meet_nothing, new_job, open_card, orchard_road_job, reach_on_card,
+  record, says_each_way, step, suspect_length, tick, verdict,
 }
 
 with test_tabs
+
+test "README.md's worked example runs as it's shown" {
+  tab = new_job()
+  expect verdict(tab)[0] == "Who is backing up?"
+  for button in ["Tick sheet", "4 Pippin Close backing up", "Done"] { tab.click(button) }
+  expect verdict(tab)[0] == "305 m of pipe could hold the blockage"
+  tick(tab, ["6 Orchard Road"])
+  expect suspect_length(tab) == "216 m" and step(tab)[0] == "Lift M3 and look"
+
+  expect buttons(tab, :green)[0] == "It's running freely leaves 110 m"
+  tab.click("M3 is running freely")
+  expect suspect_length(tab) == "110 m"
+  expect step(tab)[..2] == [
+    "Jet from M3, which is already up",
+    "The hose reaches 40 of the 110 m from here. If that doesn't clear it, M12 reaches the rest.",
+  ]
+
+  meet_nothing(tab)
+  expect suspect_length(tab) == "70 m" and listed(tab).size == 6
+  tab.type("Traffic", "Quiet or none")
+  expect listed(tab).size == 5 and tab.is_visible("In reach but filtered out: M4 (main road)")
+  expect step(tab) == ["Lift M12 and jet", "38 m of hose reaches every suspect pipe from here."]
+  expect says_each_way(tab, :green)
+}
 
 test "the map has every cover, property and pipe" {
   tab = open_tab("/")
