@@ -150,7 +150,10 @@ fn change_reports<R: Owned>(make_change: pure fn(edit Logbook) -> R) -> R {
 
 // A change that leaves the logbook as it was isn't a step.
 fn take_undoable_step<R: Owned>(make_change: pure fn(edit Saved) -> R) -> R {
-  (before, outcome) = change_logbook(saved => (copy saved.logbook.value, make_change(edit saved)))
+  (before, outcome) = change_logbook(saved => {
+    unchanged = copy saved.logbook.value
+    (unchanged, make_change(edit saved))
+  })
 
   // The log shows the ticks in order, which `==` on a Map ignores.
   if before != @book or before.ticks.keys() != @book.ticks.keys() { @history.record(before) }
